@@ -1,0 +1,127 @@
+// A jar holds one harvest of one variety. Seed only ever leaves it, and each departure is an entry
+// in its log, so its count is never stored and can't drift from the log.
+import json { Json }
+import time { Date }
+import ./crops { Variety }
+
+pub const max_seeds = 1_000_000
+pub const max_towel = 100
+
+pub type Seeds = Int where 1 <= it <= max_seeds, "must be from 1 to 1,000,000"
+pub type TowelSize = Int where 1 <= it <= max_towel, "must be from 1 to 100"
+pub type HarvestYear = Int where 1900 <= it <= 9999
+
+// A spoiled towel dried out or went moldy. It used its seeds, but says nothing about the jar.
+pub type Outcome = waiting | spoiled | sprouted(Int)
+
+pub data Towel { sown: TowelSize, outcome: Outcome } where fits(outcome, sown)
+
+pub fn fits(outcome: Outcome, sown: Int) -> Bool {
+  if outcome is :sprouted(count) { 0 <= count <= sown } else { true }
+}
+
+pub type Use =
+  | tested(Towel)
+  | lent(packets: Seeds, seeds_each: Seeds, borrower: Text)
+  | sent_to_regrow(seeds: Seeds, grower: Text)
+  | discarded(Seeds)
+
+pub data Entry { day: Date, use: Use }
+
+pub fn Entry.seeds(self) -> Int {
+  claim result >= 1
+
+  match @use {
+    :tested(towel) => towel.sown
+    :lent(packets, seeds_each, _) => packets * seeds_each
+    :sent_to_regrow(seeds, _) | :discarded(seeds) => seeds
+  }
+}
+
+// What's written on a jar when it's shelved.
+pub data Label { variety: Variety, harvest_year: HarvestYear, first_count: Seeds, grower: Text }
+
+pub type Origin = donated | returned(parent: Int, day: Date)
+
+pub type Refusal =
+  | too_few_seeds(left: Int)
+  | already_used(seeds: Int)
+  | in_the_future
+  | before_harvest
+  | harvest_after_entry(Date)
+  | older_than_parent(harvest_year: Int)
+  | no_such_jar
+  | no_such_entry
+
+pub type Jar {
+  pub readonly number: Int,
+  pub readonly label: Label,
+  pub readonly origin: Origin,
+  pub readonly entries: List<Entry>,
+}
+  // No jar gives more seed than was put in it.
+  claim @entries.sum(entry => entry.seeds()) <= @label.first_count
+
+pub Jar is Json
+
+pub fn Jar.new(number: Int, take label: Label, origin: Origin) -> Jar {
+  Jar { number, label, origin, entries: [] }
+}
+
+pub fn Jar.seeds(self) -> Int {
+  claim 0 <= result <= @label.first_count
+
+  @label.first_count - @entries.sum(entry => entry.seeds())
+}
+
+pub fn Jar.log(edit self, entry: Entry, today: Date) {
+  spec is_possible_day = entry.day <= today and entry.day.year >= (old @label).harvest_year
+  claim succeeds == (is_possible_day and entry.seeds() <= old @seeds())
+  claim if fails { identical(self, old self) }
+  claim if succeeds { identical(self, Jar { ..old self, entries: @entries }) }
+  claim if succeeds { @entries == old @entries + [entry] }
+  claim if succeeds { @seeds() == old @seeds() - entry.seeds() }
+
+  // A test takes every seed that was sown and no more, however many of them sprout.
+  claim if succeeds and entry.use is :tested(towel) { @seeds() == old @seeds() - towel.sown }
+
+  if entry.day > today { fail Refusal.in_the_future }
+  if entry.day.year < @label.harvest_year { fail Refusal.before_harvest }
+  if entry.seeds() > @seeds() { fail Refusal.too_few_seeds(@seeds()) }
+  @entries.push(entry)
+}
+
+// Records how a towel turned out. An entry is found by its value and not by its position, which
+// another tab may have changed. Two that are equal are interchangeable.
+pub fn Jar.settle(edit self, day: Date, towel: Towel, outcome: Outcome) {
+  require fits(outcome, towel.sown)
+
+  // The seeds left the jar when they were sown, and aren't taken again.
+  claim @seeds() == old @seeds()
+  claim identical(self, Jar { ..old self, entries: @entries })
+
+  position = @entries.find(Entry { day, use: :tested(towel) }) else fail Refusal.no_such_entry
+  @entries[position] = Entry { day, use: :tested(Towel { sown: towel.sown, outcome }) }
+}
+
+// Takes back an entry that was made by mistake.
+pub fn Jar.erase(edit self, entry: Entry) {
+  claim if succeeds { @seeds() == old @seeds() + entry.seeds() } else { identical(self, old self) }
+  claim identical(self, Jar { ..old self, entries: @entries })
+
+  position = @entries.find(entry) else fail Refusal.no_such_entry
+  _ = @entries.remove(position)
+}
+
+// Corrects a label that was wrong. The new one has to agree with the log.
+pub fn Jar.relabel(edit self, label: Label) {
+  claim if fails { identical(self, old self) } else { identical(self, Jar { ..old self, label }) }
+
+  used = @label.first_count - @seeds()
+  if label.first_count < used { fail Refusal.already_used(used) }
+  if @entries.first_where(entry => entry.day.year < label.harvest_year) is some(entry) {
+    fail Refusal.harvest_after_entry(entry.day)
+  }
+
+  @label = label
+}

@@ -1,0 +1,51 @@
+import ./fixtures { counted, date, jar_of, label, today }
+
+test "each kind of entry takes its own number of seeds" {
+  var jar = jar_of(1, label(:bean, 2024, seeds: 500))
+  jar.log(counted("2025-02-01", 7, sown: 10), today)
+  expect jar.seeds() == 490
+  jar.log(Entry { day: today, use: :lent(3, 25, "Ada") }, today)
+  expect jar.seeds() == 415
+  jar.log(Entry { day: today, use: :sent_to_regrow(40, "Bo") }, today)
+  expect jar.seeds() == 375
+  jar.log(Entry { day: today, use: :discarded(375) }, today)
+  expect jar.seeds() == 0
+}
+
+test "an entry needs enough seed and a day that's possible" {
+  var jar = jar_of(1, label(:bean, 2024, seeds: 19))
+  expect jar.log(counted("2025-02-01", 7), today) fails Refusal.too_few_seeds(19)
+  expect jar.log(counted("2027-03-02", 7, sown: 10), today) fails Refusal.in_the_future
+  expect jar.log(counted("2023-12-31", 7, sown: 10), today) fails Refusal.before_harvest
+  expect jar.seeds() == 19
+}
+
+test "a towel is counted once, and takes no more seed then" {
+  towel = Towel { sown: 20, outcome: :waiting }
+  var jar = jar_of(1, label(:bean, 2024), [Entry { day: today, use: :tested(towel) }])
+  jar.settle(today, towel, :sprouted(13))
+  expect jar.entries == [counted("2027-03-01", 13)] and jar.seeds() == 480
+  expect jar.settle(today, towel, :sprouted(2)) fails Refusal.no_such_entry
+}
+
+test "erasing one of two equal entries leaves the other" {
+  entry = counted("2025-02-01", 7)
+  var jar = jar_of(1, label(:bean, 2024), [entry, entry])
+  jar.erase(entry)
+  expect jar.entries == [entry] and jar.seeds() == 480
+}
+
+test "a corrected label can't contradict the log" {
+  var jar = jar_of(1, label(:bean, 2024), [counted("2025-02-01", 7)])
+  expect jar.relabel(label(:bean, 2024, seeds: 19)) fails Refusal.already_used(20)
+  expect jar.relabel(label(:bean, 2026)) fails Refusal.harvest_after_entry(date("2025-02-01"))
+  jar.relabel(label(:pea, 2025, seeds: 20))
+  expect jar.seeds() == 0
+}
+
+test "saved text is refused if its jar is overdrawn, or a towel sprouted more than was sown" {
+  text = json.encode(jar_of(1, label(:bean, 2024, seeds: 500), [counted("2025-02-01", 17)]))
+  expect json.try_decode<Jar>(text)?.seeds() == 480
+  expect json.try_decode<Jar>(text.replace("500", "19")) is none
+  expect json.try_decode<Jar>(text.replace("17", "21")) is none
+}
