@@ -1,0 +1,113 @@
+// All the jars of a seed library. This is what's saved.
+import json { Json }
+import time { Date }
+import unicode
+import ./crops { Variety }
+import ./jar { Entry, HarvestYear, Jar, Label, Origin, Outcome, Refusal, Seeds, Towel }
+
+pub type Library { pub readonly jars: List<Jar>, pub readonly next_number: Int }
+  // Numbers go up in the order that jars were shelved, and are never used twice.
+  claim every i in 1..@jars.size { @jars[i - 1].number < @jars[i].number }
+  claim every shelved in @jars { shelved.number < @next_number }
+
+pub Library is Json
+
+pub fn Library.new() -> Library { Library { jars: [], next_number: 1 } }
+
+pub fn Library.jar(self, number: Int) -> Jar? {
+  @jars.first_where(shelved => shelved.number == number)
+}
+
+fn Library.position(self, number: Int) -> Size {
+  @jars.find_where(shelved => shelved.number == number) else fail Refusal.no_such_jar
+}
+
+// Jars share a reserve only if their varieties are equal, so a name that differs from one on the
+// shelf just by its capitals takes that one's spelling.
+fn respelled(variety: Variety, jars: [Jar]) -> Variety {
+  name_key = unicode.name_key(variety.name)
+  for shelved in jars {
+    known = shelved.label.variety
+    if known.crop == variety.crop and unicode.name_key(known.name) == name_key { return known }
+  }
+
+  variety
+}
+
+fn Library.shelve(edit self, label: Label, origin: Origin, today: Date) -> Int {
+  if label.harvest_year > today.year { fail Refusal.in_the_future }
+  number = @next_number
+  @jars.push(Jar(number, label, origin))
+  @next_number += 1
+  number
+}
+
+// Shelves seed that was given or bought, and returns its jar's number.
+pub fn Library.add(edit self, label: Label, today: Date) -> Int {
+  @shelve(Label { ..label, variety: respelled(label.variety, @jars) }, :donated, today)
+}
+
+// Seed that a gardener has grown from one of the library's jars.
+pub data Harvest { parent: Int, year: HarvestYear, seeds: Seeds, grower: Text }
+
+// Shelves returned seed, and returns its jar's number.
+pub fn Library.take_back(edit self, harvest: Harvest, today: Date) -> Int {
+  claim if fails { identical(self, old self) }
+
+  // Every jar that was there stays just as it was, including the one that the seed came from.
+  claim if succeeds { identical(@jars[..@jars.size - 1], old @jars[..]) }
+
+  // The seed starts a history of its own, in a jar that's numbered after all the others.
+  claim if succeeds {
+    fresh = @jars[@jars.size - 1]
+    fresh.number == result
+      and fresh.entries.is_empty()
+      and fresh.seeds() == harvest.seeds
+      and fresh.label.harvest_year == harvest.year
+      and fresh.origin == :returned(harvest.parent, today)
+  }
+
+  parent = @jars[@position(harvest.parent)].label
+  if harvest.year < parent.harvest_year { fail Refusal.older_than_parent(parent.harvest_year) }
+  label = Label {
+    variety: parent.variety,
+    harvest_year: harvest.year,
+    first_count: harvest.seeds,
+    grower: harvest.grower,
+  }
+
+  @shelve(label, :returned(harvest.parent, today), today)
+}
+
+pub fn Library.log(edit self, number: Int, entry: Entry, today: Date) {
+  claim if fails { identical(self, old self) }
+  claim @jars.size == old @jars.size
+
+  // The seeds come out of the jar that was named, and no other jar changes.
+  claim every i, before in old @jars {
+    if succeeds and before.number == number {
+      @jars[i].seeds() == before.seeds() - entry.seeds()
+    } else {
+      identical(@jars[i], before)
+    }
+  }
+
+  @jars[@position(number)].log(entry, today)
+}
+
+pub fn Library.settle(edit self, number: Int, day: Date, towel: Towel, outcome: Outcome) {
+  require jar.fits(outcome, towel.sown)
+  claim every i, before in old @jars { @jars[i].seeds() == before.seeds() }
+
+  @jars[@position(number)].settle(day, towel, outcome)
+}
+
+pub fn Library.erase(edit self, number: Int, entry: Entry) { @jars[@position(number)].erase(entry) }
+
+pub fn Library.relabel(edit self, number: Int, label: Label, today: Date) {
+  if label.harvest_year > today.year { fail Refusal.in_the_future }
+  variety = respelled(label.variety, @jars.filter(shelved => shelved.number != number))
+  @jars[@position(number)].relabel(Label { ..label, variety })
+}
+
+pub fn Library.remove(edit self, number: Int) { _ = @jars.remove(@position(number)) }

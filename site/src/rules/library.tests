@@ -1,0 +1,55 @@
+import ./crops
+import ./fixtures { counted, label, today }
+
+fn named(name: crops.Name, crop: crops.Crop) -> Label {
+  Label { ..label(crop, 2024), variety: Variety { crop, name } }
+}
+
+test "returned seed gets a jar of its own, and the old jar is left alone" {
+  var library = Library()
+  parent = library.add(label(:bean, 2020), today)
+  library.log(parent, counted("2026-02-01", 9), today)
+  before = library.jar(parent)
+
+  number = library.take_back(Harvest { parent, year: 2026, seeds: 300, grower: "Ada" }, today)
+  expect number == 2 and library.jar(parent) == before
+  expect library.jar(2)?.label == Label { ..label(:bean, 2026, seeds: 300), grower: "Ada" }
+  expect library.jar(2)?.entries == some([])
+}
+
+test "returned seed can't be older than its parent, or from a year to come" {
+  var library = Library()
+  parent = library.add(label(:bean, 2020), today)
+  harvest = Harvest { parent, year: 2019, seeds: 300, grower: "" }
+  expect library.take_back(harvest, today) fails Refusal.older_than_parent(2020)
+  expect library.take_back(Harvest { ..harvest, year: 2028 }, today) fails Refusal.in_the_future
+  expect library.take_back(Harvest { ..harvest, parent: 9 }, today) fails Refusal.no_such_jar
+}
+
+test "a variety keeps one spelling within its crop" {
+  var library = Library()
+  _ = library.add(named("Black Beauty", :eggplant), today)
+  _ = library.add(named("BLACK beauty", :eggplant), today)
+  _ = library.add(named("black beauty", :squash), today)
+  names = library.jars.map(shelved => shelved.label.variety.name)
+  expect names == ["Black Beauty", "Black Beauty", "black beauty"]
+
+  library.relabel(3, named("Black Beauty", :squash), today)
+  expect library.jar(3)?.label.variety.name == "Black Beauty"
+}
+
+test "a removed jar's number isn't used again" {
+  var library = Library()
+  library.remove(library.add(label(:pea, 2024), today))
+  expect library.add(label(:pea, 2024), today) == 2
+  expect library.log(1, counted("2026-02-01", 9), today) fails Refusal.no_such_jar
+}
+
+test "saved text is refused if two jars have one number" {
+  var library = Library()
+  _ = library.add(label(:pea, 2024), today)
+  _ = library.add(label(:pea, 2024), today)
+  text = json.encode(library)
+  expect json.try_decode<Library>(text) == library
+  expect json.try_decode<Library>(text.replace(`"number":2`, `"number":1`)) is none
+}
