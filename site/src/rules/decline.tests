@@ -1,0 +1,95 @@
+import random
+
+fn sample(age: F64, sprouted: Int, sown: Int = 20) -> Sample { Sample { age, sown, sprouted } }
+
+fn likely(fitted: Fit, age: F64) -> Percent { percent(fitted.at(age).likely) }
+
+test "an untested jar starts high, and reaches half at its crop's usual age" {
+  crop = each(Crop.all)
+  untested = fit(crop, [], [])
+  expect likely(untested, 0.0) == 93 and likely(untested, crop.years) == 50
+  expect untested.half_life().is_near(crop.years, 0.001)
+}
+
+test "a jar that's tested well follows its own tests, whatever its crop did" {
+  own = [sample(1.0, 95, sown: 100), sample(3.0, 90, sown: 100), sample(5.0, 80, sown: 100)]
+  short_lived = List.filled(3, lesson(:bean, [sample(3.0, 6)]))
+  expect 74 <= likely(fit(:bean, own, short_lived), 5.0) <= 80
+  expect likely(fit(:bean, [], short_lived), 5.0) < 20
+}
+
+test "an untested jar leans toward its crop's other jars, further when there are more" {
+  long_lived = lesson(:bean, [sample(6.0, 17)])
+  rates = [0, 1, 4].map(count => likely(fit(:bean, [], List.filled(count, long_lived)), 5.0))
+  expect rates[0] + 5 < rates[1] and rates[1] + 5 < rates[2]
+}
+
+test "a harvest that failed is believed at once" {
+  expect likely(fit(:tomato, [sample(0.2, 0)], []), 0.2) < 10
+}
+
+test "a test narrows the range" {
+  (before, after) = (fit(:pea, [], []).at(4.0), fit(:pea, [sample(4.0, 13)], []).at(4.0))
+  expect before.low < after.low and after.high < before.high
+}
+
+type Years = Int where 0 <= it <= 130
+
+fn from_draws(draws: [(Years, u8, u8)]) -> List<Sample> {
+  draws.map(((age, size, count)) => {
+    sown = Int(size) % 100 + 1
+    sample(F64(age), Int(count) % (sown + 1), sown)
+  })
+}
+
+test "whatever the tests say, seed never gets better with age" (
+  crop: Crop,
+  own: List<(Years, u8, u8)>,
+  other: List<(Years, u8, u8)>,
+) {
+  fitted = fit(crop, from_draws(own), [lesson(crop, from_draws(other))])
+  for age in 0..40 {
+    (now, later) = (fitted.at(F64(age)), fitted.at(F64(age + 1)))
+    expect 0.0 <= now.low <= now.likely <= now.high <= 1.0
+    expect later.low <= now.low and later.likely <= now.likely and later.high <= now.high
+  }
+}
+
+fn normal(edit rng: random.Rng) -> F64 {
+  var total = -6.0
+  for _ in 0..12 { total += rng.float() }
+  total
+}
+
+fn sow(edit rng: random.Rng, age: F64, chance: F64) -> Sample {
+  var sprouted = 0
+  for _ in 0..10 {
+    if rng.float() < chance { sprouted += 1 }
+  }
+
+  sample(age, sprouted, sown: 10)
+}
+
+// Each imagined library has its own pace, and four jars whose true decline is known.
+test "the range holds the truth four times in five, and leaning on other jars helps" {
+  var rng = random.new(7), held = 0, error_alone = 0.0, error_leaning = 0.0
+  for _ in 0..400 {
+    crop_pace = 0.48 * (0.35 * normal(edit rng)).exp()
+    var lessons = List<Lesson>()
+    for _ in 0..3 {
+      log_odds = 2.8 + 0.7 * normal(edit rng) - 6.0 * crop_pace * (0.3 * normal(edit rng)).exp()
+      lessons.push(lesson(:bean, [sow(edit rng, 6.0, share(log_odds))]))
+    }
+
+    (start, pace) = (2.8 + 0.7 * normal(edit rng), crop_pace * (0.3 * normal(edit rng)).exp())
+    own = [sow(edit rng, 1.0, share(start - pace))]
+    truth = share(start - 5.0 * pace)
+    range = fit(:bean, own, lessons).at(5.0)
+    if range.low <= truth <= range.high { held += 1 }
+    error_leaning += (range.likely - truth).abs()
+    error_alone += (fit(:bean, own, []).at(5.0).likely - truth).abs()
+  }
+
+  expect 300 <= held <= 350
+  expect error_leaning < 0.9 * error_alone
+}
