@@ -27,8 +27,8 @@ const log_paces = List.filled_by(33, i => -1.6 + 0.1 * F64(i))
 // Most harvests begin near 94%, but one in twenty goes wrong and could begin anywhere.
 const start_weights = starts.map(x => 0.95 * bell(x - 2.8, 0.7) + 0.05 * bell(x, 2.0))
 
-// How likely a jar's pace is to be each number of grid steps from its crop's.
-const drift_weights = List.filled_by(log_paces.size, steps => bell(0.1 * F64(steps), jar_spread))
+// For each pace of a crop, how likely one of its jars is to have each pace.
+const drift_weights = log_paces.map(from => log_paces.map(to => bell(to - from, jar_spread)))
 
 const usual_start = weighted_mean(starts, start_weights)
 const usual_pace_factor = weighted_mean(log_paces.map(x => x.exp()), pace_weights([]))
@@ -72,13 +72,10 @@ fn log_chance(sample: Sample, start: F64, pace: F64) -> F64 {
   F64(sample.sprouted) * log_odds - F64(sample.sown) * log_odds.exp().log1p()
 }
 
-// Carries weights over a jar's pace across to its crop's, or the other way.
+// Carries weights over a jar's pace across to its crop's, or the other way. It takes a mean and not
+// a sum, which would count the grid's ends for less even where there's no evidence.
 fn with_drift(weights: [F64]) -> List<F64> {
-  List.filled_by(weights.size, to => {
-    var total = 0.0
-    for from, weight in weights { total += weight * drift_weights[(to - from).abs()] }
-    total
-  })
+  drift_weights.map(nearness => weighted_mean(weights, nearness))
 }
 
 // What one jar's tests say about how fast its crop fades.

@@ -24,6 +24,11 @@ test "an untested jar leans toward its crop's other jars, further when there are
   expect rates[0] + 5 < rates[1] and rates[1] + 5 < rates[2]
 }
 
+test "jars that were never tested teach nothing, however many there are" {
+  crowded = fit(:bean, [], List.filled(200, lesson(:bean, [])))
+  expect crowded.at(4.0).low.is_near(fit(:bean, [], []).at(4.0).low, 0.000001)
+}
+
 test "a harvest that failed is believed at once" {
   expect likely(fit(:tomato, [sample(0.2, 0)], []), 0.2) < 10
 }

@@ -1,0 +1,70 @@
+// Decides whose tests each jar's fit may lean on. If every jar of a crop counted, good tests on
+// returned seed would lift the curve of the old jar that it came from.
+import ./decline { Fit, Lesson, Sample }
+import ./jar { Jar }
+import ./seasons
+
+pub fn samples(of: Jar) -> List<Sample> {
+  of.entries.filter_map(entry => {
+    :tested(towel) = entry.use else return none
+    :sprouted(sprouted) = towel.outcome else return none
+    Sample { age: seasons.age_on(entry.day, of.label.harvest_year), sown: towel.sown, sprouted }
+  })
+}
+
+// A test in a seed's first year shows how well it was harvested, and not how its crop keeps. So
+// other jars don't hear of it.
+pub fn shared_samples(of: Jar) -> List<Sample> { samples(of).filter(sample => sample.age >= 1.0) }
+
+pub fn leans_on(leaner: Jar, other: Jar) -> Bool {
+  (mine, theirs) = (leaner.label, other.label)
+  is_same_crop = if mine.variety.crop == :other {
+    mine.variety == theirs.variety
+  } else {
+    mine.variety.crop == theirs.variety.crop
+  }
+
+  came_first = theirs.harvest_year < mine.harvest_year and other.number < leaner.number
+  is_same_crop and other.number != leaner.number and (other.origin is :donated or came_first)
+}
+
+fn lesson_of(teacher: Jar) -> Lesson {
+  decline.lesson(teacher.label.variety.crop, shared_samples(teacher))
+}
+
+spec fn teachers(leaner: Jar, jars: [Jar]) -> [Jar] {
+  jars.filter(other => leans_on(leaner, other))
+}
+
+// Fits every jar. Each one's lesson is worked out once, however many jars lean on it.
+pub fn fit_all(jars: [Jar]) -> List<Fit> {
+  // A fit depends on nothing but the jar's own tests and its teachers' lessons.
+  claim identical(result, jars.map(fitted => {
+    decline.fit(fitted.label.variety.crop, samples(fitted), teachers(fitted, jars).map(lesson_of))
+  }))
+
+  lessons = jars.map(lesson_of)
+  jars.map(fitted => {
+    decline.fit(fitted.label.variety.crop, samples(fitted), lessons_for(fitted, jars, lessons))
+  })
+}
+
+fn lessons_for(leaner: Jar, jars: [Jar], lessons: [Lesson]) -> List<Lesson> {
+  proved require identical(lessons, jars.map(lesson_of))
+  claim identical(result, teachers(leaner, jars).map(lesson_of))
+
+  var chosen = List<Lesson>()
+  for i, other in jars {
+    if leans_on(leaner, other) { chosen.push(lessons[i]) }
+  }
+
+  chosen
+}
+
+// Whatever is logged for returned seed, an old jar has the teachers that it would have without that
+// seed, and so the same fit. A jar is old if it was on the shelf first, or wasn't harvested later.
+pub proof fn returned_seed_changes_no_old_jar(aged: Jar, before: [Jar], fresh: Jar, after: [Jar]) {
+  require fresh.origin is :returned(_, _)
+  require aged.number < fresh.number or aged.label.harvest_year <= fresh.label.harvest_year
+  claim identical(teachers(aged, before + [fresh] + after), teachers(aged, before + after))
+}
