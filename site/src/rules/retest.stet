@@ -1,0 +1,63 @@
+// Schedules a jar's next test for when it would tell the library something, since every test costs
+// seed.
+import time { Date }
+import ./decline { Fit }
+import ./jar { Jar }
+import ./reserve
+import ./seasons
+
+// These are in points of germination.
+pub const widest_range = 30
+pub const largest_drop = 20
+
+const least_months_between = 12
+const most_months_between = 240
+
+pub type Reason = never_tested | unsure | has_dropped
+
+// A day that's today or earlier means that the test is due.
+pub data Retest { day: Date, reason: Reason }
+
+// Only a well-filled jar is asked for twenty seeds.
+pub fn usual_size(tested: Jar) -> reserve.Count {
+  if tested.label.first_count >= 300 { 20 } else { reserve.smallest_test }
+}
+
+pub fn has_towel_waiting(tested: Jar) -> Bool {
+  tested.entries.any(entry => entry.use is :tested(towel) and towel.outcome is :waiting)
+}
+
+fn last_counted(tested: Jar) -> Date? {
+  counted = tested.entries.filter(entry => {
+    entry.use is :tested(towel) and towel.outcome is :sprouted(_)
+  })
+
+  counted.map(entry => entry.day).max()
+}
+
+pub fn next(tested: Jar, fit: Fit, today: Date) -> Retest? {
+  // Nobody is asked to spend more seed on a jar while its last towel is still to be counted.
+  claim if has_towel_waiting(tested) { result is none }
+
+  year = tested.label.harvest_year
+  is_past_saving =
+    decline.percent(fit.at(seasons.age_on(today, year)).high) < reserve.least_rate_to_lend
+  if has_towel_waiting(tested) or is_past_saving { return none }
+  last = last_counted(tested) else return Retest { day: today, reason: :never_tested }
+
+  last_rate = decline.percent(fit.at(seasons.age_on(last, year)).likely)
+  for months in least_months_between..=most_months_between {
+    day = try last.plus_months(months)
+    range = fit.at(seasons.age_on(day, year))
+    if decline.percent(range.high) < reserve.least_rate_to_lend { return none }
+    if decline.percent(range.high - range.low) >= widest_range {
+      return Retest { day, reason: :unsure }
+    }
+
+    if last_rate - decline.percent(range.likely) >= largest_drop {
+      return Retest { day, reason: :has_dropped }
+    }
+  }
+
+  none
+}
