@@ -1,0 +1,143 @@
+// What to do about each variety: how long it can wait, what to hold back, lend and test, and what a
+// grower should sow.
+import time { Date }
+import ./crops { Variety }
+import ./decline { Percent }
+import ./forecast { Forecast }
+import ./jar { Jar }
+import ./reserve { Count, Seedlings, Share, Stock }
+import ./retest { Retest }
+import ./seasons
+
+// Below this rate, seedlings are feeble and regrowing them narrows the variety.
+pub const least_strong_rate = 50
+
+// A plan looks this many seasons ahead.
+pub const horizon = 8
+
+pub table Urgency | label: Str {
+  overdue         | "Overdue"
+  this_season     | "Last safe season"
+  gone            | "No seed left"
+  next_season     | "Regrow next season"
+  safe            | "Safe"
+}
+
+// `sowing` is this jar's part of what a grower should be given this season.
+pub data JarPlan { forecast: Forecast, share: Share, sowing: Count }
+
+pub data Errand { day: Date, grower: Text }
+
+pub data Plan {
+  key variety: Variety,
+  season: Int,
+  jars: List<JarPlan>,
+  // How many seasons in a row, from this one, the variety could safely be regrown in.
+  seasons_left: Int,
+  // The latest time that seed went to a grower, if none has come back since.
+  errand: Errand?,
+}
+
+// The reserve allows for two sowings, so that one bad summer doesn't end a variety.
+pub fn reserve_of(variety: Variety) -> Seedlings { variety.crop.plants * 2 }
+
+// The plans come in order of how soon they need a grower.
+pub fn all(jars: [Jar], today: Date) -> List<Plan> {
+  var by_variety = Map<Variety, List<Forecast>>()
+  for found in take forecast.all(jars, today) {
+    by_variety.get_or_insert(found.jar.label.variety, []).push(found)
+  }
+
+  var plans =
+    by_variety.map((variety, forecasts) => make(variety, forecasts, seasons.season_of(today)))
+  plans.sort_by(plan => (Int(plan.urgency()), plan.seasons_left, plan.variety.name[..]))
+  plans
+}
+
+fn make(variety: Variety, forecasts: [Forecast], season: Int) -> Plan {
+  // The reserve has to last until next season, in case nobody regrows the variety in this one.
+  ranked = forecasts.sorted_by(it => rank(it, season + 1))
+  needed = reserve_of(variety)
+  shares = reserve.divide(ranked.map(it => stock(it, season + 1)), needed, variety.crop.packet)
+  sowings =
+    reserve.divide(ranked.map(it => stock(it, season)), variety.crop.plants, variety.crop.packet)
+
+  var seasons_left = 0
+  while seasons_left < horizon and strong_seedlings(ranked, season + seasons_left) >= needed {
+    seasons_left += 1
+  }
+
+  jars = List.filled_by(ranked.size, i => {
+    JarPlan { forecast: ranked[i], share: shares[i], sowing: sowings[i].held }
+  })
+
+  Plan { variety, season, jars, seasons_left, errand: open_errand(ranked) }
+}
+
+// The reserve goes in the surest of the strong jars, so that it's the older seed that gets lent.
+fn rank(ranked: Forecast, season: Int) -> (Bool, Int) {
+  rates = ranked.in_season(season)
+  (rates.likely < least_strong_rate, -rates.low)
+}
+
+fn stock(of: Forecast, season: Int) -> Stock {
+  Stock {
+    seeds: of.jar.seeds(),
+    likely: of.now().likely,
+    cautious: of.in_season(season).low,
+    test_wanted: if of.retest is none { 0 } else { retest.usual_size(of.jar) },
+  }
+}
+
+// The seedlings that can be counted on in a season, from the jars that reach a rate.
+fn seedlings(forecasts: [Forecast], season: Int, least_rate: Percent) -> Int {
+  hundredths = forecasts.sum(it => {
+    rates = it.in_season(season)
+    if rates.likely >= least_rate { it.jar.seeds() * rates.low } else { 0 }
+  })
+
+  hundredths / 100
+}
+
+fn strong_seedlings(forecasts: [Forecast], season: Int) -> Int {
+  seedlings(forecasts, season, least_strong_rate)
+}
+
+fn open_errand(forecasts: [Forecast]) -> Errand? {
+  errands = forecasts.flat_map(it => it.jar.entries.filter_map(entry => {
+    :sent_to_regrow(_, grower) = entry.use else return none
+    Errand { day: entry.day, grower }
+  }))
+
+  latest = try errands.sorted_by(errand => errand.day).last()
+  is_back = forecasts.any(it => it.jar.origin is :returned(_, day) and day >= latest.day)
+  if is_back { none } else { latest }
+}
+
+pub fn Plan.seeds(self) -> Int { @jars.sum(it => it.share.stock.seeds) }
+
+pub fn Plan.seedlings_in(self, season: Int) -> Int {
+  seedlings(@jars.map(it => it.forecast), season, 0)
+}
+
+pub fn Plan.urgency(self) -> Urgency {
+  if @seeds() == 0 { return :gone }
+  match @seasons_left {
+    0 => :overdue
+    1 => :this_season
+    2 => :next_season
+    else => :safe
+  }
+}
+
+pub fn Plan.must_regrow(self) -> Bool { @seasons_left <= 1 }
+
+// A grower who took seed in an earlier season and brought none back doesn't count.
+pub fn Plan.is_with_grower(self) -> Bool {
+  @errand is some(errand) and seasons.season_of(errand.day) == @season
+}
+
+// A test is only scheduled if there's seed to spare for it.
+pub fn JarPlan.retest(self) -> Retest? {
+  if @share.test_size == 0 { none } else { @forecast.retest }
+}

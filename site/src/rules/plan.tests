@@ -1,0 +1,82 @@
+import ./crops { Crop }
+import ./fixtures { counted, date, jar_of, label, today }
+import ./jar { Entry }
+
+fn only_plan(jars: [Jar]) -> Plan {
+  [found] = all(jars, today) else panic("expected one variety")
+  found
+}
+
+fn sent(day: Str) -> Entry { Entry { day: date(day), use: :sent_to_regrow(30, "Ada") } }
+
+// Untested beans reach half at five years, which for a 2023 harvest is September 2028.
+test "plenty of seed is safe until the last spring before it falls below half" {
+  plans = [2021, 2022, 2023, 2024].map(year => only_plan([jar_of(1, label(:bean, year, 5000))]))
+  expect plans.map(it => it.seasons_left) == [0, 1, 2, 3]
+  expect plans.map(it => it.urgency()) == [:overdue, :this_season, :next_season, :safe]
+  expect plans.map(it => it.must_regrow()) == [true, true, false, false]
+}
+
+test "fresh seed has to be regrown if there's too little, and none of it is lent or tested" {
+  scarce = only_plan([jar_of(1, label(:corn, 2026, 150))])
+  expect scarce.urgency() == :overdue
+  expect scarce.jars[0].share.left() == 150 and scarce.jars[0].retest() is none
+}
+
+test "a pinch of fresh seed doesn't hide a jar that's fading" {
+  expect only_plan([jar_of(1, label(:bean, 2021, 5000)), jar_of(2, label(:bean, 2026, 8))])
+    .must_regrow()
+}
+
+test "a good harvest takes over the reserve, and frees the old jar" {
+  fresh = jar_of(2, label(:bean, 2026), origin: :returned(1, today))
+  rescued = only_plan([jar_of(1, label(:bean, 2022)), fresh])
+  expect rescued.urgency() == :safe
+  expect rescued.jars.map(it => (it.forecast.jar.number, it.share.held > 0, it.sowing > 0))
+    == [(2, true, true), (1, false, false)]
+}
+
+test "an empty variety stays on the list" {
+  emptied = only_plan([jar_of(1, label(:bean, 2026, 30), [sent("2027-02-01")])])
+  expect emptied.urgency() == :gone and emptied.must_regrow() and emptied.is_with_grower()
+}
+
+test "an errand is current for its own season, and is closed by a return" {
+  stale = jar_of(1, label(:bean, 2021), [sent("2026-08-31")])
+  expect only_plan([stale]).errand?.grower == "Ada" and not only_plan([stale]).is_with_grower()
+  expect only_plan([jar_of(1, label(:bean, 2021), [sent("2026-09-01")])]).is_with_grower()
+
+  earlier = jar_of(2, label(:bean, 2025, 5), origin: :returned(1, date("2025-10-01")))
+  later = jar_of(2, label(:bean, 2026, 5), origin: :returned(1, date("2026-10-01")))
+  expect only_plan([stale, earlier]).errand is not none
+  expect only_plan([stale, later]).errand is none
+}
+
+type Year = Int where 2018 <= it <= 2026
+type Sprouted = Int where 0 <= it <= 20
+type Filling = Int where 20 <= it <= 900
+
+test "lending every suggested packet never puts a variety on the list, or frees more to lend" (
+  crop: Crop,
+  drawn: List<(Year, Filling, Sprouted?)>,
+) {
+  var jars = List<Jar>()
+  for (year, seeds, sprouted) in drawn {
+    tests: List<Entry> = if sprouted is some(count) { [counted("2027-02-01", count)] } else { [] }
+    jars.push(jar_of(jars.size + 1, label(crop, year, seeds), tests))
+  }
+
+  if jars.is_empty() { return }
+  before = only_plan(jars)
+  for it in before.jars {
+    if it.share.packets == 0 { continue }
+    loan = Entry { day: today, use: :lent(it.share.packets, it.share.packet_size, "") }
+    jars[it.forecast.jar.number - 1].log(loan, today)
+  }
+
+  after = only_plan(jars)
+  needed = reserve_of(before.variety)
+  expect after.must_regrow() == before.must_regrow()
+  expect after.seedlings_in(2028) >= min(needed, before.seedlings_in(2028))
+  expect after.jars.all(it => it.share.packets == 0)
+}
