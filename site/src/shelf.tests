@@ -1,0 +1,18 @@
+import test_tabs { css, open_tab }
+
+with test_tabs
+
+test "the shelf is in order of crop, variety and harvest" {
+  tab = open_tab("/#shelf")
+  expect tab.count(css(".shelf li")) == 16
+  expect tab.texts(css(".shelf small"))[..5]
+    == ["Bean · jar 8", "Bean · jar 6", "Bean · jar 1", "Bean · jar 16", "Carrot · jar 14"]
+}
+
+test "a search matches every word, in any order, or says that nothing does" {
+  tab = open_tab("/#shelf")
+  tab.type("Find a jar", "walter  BEAN")
+  expect tab.texts(css(".shelf strong")) == ["Hidatsa Shield", "Trail of Tears"]
+  tab.type("Find a jar", "mango")
+  expect tab.is_visible("No jar matches “mango”.")
+}

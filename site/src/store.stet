@@ -1,0 +1,39 @@
+// The library as this browser has saved it, and all that follows from it.
+import json { Json }
+import locale
+import storage
+import time { Date }
+import extra/undo
+import ./rules/library { Library }
+import ./rules/plan { JarPlan, Plan }
+import ./rules/sample
+import ./rules/seasons
+
+data Saved { library: Library, is_sample: Bool = false }
+Saved is Json
+
+pub var today = local_day()
+
+// A seed library's laptop may be left open for days.
+task follow_the_date {
+  loop {
+    await sleep(1m)
+    @today = local_day()
+  }
+}
+
+fn local_day() -> Date {
+  locale.local_date(Clock.now()) else panic("the clock is off the calendar")
+}
+
+var first_visit = Saved { library: sample.as_of(local_day()), is_sample: true }
+var history = undo.History<Saved>.new(max_steps: 50)
+
+// Undo would erase another tab's work, so it forgets its steps when that tab saves.
+live slot = storage.slot("seed-jars", @first_visit, on.outside_change: @history.clear())
+
+pub live library = @slot.value.library
+pub live is_sample = @slot.value.is_sample
+pub live season = seasons.season_of(@today)
+pub live plans = plan.all(@library.jars, @today)
+pub live jar_plans = @plans.flat_map(it => it.jars)
