@@ -12,5 +12,15 @@
 }
 
 h1 { font-size: clamp(1.8rem, 4vw, 2.6rem); line-height: 1.1 }
-h2 { font-size: 1.45rem }
+h2 { font-family: var(--font-heading); font-size: 1.45rem }
 .brand { font-family: var(--font-heading); font-size: 1.25rem }
+
+/* A main column with a narrow one beside it, which goes below on a small screen. */
+.beside { display: grid; grid-template-columns: minmax(0, 1fr); gap: 1.5rem; align-items: start }
+@media (min-width: 56rem) { .beside { grid-template-columns: minmax(0, 1fr) 21rem } }
+
+.urgency-overdue, .urgency-gone { --tone: var(--destructive); --tone-soft: var(--destructive-soft) }
+.urgency-this_season { --tone: var(--warning); --tone-soft: var(--warning-soft) }
+.urgency-next_season { --tone: var(--muted-foreground); --tone-soft: var(--secondary) }
+.urgency-safe { --tone: var(--success); --tone-soft: var(--success-soft) }
+.badge[class*="urgency-"] { color: var(--tone); background: var(--tone-soft) }

@@ -4,6 +4,7 @@ import locale
 import storage
 import time { Date }
 import extra/undo
+import ./rules/crops { Variety }
 import ./rules/library { Library }
 import ./rules/plan { JarPlan, Plan }
 import ./rules/sample
@@ -37,3 +38,9 @@ pub live is_sample = @slot.value.is_sample
 pub live season = seasons.season_of(@today)
 pub live plans = plan.all(@library.jars, @today)
 pub live jar_plans = @plans.flat_map(it => it.jars)
+
+pub fn jar_plan(number: Int) -> JarPlan? {
+  @jar_plans.first_where(it => it.forecast.jar.number == number)
+}
+
+pub fn plan_of(variety: Variety) -> Plan? { @plans.first_where(it => it.variety == variety) }

@@ -68,3 +68,13 @@ pub proof fn returned_seed_changes_no_old_jar(aged: Jar, before: [Jar], fresh: J
   require aged.number < fresh.number or aged.label.harvest_year <= fresh.label.harvest_year
   claim identical(teachers(aged, before + [fresh] + after), teachers(aged, before + after))
 }
+
+// The jars that have tests for this one to lean on.
+pub fn tested_kin(leaner: Jar, jars: [Jar]) -> List<Jar> {
+  jars.filter(other => leans_on(leaner, other) and not shared_samples(other).is_empty())
+}
+
+// The fit that a jar would have with no tests of its own.
+pub fn fit_from_kin(fitted: Jar, kin: [Jar]) -> Fit {
+  decline.fit(fitted.label.variety.crop, [], kin.map(lesson_of))
+}

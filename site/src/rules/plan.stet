@@ -16,7 +16,7 @@ pub const least_strong_rate = 50
 pub const horizon = 8
 
 pub table Urgency | label: Str {
-  overdue         | "Overdue"
+  overdue         | "At risk now"
   this_season     | "Last safe season"
   gone            | "No seed left"
   next_season     | "Regrow next season"

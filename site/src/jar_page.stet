@@ -1,0 +1,136 @@
+// One jar: its figures, its decline and its log.
+import icons { Icon }
+import ./chart { Chart }
+import ./jar_picture { JarPicture }
+import ./rules/jar { Jar }
+import ./rules/leaning
+import ./rules/plan { JarPlan, Plan }
+import ./rules/reserve
+import ./rules/retest
+import ./store
+import ./words
+
+pub view JarPage(number: Int) {
+  <a class="back" href="#shelf"><Icon name={icons.arrow_left}/>"All jars"</a>
+  if store.jar_plan(number) is some(found)
+      and store.plan_of(found.forecast.jar.label.variety) is some(variety_plan) {
+    <Details of={found} variety_plan={variety_plan}/>
+  } else {
+    <title>"No such jar · Seed Jars"</title>
+    <h1>"There's no jar {number}"</h1>
+    <p class="muted">"It may have been removed."</p>
+  }
+}
+
+view Details(of: JarPlan, variety_plan: Plan) {
+  jar = of.forecast.jar
+  kin = leaning.tested_kin(jar, store.library.jars)
+
+  <title>"{jar.label.variety.name}, jar {jar.number} · Seed Jars"</title>
+  <div class="heading">
+    <JarPicture of={of}/>
+    <hgroup>
+      <h1>{jar.label.variety.name}</h1>
+      <Provenance jar={jar}/>
+    </hgroup>
+  </div>
+  <Figures of={of}/>
+  <div class="beside">
+    <section class="card stack">
+      <hgroup><h2>"How it's fading"</h2><p id="evidence">{evidence(jar, kin)}</p></hgroup>
+      <Chart of={of.forecast} kin={kin}/>
+    </section>
+    <VarietyCard of={variety_plan} current={jar.number}/>
+  </div>
+}
+
+view Provenance(jar: Jar) {
+  <p id="provenance">
+    "{jar.label.variety.crop.label} · jar {jar.number} · harvested {jar.label.harvest_year}"
+    if not jar.label.grower.is_empty() { " by {jar.label.grower}" }
+    if jar.origin is :returned(parent, _) {
+      " · grown from " <a href="#jar-{parent}">"jar {parent}"</a>
+    }
+  </p>
+}
+
+view Figures(of: JarPlan) {
+  (jar, share, now) = (of.forecast.jar, of.share, of.forecast.now())
+  (lending, lending_note) = lending_figure(of)
+  (next_test, test_note) = test_figure(of)
+
+  <dl class="stats">
+    <div id="rate">
+      <dt>"Sprouting today"</dt><dd>"{now.likely}%"</dd><dd>"Likely {now.low} to {now.high}%"</dd>
+    </div>
+    <div id="count">
+      <dt>"Seeds in the jar"</dt>
+      <dd>{jar.seeds().with_commas()}</dd>
+      <dd>"{share.held.with_commas()} held in reserve"</dd>
+    </div>
+    <div id="to-lend"><dt>"To lend"</dt><dd>{lending}</dd><dd>{lending_note}</dd></div>
+    <div id="next-test"><dt>"Next test"</dt><dd>{next_test}</dd><dd>{test_note}</dd></div>
+  </dl>
+}
+
+fn lending_figure(of: JarPlan) -> (Text, Text) {
+  share = of.share
+  if share.stock.seeds == 0 { return ("None", "The jar is empty") }
+  if share.packet_size == 0 {
+    return ("None", "Too weak below {reserve.least_rate_to_lend}%")
+  }
+
+  if share.packets == 0 { return ("None", "No packet to spare") }
+  (share.packets.with_noun("packet", "packets"), "{words.seeds(share.packet_size)} in each")
+}
+
+fn test_figure(of: JarPlan) -> (Text, Text) {
+  if retest.has_towel_waiting(of.forecast.jar) { return ("Under way", "A towel is waiting") }
+  if of.forecast.retest is none { return ("None", "It wouldn't change anything") }
+  next = of.retest() else return ("None", "No seed to spare")
+  when = if next.day <= of.forecast.today { "Due now" } else { words.month(next.day) }
+  (when, "With {words.seeds(of.share.test_size)}")
+}
+
+fn evidence(jar: Jar, kin: [Jar]) -> Text {
+  own = leaning.samples(jar).size
+  borrowed = kin.sum(other => leaning.shared_samples(other).size).with_noun("test", "tests")
+  leaned_on = if kin.is_empty() {
+    "what's usual for the crop"
+  } else {
+    "{borrowed} from {kin.size.with_noun("other jar", "other jars")} of the crop"
+  }
+
+  if own == 0 {
+    "It has no counted test yet, so this leans wholly on {leaned_on}."
+  } else {
+    "Fitted to {own.with_noun("test", "tests")} of its own, leaning on {leaned_on}."
+  }
+}
+
+view VarietyCard(of: Plan, current: Int) {
+  <section id="variety" class="card stack">
+    <h2>"The variety"</h2>
+    <p><span class="badge urgency-{of.urgency().name}">{of.urgency().label}</span></p>
+    <p id="prospects">{words.prospects(of)}</p>
+    <p class="muted">
+      "Regrowing it takes {of.variety.crop.plants} plants. A full reserve is enough to try twice, even if that waits until {of.season + 1}."
+    </p>
+    <ul class="list">
+      for it in of.jars key it.forecast.jar.number {
+        jar = it.forecast.jar
+        <li>
+          <div>
+            if jar.number == current {
+              "This jar"
+            } else {
+              <a href="#jar-{jar.number}">"Jar {jar.number}"</a>
+            }
+            <small>"{jar.label.harvest_year} harvest, {it.share.stock.likely}% today"</small>
+          </div>
+          "{it.share.held.with_commas()} held"
+        </li>
+      }
+    </ul>
+  </section>
+}

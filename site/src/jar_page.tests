@@ -1,0 +1,74 @@
+// The rates that these tests expect of the sample were worked out apart from this program, by
+// sampling the same model at random.
+import test_tabs { BrowserTab, css, open_tab }
+
+with test_tabs
+
+fn figure(tab: BrowserTab, id: Str) -> List<Text> { tab.texts(css("#{id} dd")) }
+
+test "a jar on the shelf leads to its figures" {
+  tab = open_tab("/#shelf")
+  tab.click(css(".shelf a[href='#jar-4']"))
+  expect tab.texts(css("h1")) == ["Long Island Cheese"]
+  expect figure(tab, "rate")[0] == "79%"
+
+  // Of 180 seeds, 20 went to tests and 40 were lent. Two sowings of 12 at 41% take 59.
+  expect figure(tab, "count") == ["120", "59 held in reserve"]
+
+  // Eight seedlings at 79% take 11 seeds, and 51 are free once 10 are kept for a test.
+  expect figure(tab, "to-lend") == ["3 packets", "15 seeds in each"]
+  expect figure(tab, "next-test") == ["Due now", "With 10 seeds"]
+}
+
+test "an untested jar says what it leans on, which leaves out the returned beans" {
+  tab = open_tab("/#jar-6")
+  expect figure(tab, "rate") == ["69%", "Likely 31 to 92%"]
+  expect tab.texts(css("#evidence")) == [
+    "It has no counted test yet, so this leans wholly on 4 tests from 2 other jars of the crop.",
+  ]
+  expect tab.count(css("circle.kin")) == 4 and tab.count(css("circle.own")) == 0
+}
+
+test "a variety that's short holds every seed, and says why" {
+  tab = open_tab("/#jar-13")
+  expect figure(tab, "count") == ["300", "300 held in reserve"]
+  expect figure(tab, "to-lend") == ["None", "No packet to spare"]
+  expect figure(tab, "next-test") == ["None", "No seed to spare"]
+  expect tab.texts(css("#prospects"))
+    == ["This season we can count on only 186 of the 200 seedlings that its reserve needs."]
+}
+
+fn numbers(tab: BrowserTab, selector: Str, attribute: Str) -> List<F64> {
+  text = tab.attribute(css(selector), attribute) else panic("no such attribute")
+  text.replace("%", "").replace(",", " ").split(' ').list().filter_map(part => part.to_float())
+}
+
+// The corn's chart spans six years from September 2025.
+test "the chart puts a test, today and the years where they belong" {
+  tab = open_tab("/#jar-13")
+  expect numbers(tab, "circle.own", "cx") == [7.62] and numbers(tab, "circle.own", "cy") == [10.0]
+  expect numbers(tab, ".today-dot", "cx") == [24.91]
+  expect tab.texts(css("text.year")) == ["2026", "2027", "2028", "2029", "2030", "2031"]
+  expect tab.attribute(css("text.year", text: "2027"), "x") == "22.22%"
+
+  // A quarter of the way along is today, to within two days.
+  (line, range) = (numbers(tab, ".curve", "points"), numbers(tab, ".band", "points"))
+  expect line[30] == 25.0 and line[31].is_near(100.0 - 83.1, 0.5)
+  expect range[31].is_near(100.0 - 92.4, 0.5) and range[213].is_near(100.0 - 66.7, 0.5)
+
+  // With no test, corn is at half after three and a half years.
+  expect numbers(tab, ".kin-curve", "points")[71] == 50.0
+}
+
+test "the picture shows how full the jar is, how much is alive, and the reserve" {
+  tab = open_tab("/#jar-4")
+  (living, dead) = (tab.attribute(css(".living"), "d"), tab.attribute(css(".dead"), "d"))
+
+  // Two thirds of the picture's 40 places is 27 seeds, and 79% of those is 21.
+  expect living?.split('M').list().size == 21 + 1 and dead?.split('M').list().size == 6 + 1
+  expect numbers(tab, "line.reserve", "y1")[0].is_near(121.0 - 80.0 * 59.0 / 180.0, 0.01)
+}
+
+test "an address with no jar says so" {
+  expect open_tab("/#jar-99").is_visible("There's no jar 99")
+}

@@ -1,0 +1,32 @@
+// The phrases that several screens share.
+import locale
+import time { Date }
+import unicode
+import ./rules/crops { Variety }
+import ./rules/plan { Plan }
+
+pub fn seeds(count: Int) -> Text { count.with_noun("seed", "seeds") }
+
+pub fn packets(count: Int, size: Int) -> Text { "{count.with_noun("packet", "packets")} of {size}" }
+
+pub fn month(day: Date) -> Text { "{locale.month_name(day.month, short: true)} {day.year}" }
+
+// Such as "Glass Gem corn".
+pub fn variety(named: Variety) -> Text {
+  if named.crop == :other { named.name } else { "{named.name} {unicode.lower(named.crop.label)}" }
+}
+
+// How long a variety can wait, and why.
+pub fn prospects(of: Plan) -> Text {
+  if of.seeds() == 0 { return "Every jar of it is empty." }
+  if of.seasons_left == plan.horizon { return "It should keep for {plan.horizon} seasons or more." }
+
+  failing = of.season + of.seasons_left
+  when = if of.seasons_left == 0 { "This season" } else { "By spring {failing}" }
+  (seedlings, needed) = (of.seedlings_in(failing), plan.reserve_of(of.variety))
+  if seedlings < needed {
+    "{when} we can count on only {seedlings} of the {needed} seedlings that its reserve needs."
+  } else {
+    "{when} too little of its seed will be sprouting at {plan.least_strong_rate}% or better."
+  }
+}
