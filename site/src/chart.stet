@@ -3,7 +3,7 @@ import ./rules/decline { Fit, Range, Sample }
 import ./rules/forecast { Forecast }
 import ./rules/jar { Jar }
 import ./rules/leaning
-import ./rules/plan
+import ./rules/reserve
 import ./rules/seasons
 
 const steps = 60
@@ -55,7 +55,7 @@ view Axes(harvest_year: jar.HarvestYear, span: F64) {
   for rate in 0..=100 by 25 {
     <line
       class="grid"
-      class.half={rate == plan.least_strong_rate}
+      class.half={rate == reserve.least_strong_rate}
       x1="0"
       x2="100%"
       y1="{100 - rate}%"

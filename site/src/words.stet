@@ -4,6 +4,7 @@ import time { Date }
 import unicode
 import ./rules/crops { Variety }
 import ./rules/plan { Plan }
+import ./rules/reserve
 
 pub fn seeds(count: Int) -> Text { count.with_noun("seed", "seeds") }
 
@@ -27,6 +28,6 @@ pub fn prospects(of: Plan) -> Text {
   if seedlings < needed {
     "{when} we can count on only {seedlings} of the {needed} seedlings that its reserve needs."
   } else {
-    "{when} too little of its seed will be sprouting at {plan.least_strong_rate}% or better."
+    "{when} too little of its seed will be sprouting at {reserve.least_strong_rate}% or better."
   }
 }

@@ -5,12 +5,9 @@ import ./crops { Variety }
 import ./decline { Percent }
 import ./forecast { Forecast }
 import ./jar { Jar }
-import ./reserve { Count, Seedlings, Share, Stock }
+import ./reserve { Count, Seedlings, Share, Stock, least_strong_rate }
 import ./retest { Retest }
 import ./seasons
-
-// Below this rate, seedlings are feeble and regrowing them narrows the variety.
-pub const least_strong_rate = 50
 
 // A plan looks this many seasons ahead.
 pub const horizon = 8

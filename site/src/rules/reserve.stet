@@ -7,8 +7,12 @@ import ./crops { Plants }
 import ./decline { Percent }
 import ./jar { max_seeds }
 
+// Below this rate, seedlings are feeble and regrowing them narrows the variety.
+pub const least_strong_rate = 50
+
 // Seed that's weaker than this would only disappoint a borrower.
 pub const least_rate_to_lend = 40
+
 pub const smallest_test = 10
 
 pub type Count = Int where 0 <= it <= max_seeds

@@ -1,7 +1,7 @@
 // Schedules a jar's next test for when it would tell the library something, since every test costs
 // seed.
 import time { Date }
-import ./decline { Fit }
+import ./decline { Fit, Range }
 import ./jar { Jar }
 import ./reserve
 import ./seasons
@@ -35,6 +35,9 @@ fn last_counted(tested: Jar) -> Date? {
   counted.map(entry => entry.day).max()
 }
 
+// No likely result would make such a jar count toward the reserve again.
+fn is_surely_weak(range: Range) -> Bool { decline.percent(range.high) < reserve.least_strong_rate }
+
 pub fn next(tested: Jar, fit: Fit, today: Date) -> Retest? {
   // Nobody is asked to spend more seed on a jar while its last towel is still to be counted.
   claim if has_towel_waiting(tested) { result is none }
@@ -42,14 +45,17 @@ pub fn next(tested: Jar, fit: Fit, today: Date) -> Retest? {
   year = tested.label.harvest_year
   is_past_saving =
     decline.percent(fit.at(seasons.age_on(today, year)).high) < reserve.least_rate_to_lend
-  if has_towel_waiting(tested) or is_past_saving { return none }
+  if has_towel_waiting(tested) or is_surely_weak(fit.at(seasons.age_on(today, year))) {
+    return none
+  }
+
   last = last_counted(tested) else return Retest { day: today, reason: :never_tested }
 
   last_rate = decline.percent(fit.at(seasons.age_on(last, year)).likely)
   for months in least_months_between..=most_months_between {
     day = try last.plus_months(months)
     range = fit.at(seasons.age_on(day, year))
-    if decline.percent(range.high) < reserve.least_rate_to_lend { return none }
+    if is_surely_weak(range) { return none }
     if decline.percent(range.high - range.low) >= widest_range {
       return Retest { day, reason: :unsure }
     }

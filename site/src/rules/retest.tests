@@ -36,4 +36,8 @@ test "a jar that's known closely is tested again once it should have dropped" {
 test "no seed is spent on a jar that's weak whatever the test might show" {
   expect next_for(2018, [counted("2025-02-01", 3)]) is none
   expect next_for(1950, []) is none
+
+  // This is at about 34% now, and at best 48%.
+  tests = [counted("2023-02-15", 17), counted("2025-02-15", 12), counted("2026-02-15", 9)]
+  expect next_for(2020, [counted("2021-02-15", 19)] + tests) is none
 }
