@@ -24,3 +24,10 @@ h2 { font-family: var(--font-heading); font-size: 1.45rem }
 .urgency-next_season { --tone: var(--muted-foreground); --tone-soft: var(--secondary) }
 .urgency-safe { --tone: var(--success); --tone-soft: var(--success-soft) }
 .badge[class*="urgency-"] { color: var(--tone); background: var(--tone-soft) }
+
+.tools { --gap: 0.2rem; flex-wrap: nowrap }
+.sample-notice { width: fit-content; max-width: none; padding: 0.35rem 0.9rem; border-radius: var(--radius); background: var(--selected); font-size: 0.9rem }
+
+/* A form's short fields go two to a row. */
+.fields { display: grid; grid-template-columns: repeat(auto-fit, minmax(max(8.5rem, 40%), 1fr)); gap: 1rem; align-items: start }
+.fields label { margin: 0 }

@@ -1,10 +1,17 @@
 // A seed library's record of its jars, their sprouting tests, and what has to be regrown.
 import icons { Icon }
+import router
 import site
+import widgets/dialog
+import widgets/toasts
 import widgets/tooltips
+import ./desk
 import ./jar_page { JarPage }
+import ./jobs { JobForm }
+import ./rules/library { Library }
 import ./screens
 import ./shelf { Shelf }
+import ./store
 
 const config = site.Config { base: "./" }
 
@@ -12,13 +19,56 @@ view Page() {
   <div class="shell">
     <header>
       <a class="brand" href="#season"><Icon name={icons.sprout}/>"Seed Jars"</a>
+      <div class="row tools"><UndoButtons/></div>
     </header>
     <main class="flow">
+      if store.is_sample { <SampleNotice/> }
       match screens.current {
         :shelf => <Shelf/>
         :jar(number) => <JarPage key={number} number={number}/>
       }
     </main>
+    if desk.job is some(job) { <JobForm job={job}/> }
+    <dialog.ConfirmDialog/>
+    <toasts.ToastList/>
     <tooltips.Tooltips/>
   </div>
+}
+
+view UndoButtons() {
+  <button
+    class="ghost icon"
+    aria-label="Undo"
+    data-tip="Undo"
+    disabled={not store.can_undo}
+    on.click={store.undo_change()}
+  >
+    <Icon name={icons.undo_2}/>
+  </button>
+  <button
+    class="ghost icon"
+    aria-label="Redo"
+    data-tip="Redo"
+    disabled={not store.can_redo}
+    on.click={store.redo_change()}
+  >
+    <Icon name={icons.redo_2}/>
+  </button>
+}
+
+view SampleNotice() {
+  action start_afresh() {
+    skip if running
+
+    detail = "The sample's jars will go, along with any that you've added to it."
+    if await dialog.confirm("Start with an empty shelf?", detail, accept: "Empty the shelf") {
+      store.replace_library(Library())
+      router.push("#shelf")
+    }
+  }
+
+  <p class="sample-notice">
+    "This is a sample library, so try anything. "
+    <button class="link" on.click={start_afresh()}>"Start your own"</button>
+  </p>
 }

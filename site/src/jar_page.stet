@@ -1,6 +1,11 @@
 // One jar: its figures, its decline and its log.
 import icons { Icon }
+import router
+import widgets/dialog
+import widgets/menus
+import widgets/toasts
 import ./chart { Chart }
+import ./desk
 import ./jar_picture { JarPicture }
 import ./rules/jar { Jar }
 import ./rules/leaning
@@ -33,6 +38,7 @@ view Details(of: JarPlan, variety_plan: Plan) {
       <h1>{jar.label.variety.name}</h1>
       <Provenance jar={jar}/>
     </hgroup>
+    <Buttons jar={jar}/>
   </div>
   <Figures of={of}/>
   <div class="beside">
@@ -52,6 +58,35 @@ view Provenance(jar: Jar) {
       " · grown from " <a href="#jar-{parent}">"jar {parent}"</a>
     }
   </p>
+}
+
+view Buttons(jar: Jar) {
+  action remove() {
+    skip if running
+
+    number = jar.number
+    detail =
+      "Its log goes too. If it's only used up, keep it, since its tests still help other jars."
+    if await dialog.confirm(
+      "Remove jar {number}?",
+      detail,
+      accept: "Remove",
+      is_destructive: true,
+    ) {
+      router.push("#shelf")
+      store.remove(number) catch refusal { toasts.show(desk.explain(refusal), kind: :error) }
+    }
+  }
+
+  <div class="row">
+    <menus.Menu class="icon" aria-label="More for this jar">
+      view label() { <Icon name={icons.ellipsis}/> }
+      <menus.MenuItem on.click={desk.open(:relabel(jar.number))}>
+        "Correct the label"
+      </menus.MenuItem>
+      <menus.MenuItem on.click={remove()}>"Remove the jar"</menus.MenuItem>
+    </menus.Menu>
+  </div>
 }
 
 view Figures(of: JarPlan) {

@@ -1,10 +1,9 @@
 // The rates that these tests expect of the sample were worked out apart from this program, by
 // sampling the same model at random.
 import test_tabs { BrowserTab, css, open_tab }
+import ./steps { figure }
 
 with test_tabs
-
-fn figure(tab: BrowserTab, id: Str) -> List<Text> { tab.texts(css("#{id} dd")) }
 
 test "a jar on the shelf leads to its figures" {
   tab = open_tab("/#shelf")

@@ -6,6 +6,8 @@
   list-style: none;
 }
 
+.row { flex-wrap: nowrap }
+input { width: 12rem; min-width: 0 }
 li { margin: 0 }
 a { display: grid; justify-items: center; color: inherit; text-align: center; text-decoration: none }
 strong { padding: 0 0.4rem; font-family: var(--font-heading); font-size: 1.05rem; line-height: 1.2; overflow-wrap: anywhere }

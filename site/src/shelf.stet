@@ -1,6 +1,8 @@
 // Every jar, drawn on its shelf.
+import icons { Icon }
 import locale
 import text_search
+import ./desk
 import ./jar_picture { JarPicture }
 import ./rules/plan { JarPlan }
 import ./store
@@ -15,10 +17,17 @@ pub view Shelf() {
       <h1>"The shelf"</h1>
       <p>"Hollow seeds wouldn't sprout. Below the dashed line is the reserve for regrowing."</p>
     </hgroup>
-    <input type="search" aria-label="Find a jar" placeholder="Find a jar" value={edit @search}/>
+    <div class="row">
+      <input type="search" aria-label="Find a jar" placeholder="Find a jar" value={edit @search}/>
+      <button class="primary" on.click={desk.open(:add_jar)}>
+        <Icon name={icons.plus}/>"Add a jar"
+      </button>
+    </div>
   </header>
   if store.jar_plans.is_empty() {
-    <p class="empty">"The shelf is bare."</p>
+    <p class="empty">
+      "The shelf is bare. Add a jar with its crop, its harvest year and a rough count."
+    </p>
   } else if @shown.is_empty() {
     <p class="empty">"No jar matches “{@search.trim()}”."</p>
   }

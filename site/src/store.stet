@@ -5,6 +5,7 @@ import storage
 import time { Date }
 import extra/undo
 import ./rules/crops { Variety }
+import ./rules/jar { Label, Refusal }
 import ./rules/library { Library }
 import ./rules/plan { JarPlan, Plan }
 import ./rules/sample
@@ -44,3 +45,42 @@ pub fn jar_plan(number: Int) -> JarPlan? {
 }
 
 pub fn plan_of(variety: Variety) -> Plan? { @plans.first_where(it => it.variety == variety) }
+
+// Every change goes through here. It's saved whole or not at all, and is one step for Undo.
+fn change<R: Owned>(make_change: pure fn(edit Saved) -> R fails Refusal) -> R fails Refusal {
+  (before, outcome) = @slot.change(saved => (copy saved, make_change(edit saved)))
+  @history.record(before)
+  outcome
+}
+
+pub fn add(label: Label) -> Int {
+  day = @today
+  change(saved => saved.library.add(label, day))
+}
+
+pub fn relabel(number: Int, label: Label) {
+  day = @today
+  change(saved => saved.library.relabel(number, label, day))
+}
+
+pub fn remove(number: Int) { change(saved => saved.library.remove(number)) }
+
+pub fn replace_library(replacement: Library) {
+  @history.record(@slot.value)
+  @slot.set(Saved { library: replacement })
+}
+
+pub live can_undo = @history.can_undo()
+pub live can_redo = @history.can_redo()
+
+pub fn undo_change() {
+  @slot.read_again()
+  var saved = copy @slot.value
+  if @history.undo(edit saved) { @slot.set(saved) }
+}
+
+pub fn redo_change() {
+  @slot.read_again()
+  var saved = copy @slot.value
+  if @history.redo(edit saved) { @slot.set(saved) }
+}

@@ -1,0 +1,61 @@
+// The job that a volunteer has open, and the dialog that every job's form sits in.
+import locale
+import widgets/dialog
+import widgets/toasts
+import ./rules/jar { Refusal }
+import ./words
+
+pub type Job = add_jar | relabel(Int)
+
+pub const year_needed = "Give the harvest year in full, such as 2024."
+pub const count_needed = "Give the number of seeds, from 1 to 1,000,000. An estimate will do."
+
+pub var job: Job? = none
+var problem: Text? = none
+
+pub fn open(chosen: Job) { (@job, @problem) = (chosen, none) }
+
+pub fn close() { @job = none }
+
+pub fn finish(news: Str) {
+  close()
+  toasts.show(news, kind: :success)
+}
+
+// Keeps the form open, and says what has to change.
+pub fn complain(message: Str) { @problem = message }
+
+pub fn refuse(refusal: Refusal) { complain(explain(refusal)) }
+
+pub fn explain(refusal: Refusal) -> Text {
+  match refusal {
+    :too_few_seeds(left) => "The jar has only {words.seeds(left)}."
+    :already_used(used) => "The log shows {words.seeds(used)} taken out, so it held at least that."
+    :in_the_future => "That's still in the future."
+    :before_harvest => "That's before this seed was harvested."
+    :harvest_after_entry(day) =>
+      "The log has an entry from {locale.date(day)}, before that harvest."
+    :older_than_parent(year) => "It can't be older than the {year} seed that it was grown from."
+    :no_such_jar => "That jar has been removed."
+    :no_such_entry => "That entry has been changed in another tab."
+  }
+}
+
+// A stray click outside doesn't close this, since that would lose what was typed.
+pub view Form(title: Str, about: Str, button: Str, on.submit, children: view()) {
+  <dialog.AlertDialog role="dialog" aria-label={title} on.close={close()}>
+    <form on.submit={on.submit()} on.input={@problem = none}>
+      <hgroup><h2>{title}</h2><p>{about}</p></hgroup>
+      children()
+      if @problem is some(message) { <p class="alert danger" role="alert">{message}</p> }
+      <footer>
+        <button type="button" on.click={close()}>"Cancel"</button>
+        <button class="primary">{button}</button>
+      </footer>
+    </form>
+  </dialog.AlertDialog>
+}
+
+pub view NumberField(label: Str, edit number: Int?, ...input) {
+  <label>{label} <input inputmode="numeric" autocomplete="off" value={edit @number} .../></label>
+}

@@ -1,0 +1,80 @@
+import test_tabs { css, open_tab, role }
+import ./steps { add_jar, choose_for_jar, figure, open_empty_library, problems }
+
+with test_tabs
+
+test "a new jar opens on its own page, and is still there after a reload" {
+  tab = open_empty_library()
+  expect not tab.is_visible("Start your own") and tab.count(css(".shelf li")) == 0
+  add_jar(tab, "Bean", "  Borlotti ", "2022", "400")
+  tab.reload()
+  expect tab.texts(css("h1")) == ["Borlotti"]
+  expect tab.texts(css("#provenance")) == ["Bean · jar 1 · harvested 2022"]
+
+  // At four and a half of a bean's five years, a tenth of its log-odds of 2.66 is left.
+  expect figure(tab, "rate")[0] == "57%" and figure(tab, "count")[0] == "400"
+}
+
+test "a half-filled form says what's missing, and keeps what was typed" {
+  tab = open_tab("/#shelf")
+  tab.click("Add a jar")
+  for (field, entry, problem) in [
+    ("Grown by", "Ada", "Choose a crop."),
+    ("Crop", "Pea", "Give the variety's name."),
+    ("Variety", "Alderman", desk.count_needed),
+    ("Seeds when shelved", "0", desk.count_needed),
+    ("Harvest year", "26", desk.year_needed),
+    ("Seeds when shelved", "90", desk.year_needed),
+    ("Harvest year", "2028", "That's still in the future."),
+  ] {
+    tab.type(field, entry)
+    tab.click("Shelve it")
+    expect problems(tab) == [problem]
+  }
+
+  expect tab.value("Grown by") == "Ada" and tab.count(css(".shelf li")) == 16
+  tab.click("Cancel")
+  tab.click("Add a jar")
+  expect tab.value("Variety") == "" and problems(tab).is_empty()
+}
+
+test "the crop's own varieties are offered" {
+  tab = open_tab("/#shelf")
+  tab.click("Add a jar")
+  tab.type("Crop", "Tomato")
+  tab.type("Variety", "black")
+  expect tab.texts(css("[role=listbox] [role=option]")) == ["Black Krim"]
+  tab.click(role(:option, "Black Krim"))
+  expect tab.value("Variety") == "Black Krim"
+}
+
+test "a label can be corrected, but not below what the log has used" {
+  tab = open_tab("/#jar-4")
+  choose_for_jar(tab, "Correct the label")
+  tab.type("Seeds when shelved", "59")
+  tab.click("Save")
+  expect problems(tab) == ["The log shows 60 seeds taken out, so it held at least that."]
+  tab.type("Seeds when shelved", "200")
+  tab.click("Save")
+  expect figure(tab, "count")[0] == "140"
+  expect tab.texts(css("#provenance")) == ["Squash · jar 4 · harvested 2022 by Priya"]
+}
+
+test "removing a jar can be undone and redone" {
+  tab = open_tab("/#jar-4")
+  expect tab.is_disabled("Undo")
+  choose_for_jar(tab, "Remove the jar")
+  tab.click("Remove")
+  expect tab.count(css(".shelf li")) == 15
+  tab.click("Undo")
+  expect tab.count(css(".shelf li")) == 16
+  tab.click("Redo")
+  expect tab.count(css(".shelf li")) == 15
+}
+
+test "Undo can't erase what another tab has saved" {
+  first = open_empty_library()
+  expect first.is_enabled("Undo")
+  add_jar(open_tab("/"), "Pea", "Alderman", "2025", "90")
+  expect first.texts(css(".shelf strong")) == ["Alderman"] and first.is_disabled("Undo")
+}

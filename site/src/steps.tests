@@ -1,0 +1,29 @@
+// Steps and questions that the page tests share.
+import test_tabs { BrowserTab, css, open_tab, role }
+
+// The lines of one of the figures on a jar's page.
+pub fn figure(tab: BrowserTab, id: Str) -> List<Text> { tab.texts(css("#{id} dd")) }
+
+pub fn problems(tab: BrowserTab) -> List<Text> { tab.texts(css("dialog [role=alert]")) }
+
+pub fn open_empty_library() -> BrowserTab {
+  tab = open_tab("/")
+  tab.click("Start your own")
+  tab.click("Empty the shelf")
+  tab
+}
+
+pub fn add_jar(tab: BrowserTab, crop: Str, name: Str, year: Str, seeds: Str) {
+  tab.visit("/#shelf")
+  tab.click("Add a jar")
+  tab.type("Crop", crop)
+  tab.type("Variety", name)
+  tab.type("Harvest year", year)
+  tab.type("Seeds when shelved", seeds)
+  tab.click("Shelve it")
+}
+
+pub fn choose_for_jar(tab: BrowserTab, item: Str) {
+  tab.click("More for this jar")
+  tab.click(role(:menuitem, item))
+}
