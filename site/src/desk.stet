@@ -5,7 +5,8 @@ import widgets/toasts
 import ./rules/jar { Refusal }
 import ./words
 
-pub type Job = add_jar | relabel(Int)
+pub type Job = add_jar | on_jar(number: Int, work: JarJob)
+pub type JarJob = relabel | discard
 
 pub const year_needed = "Give the harvest year in full, such as 2024."
 pub const count_needed = "Give the number of seeds, from 1 to 1,000,000. An estimate will do."
@@ -14,6 +15,8 @@ pub var job: Job? = none
 var problem: Text? = none
 
 pub fn open(chosen: Job) { (@job, @problem) = (chosen, none) }
+
+pub fn open_on(number: Int, work: JarJob) { open(:on_jar(number, work)) }
 
 pub fn close() { @job = none }
 

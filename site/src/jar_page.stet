@@ -6,6 +6,7 @@ import widgets/menus
 import widgets/toasts
 import ./chart { Chart }
 import ./desk
+import ./jar_log { JarLog }
 import ./jar_picture { JarPicture }
 import ./rules/jar { Jar }
 import ./rules/leaning
@@ -48,6 +49,7 @@ view Details(of: JarPlan, variety_plan: Plan) {
     </section>
     <VarietyCard of={variety_plan} current={jar.number}/>
   </div>
+  <JarLog of={jar}/>
 }
 
 view Provenance(jar: Jar) {
@@ -81,8 +83,11 @@ view Buttons(jar: Jar) {
   <div class="row">
     <menus.Menu class="icon" aria-label="More for this jar">
       view label() { <Icon name={icons.ellipsis}/> }
-      <menus.MenuItem on.click={desk.open(:relabel(jar.number))}>
+      <menus.MenuItem on.click={desk.open_on(jar.number, :relabel)}>
         "Correct the label"
+      </menus.MenuItem>
+      <menus.MenuItem on.click={desk.open_on(jar.number, :discard)}>
+        "Throw seed away"
       </menus.MenuItem>
       <menus.MenuItem on.click={remove()}>"Remove the jar"</menus.MenuItem>
     </menus.Menu>

@@ -1,11 +1,35 @@
 // Draws the form for whichever job is open.
-import ./desk { Job }
+import ./desk { JarJob, Job }
+import ./discard_form { DiscardForm }
 import ./label_form { AddJarForm, RelabelForm }
+import ./rules/plan { JarPlan }
 import ./store
 
 pub view JobForm(job: Job) {
   match job {
     :add_jar => <AddJarForm/>
-    :relabel(number) => if store.library.jar(number) is some(jar) { <RelabelForm of={jar}/> }
+    :on_jar(number, work) => if store.jar_plan(number) is some(found) {
+      <JarForm of={found} work={work}/>
+    } else {
+      <Gone/>
+    }
   }
+}
+
+view JarForm(of: JarPlan, work: JarJob) {
+  jar = of.forecast.jar
+
+  match work {
+    :relabel => <RelabelForm of={jar}/>
+    :discard => <DiscardForm of={jar}/>
+  }
+}
+
+view Gone() {
+  <desk.Form
+    title="That's no longer here"
+    about="It was removed in another tab."
+    button="OK"
+    on.submit={desk.close()}
+  ></desk.Form>
 }

@@ -27,3 +27,8 @@ pub fn choose_for_jar(tab: BrowserTab, item: Str) {
   tab.click("More for this jar")
   tab.click(role(:menuitem, item))
 }
+
+// One column of a table, counting from 1.
+pub fn column(tab: BrowserTab, within: Str, number: Int) -> List<Text> {
+  tab.texts(css("{within} tbody tr > :nth-child({number})"))
+}

@@ -5,7 +5,7 @@ import storage
 import time { Date }
 import extra/undo
 import ./rules/crops { Variety }
-import ./rules/jar { Label, Refusal }
+import ./rules/jar { Entry, Label, Refusal }
 import ./rules/library { Library }
 import ./rules/plan { JarPlan, Plan }
 import ./rules/sample
@@ -62,6 +62,13 @@ pub fn relabel(number: Int, label: Label) {
   day = @today
   change(saved => saved.library.relabel(number, label, day))
 }
+
+pub fn log(number: Int, entry: Entry) {
+  day = @today
+  change(saved => saved.library.log(number, entry, day))
+}
+
+pub fn erase(number: Int, entry: Entry) { change(saved => saved.library.erase(number, entry)) }
 
 pub fn remove(number: Int) { change(saved => saved.library.remove(number)) }
 

@@ -31,3 +31,8 @@ pub fn prospects(of: Plan) -> Text {
     "{when} too little of its seed will be sprouting at {reserve.least_strong_rate}% or better."
   }
 }
+
+// Names are optional, so this may be empty.
+pub fn to(name: Str) -> Text {
+  if name.is_empty() { "" } else { " to {name}" }
+}
