@@ -43,8 +43,6 @@ pub fn next(tested: Jar, fit: Fit, today: Date) -> Retest? {
   claim if has_towel_waiting(tested) { result is none }
 
   year = tested.label.harvest_year
-  is_past_saving =
-    decline.percent(fit.at(seasons.age_on(today, year)).high) < reserve.least_rate_to_lend
   if has_towel_waiting(tested) or is_surely_weak(fit.at(seasons.age_on(today, year))) {
     return none
   }
