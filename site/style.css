@@ -13,6 +13,7 @@
 
 h1 { font-size: clamp(1.8rem, 4vw, 2.6rem); line-height: 1.1 }
 h2 { font-family: var(--font-heading); font-size: 1.45rem }
+.flow > section { border-top-color: var(--border); border-top-width: 1px }
 .brand { font-family: var(--font-heading); font-size: 1.25rem }
 
 /* A main column with a narrow one beside it, which goes below on a small screen. */
@@ -29,5 +30,11 @@ h2 { font-family: var(--font-heading); font-size: 1.45rem }
 .sample-notice { width: fit-content; max-width: none; padding: 0.35rem 0.9rem; border-radius: var(--radius); background: var(--selected); font-size: 0.9rem }
 
 /* A form's short fields go two to a row. */
-.fields { display: grid; grid-template-columns: repeat(auto-fit, minmax(max(8.5rem, 40%), 1fr)); gap: 1rem; align-items: start }
+.fields { display: grid; grid-template-columns: repeat(auto-fit, minmax(max(8.5rem, 40%), 1fr)); gap: 1rem; align-items: end }
 .fields label { margin: 0 }
+
+.cards { display: grid; grid-template-columns: repeat(auto-fill, minmax(min(100%, 22rem), 1fr)); gap: 1rem; padding: 0; list-style: none }
+.cards > li { margin: 0 }
+.cards h3 { margin: 0; font-family: var(--font-heading); font-size: 1.25rem; line-height: 1.2; overflow-wrap: anywhere }
+.cards h3 a { color: inherit; text-decoration: none }
+.cards h3 a:hover { text-decoration: underline }

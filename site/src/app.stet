@@ -12,6 +12,7 @@ import ./rules/library { Library }
 import ./screens
 import ./shelf { Shelf }
 import ./store
+import ./tests_page { TestsPage }
 
 const config = site.Config { base: "./" }
 
@@ -19,12 +20,14 @@ view Page() {
   <div class="shell">
     <header>
       <a class="brand" href="#season"><Icon name={icons.sprout}/>"Seed Jars"</a>
+      <Navigation/>
       <div class="row tools"><UndoButtons/></div>
     </header>
     <main class="flow">
       if store.is_sample { <SampleNotice/> }
       match screens.current {
         :shelf => <Shelf/>
+        :tests => <TestsPage/>
         :jar(number) => <JarPage key={number} number={number}/>
       }
     </main>
@@ -33,6 +36,19 @@ view Page() {
     <toasts.ToastList/>
     <tooltips.Tooltips/>
   </div>
+}
+
+view Navigation() {
+  current = screens.current
+
+  <nav>
+    <a href="#shelf" aria-current={if current is :shelf | :jar(_) { "page" }}>
+      <Icon name={icons.library}/>"Shelf"
+    </a>
+    <a href="#tests" aria-current={if current is :tests { "page" }}>
+      <Icon name={icons.droplets}/>"Tests"
+    </a>
+  </nav>
 }
 
 view UndoButtons() {

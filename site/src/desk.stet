@@ -1,14 +1,16 @@
 // The job that a volunteer has open, and the dialog that every job's form sits in.
 import locale
+import time { Date }
 import widgets/dialog
 import widgets/toasts
-import ./rules/jar { Refusal }
+import ./rules/jar { Refusal, Towel }
 import ./words
 
 pub type Job = add_jar | on_jar(number: Int, work: JarJob)
-pub type JarJob = relabel | discard
+pub type JarJob = relabel | discard | start_test | count(Date, Towel)
 
 pub const year_needed = "Give the harvest year in full, such as 2024."
+pub const day_needed = "Give the date."
 pub const count_needed = "Give the number of seeds, from 1 to 1,000,000. An estimate will do."
 
 pub var job: Job? = none
@@ -57,6 +59,10 @@ pub view Form(title: Str, about: Str, button: Str, on.submit, children: view()) 
       </footer>
     </form>
   </dialog.AlertDialog>
+}
+
+pub view DayField(label: Str, edit day: Date?) {
+  <label>{label} <input type="date" value={edit @day}/></label>
 }
 
 pub view NumberField(label: Str, edit number: Int?, ...input) {

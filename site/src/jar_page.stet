@@ -14,6 +14,7 @@ import ./rules/plan { JarPlan, Plan }
 import ./rules/reserve
 import ./rules/retest
 import ./store
+import ./tests_page { WaitingTowels }
 import ./words
 
 pub view JarPage(number: Int) {
@@ -42,6 +43,7 @@ view Details(of: JarPlan, variety_plan: Plan) {
     <Buttons jar={jar}/>
   </div>
   <Figures of={of}/>
+  <WaitingTowels towels={tests_page.waiting.filter(it => it.jar.number == jar.number)}/>
   <div class="beside">
     <section class="card stack">
       <hgroup><h2>"How it's fading"</h2><p id="evidence">{evidence(jar, kin)}</p></hgroup>
@@ -81,6 +83,9 @@ view Buttons(jar: Jar) {
   }
 
   <div class="row">
+    <button disabled={jar.seeds() == 0} on.click={desk.open_on(jar.number, :start_test)}>
+      <Icon name={icons.droplets}/>"Test"
+    </button>
     <menus.Menu class="icon" aria-label="More for this jar">
       view label() { <Icon name={icons.ellipsis}/> }
       <menus.MenuItem on.click={desk.open_on(jar.number, :relabel)}>

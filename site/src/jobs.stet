@@ -4,6 +4,7 @@ import ./discard_form { DiscardForm }
 import ./label_form { AddJarForm, RelabelForm }
 import ./rules/plan { JarPlan }
 import ./store
+import ./test_forms { CountForm, StartTestForm }
 
 pub view JobForm(job: Job) {
   match job {
@@ -22,6 +23,8 @@ view JarForm(of: JarPlan, work: JarJob) {
   match work {
     :relabel => <RelabelForm of={jar}/>
     :discard => <DiscardForm of={jar}/>
+    :start_test => <StartTestForm of={of}/>
+    :count(day, towel) => <CountForm of={jar} day={day} waiting={towel}/>
   }
 }
 

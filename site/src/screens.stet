@@ -1,11 +1,14 @@
 // The screen is named after the address's #, so the page works from any folder of any host.
 import router
 
-pub type Screen = shelf | jar(Int)
+pub type Screen = shelf | tests | jar(Int)
 
 pub live current = named(router.fragment())
 
 fn named(fragment: Str) -> Screen {
   if fragment.strip_prefix("jar-")?.to_int() is some(number) { return :jar(number) }
-  :shelf
+  match fragment {
+    "tests" => :tests
+    else => :shelf
+  }
 }

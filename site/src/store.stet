@@ -5,7 +5,7 @@ import storage
 import time { Date }
 import extra/undo
 import ./rules/crops { Variety }
-import ./rules/jar { Entry, Label, Refusal }
+import ./rules/jar { Entry, Label, Outcome, Refusal, Towel }
 import ./rules/library { Library }
 import ./rules/plan { JarPlan, Plan }
 import ./rules/sample
@@ -20,7 +20,7 @@ pub var today = local_day()
 task follow_the_date {
   loop {
     await sleep(1m)
-    @today = local_day()
+    if local_day() != @today { @today = local_day() }
   }
 }
 
@@ -66,6 +66,10 @@ pub fn relabel(number: Int, label: Label) {
 pub fn log(number: Int, entry: Entry) {
   day = @today
   change(saved => saved.library.log(number, entry, day))
+}
+
+pub fn settle(number: Int, day: Date, towel: Towel, outcome: Outcome) {
+  change(saved => saved.library.settle(number, day, towel, outcome))
 }
 
 pub fn erase(number: Int, entry: Entry) { change(saved => saved.library.erase(number, entry)) }

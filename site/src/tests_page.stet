@@ -1,0 +1,141 @@
+// The towels that are under way, and the schedule of tests to come.
+import fields
+import locale
+import time { Date }
+import extra/data_table
+import ./desk
+import ./rules/crops { Crop }
+import ./rules/forecast { Forecast }
+import ./rules/jar { Jar, Towel }
+import ./rules/retest { Retest }
+import ./store
+import ./towel { SmallTowel }
+import ./words
+
+pub data Waiting { jar: Jar, day: Date, towel: Towel, days_left: Int }
+
+// The towels that are nearest to being ready come first.
+pub live waiting =
+  store.library.jars.flat_map(jar => waiting_in(jar, store.today)).sorted_by(it => it.days_left)
+
+fn waiting_in(jar: Jar, today: Date) -> List<Waiting> {
+  jar.entries.filter_map(entry => {
+    :tested(towel) = entry.use else return none
+    if towel.outcome is not :waiting { return none }
+    days_left = entry.day.day_number() + jar.label.variety.crop.days - today.day_number()
+    Waiting { jar, day: entry.day, towel, days_left }
+  })
+}
+
+data Planned { number: Int, name: Text, crop: Crop, day: Date, why: Text, seeds: Int }
+Planned is fields.Fields
+
+live planned = store.jar_plans.filter_map(it => {
+  (jar, next) = (it.forecast.jar, try it.retest())
+  Planned {
+    number: jar.number,
+    name: jar.label.variety.name,
+    crop: jar.label.variety.crop,
+    day: next.day,
+    why: why(it.forecast, next),
+    seeds: it.share.test_size,
+  }
+})
+
+pub live due_count = @planned.count(it => it.day <= store.today)
+
+fn why(of: Forecast, next: Retest) -> Text {
+  rates = of.on(max(next.day, of.today))
+  when = if next.day <= of.today { "now" } else { "then" }
+  match next.reason {
+    :never_tested => "It has no counted test"
+    :unsure => "By {when} it could be anywhere from {rates.low} to {rates.high}%"
+    :has_dropped => "By {when} it should be down to {rates.likely}%"
+  }
+}
+
+const columns = [
+  data_table.column("name", "Jar"),
+  data_table.column("day", "When"),
+  data_table.column("why", "Why", cell_class: "wrap"),
+  data_table.column("seeds", "Seeds"),
+  data_table.actions_column("Start", width: 96),
+]
+
+pub view TestsPage() {
+  live table = data_table.table(@planned, it => "{it.number}", columns, default_sort: "day")
+
+  <title>"Tests · Seed Jars"</title>
+  <hgroup>
+    <h1>"Towel tests"</h1>
+    <p>
+      "A test costs seed, so a jar is only scheduled once there's something to learn, and never from its reserve."
+    </p>
+  </hgroup>
+  <section class="stack">
+    <h2>"On the towel"</h2>
+    if @waiting.is_empty() { <p class="muted">"No towel is waiting to be counted."</p> }
+    <WaitingTowels towels={@waiting}/>
+  </section>
+  <section id="schedule" class="stack">
+    <h2>"Schedule"</h2>
+    <data_table.Table table={@table} label="Schedule" empty="No test is worth its seeds just now.">
+      view cell(it, field) {
+        match field {
+          "name" => {
+            <a href="#jar-{it.number}">{it.name}</a> <small class="muted">
+              " {it.crop.label} · jar {it.number}"
+            </small>
+          }
+          "day" => if it.day <= store.today {
+            <span class="badge warning">"Due now"</span>
+          } else {
+            "{words.month(it.day)}"
+          }
+          "actions" => <button
+            class="small"
+            class.ghost={it.day > store.today}
+            aria-label="Start a test of jar {it.number}"
+            on.click={desk.open_on(it.number, :start_test)}
+          >
+            "Start"
+          </button>
+          else => "{@table.cell_text(it, field)}"
+        }
+      }
+    </data_table.Table>
+    if @table.page_count > 1 { <data_table.Footer table={@table}/> }
+  </section>
+}
+
+pub view WaitingTowels(towels: [Waiting]) {
+  if not towels.is_empty() {
+    <ul class="cards towels">
+      for i, it in towels key i {
+        <li class="card">
+          <SmallTowel crop={it.jar.label.variety.crop} sown={it.towel.sown}/>
+          <div>
+            <h3><a href="#jar-{it.jar.number}">{it.jar.label.variety.name}</a></h3>
+            <small class="muted">
+              "{words.seeds(it.towel.sown)} sown {locale.date(it.day, :month_and_day)}"
+            </small>
+            <p>
+              if it.days_left <= 0 {
+                "Ready to count"
+              } else {
+                "Ready in {it.days_left.with_noun("day", "days")}"
+              }
+            </p>
+          </div>
+          <button
+            class.primary={it.days_left <= 0}
+            aria-label="Count jar {it.jar.number}'s towel"
+            on.click={desk.open_on(it.jar.number, :count(it.day, it.towel))}
+          >
+            "Count"
+          </button>
+        </li>
+      }
+    </ul>
+  }
+}

@@ -1,0 +1,102 @@
+import test_tabs { css, in_row, open_tab, wait }
+import ./steps { add_jar, column, figure, open_empty_library, problems }
+
+with test_tabs
+
+test "a test takes its seeds when it's sown, and counting it takes no more" {
+  tab = open_empty_library()
+  add_jar(tab, "Bean", "Borlotti", "2022", "900")
+  tab.click("Test")
+  expect tab.value("Seeds sown") == "20"
+  tab.type("Seeds sown", "17")
+  tab.click("Log the test")
+  expect figure(tab, "count")[0] == "883" and figure(tab, "rate")[0] == "57%"
+  expect figure(tab, "next-test")[0] == "Under way" and tab.is_visible("Ready in 8 days")
+
+  tab.click("Count jar 1's towel")
+  for seed in [1, 2, 9, 17, 9] { tab.click("Seed {seed}") }
+  expect tab.value("Sprouted, of 17") == "3"
+  tab.click("Save the count")
+  expect figure(tab, "count")[0] == "883"
+  expect column(tab, "#log", 1) == ["Test: 3 of 17 sprouted", "Shelved"]
+  expect tab.is_visible("Jar 1 was put at 57%, and is now put at {figure(tab, "rate")[0]}.")
+  expect figure(tab, "rate")[0] == "21%"
+}
+
+test "a count has to be given, and can't be more than was sown" {
+  tab = open_tab("/#tests")
+  tab.click("Count jar 7's towel")
+  for typed in ["", "21", "-1"] {
+    tab.type("Sprouted, of 20", typed)
+    tab.click("Save the count")
+    expect problems(tab) == ["Give the number that sprouted, from 0 to 20."]
+  }
+
+  tab.type("Sprouted, of 20", "14")
+  expect tab.count(css(".towel [aria-pressed=true]")) == 14
+  tab.click("Save the count")
+  expect tab.texts(css(".towels h3")) == ["Carlin"]
+}
+
+test "a spoiled towel keeps its seeds, and leaves the estimate alone" {
+  tab = open_tab("/#jar-7")
+  before = (figure(tab, "count"), figure(tab, "rate"))
+  tab.click("Count jar 7's towel")
+  tab.click("It dried out or molded")
+  expect (figure(tab, "count"), figure(tab, "rate")) == before
+  expect column(tab, "#log", 1)[0] == "Test: the towel spoiled"
+}
+
+test "an old test can be entered with its count, and goes in the log by its date" {
+  tab = open_tab("/#jar-6")
+  tab.click("Test")
+  for (day, sprouted, problem) in [
+    ("2027-03-02", "18", "That's still in the future."),
+    ("2022-12-01", "18", "That's before this seed was harvested."),
+    ("2024-01-10", "21", "Give the number that sprouted, from 0 to 20."),
+  ] {
+    tab.type("Sown on", day)
+    tab.type("Seeds that sprouted", sprouted)
+    tab.click("Log the test")
+    expect problems(tab) == [problem]
+  }
+
+  tab.type("Seeds that sprouted", "18")
+  tab.click("Log the test")
+  expect column(tab, "#log", 3) == ["−50", "−20", "+340"]
+}
+
+test "a test that would use the reserve says so" {
+  tab = open_tab("/#jar-6")
+  tab.click("Test")
+  tab.type("Seeds sown", "40")
+  expect tab.count(css("dialog .warning")) == 0
+  tab.type("Seeds sown", "41")
+  expect tab.texts(css("dialog .warning")) == ["That takes 1 seed from the reserve."]
+}
+
+test "the schedule leaves out jars that are on a towel, surely weak, or all reserve" {
+  tab = open_tab("/#tests")
+  expect tab.texts(css(".towels p")) == ["Ready to count", "Ready in 5 days"]
+  scheduled = tab.texts(css("#schedule tbody a"))
+  expect scheduled.size == 10 and tab.count(css("#schedule .badge")) == 4
+  expect scheduled[0] == "Long Island Cheese" and column(tab, "#schedule", 4)[0] == "10"
+  expect column(tab, "#schedule", 3)[0] == "By now it could be anywhere from 57 to 92%"
+  for name in ["Forellenschluss", "Carlin", "Glass Gem", "Fish", "Hollow Crown"] {
+    expect not scheduled.has(name)
+  }
+
+  expect tab.count(css("#schedule a[href='#jar-1']")) == 0
+
+  tab.click("Start a test of jar 11")
+  tab.click("Log the test")
+  expect not tab.texts(css("#schedule tbody a")).has("Black Krim")
+  expect tab.texts(css(".towels h3")) == ["Forellenschluss", "Carlin", "Black Krim"]
+}
+
+test "a page that's left open overnight moves on a day" {
+  set_time_limit(120s)
+  tab = open_tab("/#tests")
+  wait(24h)
+  expect tab.texts(css(".towels p")) == ["Ready to count", "Ready in 4 days"]
+}
