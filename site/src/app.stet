@@ -8,6 +8,7 @@ import widgets/tooltips
 import ./desk
 import ./jar_page { JarPage }
 import ./jobs { JobForm }
+import ./lending_page { LendingPage }
 import ./rules/library { Library }
 import ./screens
 import ./shelf { Shelf }
@@ -28,6 +29,7 @@ view Page() {
       match screens.current {
         :shelf => <Shelf/>
         :tests => <TestsPage/>
+        :lending => <LendingPage/>
         :jar(number) => <JarPage key={number} number={number}/>
       }
     </main>
@@ -47,6 +49,9 @@ view Navigation() {
     </a>
     <a href="#tests" aria-current={if current is :tests { "page" }}>
       <Icon name={icons.droplets}/>"Tests"
+    </a>
+    <a href="#lending" aria-current={if current is :lending { "page" }}>
+      <Icon name={icons.mail}/>"Lending"
     </a>
   </nav>
 }

@@ -86,6 +86,9 @@ view Buttons(jar: Jar) {
     <button disabled={jar.seeds() == 0} on.click={desk.open_on(jar.number, :start_test)}>
       <Icon name={icons.droplets}/>"Test"
     </button>
+    <button disabled={jar.seeds() == 0} on.click={desk.open_on(jar.number, :lend)}>
+      <Icon name={icons.mail}/>"Lend"
+    </button>
     <menus.Menu class="icon" aria-label="More for this jar">
       view label() { <Icon name={icons.ellipsis}/> }
       <menus.MenuItem on.click={desk.open_on(jar.number, :relabel)}>

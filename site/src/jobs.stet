@@ -2,6 +2,7 @@
 import ./desk { JarJob, Job }
 import ./discard_form { DiscardForm }
 import ./label_form { AddJarForm, RelabelForm }
+import ./lend_form { LendForm }
 import ./rules/plan { JarPlan }
 import ./store
 import ./test_forms { CountForm, StartTestForm }
@@ -23,6 +24,7 @@ view JarForm(of: JarPlan, work: JarJob) {
   match work {
     :relabel => <RelabelForm of={jar}/>
     :discard => <DiscardForm of={jar}/>
+    :lend => <LendForm of={of}/>
     :start_test => <StartTestForm of={of}/>
     :count(day, towel) => <CountForm of={jar} day={day} waiting={towel}/>
   }

@@ -1,7 +1,7 @@
 // The screen is named after the address's #, so the page works from any folder of any host.
 import router
 
-pub type Screen = shelf | tests | jar(Int)
+pub type Screen = shelf | tests | lending | jar(Int)
 
 pub live current = named(router.fragment())
 
@@ -9,6 +9,7 @@ fn named(fragment: Str) -> Screen {
   if fragment.strip_prefix("jar-")?.to_int() is some(number) { return :jar(number) }
   match fragment {
     "tests" => :tests
+    "lending" => :lending
     else => :shelf
   }
 }

@@ -19,7 +19,6 @@ pub view StartTestForm(of: JarPlan) {
   var sprouted: Int? = none
   var day: Date? = store.today
   live jar = of.forecast.jar
-  live spare = of.share.stock.seeds - of.share.held
 
   fn submit() {
     size = TowelSize.of(@sown else 0) else return desk.complain("Sow from 1 to 100 seeds.")
@@ -51,8 +50,10 @@ pub view StartTestForm(of: JarPlan) {
       placeholder="Leave blank to count them later"
       number={edit @sprouted}
     />
-    if @sown is some(size) and @spare < size <= @jar.seeds() {
-      <p class="alert warning">"That takes {words.seeds(size - @spare)} from the reserve."</p>
+    if @sown is some(size) and 0 < size <= @jar.seeds() and of.share.from_reserve(size) > 0 {
+      <p class="alert warning">
+        "That takes {words.seeds(of.share.from_reserve(size))} from the reserve."
+      </p>
     }
   </Form>
 }
@@ -107,9 +108,7 @@ pub view CountForm(of: Jar, day: Date, waiting: Towel) {
         number={edit @count}
         on.input={show_typed_count()}
       />
-      <button type="button" on.click={settle(:spoiled)}>
-        "It dried out or molded"
-      </button>
+      <button type="button" on.click={settle(:spoiled)}>"It dried out or molded"</button>
     </div>
   </Form>
 }

@@ -26,6 +26,9 @@ pub data Share { stock: Stock, held: Count, test_size: Count, packet_size: Count
 // The seeds that would still be in the jar if every suggestion were followed.
 pub fn Share.left(self) -> Int { @stock.seeds - @test_size - @packets * @packet_size }
 
+// How many of the reserve's seeds would go if this many were taken from the jar.
+pub fn Share.from_reserve(self, taken: Count) -> Int { max(0, taken - (@stock.seeds - @held)) }
+
 // The seeds in a packet, counted in fives. It's 0 for seed that's too weak to lend.
 pub fn packet_size(seedlings: Plants, rate: Percent) -> Count {
   claim (result == 0) == (rate < least_rate_to_lend)
