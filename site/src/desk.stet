@@ -7,7 +7,7 @@ import ./rules/jar { Refusal, Towel }
 import ./words
 
 pub type Job = add_jar | on_jar(number: Int, work: JarJob)
-pub type JarJob = relabel | discard | lend | start_test | count(Date, Towel)
+pub type JarJob = relabel | discard | lend | take_back | start_test | count(Date, Towel)
 
 pub const year_needed = "Give the harvest year in full, such as 2024."
 pub const day_needed = "Give the date."

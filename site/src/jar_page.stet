@@ -89,6 +89,9 @@ view Buttons(jar: Jar) {
     <button disabled={jar.seeds() == 0} on.click={desk.open_on(jar.number, :lend)}>
       <Icon name={icons.mail}/>"Lend"
     </button>
+    <button on.click={desk.open_on(jar.number, :take_back)}>
+      <Icon name={icons.sprout}/>"Seed returned"
+    </button>
     <menus.Menu class="icon" aria-label="More for this jar">
       view label() { <Icon name={icons.ellipsis}/> }
       <menus.MenuItem on.click={desk.open_on(jar.number, :relabel)}>

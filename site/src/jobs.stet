@@ -3,6 +3,7 @@ import ./desk { JarJob, Job }
 import ./discard_form { DiscardForm }
 import ./label_form { AddJarForm, RelabelForm }
 import ./lend_form { LendForm }
+import ./return_form { ReturnForm }
 import ./rules/plan { JarPlan }
 import ./store
 import ./test_forms { CountForm, StartTestForm }
@@ -25,6 +26,7 @@ view JarForm(of: JarPlan, work: JarJob) {
     :relabel => <RelabelForm of={jar}/>
     :discard => <DiscardForm of={jar}/>
     :lend => <LendForm of={of}/>
+    :take_back => <ReturnForm parent={jar}/>
     :start_test => <StartTestForm of={of}/>
     :count(day, towel) => <CountForm of={jar} day={day} waiting={towel}/>
   }

@@ -6,7 +6,7 @@ import time { Date }
 import extra/undo
 import ./rules/crops { Variety }
 import ./rules/jar { Entry, Label, Outcome, Refusal, Towel }
-import ./rules/library { Library }
+import ./rules/library { Harvest, Library }
 import ./rules/plan { JarPlan, Plan }
 import ./rules/sample
 import ./rules/seasons
@@ -56,6 +56,11 @@ fn change<R: Owned>(make_change: pure fn(edit Saved) -> R fails Refusal) -> R fa
 pub fn add(label: Label) -> Int {
   day = @today
   change(saved => saved.library.add(label, day))
+}
+
+pub fn take_back(harvest: Harvest) -> Int {
+  day = @today
+  change(saved => saved.library.take_back(harvest, day))
 }
 
 pub fn relabel(number: Int, label: Label) {

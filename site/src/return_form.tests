@@ -1,0 +1,52 @@
+import test_tabs { BrowserTab, css, open_tab }
+import ./steps { column, figure, problems }
+
+with test_tabs
+
+// All that the page says about a jar's own seed.
+fn looks(tab: BrowserTab) -> List<Text> {
+  curves = [".curve", ".band"].filter_map(part => tab.attribute(css(part), "points"))
+  curves + figure(tab, "rate") + [figure(tab, "count")[0]] + tab.texts(css("#evidence, #log td"))
+}
+
+fn log_perfect_test(tab: BrowserTab) {
+  tab.click("Test")
+  tab.type("Seeds sown", "100")
+  tab.type("Seeds that sprouted", "100")
+  tab.click("Log the test")
+}
+
+test "returned seed rescues the variety, and its tests leave the old jar as it was" {
+  // The earlier harvest is old enough that its test would count, if it had been donated.
+  year = each("2026", "2023")
+  tab = open_tab("/#jar-5")
+  before = looks(tab)
+  expect tab.texts(css("#variety .badge")) == ["At risk now"]
+
+  tab.click("Seed returned")
+  expect tab.value("Grown by") == "Deon" and tab.value("Harvest year") == "2026"
+  tab.type("Seeds returned", "600")
+  tab.type("Harvest year", year)
+  tab.click("Shelve it")
+  expect tab.texts(css("#provenance"))
+    == ["Pepper · jar 17 · harvested {year} by Deon · grown from jar 5"]
+  expect column(tab, "#log", 1) == ["Returned from jar 5's seed"]
+
+  log_perfect_test(tab)
+  expect figure(tab, "count")[0] == "500"
+  tab.click("jar 5")
+  expect looks(tab) == before
+  expect tab.texts(css("#variety .badge")) == ["Safe"]
+  expect figure(tab, "count") == ["140", "0 held in reserve"]
+}
+
+test "a return needs a count, and a harvest that isn't before its parent's" {
+  tab = open_tab("/#jar-5")
+  tab.click("Seed returned")
+  tab.click("Shelve it")
+  expect problems(tab) == [desk.count_needed]
+  tab.type("Seeds returned", "600")
+  tab.type("Harvest year", "2021")
+  tab.click("Shelve it")
+  expect problems(tab) == ["It can't be older than the 2022 seed that it was grown from."]
+}
