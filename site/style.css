@@ -34,6 +34,7 @@ h2 { font-family: var(--font-heading); font-size: 1.45rem }
 .fields label { margin: 0 }
 
 .cards { display: grid; grid-template-columns: repeat(auto-fill, minmax(min(100%, 22rem), 1fr)); gap: 1rem; padding: 0; list-style: none }
+#regrow { grid-template-columns: repeat(auto-fill, minmax(min(100%, 26rem), 1fr)) }
 .cards > li { margin: 0 }
 .cards h3 { margin: 0; font-family: var(--font-heading); font-size: 1.25rem; line-height: 1.2; overflow-wrap: anywhere }
 .cards h3 a { color: inherit; text-decoration: none }

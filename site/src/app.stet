@@ -11,6 +11,7 @@ import ./jobs { JobForm }
 import ./lending_page { LendingPage }
 import ./rules/library { Library }
 import ./screens
+import ./season_page { SeasonPage }
 import ./shelf { Shelf }
 import ./store
 import ./tests_page { TestsPage }
@@ -27,6 +28,7 @@ view Page() {
     <main class="flow">
       if store.is_sample { <SampleNotice/> }
       match screens.current {
+        :season => <SeasonPage/>
         :shelf => <Shelf/>
         :tests => <TestsPage/>
         :lending => <LendingPage/>
@@ -44,6 +46,9 @@ view Navigation() {
   current = screens.current
 
   <nav>
+    <a href="#season" aria-current={if current is :season { "page" }}>
+      <Icon name={icons.sun}/>"This season"
+    </a>
     <a href="#shelf" aria-current={if current is :shelf | :jar(_) { "page" }}>
       <Icon name={icons.library}/>"Shelf"
     </a>

@@ -3,10 +3,11 @@ import locale
 import time { Date }
 import widgets/dialog
 import widgets/toasts
+import ./rules/crops { Variety }
 import ./rules/jar { Refusal, Towel }
 import ./words
 
-pub type Job = add_jar | on_jar(number: Int, work: JarJob)
+pub type Job = add_jar | send(Variety) | on_jar(number: Int, work: JarJob)
 pub type JarJob = relabel | discard | lend | take_back | start_test | count(Date, Towel)
 
 pub const year_needed = "Give the harvest year in full, such as 2024."

@@ -5,12 +5,18 @@ import ./label_form { AddJarForm, RelabelForm }
 import ./lend_form { LendForm }
 import ./return_form { ReturnForm }
 import ./rules/plan { JarPlan }
+import ./send_form { SendForm }
 import ./store
 import ./test_forms { CountForm, StartTestForm }
 
 pub view JobForm(job: Job) {
   match job {
     :add_jar => <AddJarForm/>
+    :send(variety) => if store.plan_of(variety) is some(found) {
+      <SendForm key={variety} of={found}/>
+    } else {
+      <Gone/>
+    }
     :on_jar(number, work) => if store.jar_plan(number) is some(found) {
       <JarForm of={found} work={work}/>
     } else {

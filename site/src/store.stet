@@ -68,9 +68,13 @@ pub fn relabel(number: Int, label: Label) {
   change(saved => saved.library.relabel(number, label, day))
 }
 
-pub fn log(number: Int, entry: Entry) {
+pub fn log(number: Int, entry: Entry) { log_all([(number, entry)]) }
+
+pub fn log_all(entries: [(Int, Entry)]) {
   day = @today
-  change(saved => saved.library.log(number, entry, day))
+  change(saved => {
+    for (number, entry) in entries { saved.library.log(number, entry, day) }
+  })
 }
 
 pub fn settle(number: Int, day: Date, towel: Towel, outcome: Outcome) {

@@ -36,3 +36,19 @@ pub fn prospects(of: Plan) -> Text {
 pub fn to(name: Str) -> Text {
   if name.is_empty() { "" } else { " to {name}" }
 }
+
+// What a grower should sow, and what can be expected of it.
+pub fn sowing(of: Plan) -> Text {
+  if of.seeds() == 0 { return "Ask past borrowers or another library for seed." }
+
+  portions = of.jars
+    .filter(it => it.sowing > 0)
+    .map(it => { "{seeds(it.sowing)} from jar {it.forecast.jar.number}" })
+
+  (plants, seedlings) = (of.variety.crop.plants, of.seedlings_in(of.season))
+  if seedlings >= plants {
+    return "Sow {locale.list(portions)} to raise {plants} plants."
+  }
+
+  "Sow all that's left, {locale.list(portions)}. It may not give the {plants} plants that it should have."
+}

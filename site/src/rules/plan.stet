@@ -23,7 +23,8 @@ pub table Urgency | label: Str {
 // `sowing` is this jar's part of what a grower should be given this season.
 pub data JarPlan { forecast: Forecast, share: Share, sowing: Count }
 
-pub data Errand { day: Date, grower: Text }
+// Seed that went from the numbered jar to a grower.
+pub data Errand { number: Int, day: Date, grower: Text }
 
 pub data Plan {
   key variety: Variety,
@@ -103,7 +104,7 @@ fn strong_seedlings(forecasts: [Forecast], season: Int) -> Int {
 fn open_errand(forecasts: [Forecast]) -> Errand? {
   errands = forecasts.flat_map(it => it.jar.entries.filter_map(entry => {
     :sent_to_regrow(_, grower) = entry.use else return none
-    Errand { day: entry.day, grower }
+    Errand { number: it.jar.number, day: entry.day, grower }
   }))
 
   latest = try errands.sorted_by(errand => errand.day).last()

@@ -1,0 +1,79 @@
+// The first screen, which lists the varieties that gardeners should regrow.
+import icons { Icon }
+import widgets/toasts
+import ./desk
+import ./regrow_card { RegrowCard }
+import ./rules/plan { Plan }
+import ./store
+import ./words
+
+live to_regrow = store.plans.filter(it => it.must_regrow()).sorted_by(it => it.is_with_grower())
+live unplaced = @to_regrow.filter(it => not it.is_with_grower())
+
+// An empty variety has nothing to offer a grower.
+live offered = @unplaced.filter(it => it.seeds() > 0)
+
+pub view SeasonPage() {
+  <title>"This season · Seed Jars"</title>
+  if store.plans.is_empty() {
+    <Welcome/>
+  } else {
+    <header>
+      <hgroup><h1>{headline(@to_regrow.size)}</h1><p id="summary">{summary()}</p></hgroup>
+      if not @offered.is_empty() {
+        <button on.click={copy_call()}>
+          <Icon name={icons.clipboard_copy}/>"Copy a call for growers"
+        </button>
+      }
+    </header>
+    <ul id="regrow" class="cards">
+      for it in @to_regrow { <RegrowCard of={it}/> }
+    </ul>
+  }
+}
+
+view Welcome() {
+  <div class="empty">
+    <Icon name={icons.sprout}/>
+    <h1>"Start with one jar"</h1>
+    <p>
+      "Give its crop, its harvest year and a rough count. This page then says when it has to be regrown, and each towel test makes that surer."
+    </p>
+    <button class="primary" on.click={desk.open(:add_jar)}>"Add a jar"</button>
+  </div>
+}
+
+fn headline(count: Int) -> Text {
+  if count == 0 { return "Nothing has to be regrown in {store.season}" }
+  "Regrow {count.with_noun("variety", "varieties")} in {store.season}"
+}
+
+fn summary() -> Text {
+  kept = store.plans.size.with_noun("variety", "varieties")
+  jars = store.library.jars.size.with_noun("jar", "jars")
+  shelf = "Seed dies slowly in storage. The library keeps {kept} in {jars}"
+  if @to_regrow.is_empty() { return "{shelf}, and none is at risk before next season." }
+  if @unplaced.is_empty() { return "{shelf}, and each one at risk has a grower." }
+  "{shelf}, and {@unplaced.size} could be lost without a grower."
+}
+
+action copy_call() {
+  skip if running
+
+  if await Clipboard.write(call_for_growers(@offered)) {
+    toasts.show("Copied, to paste in a newsletter or a message.", kind: :success)
+  } else {
+    toasts.show("This browser wouldn't copy it.", kind: :error)
+  }
+}
+
+fn call_for_growers(plans: [Plan]) -> Text {
+  lines = plans.map(it => "- {words.variety(it.variety)}: room for {it.variety.crop.plants} plants")
+  """
+    Can you grow one of these for seed in {store.season}? The library could lose them otherwise.
+
+    {lines.join("\n")}
+
+    We'll give you the seed. Please bring back some of what you save.
+    """
+}

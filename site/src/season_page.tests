@@ -1,0 +1,79 @@
+import test_tabs { BrowserTab, css, open_tab }
+import ./steps { add_jar, column, figure, open_empty_library, problems }
+
+with test_tabs
+
+fn listed(tab: BrowserTab) -> List<Text> { tab.texts(css("#regrow h3")) }
+
+test "the list has the most urgent first, and those with a grower last" {
+  tab = open_tab("/")
+  expect tab.texts(css("h1")) == ["Regrow 4 varieties in 2027"]
+  expect tab.has_text(css("#summary"), "15 varieties in 16 jars, and 3 could be lost")
+  expect listed(tab) == ["Aunt Ruby's Green", "Glass Gem", "Hollow Crown", "Fish"]
+
+  // A hundred plants at a cautious 62% take 162 seeds.
+  expect tab.texts(css(".sowing"))[1] == "Sow 162 seeds from jar 13 to raise 100 plants."
+  expect tab.texts(css(".errand")) == ["Deon took seed on Feb 27, 2027, and none is back yet."]
+}
+
+test "a variety goes to a grower, comes back, and leaves the list" {
+  tab = open_tab("/")
+  tab.click("Send to a grower: Glass Gem")
+  tab.click("Send it")
+  expect problems(tab) == ["Give the grower's name, so that you can ask later."]
+  tab.type("Grower", "Ada")
+  tab.click("Send it")
+  expect listed(tab) == ["Aunt Ruby's Green", "Hollow Crown", "Fish", "Glass Gem"]
+
+  tab.click("Seed returned: Glass Gem")
+  tab.type("Seeds returned", "2000")
+  tab.click("Shelve it")
+  expect tab.has_text(css("#provenance"), "by Ada · grown from jar 13")
+  tab.click("jar 13")
+  expect figure(tab, "count")[0] == "138"
+  tab.click("This season")
+  expect listed(tab) == ["Aunt Ruby's Green", "Hollow Crown", "Fish"]
+}
+
+test "a sowing from two jars is logged whole or not at all" {
+  tab = open_empty_library()
+  add_jar(tab, "Bean", "Borlotti", "2024", "8")
+  add_jar(tab, "Bean", "borlotti", "2026", "6")
+  tab.click("This season")
+  expect tab.texts(css(".sowing")) == [
+    "Sow all that's left, 6 seeds from jar 2 and 8 seeds from jar 1. It may not give the 20 plants that it should have.",
+  ]
+
+  tab.click("Send to a grower: Borlotti")
+  tab.type("Grower", "Ada")
+  tab.type("From jar 1's 8 seeds", "9")
+  tab.click("Send it")
+  expect problems(tab) == ["The jar has only 8 seeds."]
+  tab.type("From jar 1's 8 seeds", "8")
+  tab.click("Send it")
+  expect tab.texts(css(".why")) == ["Every jar of it is empty."]
+
+  tab.click("Undo")
+  tab.visit("/#jar-2")
+  expect column(tab, "#log", 1) == ["Shelved"]
+}
+
+test "the call for growers names only the varieties that need one" {
+  tab = open_tab("/")
+  tab.click("Copy a call for growers")
+  lines = (tab.copied() else "").lines().filter(line => line.starts_with("- "))
+  expect lines == [
+    "- Aunt Ruby's Green tomato: room for 10 plants",
+    "- Glass Gem corn: room for 100 plants",
+    "- Hollow Crown parsnip: room for 50 plants",
+  ]
+}
+
+test "an empty library says how to begin, and a healthy one says that all is well" {
+  tab = open_empty_library()
+  tab.click("This season")
+  expect tab.is_visible("Start with one jar")
+  add_jar(tab, "Tomato", "Roma", "2026", "500")
+  tab.click("This season")
+  expect tab.texts(css("h1")) == ["Nothing has to be regrown in 2027"]
+}
