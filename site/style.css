@@ -17,13 +17,13 @@ h2 { font-family: var(--font-heading); font-size: 1.45rem }
 .brand { font-family: var(--font-heading); font-size: 1.25rem }
 
 /* A main column with a narrow one beside it, which goes below on a small screen. */
-.beside { display: grid; grid-template-columns: minmax(0, 1fr); gap: 1.5rem; align-items: start }
+.beside { display: grid; grid-template-columns: minmax(0, 1fr); gap: 1rem; align-items: start }
 @media (min-width: 56rem) { .beside { grid-template-columns: minmax(0, 1fr) 21rem } }
 
 .urgency-overdue, .urgency-gone { --tone: var(--destructive); --tone-soft: var(--destructive-soft) }
-.urgency-this_season { --tone: var(--warning); --tone-soft: var(--warning-soft) }
-.urgency-next_season { --tone: var(--muted-foreground); --tone-soft: var(--secondary) }
-.urgency-safe { --tone: var(--success); --tone-soft: var(--success-soft) }
+.urgency-this_season { --tone: var(--warning); --tone-soft: var(--warning-soft); --tone-fill: light-dark(#f3bd5c, #8a5d12) }
+.urgency-next_season { --tone: light-dark(#5f6210, #d5d87a); --tone-soft: light-dark(#f2f1cf, #34351a); --tone-fill: light-dark(#dfdc8b, #5f6122) }
+.urgency-safe { --tone: var(--success); --tone-soft: var(--success-soft); --tone-fill: light-dark(#a9cf94, #3b6136) }
 .badge[class*="urgency-"] { color: var(--tone); background: var(--tone-soft) }
 
 .tools { --gap: 0.2rem; flex-wrap: nowrap }
@@ -34,7 +34,6 @@ h2 { font-family: var(--font-heading); font-size: 1.45rem }
 .fields label { margin: 0 }
 
 .cards { display: grid; grid-template-columns: repeat(auto-fill, minmax(min(100%, 22rem), 1fr)); gap: 1rem; padding: 0; list-style: none }
-#regrow { grid-template-columns: repeat(auto-fill, minmax(min(100%, 26rem), 1fr)) }
 .cards > li { margin: 0 }
 .cards h3 { margin: 0; font-family: var(--font-heading); font-size: 1.25rem; line-height: 1.2; overflow-wrap: anywhere }
 .cards h3 a { color: inherit; text-decoration: none }

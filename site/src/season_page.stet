@@ -5,6 +5,8 @@ import ./desk
 import ./regrow_card { RegrowCard }
 import ./rules/plan { Plan }
 import ./store
+import ./tests_page
+import ./timeline { Timeline }
 import ./words
 
 live to_regrow = store.plans.filter(it => it.must_regrow()).sorted_by(it => it.is_with_grower())
@@ -29,7 +31,31 @@ pub view SeasonPage() {
     <ul id="regrow" class="cards">
       for it in @to_regrow { <RegrowCard of={it}/> }
     </ul>
+    <div class="beside">
+      <section class="card stack">
+        <hgroup>
+          <h2>"How long each can wait"</h2>
+          <p>"A bar ends at the last safe season to regrow, if no more seed is taken."</p>
+        </hgroup>
+        <Timeline plans={store.plans} season={store.season}/>
+      </section>
+      <Bench/>
+    </div>
   }
+}
+
+view Bench() {
+  ready = tests_page.waiting.count(it => it.days_left <= 0)
+  packets = store.jar_plans.sum(it => it.share.packets)
+
+  <section id="bench" class="card stack">
+    <h2>"On the bench"</h2>
+    <ul class="list">
+      <li><a href="#tests">"Towels ready to count"</a><strong>"{ready}"</strong></li>
+      <li><a href="#tests">"Jars due a test"</a><strong>"{tests_page.due_count}"</strong></li>
+      <li><a href="#lending">"Packets to lend"</a><strong>{packets.with_commas()}</strong></li>
+    </ul>
+  </section>
 }
 
 view Welcome() {

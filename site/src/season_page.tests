@@ -77,3 +77,27 @@ test "an empty library says how to begin, and a healthy one says that all is wel
   tab.click("This season")
   expect tab.texts(css("h1")) == ["Nothing has to be regrown in 2027"]
 }
+
+// Untested tomatoes reach half after seven years, and beans after five.
+test "each bar ends at the last spring before its seed falls below half" {
+  tab = open_empty_library()
+  add_jar(tab, "Tomato", "Roma", "2023", "9000")
+  add_jar(tab, "Bean", "Borlotti", "2022", "9000")
+  add_jar(tab, "Pea", "Alderman", "2021", "9000")
+  tab.click("This season")
+  expect tab.texts(css(".timeline a")) == ["Alderman pea", "Borlotti bean", "Roma tomato"]
+  expect tab.texts(css(".bar")) == ["At risk now", "2027", "2030"]
+  expect tab.attribute(css(".bar", text: "2030"), "style")?.contains("width: 50") == true
+
+  // In May 2028 the beans' log-odds are 2.66 * (1 - 5.67 / 5), which is 41%.
+  expect tab.texts(css(".why"))[1]
+    == "By spring 2028 its best jar is down to 41%, and seed under 50% grows feebly."
+}
+
+test "the bench agrees with the screens that it leads to" {
+  tab = open_tab("/")
+  [ready, due, packets] = tab.texts(css("#bench strong")) else panic("expected three figures")
+  expect ready == "1" and due == "4"
+  tab.click("Packets to lend")
+  expect tab.texts(css("h1")) == ["{packets} packets to lend"]
+}

@@ -25,8 +25,11 @@ pub fn prospects(of: Plan) -> Text {
   failing = of.season + of.seasons_left
   when = if of.seasons_left == 0 { "This season" } else { "By spring {failing}" }
   (seedlings, needed) = (of.seedlings_in(failing), plan.reserve_of(of.variety))
+  best = of.best_rate_in(failing)
   if seedlings < needed {
     "{when} we can count on only {seedlings} of the {needed} seedlings that its reserve needs."
+  } else if best < reserve.least_strong_rate {
+    "{when} its best jar is down to {best}%, and seed under {reserve.least_strong_rate}% grows feebly."
   } else {
     "{when} too little of its seed will be sprouting at {reserve.least_strong_rate}% or better."
   }

@@ -118,6 +118,11 @@ pub fn Plan.seedlings_in(self, season: Int) -> Int {
   seedlings(@jars.map(it => it.forecast), season, 0)
 }
 
+pub fn Plan.best_rate_in(self, season: Int) -> Percent {
+  filled = @jars.filter(it => it.share.stock.seeds > 0)
+  filled.map(it => it.forecast.in_season(season).likely).max() else 0
+}
+
 pub fn Plan.urgency(self) -> Urgency {
   if @seeds() == 0 { return :gone }
   match @seasons_left {
