@@ -107,8 +107,13 @@ fn open_errand(forecasts: [Forecast]) -> Errand? {
     Errand { number: it.jar.number, day: entry.day, grower }
   }))
 
-  latest = try errands.sorted_by(errand => errand.day).last()
-  is_back = forecasts.any(it => it.jar.origin is :returned(_, day) and day >= latest.day)
+  latest = try errands.sorted_by(errand => (errand.day, errand.number)).last()
+
+  // What comes back is shelved after the jar that it went from, which settles a tie on the day.
+  is_back = forecasts.any(it => {
+    it.jar.origin is :returned(_, day) and day >= latest.day and it.jar.number > latest.number
+  })
+
   if is_back { none } else { latest }
 }
 

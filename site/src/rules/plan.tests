@@ -52,6 +52,11 @@ test "an errand is current for its own season, and is closed by a return" {
   expect only_plan([stale, later]).errand is none
 }
 
+test "seed that goes out again on the day that it came back is with a grower" {
+  again = jar_of(2, label(:bean, 2026, 40), [sent("2027-03-01")], origin: :returned(1, today))
+  expect only_plan([jar_of(1, label(:bean, 2021), [sent("2026-04-01")]), again]).is_with_grower()
+}
+
 type Year = Int where 2018 <= it <= 2026
 type Sprouted = Int where 0 <= it <= 20
 type Filling = Int where 20 <= it <= 900
