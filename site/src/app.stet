@@ -1,6 +1,5 @@
 // A seed library's record of its jars, their sprouting tests, and what has to be regrown.
 import icons { Icon }
-import router
 import site
 import widgets/dialog
 import widgets/toasts
@@ -9,7 +8,7 @@ import ./desk
 import ./jar_page { JarPage }
 import ./jobs { JobForm }
 import ./lending_page { LendingPage }
-import ./rules/library { Library }
+import ./library_menu { LibraryMenu }
 import ./screens
 import ./season_page { SeasonPage }
 import ./shelf { Shelf }
@@ -23,10 +22,10 @@ view Page() {
     <header>
       <a class="brand" href="#season"><Icon name={icons.sprout}/>"Seed Jars"</a>
       <Navigation/>
-      <div class="row tools"><UndoButtons/></div>
+      <div class="row tools"><UndoButtons/><LibraryMenu/></div>
     </header>
     <main class="flow">
-      if store.is_sample { <SampleNotice/> }
+      <Notice/>
       match screens.current {
         :season => <SeasonPage/>
         :shelf => <Shelf/>
@@ -82,19 +81,15 @@ view UndoButtons() {
   </button>
 }
 
-view SampleNotice() {
-  action start_afresh() {
-    skip if running
-
-    detail = "The sample's jars will go, along with any that you've added to it."
-    if await dialog.confirm("Start with an empty shelf?", detail, accept: "Empty the shelf") {
-      store.replace_library(Library())
-      router.push("#shelf")
-    }
+view Notice() {
+  if store.is_unreadable {
+    <p class="alert danger" role="alert">
+      "The library that this browser saved can't be read, so this is the sample. Restore a backup from the Library menu if you have one."
+    </p>
+  } else if store.is_sample {
+    <p class="sample-notice">
+      "This is a sample library, so try anything. "
+      <button class="link" on.click={library_menu.start_afresh()}>"Start your own"</button>
+    </p>
   }
-
-  <p class="sample-notice">
-    "This is a sample library, so try anything. "
-    <button class="link" on.click={start_afresh()}>"Start your own"</button>
-  </p>
 }

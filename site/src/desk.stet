@@ -7,7 +7,7 @@ import ./rules/crops { Variety }
 import ./rules/jar { Refusal, Towel }
 import ./words
 
-pub type Job = add_jar | send(Variety) | on_jar(number: Int, work: JarJob)
+pub type Job = add_jar | restore | send(Variety) | on_jar(number: Int, work: JarJob)
 pub type JarJob = relabel | discard | lend | take_back | start_test | count(Date, Towel)
 
 pub const year_needed = "Give the harvest year in full, such as 2024."
@@ -31,6 +31,8 @@ pub fn finish(news: Str) {
 // Keeps the form open, and says what has to change.
 pub fn complain(message: Str) { @problem = message }
 
+pub fn clear_complaint() { @problem = none }
+
 pub fn refuse(refusal: Refusal) { complain(explain(refusal)) }
 
 pub fn explain(refusal: Refusal) -> Text {
@@ -50,7 +52,7 @@ pub fn explain(refusal: Refusal) -> Text {
 // A stray click outside doesn't close this, since that would lose what was typed.
 pub view Form(title: Str, about: Str, button: Str, on.submit, children: view()) {
   <dialog.AlertDialog role="dialog" aria-label={title} on.close={close()}>
-    <form on.submit={on.submit()} on.input={@problem = none}>
+    <form on.submit={on.submit()} on.input={clear_complaint()}>
       <hgroup><h2>{title}</h2><p>{about}</p></hgroup>
       children()
       if @problem is some(message) { <p class="alert danger" role="alert">{message}</p> }

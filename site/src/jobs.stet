@@ -3,6 +3,7 @@ import ./desk { JarJob, Job }
 import ./discard_form { DiscardForm }
 import ./label_form { AddJarForm, RelabelForm }
 import ./lend_form { LendForm }
+import ./library_menu { RestoreForm }
 import ./return_form { ReturnForm }
 import ./rules/plan { JarPlan }
 import ./send_form { SendForm }
@@ -12,6 +13,7 @@ import ./test_forms { CountForm, StartTestForm }
 pub view JobForm(job: Job) {
   match job {
     :add_jar => <AddJarForm/>
+    :restore => <RestoreForm/>
     :send(variety) => if store.plan_of(variety) is some(found) {
       <SendForm key={variety} of={found}/>
     } else {

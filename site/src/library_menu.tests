@@ -1,0 +1,75 @@
+import test_tabs { BrowserTab, css, open_blank_tab, open_tab, role }
+import ./steps { add_jar, choose_for_jar, figure, open_empty_library, problems }
+
+with test_tabs
+
+fn choose(tab: BrowserTab, item: Str) {
+  tab.click("Library")
+  tab.click(role(:menuitem, item))
+}
+
+fn backup_of(tab: BrowserTab) -> Text {
+  choose(tab, "Download a backup")
+  (tab.downloads().last() else panic("nothing was downloaded")).text()
+}
+
+fn offer(tab: BrowserTab, text: Str) {
+  choose(tab, "Restore a backup")
+  tab.add_file("backup.json", "application/json", text.bytes)
+  tab.drop_files(css("dialog .drop-zone"), ["backup.json"])
+}
+
+test "a backup brings the whole library to another browser, and restoring can be undone" {
+  first = open_tab("/")
+  add_jar(first, "Pea", "Alderman", "2025", "90")
+  text = backup_of(first)
+
+  second = open_tab("/#shelf", browser: "phone")
+  offer(second, text)
+  expect second.is_visible("This backup has 17 jars.")
+  second.click("Restore")
+  expect second.count(css(".shelf li")) == 17 and backup_of(second) == text
+  second.click("Undo")
+  expect second.count(css(".shelf li")) == 16
+}
+
+test "a file that isn't a backup, or whose jar is overdrawn, changes nothing" {
+  tab = open_tab("/#shelf")
+  good = backup_of(tab)
+  offer(tab, each("", "[1, 2]", good.replace(`"first_count":600`, `"first_count":6`)))
+  expect problems(tab) == ["That isn't a backup from this page, or it's damaged."]
+  tab.click("Restore")
+  expect problems(tab) == ["Choose a backup first."] and tab.count(css(".shelf li")) == 16
+}
+
+test "emptying the library asks first" {
+  tab = open_tab("/#shelf")
+  choose(tab, "Start an empty library")
+  tab.click("Cancel")
+  expect tab.count(css(".shelf li")) == 16
+}
+
+test "a saved library that can't be read is reported, and isn't thrown away" {
+  tab = open_tab("/")
+  tab.store(:local, "seed-jars", "damaged")
+  tab.reload()
+  expect tab.has_text(css("main [role=alert]"), "can't be read")
+  add_jar(tab, "Pea", "Alderman", "2025", "90")
+  expect tab.stored(:local, "seed-jars.unread") == "damaged"
+}
+
+test "a change that can't be saved is reported" {
+  tab = open_empty_library()
+  tab.set_storage_full(true)
+  add_jar(tab, "Pea", "Alderman", "2025", "90")
+  expect tab.has_text(css("#notices"), "save")
+}
+
+test "Undo leaves alone a save that it hadn't yet heard of" {
+  other = open_tab("/", browser: "phone")
+  add_jar(other, "Pea", "Alderman", "2025", "90")
+  tab = open_empty_library()
+  tab.store(:local, "seed-jars", other.stored(:local, "seed-jars"), is_heard: false)
+  tab.click("Undo")
+  expect tab.count(css(".shelf li")) == 17
+}
