@@ -26,6 +26,7 @@ h2 { font-family: var(--font-heading); font-size: 1.45rem }
 .urgency-safe { --tone: var(--success); --tone-soft: var(--success-soft); --tone-fill: light-dark(#a9cf94, #3b6136) }
 .badge[class*="urgency-"] { color: var(--tone); background: var(--tone-soft) }
 
+#screen { outline: none }
 .tools { --gap: 0.2rem; flex-wrap: nowrap }
 .sample-notice { width: fit-content; max-width: none; padding: 0.35rem 0.9rem; border-radius: var(--radius); background: var(--selected); font-size: 0.9rem }
 

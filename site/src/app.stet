@@ -4,6 +4,7 @@ import site
 import widgets/dialog
 import widgets/toasts
 import widgets/tooltips
+import ./about_page { AboutPage }
 import ./desk
 import ./jar_page { JarPage }
 import ./jobs { JobForm }
@@ -17,6 +18,16 @@ import ./tests_page { TestsPage }
 
 const config = site.Config { base: "./" }
 
+// A change of the address's # leaves the scroll, the focus and any open form where they were.
+task begin_each_screen_afresh {
+  restart on screens.current
+
+  desk.close()
+  await next_draw()
+  Window.focus("screen")
+  Window.scroll("html", 0, 0)
+}
+
 view Page() {
   <div class="shell">
     <header>
@@ -24,13 +35,14 @@ view Page() {
       <Navigation/>
       <div class="row tools"><UndoButtons/><LibraryMenu/></div>
     </header>
-    <main class="flow">
+    <main id="screen" class="flow" tabindex="-1">
       <Notice/>
       match screens.current {
         :season => <SeasonPage/>
         :shelf => <Shelf/>
         :tests => <TestsPage/>
         :lending => <LendingPage/>
+        :about => <AboutPage/>
         :jar(number) => <JarPage key={number} number={number}/>
       }
     </main>

@@ -94,6 +94,7 @@ view Buttons(jar: Jar) {
     </button>
     <menus.Menu class="icon" aria-label="More for this jar">
       view label() { <Icon name={icons.ellipsis}/> }
+      <menus.MenuItem disabled={jar.seeds() == 0} on.click={desk.open(:send(jar.label.variety))}>"Send to a grower"</menus.MenuItem>
       <menus.MenuItem on.click={desk.open_on(jar.number, :relabel)}>
         "Correct the label"
       </menus.MenuItem>

@@ -16,6 +16,7 @@ pub view LibraryMenu() {
     <menus.MenuItem on.click={download_backup()}>"Download a backup"</menus.MenuItem>
     <menus.MenuItem on.click={desk.open(:restore)}>"Restore a backup"</menus.MenuItem>
     <menus.MenuItem on.click={start_afresh()}>"Start an empty library"</menus.MenuItem>
+    <menus.MenuLink href="#about">"How it works"</menus.MenuLink>
   </menus.Menu>
 }
 

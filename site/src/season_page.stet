@@ -39,7 +39,7 @@ pub view SeasonPage() {
         </hgroup>
         <Timeline plans={store.plans} season={store.season}/>
       </section>
-      <Bench/>
+      <div class="stack"><Bench/><Key/></div>
     </div>
   }
 }
@@ -55,6 +55,14 @@ view Bench() {
       <li><a href="#tests">"Jars due a test"</a><strong>"{tests_page.due_count}"</strong></li>
       <li><a href="#lending">"Packets to lend"</a><strong>{packets.with_commas()}</strong></li>
     </ul>
+  </section>
+}
+
+view Key() {
+  <section class="card stack">
+    <h2>"Reading a jar"</h2>
+    <p>"Each is drawn as full as it is. Solid seeds would sprout and hollow ones wouldn't, going by its towel tests. The dashed line marks the reserve that's kept for regrowing."</p>
+    <a href="#about">"How it works"</a>
   </section>
 }
 

@@ -1,0 +1,59 @@
+// How the figures are worked out, and what's assumed of each crop.
+import extra/data_table
+import fields
+import ./rules/crops { Crop }
+import ./rules/reserve { least_rate_to_lend, least_strong_rate }
+import ./rules/retest { largest_drop, widest_range }
+
+data Assumed { crop: Text, years: F64, plants: Int, packet: Int, days: Int }
+Assumed is fields.Fields
+
+const assumed = Crop.all.map(it => {
+  Assumed { crop: it.label, years: it.years, plants: it.plants, packet: it.packet, days: it.days }
+})
+
+const columns = [
+  data_table.column("crop", "Crop"),
+  data_table.column("years", "Years to half"),
+  data_table.column("plants", "Plants to regrow"),
+  data_table.column("packet", "Seedlings a packet"),
+  data_table.column("days", "Days on the towel"),
+]
+
+pub view AboutPage() {
+  live table = data_table.table(assumed, it => it.crop, columns, data_table.Query { page_size: 50 })
+
+  <title>"How it works · Seed Jars"</title>
+  <hgroup><h1>"How it works"</h1><p>"Where each figure comes from, and how far to trust it."</p></hgroup>
+  <div class="cards">
+    <Topic title="The curve">
+      "Seed holds up for a while, and then fades along an S-shaped curve. A jar's curve begins as a rule of thumb for its crop, is corrected by your other jars of that crop, and follows its own tests as they add up. The true rate should be in the shaded range four times in five."
+    </Topic>
+    <Topic title="The reserve">
+      "Each variety holds back enough for two sowings, at the low end of the range, as the seed will be next season. That comes from its best jars. Only what's left is offered for tests and packets, and a packet gets more seeds as they weaken, until it's below {least_rate_to_lend}%."
+    </Topic>
+    <Topic title="The list to regrow">
+      "A variety is listed when it can't wait for next season, because by then its jars that sprout at {least_strong_rate}% or better won't fill its reserve. Seed counts as harvested on September 1 and sown on May 1, so the list turns over each September."
+    </Topic>
+    <Topic title="Retests">
+      "A new jar is due at once. After that it waits at least a year, and until its range is {widest_range} points wide or it should have dropped {largest_drop} points. A jar that's surely below {least_strong_rate}% isn't tested again. Every seed that's sown comes off the count, even if the towel spoils."
+    </Topic>
+    <Topic title="Returned seed">
+      "It goes in a new jar, with an empty log. No jar that was on the shelf before it ever leans on its tests, so a good harvest can save a variety but can't make an old jar look younger."
+    </Topic>
+    <Topic title="Your records">
+      "They're kept in this browser, and are sent nowhere. Download a backup from the Library menu now and then, and use one to move to another computer."
+    </Topic>
+  </div>
+  <section id="crops" class="stack">
+    <hgroup>
+      <h2>"What's assumed of each crop"</h2>
+      <p>"These are round rules of thumb, for seed that's kept dry in a cool room."</p>
+    </hgroup>
+    <data_table.Table table={@table} label="Crops" cards={false}/>
+  </section>
+}
+
+view Topic(title: Str, children: view()) {
+  <section class="card stack"><h2>{title}</h2><p>children()</p></section>
+}
