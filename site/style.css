@@ -31,8 +31,9 @@ h2 { font-family: var(--font-heading); font-size: 1.45rem }
 .sample-notice { width: fit-content; max-width: none; padding: 0.35rem 0.9rem; border-radius: var(--radius); background: var(--selected); font-size: 0.9rem }
 
 /* A form's short fields go two to a row. */
-.fields { display: grid; grid-template-columns: repeat(auto-fit, minmax(max(8.5rem, 40%), 1fr)); gap: 1rem; align-items: end }
+.fields { display: grid; grid-template-columns: repeat(auto-fit, minmax(max(8.5rem, 40%), 1fr)); gap: 1rem; align-items: start }
 .fields label { margin: 0 }
+.fields > button { align-self: end }
 
 .cards { display: grid; grid-template-columns: repeat(auto-fill, minmax(min(100%, 22rem), 1fr)); gap: 1rem; padding: 0; list-style: none }
 .cards > li { margin: 0 }

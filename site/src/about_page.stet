@@ -1,6 +1,6 @@
 // How the figures are worked out, and what's assumed of each crop.
-import extra/data_table
 import fields
+import extra/data_table
 import ./rules/crops { Crop }
 import ./rules/reserve { least_rate_to_lend, least_strong_rate }
 import ./rules/retest { largest_drop, widest_range }
@@ -24,7 +24,9 @@ pub view AboutPage() {
   live table = data_table.table(assumed, it => it.crop, columns, data_table.Query { page_size: 50 })
 
   <title>"How it works · Seed Jars"</title>
-  <hgroup><h1>"How it works"</h1><p>"Where each figure comes from, and how far to trust it."</p></hgroup>
+  <hgroup>
+    <h1>"How it works"</h1><p>"Where each figure comes from, and how far to trust it."</p>
+  </hgroup>
   <div class="cards">
     <Topic title="The curve">
       "Seed holds up for a while, and then fades along an S-shaped curve. A jar's curve begins as a rule of thumb for its crop, is corrected by your other jars of that crop, and follows its own tests as they add up. The true rate should be in the shaded range four times in five."

@@ -43,13 +43,15 @@ view Details(of: JarPlan, variety_plan: Plan) {
     <Buttons jar={jar}/>
   </div>
   <Figures of={of}/>
-  <WaitingTowels towels={tests_page.waiting.filter(it => it.jar.number == jar.number)}/>
   <div class="beside">
     <section class="card stack">
       <hgroup><h2>"How it's fading"</h2><p id="evidence">{evidence(jar, kin)}</p></hgroup>
       <Chart of={of.forecast} kin={kin}/>
     </section>
-    <VarietyCard of={variety_plan} current={jar.number}/>
+    <div class="stack">
+      <WaitingTowels towels={tests_page.waiting.filter(it => it.jar.number == jar.number)}/>
+      <VarietyCard of={variety_plan} current={jar.number}/>
+    </div>
   </div>
   <JarLog of={jar}/>
 }
@@ -94,7 +96,9 @@ view Buttons(jar: Jar) {
     </button>
     <menus.Menu class="icon" aria-label="More for this jar">
       view label() { <Icon name={icons.ellipsis}/> }
-      <menus.MenuItem disabled={jar.seeds() == 0} on.click={desk.open(:send(jar.label.variety))}>"Send to a grower"</menus.MenuItem>
+      <menus.MenuItem disabled={jar.seeds() == 0} on.click={desk.open(:send(jar.label.variety))}>
+        "Send to a grower"
+      </menus.MenuItem>
       <menus.MenuItem on.click={desk.open_on(jar.number, :relabel)}>
         "Correct the label"
       </menus.MenuItem>

@@ -61,7 +61,9 @@ view Bench() {
 view Key() {
   <section class="card stack">
     <h2>"Reading a jar"</h2>
-    <p>"Each is drawn as full as it is. Solid seeds would sprout and hollow ones wouldn't, going by its towel tests. The dashed line marks the reserve that's kept for regrowing."</p>
+    <p>
+      "Each is drawn as full as it is. Solid seeds would sprout and hollow ones wouldn't, going by its towel tests. The dashed line marks the reserve that's kept for regrowing."
+    </p>
     <a href="#about">"How it works"</a>
   </section>
 }

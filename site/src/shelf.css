@@ -10,7 +10,7 @@
 input { width: 12rem; min-width: 0 }
 li { margin: 0 }
 a { display: grid; justify-items: center; color: inherit; text-align: center; text-decoration: none }
-strong { padding: 0 0.4rem; font-family: var(--font-heading); font-size: 1.05rem; line-height: 1.2; overflow-wrap: anywhere }
+strong { padding: 0 0.4rem; font-family: var(--font-heading); font-size: 1.05em; line-height: 1.2; overflow-wrap: anywhere }
 small { color: var(--muted-foreground) }
 
 /* The boards of neighboring jars meet, and so make one shelf at any width. */
@@ -23,6 +23,16 @@ small { color: var(--muted-foreground) }
   box-shadow: 0 3px 0 color-mix(in srgb, var(--wood) 70%, black);
 }
 
+@media (max-width: 30rem) {
+  .shelf { grid-template-columns: repeat(3, minmax(0, 1fr)); font-size: 0.85rem; --jar-width: 4.8rem }
+}
+
+.badge { margin-top: 0.25rem }
 .board :global(svg) { transition: translate 0.15s }
-a:hover .board :global(svg) { translate: 0 -5px }
+a:hover @media (max-width: 30rem) {
+  .shelf { grid-template-columns: repeat(3, minmax(0, 1fr)); font-size: 0.85rem; --jar-width: 4.8rem }
+}
+
+.badge { margin-top: 0.25rem }
+.board :global(svg) { translate: 0 -5px }
 a:hover strong { text-decoration: underline }

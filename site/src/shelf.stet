@@ -6,6 +6,7 @@ import ./desk
 import ./jar_picture { JarPicture }
 import ./rules/plan { JarPlan }
 import ./store
+import ./words
 
 pub view Shelf() {
   var search = ""
@@ -63,9 +64,12 @@ view ShelvedJar(of: JarPlan) {
         if jar.seeds() == 0 {
           "Empty"
         } else {
-          "{of.share.stock.likely}% of {jar.seeds().with_commas()}"
+          "{of.share.stock.likely}% of {words.seeds(jar.seeds())}"
         }
       </span>
+      if store.plan_of(jar.label.variety)?.must_regrow() == true {
+        <span class="badge urgency-this_season">"Regrow"</span>
+      }
     </a>
   </li>
 }

@@ -16,3 +16,11 @@ test "a search matches every word, in any order, or says that nothing does" {
   tab.type("Find a jar", "mango")
   expect tab.is_visible("No jar matches “mango”.")
 }
+
+test "a jar shows its rate and its count, and whether its variety has to be regrown" {
+  tab = open_tab("/#shelf")
+  expect tab.texts(css("a[href='#jar-13'] span")) == ["83% of 300 seeds", "Regrow"]
+
+  // The old beans are weak, but their variety has a fresh jar.
+  expect tab.texts(css("a[href='#jar-1'] span")) == ["34% of 190 seeds"]
+}

@@ -117,7 +117,7 @@ pub view WaitingTowels(towels: [Waiting]) {
           <div>
             <h3><a href="#jar-{it.jar.number}">{it.jar.label.variety.name}</a></h3>
             <small class="muted">
-              "{words.seeds(it.towel.sown)} sown {locale.date(it.day, :month_and_day)}"
+              "{it.towel.sown} sown {locale.date(it.day, :month_and_day)}"
             </small>
             <p>
               if it.days_left <= 0 {

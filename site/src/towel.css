@@ -14,7 +14,7 @@
   box-shadow: inset 0 0 0 1px var(--border);
 }
 
-.small-towel { flex: none; align-content: center; width: 6rem; height: 5.2rem; padding: 0.3rem; overflow: hidden }
+.small-towel { flex: none; align-content: center; width: 4.8rem; height: 4.2rem; padding: 0.2rem; overflow: hidden }
 button { border-radius: 50%; padding: 0; background: none; cursor: pointer }
 button:hover { background: light-dark(#fff9, #fff2) }
 svg { display: block; width: 100%; height: auto }
