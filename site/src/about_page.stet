@@ -35,7 +35,7 @@ pub view AboutPage() {
       "Each variety holds back enough for two sowings, at the low end of the range, as the seed will be next season. That comes from its best jars. Only what's left is offered for tests and packets, and a packet gets more seeds as they weaken, until it's below {least_rate_to_lend}%."
     </Topic>
     <Topic title="The list to regrow">
-      "A variety is listed when it can't wait for next season, because by then its jars that sprout at {least_strong_rate}% or better won't fill its reserve. Seed counts as harvested on September 1 and sown on May 1, so the list turns over each September."
+      "A variety is listed when it can't wait for next season, because by then its jars that sprout at {least_strong_rate}% or better won't fill its reserve. None of it is offered for lending meanwhile. Seed counts as harvested on September 1 and sown on May 1, so the list turns over each September."
     </Topic>
     <Topic title="Retests">
       "A new jar is due at once. After that it waits at least a year, and until its range is {widest_range} points wide or it should have dropped {largest_drop} points. A jar that's surely below {least_strong_rate}% isn't tested again. Every seed that's sown comes off the count, even if the towel spoils."

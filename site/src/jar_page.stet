@@ -132,6 +132,7 @@ view Figures(of: JarPlan) {
 fn lending_figure(of: JarPlan) -> (Text, Text) {
   share = of.share
   if share.stock.seeds == 0 { return ("None", "The jar is empty") }
+  if store.must_regrow(of.forecast.jar.label.variety) { return ("None", "Kept for growers") }
   if share.packet_size == 0 {
     return ("None", "Too weak below {reserve.least_rate_to_lend}%")
   }

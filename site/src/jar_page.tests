@@ -22,6 +22,7 @@ test "a jar on the shelf leads to its figures" {
 test "an untested jar says what it leans on, which leaves out the returned beans" {
   tab = open_tab("/#jar-6")
   expect figure(tab, "rate") == ["69%", "Likely 31 to 92%"]
+  expect figure(tab, "to-lend") == ["None", "No packet to spare"]
   expect tab.texts(css("#evidence")) == [
     "It has no counted test yet, so this leans wholly on 4 tests from 2 other jars of the crop.",
   ]
@@ -31,7 +32,7 @@ test "an untested jar says what it leans on, which leaves out the returned beans
 test "a variety that's short holds every seed, and says why" {
   tab = open_tab("/#jar-13")
   expect figure(tab, "count") == ["300", "300 held in reserve"]
-  expect figure(tab, "to-lend") == ["None", "No packet to spare"]
+  expect figure(tab, "to-lend") == ["None", "Kept for growers"]
   expect figure(tab, "next-test") == ["None", "No seed to spare"]
   expect tab.texts(css("#prospects"))
     == ["This season we can count on only 186 of the 200 seedlings that its reserve needs."]

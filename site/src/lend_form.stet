@@ -5,7 +5,6 @@ import unicode
 import ./desk { DayField, Form, NumberField }
 import ./rules/jar { Entry, Seeds }
 import ./rules/plan { JarPlan }
-import ./rules/reserve { Share }
 import ./store
 import ./words
 
@@ -34,7 +33,7 @@ pub view LendForm(of: JarPlan) {
 
   <Form
     title="Lend {of.forecast.jar.label.variety.name}"
-    about={advice(of.share)}
+    about={advice(of)}
     button="Log the loan"
     on.submit={submit()}
   >
@@ -59,8 +58,12 @@ pub view LendForm(of: JarPlan) {
   </Form>
 }
 
-fn advice(share: Share) -> Text {
-  rate = share.stock.likely
+fn advice(of: JarPlan) -> Text {
+  (share, rate) = (of.share, of.share.stock.likely)
+  if store.must_regrow(of.forecast.jar.label.variety) {
+    return "This variety has to be regrown, so its seed is better sent to a grower."
+  }
+
   if share.packet_size == 0 { return "At {rate}%, this seed is too weak to lend." }
   if share.packets == 0 { return "This jar has no packet to spare." }
   seedlings = share.packet_size * rate / 100

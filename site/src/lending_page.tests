@@ -7,7 +7,9 @@ test "the list gives each jar's packets, and the heading adds them up" {
   tab = open_tab("/#lending")
   packets = column(tab, "#offers", 4).filter_map(text => text.to_int())
   expect packets.size > 5 and tab.texts(css("h1")) == ["{packets.sum()} packets to lend"]
-  expect not tab.texts(css("#offers tbody a")).has("Glass Gem")
+  for name in ["Glass Gem", "Aunt Ruby's Green", "Mayflower"] {
+    expect not tab.texts(css("#offers tbody a")).has(name)
+  }
 
   tab.type("Find a variety", "squash")
   expect tab.texts(css("#offers tbody tr > *"))[1..5] == ["79%", "15", "3", "59 of 120"]
@@ -62,7 +64,7 @@ test "a loan that another tab has made unsafe isn't logged unawares" {
 test "nothing is filled in for a jar with none to spare, and a huge loan is refused" {
   tab = open_tab("/#jar-13")
   tab.click("Lend")
-  expect tab.value("Packets") == "" and tab.is_visible("This jar has no packet to spare.")
+  expect tab.value("Packets") == "" and tab.has_text(css("dialog"), "better sent to a grower")
   tab.type("Packets", "1000000")
   tab.type("Seeds in each", "1000000")
   tab.click("Log the loan")

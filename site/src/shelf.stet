@@ -67,7 +67,7 @@ view ShelvedJar(of: JarPlan) {
           "{of.share.stock.likely}% of {words.seeds(jar.seeds())}"
         }
       </span>
-      if store.plan_of(jar.label.variety)?.must_regrow() == true {
+      if store.must_regrow(jar.label.variety) {
         <span class="badge urgency-this_season">"Regrow"</span>
       }
     </a>

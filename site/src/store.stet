@@ -45,6 +45,8 @@ pub fn jar_plan(number: Int) -> JarPlan? {
   @jar_plans.first_where(it => it.forecast.jar.number == number)
 }
 
+pub fn must_regrow(variety: Variety) -> Bool { plan_of(variety)?.must_regrow() == true }
+
 pub fn plan_of(variety: Variety) -> Plan? { @plans.first_where(it => it.variety == variety) }
 
 // Every change goes through here. It's saved whole or not at all, and is one step for Undo.

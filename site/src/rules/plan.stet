@@ -53,23 +53,44 @@ pub fn all(jars: [Jar], today: Date) -> List<Plan> {
 }
 
 fn make(variety: Variety, forecasts: [Forecast], season: Int) -> Plan {
-  // The reserve has to last until next season, in case nobody regrows the variety in this one.
-  ranked = forecasts.sorted_by(it => rank(it, season + 1))
-  needed = reserve_of(variety)
-  shares = reserve.divide(ranked.map(it => stock(it, season + 1)), needed, variety.crop.packet)
-  sowings =
-    reserve.divide(ranked.map(it => stock(it, season)), variety.crop.plants, variety.crop.packet)
-
-  var seasons_left = 0
-  while seasons_left < horizon and strong_seedlings(ranked, season + seasons_left) >= needed {
-    seasons_left += 1
+  // Each share is of the seed that's really in its jar, at the low end of next season's range.
+  claim every it in result.jars {
+    it.share.stock.seeds == it.forecast.jar.seeds()
+      and it.share.stock.cautious == it.forecast.in_season(season + 1).low
   }
 
+  // Either the suggestions leave enough for two sowings, or there aren't any.
+  claim result.jars.sum(it => it.share.left() * it.share.stock.cautious)
+      >= 2 * variety.crop.plants * 100
+    or every it in result.jars { it.share.packets == 0 and it.share.test_size == 0 }
+  claim if result.must_regrow() {
+    every it in result.jars { it.share.packets == 0 }
+  }
+
+  // The reserve has to last until next season, in case nobody regrows the variety in this one.
+  ranked = forecasts.sorted_by(it => rank(it, season + 1))
+  (crop, needed) = (variety.crop, reserve_of(variety))
+  seasons_left = safe_seasons(ranked, season, needed)
+  stocks = ranked.map(it => stock(it, season + 1))
+  shares = reserve.divide(stocks, needed, crop.packet, is_lending: seasons_left > 1)
+
+  // A grower's seed is chosen as a reserve is, but for a single sowing in this season.
+  sowings = reserve.divide(ranked.map(it => stock(it, season)), crop.plants, crop.packet)
   jars = List.filled_by(ranked.size, i => {
     JarPlan { forecast: ranked[i], share: shares[i], sowing: sowings[i].held }
   })
 
+  prove every i in 0..jars.size { shares[i].stock == stocks[i] }
+  prove jars.map(it => it.share) == shares
   Plan { variety, season, jars, seasons_left, errand: open_errand(ranked) }
+}
+
+fn safe_seasons(forecasts: [Forecast], from: Int, needed: Seedlings) -> Int {
+  for count in 0..horizon {
+    if seedlings(forecasts, from + count, least_strong_rate) < needed { return count }
+  }
+
+  horizon
 }
 
 // The reserve goes in the surest of the strong jars, so that it's the older seed that gets lent.
@@ -95,10 +116,6 @@ fn seedlings(forecasts: [Forecast], season: Int, least_rate: Percent) -> Int {
   })
 
   hundredths / 100
-}
-
-fn strong_seedlings(forecasts: [Forecast], season: Int) -> Int {
-  seedlings(forecasts, season, least_strong_rate)
 }
 
 fn open_errand(forecasts: [Forecast]) -> Errand? {

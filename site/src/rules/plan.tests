@@ -23,6 +23,12 @@ test "fresh seed has to be regrown if there's too little, and none of it is lent
   expect scarce.jars[0].share.left() == 150 and scarce.jars[0].retest() is none
 }
 
+test "a variety on the list isn't lent, however much of it there is" {
+  (fading, safe) = (jar_of(1, label(:bean, 2022, 5000)), jar_of(1, label(:bean, 2023, 5000)))
+  expect only_plan([fading]).jars[0].share.packets == 0
+  expect only_plan([safe]).jars[0].share.packets > 100
+}
+
 test "a pinch of fresh seed doesn't hide a jar that's fading" {
   expect only_plan([jar_of(1, label(:bean, 2021, 5000)), jar_of(2, label(:bean, 2026, 8))])
     .must_regrow()

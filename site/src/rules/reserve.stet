@@ -40,7 +40,12 @@ pub fn packet_size(seedlings: Plants, rate: Percent) -> Count {
 }
 
 // The reserve is taken from the first jars, so the best should come first.
-pub fn divide(stocks: [Stock], reserve: Seedlings, per_packet: Plants) -> List<Share> {
+pub fn divide(
+  stocks: [Stock],
+  reserve: Seedlings,
+  per_packet: Plants,
+  is_lending: Bool = true,
+) -> List<Share> {
   spec in_stock = stocks.sum(stock => stock.seeds * stock.cautious)
   spec held = result.sum(share => share.held * share.stock.cautious)
   claim result.map(share => share.stock) == stocks
@@ -48,12 +53,18 @@ pub fn divide(stocks: [Stock], reserve: Seedlings, per_packet: Plants) -> List<S
   // The reserve is full if there's enough seed, and is never a whole seedling more than that.
   claim min(in_stock, reserve * 100) <= held < (reserve + 1) * 100
 
-  // Every packet and test comes from seed that isn't held, and all else that fills a packet is
-  // lent.
+  // Every packet and test comes from seed that isn't held.
   claim every share in result {
-    share.left() >= share.held
-      and share.packet_size == packet_size(per_packet, share.stock.likely)
-      and (share.packet_size == 0 or share.left() - share.held < share.packet_size)
+    share.left() >= share.held and share.packet_size == packet_size(per_packet, share.stock.likely)
+  }
+
+  // If the variety is being lent, so is every packet that the rest of its seed would fill.
+  claim every share in result {
+    if is_lending and share.packet_size > 0 {
+      share.left() - share.held < share.packet_size
+    } else {
+      share.packets == 0
+    }
   }
 
   // Following every suggestion at once leaves enough to regrow the variety. If there wasn't enough
@@ -66,7 +77,7 @@ pub fn divide(stocks: [Stock], reserve: Seedlings, per_packet: Plants) -> List<S
 
   var shares = List<Share>(), missing = reserve * 100
   for stock in stocks {
-    share = share_out(stock, seeds_to_hold(stock, missing), per_packet)
+    share = share_out(stock, seeds_to_hold(stock, missing), per_packet, is_lending)
     missing -= share.held * stock.cautious
     shares.push(share)
   }
@@ -80,7 +91,7 @@ fn seeds_to_hold(stock: Stock, missing: Int) -> Count {
   missing.ceil_div(stock.cautious)
 }
 
-fn share_out(stock: Stock, held: Count, per_packet: Plants) -> Share {
+fn share_out(stock: Stock, held: Count, per_packet: Plants, is_lending: Bool) -> Share {
   spare = stock.seeds - held
   test_size = if stock.test_wanted <= spare {
     stock.test_wanted
@@ -91,6 +102,6 @@ fn share_out(stock: Stock, held: Count, per_packet: Plants) -> Share {
   }
 
   size = packet_size(per_packet, stock.likely)
-  packets = if size == 0 { 0 } else { (spare - test_size) / size }
+  packets = if is_lending and size > 0 { (spare - test_size) / size } else { 0 }
   Share { stock, held, test_size, packet_size: size, packets }
 }
