@@ -18,14 +18,21 @@ import ./tests_page { TestsPage }
 
 const config = site.Config { base: "./" }
 
+var last_screen = screens.current
+
 // A change of the address's # leaves the scroll, the focus and any open form where they were.
 task begin_each_screen_afresh {
   restart on screens.current
 
+  left = replace(edit @last_screen, screens.current)
+  if left == screens.current { return }
   desk.close()
   await next_draw()
   Window.focus("screen")
   Window.scroll("html", 0, 0)
+
+  // Someone who is working along a long shelf comes back to the jar that they took down.
+  if screens.current is :shelf and left is :jar(number) { Window.focus("shelved-{number}") }
 }
 
 view Page() {
@@ -78,7 +85,7 @@ view UndoButtons() {
     aria-label="Undo"
     data-tip="Undo"
     disabled={not store.can_undo}
-    on.click={store.undo_change()}
+    on.click={if store.undo_change() { toasts.show("The last change is undone.") }}
   >
     <Icon name={icons.undo_2}/>
   </button>
@@ -87,7 +94,7 @@ view UndoButtons() {
     aria-label="Redo"
     data-tip="Redo"
     disabled={not store.can_redo}
-    on.click={store.redo_change()}
+    on.click={if store.redo_change() { toasts.show("The change is made again.") }}
   >
     <Icon name={icons.redo_2}/>
   </button>

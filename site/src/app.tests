@@ -13,6 +13,13 @@ test "each screen opens at its top, and Back closes a form that was left open" {
   expect tab.count(role(:dialog)) == 0 and tab.title() == "This season · Seed Jars"
 }
 
+test "coming back from a jar finds its place on the shelf" {
+  tab = open_tab("/#jar-3")
+  tab.resize(390, 600)
+  tab.click("All jars")
+  expect tab.is_focused(css("#shelved-3")) and 0.0 < tab.bounding_box(css("#shelved-3")).y < 600.0
+}
+
 test "the explanation lists every crop" {
   tab = open_tab("/")
   tab.click("How it works")

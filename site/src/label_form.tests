@@ -67,7 +67,7 @@ test "removing a jar can be undone and redone" {
   tab.click("Remove")
   expect tab.count(css(".shelf li")) == 15
   tab.click("Undo")
-  expect tab.count(css(".shelf li")) == 16
+  expect tab.count(css(".shelf li")) == 16 and tab.is_visible("The last change is undone.")
   tab.click("Redo")
   expect tab.count(css(".shelf li")) == 15
 }

@@ -56,7 +56,7 @@ view ShelvedJar(of: JarPlan) {
   jar = of.forecast.jar
 
   <li>
-    <a href="#jar-{jar.number}">
+    <a id="shelved-{jar.number}" href="#jar-{jar.number}">
       <div class="board"><JarPicture of={of}/></div>
       <strong>{jar.label.variety.name}</strong>
       <small>"{jar.label.variety.crop.label} · jar {jar.number}"</small>

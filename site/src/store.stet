@@ -96,14 +96,19 @@ pub fn replace_library(replacement: Library) {
 pub live can_undo = @history.can_undo()
 pub live can_redo = @history.can_redo()
 
-pub fn undo_change() {
+// These return false if there turns out to be no step, since another tab has just saved.
+pub fn undo_change() -> Bool {
   @slot.read_again()
   var saved = copy @slot.value
-  if @history.undo(edit saved) { @slot.set(saved) }
+  if not @history.undo(edit saved) { return false }
+  @slot.set(saved)
+  true
 }
 
-pub fn redo_change() {
+pub fn redo_change() -> Bool {
   @slot.read_again()
   var saved = copy @slot.value
-  if @history.redo(edit saved) { @slot.set(saved) }
+  if not @history.redo(edit saved) { return false }
+  @slot.set(saved)
+  true
 }
