@@ -17,6 +17,8 @@ test "a jar on the shelf leads to its figures" {
   // Eight seedlings at 79% take 11 seeds, and 51 are free once 10 are kept for a test.
   expect figure(tab, "to-lend") == ["3 packets", "15 seeds in each"]
   expect figure(tab, "next-test") == ["Due now", "With 10 seeds"]
+  expect tab.has_text(css("#variety li"), "2022 harvest, 79% today")
+    and tab.has_text(css("#variety li"), "59 held")
 }
 
 test "an untested jar says what it leans on, which leaves out the returned beans" {
@@ -48,6 +50,7 @@ test "the chart puts a test, today and the years where they belong" {
   tab = open_tab("/#jar-13")
   expect numbers(tab, "circle.own", "cx") == [7.62] and numbers(tab, "circle.own", "cy") == [10.0]
   expect numbers(tab, ".today-dot", "cx") == [24.91]
+  expect numbers(tab, ".today-dot", "cy")[0].is_near(100.0 - 83.1, 0.5)
   expect tab.texts(css("text.year")) == ["2026", "2027", "2028", "2029", "2030", "2031"]
   expect tab.attribute(css("text.year", text: "2027"), "x") == "22.22%"
 

@@ -23,6 +23,7 @@ test "lending all that's suggested leaves the reserve and the next test" {
   )
   tab.type("Packets", "3")
   tab.type("Borrower", "Ada")
+  tab.type("Lent on", "2027-02-20")
   expect tab.count(css("dialog .warning")) == 0
   tab.double_click("Log the loan")
   expect not tab.texts(css("#offers tbody a")).has("Long Island Cheese")
@@ -31,6 +32,7 @@ test "lending all that's suggested leaves the reserve and the next test" {
   expect figure(tab, "count") == ["75", "59 held in reserve"]
   expect figure(tab, "next-test") == ["Due now", "With 10 seeds"]
   expect column(tab, "#log", 1)[0] == "Lent 3 packets of 15 to Ada"
+  expect column(tab, "#log", 2)[0] == "Feb 20, 2027"
 }
 
 test "a loan from the reserve needs a tick, and needs it again if it grows" {

@@ -58,6 +58,25 @@ test "a sowing from two jars is logged whole or not at all" {
   expect column(tab, "#log", 1) == ["Shelved"]
 }
 
+test "last season's grower is remembered, and what they return is credited to the right jar" {
+  tab = open_empty_library()
+  add_jar(tab, "Bean", "Borlotti", "2021", "200")
+  add_jar(tab, "Bean", "Borlotti", "2026", "6")
+  tab.click("This season")
+  tab.click("Send to a grower: Borlotti")
+  tab.type("Grower", "Ada")
+  tab.type("From jar 2's 6 seeds", "")
+  tab.type("Sent on", "2027-03-02")
+  tab.click("Send it")
+  expect problems(tab) == ["That's still in the future."]
+  tab.type("Sent on", "2026-04-10")
+  tab.click("Send it")
+  expect tab.texts(css(".errand")) == ["Ada took seed on Apr 10, 2026, and none is back yet."]
+  expect tab.texts(css("#regrow .badge")) == ["At risk now"]
+  tab.click("Seed returned: Borlotti")
+  expect tab.has_text(css("dialog"), "Jar 1 stays just as it is")
+}
+
 test "the call for growers names only the varieties that need one" {
   tab = open_tab("/")
   tab.click("Copy a call for growers")

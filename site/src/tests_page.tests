@@ -88,6 +88,9 @@ test "the schedule leaves out jars that are on a towel, surely weak, or all rese
 
   expect tab.count(css("#schedule a[href='#jar-1']")) == 0
 
+  // The beans' range is 22 points in May 2027 and 35 a year later, and passes 30 in between.
+  expect scheduled[4] == "Hidatsa Shield" and column(tab, "#schedule", 2)[4] == "Dec 2027"
+
   tab.click("Start a test of jar 11")
   tab.click("Log the test")
   expect not tab.texts(css("#schedule tbody a")).has("Black Krim")

@@ -47,6 +47,11 @@ test "an empty variety stays on the list" {
   expect emptied.urgency() == :gone and emptied.must_regrow() and emptied.is_with_grower()
 }
 
+test "an empty jar isn't the best jar" {
+  emptied = jar_of(2, label(:bean, 2026, 30), [sent("2027-02-01")])
+  expect only_plan([jar_of(1, label(:bean, 2022)), emptied]).best_rate_in(2028) == 41
+}
+
 test "an errand is current for its own season, and is closed by a return" {
   stale = jar_of(1, label(:bean, 2021), [sent("2026-08-31")])
   expect only_plan([stale]).errand?.grower == "Ada" and not only_plan([stale]).is_with_grower()

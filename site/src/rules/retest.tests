@@ -30,7 +30,12 @@ test "the schedule goes by the latest test, in whatever order they were logged" 
 
 test "a jar that's known closely is tested again once it should have dropped" {
   tests = [counted("2024-02-01", 90, sown: 100), counted("2027-02-01", 70, sown: 100)]
-  expect next_for(2022, tests)?.reason == :has_dropped
+  found = next_for(2022, tests) else panic("no retest")
+  expect found.reason == :has_dropped
+
+  fit = leaning.fit_all([jar_of(1, label(:bean, 2022), tests)])[0]
+  drop = fit.at(4.42).likely - fit.at(seasons.age_on(found.day, 2022)).likely
+  expect 0.19 < drop < 0.22
 }
 
 test "no seed is spent on a jar that's weak whatever the test might show" {
