@@ -80,6 +80,13 @@ pub fn Library.take_back(edit self, harvest: Harvest, today: Date) -> Int {
 }
 
 pub fn Library.log(edit self, number: Int, entry: Entry, today: Date) {
+  claim succeeds == any named in old @jars {
+    named.number == number
+      and entry.seeds() <= named.seeds()
+      and entry.day <= today
+      and entry.day.year >= named.label.harvest_year
+  }
+
   claim if fails { identical(self, old self) }
   claim @jars.size == old @jars.size
 
