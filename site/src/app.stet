@@ -32,7 +32,9 @@ task begin_each_screen_afresh {
   Window.scroll("html", 0, 0)
 
   // Someone who is working along a long shelf comes back to the jar that they took down.
-  if screens.current is :shelf and left is :jar(number) { Window.focus("shelved-{number}") }
+  if screens.current is :shelf and left is :jar(number) and store.jar_plan(number) is not none {
+    Window.focus("shelved-{number}")
+  }
 }
 
 view Page() {

@@ -76,7 +76,7 @@ view LabelForm(title: Str, about: Str, button: Str, first: Label?, on.done: Labe
         </combobox.Combobox>
       </label>
       <NumberField label="Harvest year" number={edit @year}/>
-      <NumberField label="Seeds when shelved" number={edit @count}/>
+      <NumberField label="Starting seeds" number={edit @count}/>
     </div>
     <label>"Grown by" <input placeholder="Optional" value={edit @grower}/></label>
   </Form>

@@ -22,9 +22,9 @@ test "a half-filled form says what's missing, and keeps what was typed" {
     ("Grown by", "Ada", "Choose a crop."),
     ("Crop", "Pea", "Give the variety's name."),
     ("Variety", "Alderman", desk.count_needed),
-    ("Seeds when shelved", "0", desk.count_needed),
+    ("Starting seeds", "0", desk.count_needed),
     ("Harvest year", "26", desk.year_needed),
-    ("Seeds when shelved", "90", desk.year_needed),
+    ("Starting seeds", "90", desk.year_needed),
     ("Harvest year", "2028", "That's still in the future."),
   ] {
     tab.type(field, entry)
@@ -51,10 +51,10 @@ test "the crop's own varieties are offered" {
 test "a label can be corrected, but not below what the log has used" {
   tab = open_tab("/#jar-4")
   choose_for_jar(tab, "Correct the label")
-  tab.type("Seeds when shelved", "59")
+  tab.type("Starting seeds", "59")
   tab.click("Save")
   expect problems(tab) == ["The log shows 60 seeds taken out, so it held at least that."]
-  tab.type("Seeds when shelved", "200")
+  tab.type("Starting seeds", "200")
   tab.click("Save")
   expect figure(tab, "count")[0] == "140"
   expect tab.texts(css("#provenance")) == ["Squash · jar 4 · harvested 2022 by Priya"]

@@ -27,12 +27,14 @@ small { color: var(--muted-foreground) }
   .shelf { grid-template-columns: repeat(3, minmax(0, 1fr)); font-size: 0.85rem; --jar-width: 4.8rem }
 }
 
+.figures { font-size: 0.86em }
 .badge { margin-top: 0.25rem }
 .board :global(svg) { transition: translate 0.15s }
 a:hover @media (max-width: 30rem) {
   .shelf { grid-template-columns: repeat(3, minmax(0, 1fr)); font-size: 0.85rem; --jar-width: 4.8rem }
 }
 
+.figures { font-size: 0.86em }
 .badge { margin-top: 0.25rem }
 .board :global(svg) { translate: 0 -5px }
 a:hover strong { text-decoration: underline }

@@ -19,7 +19,7 @@ pub fn add_jar(tab: BrowserTab, crop: Str, name: Str, year: Str, seeds: Str) {
   tab.type("Crop", crop)
   tab.type("Variety", name)
   tab.type("Harvest year", year)
-  tab.type("Seeds when shelved", seeds)
+  tab.type("Starting seeds", seeds)
   tab.click("Shelve it")
 }
 

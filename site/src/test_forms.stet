@@ -64,6 +64,9 @@ pub view CountForm(of: Jar, day: Date, waiting: Towel) {
   var seeds = List.filled(waiting.sown, false)
   var count: Int? = none
 
+  // On a phone, focusing the number would raise a keyboard over the towel.
+  var is_touch = Window.matches_media("(pointer: coarse)")
+
   fn show_typed_count() {
     typed = @count else 0
     @seeds = List.filled_by(waiting.sown, i => i < typed)
@@ -104,11 +107,11 @@ pub view CountForm(of: Jar, day: Date, waiting: Towel) {
     <div class="fields">
       <NumberField
         label="Sprouted, of {waiting.sown}"
-        autofocus
+        autofocus={not @is_touch}
         number={edit @count}
         on.input={show_typed_count()}
       />
-      <button type="button" on.click={settle(:spoiled)}>"It dried out or molded"</button>
+      <button type="button" on.click={settle(:spoiled)}>"The towel spoiled"</button>
     </div>
   </Form>
 }

@@ -42,7 +42,7 @@ test "a spoiled towel keeps its seeds, and leaves the estimate alone" {
   tab = open_tab("/#jar-7")
   before = (figure(tab, "count"), figure(tab, "rate"))
   tab.click("Count jar 7's towel")
-  tab.click("It dried out or molded")
+  tab.click("The towel spoiled")
   expect (figure(tab, "count"), figure(tab, "rate")) == before
   expect column(tab, "#log", 1)[0] == "Test: the towel spoiled"
 }
