@@ -43,7 +43,10 @@ pub fn explain(refusal: Refusal) -> Text {
     :before_harvest => "That's before this seed was harvested."
     :harvest_after_entry(day) =>
       "The log has an entry from {locale.date(day)}, before that harvest."
+    :harvest_after_return(day) => "It came back on {locale.date(day)}, before that harvest."
     :older_than_parent(year) => "It can't be older than the {year} seed that it was grown from."
+    :newer_than_child(number, year) =>
+      "It can't be newer than jar {number}'s {year} seed, which was grown from it."
     :no_such_jar => "That jar has been removed."
     :no_such_entry => "That entry has been changed in another tab."
   }

@@ -1,4 +1,4 @@
-import test_tabs { css, open_tab, role }
+import test_tabs { BrowserTab, css, open_tab, role }
 import ./steps { add_jar, choose_for_jar, figure, open_empty_library, problems }
 
 with test_tabs
@@ -58,6 +58,42 @@ test "a label can be corrected, but not below what the log has used" {
   tab.click("Save")
   expect figure(tab, "count")[0] == "140"
   expect tab.texts(css("#provenance")) == ["Squash · jar 4 · harvested 2022 by Priya"]
+}
+
+fn correct_year(tab: BrowserTab, year: Str) {
+  choose_for_jar(tab, "Correct the label")
+  tab.type("Harvest year", year)
+  tab.click("Save")
+}
+
+// Jar 16 was grown from jar 1's seed of 2020, and came back on the last day of 2026.
+test "a correction can't date returned seed before its parent, or after it came back" {
+  (year, problem) = each(
+    ("2010", "It can't be older than the 2020 seed that it was grown from."),
+    ("2027", "It came back on Dec 31, 2026, before that harvest."),
+  )
+
+  tab = open_tab("/#jar-16")
+  correct_year(tab, year)
+  expect problems(tab) == [problem]
+  tab.reload()
+  expect tab.texts(css("#provenance"))
+    == ["Bean · jar 16 · harvested 2026 by Marisol · grown from jar 1"]
+}
+
+test "a correction can't date a jar after the seed that was grown from it" {
+  tab = open_empty_library()
+  add_jar(tab, "Bean", "Borlotti", "2022", "400")
+  tab.click("Seed returned")
+  tab.type("Seeds returned", "600")
+  tab.type("Harvest year", "2024")
+  tab.click("Shelve it")
+  tab.click("jar 1")
+  correct_year(tab, "2025")
+  expect problems(tab) == ["It can't be newer than jar 2's 2024 seed, which was grown from it."]
+  tab.type("Harvest year", "2024")
+  tab.click("Save")
+  expect tab.texts(css("#provenance")) == ["Bean · jar 1 · harvested 2024"]
 }
 
 test "removing a jar can be undone and redone" {

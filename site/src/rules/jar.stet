@@ -49,7 +49,9 @@ pub type Refusal =
   | in_the_future
   | before_harvest
   | harvest_after_entry(Date)
+  | harvest_after_return(Date)
   | older_than_parent(harvest_year: Int)
+  | newer_than_child(number: Int, harvest_year: Int)
   | no_such_jar
   | no_such_entry
 
@@ -72,6 +74,10 @@ pub fn Jar.seeds(self) -> Int {
   claim 0 <= result <= @label.first_count
 
   @label.first_count - @entries.sum(entry => entry.seeds())
+}
+
+pub fn Jar.is_grown_from(self, other: Jar) -> Bool {
+  @origin is :returned(parent, _) and parent == other.number
 }
 
 pub fn Jar.log(edit self, entry: Entry, today: Date) {
@@ -113,7 +119,8 @@ pub fn Jar.erase(edit self, entry: Entry) {
   _ = @entries.remove(position)
 }
 
-// Corrects a label that was wrong. The new one has to agree with the log.
+// Corrects a label that was wrong. The new one has to agree with the log, and with the day that
+// the seed came back.
 pub fn Jar.relabel(edit self, label: Label) {
   claim if fails { identical(self, old self) } else { identical(self, Jar { ..old self, label }) }
 
@@ -121,6 +128,10 @@ pub fn Jar.relabel(edit self, label: Label) {
   if label.first_count < used { fail Refusal.already_used(used) }
   if @entries.first_where(entry => entry.day.year < label.harvest_year) is some(entry) {
     fail Refusal.harvest_after_entry(entry.day)
+  }
+
+  if @origin is :returned(_, day) and day.year < label.harvest_year {
+    fail Refusal.harvest_after_return(day)
   }
 
   @label = label

@@ -113,8 +113,24 @@ pub fn Library.erase(edit self, number: Int, entry: Entry) { @jars[@position(num
 
 pub fn Library.relabel(edit self, number: Int, label: Label, today: Date) {
   if label.harvest_year > today.year { fail Refusal.in_the_future }
+  position = @position(number)
+  check_generations(@jars[position], label.harvest_year, @jars)
   variety = respelled(label.variety, @jars.filter(shelved => shelved.number != number))
-  @jars[@position(number)].relabel(Label { ..label, variety })
+  @jars[position].relabel(Label { ..label, variety })
+}
+
+// Seed can't be older than the seed that it was grown from, whichever of the two is corrected.
+fn check_generations(corrected: Jar, year: HarvestYear, jars: [Jar]) {
+  for other in jars {
+    other_year = other.label.harvest_year
+    if corrected.is_grown_from(other) and year < other_year {
+      fail Refusal.older_than_parent(other_year)
+    }
+
+    if other.is_grown_from(corrected) and year > other_year {
+      fail Refusal.newer_than_child(other.number, other_year)
+    }
+  }
 }
 
 pub fn Library.remove(edit self, number: Int) { _ = @jars.remove(@position(number)) }
