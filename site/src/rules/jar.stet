@@ -97,14 +97,36 @@ pub fn Jar.log(edit self, entry: Entry, today: Date) {
   @entries.push(entry)
 }
 
+// The outcome is on that day's towel, and every other entry is as it was.
+pub spec fn is_settled(
+  before: [Entry],
+  after: [Entry],
+  day: Date,
+  towel: Towel,
+  outcome: Outcome,
+) -> Bool {
+  after.size == before.size and any at in 0..before.size {
+    before[at] == Entry { day, use: :tested(towel) }
+      and after[at].day == day
+      and (after[at].use is :tested(counted)
+        and counted.sown == towel.sown
+        and counted.outcome == outcome)
+      and every i in 0..before.size { i == at or after[i] == before[i] }
+  }
+}
+
 // Records how a towel turned out. An entry is found by its value and not by its position, which
 // another tab may have changed. Two that are equal are interchangeable.
 pub fn Jar.settle(edit self, day: Date, towel: Towel, outcome: Outcome) {
   require fits(outcome, towel.sown)
 
+  claim succeeds == (old @entries).has(Entry { day, use: :tested(towel) })
+  claim if fails { identical(self, old self) }
+  claim if succeeds { is_settled(old @entries, @entries, day, towel, outcome) }
+  claim identical(self, Jar { ..old self, entries: @entries })
+
   // The seeds left the jar when they were sown, and aren't taken again.
   claim @seeds() == old @seeds()
-  claim identical(self, Jar { ..old self, entries: @entries })
 
   position = @entries.find(Entry { day, use: :tested(towel) }) else fail Refusal.no_such_entry
   @entries[position] = Entry { day, use: :tested(Towel { sown: towel.sown, outcome }) }

@@ -79,6 +79,11 @@ pub fn Library.take_back(edit self, harvest: Harvest, today: Date) -> Int {
   @shelve(label, :returned(harvest.parent, today), today)
 }
 
+// The two differ in nothing but their logs.
+spec fn is_same_jar(a: Jar, b: Jar) -> Bool {
+  a.number == b.number and a.label == b.label and a.origin == b.origin
+}
+
 pub fn Library.log(edit self, number: Int, entry: Entry, today: Date) {
   claim succeeds == any named in old @jars {
     named.number == number
@@ -94,6 +99,8 @@ pub fn Library.log(edit self, number: Int, entry: Entry, today: Date) {
   claim every i, before in old @jars {
     if succeeds and before.number == number {
       @jars[i].seeds() == before.seeds() - entry.seeds()
+        and @jars[i].entries == before.entries + [entry]
+        and is_same_jar(@jars[i], before)
     } else {
       identical(@jars[i], before)
     }
@@ -104,7 +111,24 @@ pub fn Library.log(edit self, number: Int, entry: Entry, today: Date) {
 
 pub fn Library.settle(edit self, number: Int, day: Date, towel: Towel, outcome: Outcome) {
   require jar.fits(outcome, towel.sown)
+  claim succeeds == any named in old @jars {
+    named.number == number and named.entries.has(Entry { day, use: :tested(towel) })
+  }
+
+  claim if fails { identical(self, old self) }
+  claim @jars.size == old @jars.size
   claim every i, before in old @jars { @jars[i].seeds() == before.seeds() }
+
+  // The count goes on that towel in the jar that was named, and nothing else changes.
+  claim every i, before in old @jars {
+    after = @jars[i]
+    if succeeds and before.number == number {
+      jar.is_settled(before.entries, after.entries, day, towel, outcome)
+        and is_same_jar(after, before)
+    } else {
+      identical(after, before)
+    }
+  }
 
   @jars[@position(number)].settle(day, towel, outcome)
 }
