@@ -132,8 +132,17 @@ pub fn Jar.settle(edit self, day: Date, towel: Towel, outcome: Outcome) {
   @entries[position] = Entry { day, use: :tested(Towel { sown: towel.sown, outcome }) }
 }
 
+// The entry has gone once, and the rest are in the order that they had.
+pub spec fn is_erased(before: [Entry], after: [Entry], entry: Entry) -> Bool {
+  any at in 0..before.size {
+    before[at] == entry and after == before[..at] + before[at + 1..]
+  }
+}
+
 // Takes back an entry that was made by mistake.
 pub fn Jar.erase(edit self, entry: Entry) {
+  claim succeeds == (old @entries).has(entry)
+  claim if succeeds { is_erased(old @entries, @entries, entry) }
   claim if succeeds { @seeds() == old @seeds() + entry.seeds() } else { identical(self, old self) }
   claim identical(self, Jar { ..old self, entries: @entries })
 
@@ -141,9 +150,16 @@ pub fn Jar.erase(edit self, entry: Entry) {
   _ = @entries.remove(position)
 }
 
-// Corrects a label that was wrong. The new one has to agree with the log, and with the day that
-// the seed came back.
+// A label has to agree with the jar's log, and with the day that its seed came back.
+pub spec fn agrees_with(label: Label, labeled: Jar) -> Bool {
+  labeled.entries.sum(entry => entry.seeds()) <= label.first_count
+    and (every entry in labeled.entries { label.harvest_year <= entry.day.year })
+    and (if labeled.origin is :returned(_, day) { label.harvest_year <= day.year } else { true })
+}
+
+// Corrects a label that was wrong.
 pub fn Jar.relabel(edit self, label: Label) {
+  claim succeeds == agrees_with(label, old self)
   claim if fails { identical(self, old self) } else { identical(self, Jar { ..old self, label }) }
 
   used = @label.first_count - @seeds()

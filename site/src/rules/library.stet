@@ -19,12 +19,18 @@ pub fn Library.jar(self, number: Int) -> Jar? {
 }
 
 fn Library.position(self, number: Int) -> Size {
+  claim if succeeds {
+    every i, shelved in @jars { (shelved.number == number) == (i == result) }
+  }
+
   @jars.find_where(shelved => shelved.number == number) else fail Refusal.no_such_jar
 }
 
 // Jars share a reserve only if their varieties are equal, so a name that differs from one on the
 // shelf just by its capitals takes that one's spelling.
 fn respelled(variety: Variety, jars: [Jar]) -> Variety {
+  claim is_namesake(result, variety)
+
   name_key = unicode.name_key(variety.name)
   for shelved in jars {
     known = shelved.label.variety
@@ -32,6 +38,15 @@ fn respelled(variety: Variety, jars: [Jar]) -> Variety {
   }
 
   variety
+}
+
+// The label is the one that was written, though its name may have the shelf's spelling.
+spec fn is_as_written(kept: Label, written: Label) -> Bool {
+  kept == Label { ..written, variety: kept.variety } and is_namesake(kept.variety, written.variety)
+}
+
+spec fn is_namesake(a: Variety, b: Variety) -> Bool {
+  a.crop == b.crop and unicode.name_key(a.name) == unicode.name_key(b.name)
 }
 
 fn Library.shelve(edit self, label: Label, origin: Origin, today: Date) -> Int {
@@ -44,6 +59,17 @@ fn Library.shelve(edit self, label: Label, origin: Origin, today: Date) -> Int {
 
 // Shelves seed that was given or bought, and returns its jar's number.
 pub fn Library.add(edit self, label: Label, today: Date) -> Int {
+  claim succeeds == (label.harvest_year <= today.year)
+  claim if fails { identical(self, old self) }
+  claim if succeeds { identical(@jars[..@jars.size - 1], old @jars[..]) }
+  claim if succeeds {
+    fresh = @jars[@jars.size - 1]
+    fresh.number == result
+      and fresh.entries.is_empty()
+      and fresh.origin == :donated
+      and is_as_written(fresh.label, label)
+  }
+
   @shelve(Label { ..label, variety: respelled(label.variety, @jars) }, :donated, today)
 }
 
@@ -52,6 +78,10 @@ pub data Harvest { parent: Int, year: HarvestYear, seeds: Seeds, grower: Text }
 
 // Shelves returned seed, and returns its jar's number.
 pub fn Library.take_back(edit self, harvest: Harvest, today: Date) -> Int {
+  claim succeeds == any source in old @jars {
+    source.number == harvest.parent and source.label.harvest_year <= harvest.year <= today.year
+  }
+
   claim if fails { identical(self, old self) }
 
   // Every jar that was there stays just as it was, including the one that the seed came from.
@@ -64,7 +94,15 @@ pub fn Library.take_back(edit self, harvest: Harvest, today: Date) -> Int {
       and fresh.entries.is_empty()
       and fresh.seeds() == harvest.seeds
       and fresh.label.harvest_year == harvest.year
+      and fresh.label.grower == harvest.grower
       and fresh.origin == :returned(harvest.parent, today)
+  }
+
+  // It's of its parent's variety, and so can fill no other's reserve.
+  claim every source in old @jars {
+    if succeeds and source.number == harvest.parent {
+      @jars[@jars.size - 1].label.variety == source.label.variety
+    }
   }
 
   parent = @jars[@position(harvest.parent)].label
@@ -133,9 +171,50 @@ pub fn Library.settle(edit self, number: Int, day: Date, towel: Towel, outcome: 
   @jars[@position(number)].settle(day, towel, outcome)
 }
 
-pub fn Library.erase(edit self, number: Int, entry: Entry) { @jars[@position(number)].erase(entry) }
+pub fn Library.erase(edit self, number: Int, entry: Entry) {
+  claim succeeds == any named in old @jars { named.number == number and named.entries.has(entry) }
+  claim if fails { identical(self, old self) }
+  claim @jars.size == old @jars.size
+
+  // The seeds go back in the jar that was named, and no other jar changes.
+  claim every i, before in old @jars {
+    after = @jars[i]
+    if succeeds and before.number == number {
+      after.seeds() == before.seeds() + entry.seeds()
+        and jar.is_erased(before.entries, after.entries, entry)
+        and is_same_jar(after, before)
+    } else {
+      identical(after, before)
+    }
+  }
+
+  @jars[@position(number)].erase(entry)
+}
 
 pub fn Library.relabel(edit self, number: Int, label: Label, today: Date) {
+  claim succeeds == any named in old @jars {
+    named.number == number
+      and label.harvest_year <= today.year
+      and jar.agrees_with(label, named)
+      and fits_generations(named, label.harvest_year, old @jars)
+  }
+
+  claim if fails { identical(self, old self) }
+  claim @jars.size == old @jars.size
+
+  // The jar that was named keeps its history, and no other jar changes.
+  claim every i, before in old @jars {
+    after = @jars[i]
+    if succeeds and before.number == number {
+      is_as_written(after.label, label)
+        and after.number == number
+        and after.origin == before.origin
+        and after.entries == before.entries
+    } else {
+      identical(after, before)
+    }
+  }
+
   if label.harvest_year > today.year { fail Refusal.in_the_future }
   position = @position(number)
   check_generations(@jars[position], label.harvest_year, @jars)
@@ -144,7 +223,16 @@ pub fn Library.relabel(edit self, number: Int, label: Label, today: Date) {
 }
 
 // Seed can't be older than the seed that it was grown from, whichever of the two is corrected.
+spec fn fits_generations(corrected: Jar, year: Int, jars: [Jar]) -> Bool {
+  every other in jars {
+    (not corrected.is_grown_from(other) or other.label.harvest_year <= year)
+      and (not other.is_grown_from(corrected) or year <= other.label.harvest_year)
+  }
+}
+
 fn check_generations(corrected: Jar, year: HarvestYear, jars: [Jar]) {
+  claim succeeds == fits_generations(corrected, year, jars)
+
   for other in jars {
     other_year = other.label.harvest_year
     if corrected.is_grown_from(other) and year < other_year {
@@ -157,4 +245,12 @@ fn check_generations(corrected: Jar, year: HarvestYear, jars: [Jar]) {
   }
 }
 
-pub fn Library.remove(edit self, number: Int) { _ = @jars.remove(@position(number)) }
+pub fn Library.remove(edit self, number: Int) {
+  claim succeeds == any named in old @jars { named.number == number }
+  claim if fails { identical(self, old self) }
+
+  // Every other jar stays as it was, even one that was grown from this one.
+  claim identical(@jars, (old @jars).filter(shelved => shelved.number != number))
+
+  _ = @jars.remove(@position(number))
+}
