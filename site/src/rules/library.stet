@@ -9,10 +9,36 @@ pub type Library { pub readonly jars: List<Jar>, pub readonly next_number: Int }
   // Numbers go up in the order that jars were shelved, and are never used twice.
   claim every i in 1..@jars.size { @jars[i - 1].number < @jars[i].number }
   claim every shelved in @jars { shelved.number < @next_number }
+  claim every method { @next_number >= old @next_number }
+  // This is claimed of each change and not of every library, since one that was saved with a wrong
+  // year has to open before it can be corrected. `shelve` is private, so its callers prove it.
+  claim every method except [shelve] {
+    if has_possible_dates(old @jars) { has_possible_dates(@jars) }
+  }
 
 pub Library is Json
 
-pub fn Library.new() -> Library { Library { jars: [], next_number: 1 } }
+// No seed was used or came back before its harvest, and none is older than the seed that it was
+// grown from, whose jar was shelved first.
+spec fn has_possible_dates(jars: [Jar]) -> Bool {
+  every shelved in jars {
+    year = shelved.label.harvest_year
+    (every entry in shelved.entries { year <= entry.day.year })
+      and if shelved.origin is :returned(parent, day) {
+        year <= day.year
+          and parent < shelved.number
+          and every source in jars { source.number != parent or source.label.harvest_year <= year }
+      } else {
+        true
+      }
+  }
+}
+
+pub fn Library.new() -> Library {
+  claim result.jars.is_empty()
+
+  Library { jars: [], next_number: 1 }
+}
 
 pub fn Library.jar(self, number: Int) -> Jar? {
   @jars.first_where(shelved => shelved.number == number)
