@@ -18,7 +18,17 @@ fn rates_of(range: Range) -> Rates {
 
 pub data Forecast { jar: Jar, fit: Fit, today: Date, retest: Retest? }
 
+// The forecast has its own jar's fit and next test, and no other's.
+pub spec fn is_own(it: Forecast, jars: [Jar], today: Date) -> Bool {
+  identical(it.fit, leaning.fit_among(it.jar, jars))
+    and it.today == today
+    and it.retest == retest.next(it.jar, it.fit, today)
+}
+
 pub fn all(jars: [Jar], today: Date) -> List<Forecast> {
+  claim identical(result.map(it => it.jar), jars)
+  claim every it in result { is_own(it, jars, today) }
+
   fits = leaning.fit_all(jars)
   List.filled_by(jars.size, i => {
     Forecast { jar: jars[i], fit: fits[i], today, retest: retest.next(jars[i], fits[i], today) }
@@ -33,4 +43,31 @@ pub fn Forecast.now(self) -> Rates { @on(@today) }
 
 pub fn Forecast.in_season(self, season: Int) -> Rates {
   rates_of(@fit.at(seasons.age_at_sowing(season, @jar.label.harvest_year, @today)))
+}
+
+// If two shelves differ only in returned seed, an old jar has the same rates on both, for any day
+// or season. So that seed can be shelved, tested, corrected or removed, and the rates won't move.
+pub proof fn fresh_seed_changes_no_rate(
+  shelf: [Jar],
+  other_shelf: [Jar],
+  today: Date,
+  day: Date,
+  season: Int,
+) {
+  claim every a in all(shelf, today) {
+    every b in all(other_shelf, today) {
+      if a.jar == b.jar
+          and identical(
+            leaning.without_fresh_seed(a.jar, shelf),
+            leaning.without_fresh_seed(a.jar, other_shelf),
+          ) {
+        identical(a, b)
+          and a.now() == b.now()
+          and a.on(day) == b.on(day)
+          and a.in_season(season) == b.in_season(season)
+      }
+    }
+  } by {
+    leaning.fresh_seed_changes_no_fit(a.jar, shelf, other_shelf)
+  }
 }

@@ -36,12 +36,16 @@ spec fn teachers(leaner: Jar, jars: [Jar]) -> [Jar] {
   jars.filter(other => leans_on(leaner, other))
 }
 
+// A fit depends on nothing but the jar's own tests and its teachers' lessons.
+pub spec fn fit_among(fitted: Jar, jars: [Jar]) -> Fit {
+  require jars.size <= Size.max_items()
+
+  decline.fit(fitted.label.variety.crop, samples(fitted), teachers(fitted, jars).map(lesson_of))
+}
+
 // Fits every jar. Each one's lesson is worked out once, however many jars lean on it.
 pub fn fit_all(jars: [Jar]) -> List<Fit> {
-  // A fit depends on nothing but the jar's own tests and its teachers' lessons.
-  claim identical(result, jars.map(fitted => {
-    decline.fit(fitted.label.variety.crop, samples(fitted), teachers(fitted, jars).map(lesson_of))
-  }))
+  claim identical(result, jars.map(fitted => fit_among(fitted, jars)))
 
   lessons = jars.map(lesson_of)
   jars.map(fitted => {
@@ -67,10 +71,38 @@ pub proof fn returned_seed_changes_no_old_jar(aged: Jar, before: [Jar], fresh: J
   require fresh.origin is :returned(_, _)
   require aged.number < fresh.number or aged.label.harvest_year <= fresh.label.harvest_year
   claim identical(teachers(aged, before + [fresh] + after), teachers(aged, before + after))
+  claim identical(without_fresh_seed(aged, before + [fresh] + after), without_fresh_seed(aged, before + after))
+}
+
+// The shelf without any of the returned seed that the jar is old beside.
+pub spec fn without_fresh_seed(aged: Jar, jars: [Jar]) -> [Jar] {
+  jars.filter(other => {
+    is_newer = other.number > aged.number or other.label.harvest_year >= aged.label.harvest_year
+    not (other.origin is :returned(_, _) and is_newer)
+  })
+}
+
+// The same goes for any number of such jars, and for the kin whose tests an old jar's chart shows.
+pub proof fn fresh_seed_changes_no_fit(aged: Jar, shelf: [Jar], other_shelf: [Jar]) {
+  require identical(without_fresh_seed(aged, shelf), without_fresh_seed(aged, other_shelf))
+  claim identical(fit_among(aged, shelf), fit_among(aged, other_shelf))
+  claim identical(tested_kin(aged, shelf), tested_kin(aged, other_shelf))
+
+  fresh_seed_teaches_nothing(aged, shelf)
+  fresh_seed_teaches_nothing(aged, other_shelf)
+}
+
+proof fn fresh_seed_teaches_nothing(aged: Jar, jars: [Jar]) {
+  claim identical(teachers(aged, jars), teachers(aged, without_fresh_seed(aged, jars)))
 }
 
 // The jars that have tests for this one to lean on.
 pub fn tested_kin(leaner: Jar, jars: [Jar]) -> List<Jar> {
+  claim identical(
+    result,
+    teachers(leaner, jars).filter(other => not shared_samples(other).is_empty()),
+  )
+
   jars.filter(other => leans_on(leaner, other) and not shared_samples(other).is_empty())
 }
 
