@@ -71,7 +71,10 @@ pub proof fn returned_seed_changes_no_old_jar(aged: Jar, before: [Jar], fresh: J
   require fresh.origin is :returned(_, _)
   require aged.number < fresh.number or aged.label.harvest_year <= fresh.label.harvest_year
   claim identical(teachers(aged, before + [fresh] + after), teachers(aged, before + after))
-  claim identical(without_fresh_seed(aged, before + [fresh] + after), without_fresh_seed(aged, before + after))
+  claim identical(
+    without_fresh_seed(aged, before + [fresh] + after),
+    without_fresh_seed(aged, before + after),
+  )
 }
 
 // The shelf without any of the returned seed that the jar is old beside.

@@ -9,6 +9,8 @@ import ./reserve { Count, Seedlings, Share, Stock, least_strong_rate }
 import ./retest { Retest }
 import ./seasons
 
+part proofs/plan
+
 // A plan looks this many seasons ahead.
 pub const horizon = 8
 
@@ -39,30 +41,79 @@ pub data Plan {
 // The reserve allows for two sowings, so that one bad summer doesn't end a variety.
 pub fn reserve_of(variety: Variety) -> Seedlings { variety.crop.plants * 2 }
 
+spec fn jars_of(variety: Variety, jars: [Jar]) -> [Jar] {
+  jars.filter(shelved => shelved.label.variety == variety)
+}
+
+// Either the suggestions leave enough for two sowings, or there aren't any.
+spec fn keeps_reserve(plan: Plan) -> Bool {
+  plan.jars.sum(it => it.share.left() * it.share.stock.cautious)
+      >= 2 * plan.variety.crop.plants * 100
+    or every it in plan.jars { it.share.packets == 0 and it.share.test_size == 0 }
+}
+
 // The plans come in order of how soon they need a grower.
 pub fn all(jars: [Jar], today: Date) -> List<Plan> {
-  var by_variety = Map<Variety, List<Forecast>>()
-  for found in take forecast.all(jars, today) {
-    by_variety.get_or_insert(found.jar.label.variety, []).push(found)
+  // Each variety on the shelf has one plan, with each of its jars once, and no other jar.
+  claim result.all_distinct(plan => plan.variety)
+  claim every shelved in jars {
+    any plan in result { plan.variety == shelved.label.variety }
   }
 
-  var plans =
-    by_variety.map((variety, forecasts) => make(variety, forecasts, seasons.season_of(today)))
+  claim every plan in result {
+    not plan.jars.is_empty()
+      and is_permutation(plan.jars.map(it => it.forecast.jar), jars_of(plan.variety, jars))
+  }
+
+  // No plan counts on seed that isn't there.
+  claim every plan in result {
+    plan.jars.sum(it => it.share.stock.seeds) == jars_of(plan.variety, jars).sum(it => it.seeds())
+  }
+
+  // Each share is of its own jar's seed, at the low end of its own fit's range for next season.
+  claim every plan in result {
+    every it in plan.jars {
+      forecast.is_own(it.forecast, jars, today)
+        and it.share.stock.seeds == it.forecast.jar.seeds()
+        and it.share.stock.cautious == it.forecast.in_season(seasons.season_of(today) + 1).low
+    }
+  }
+
+  claim every plan in result {
+    plan.season == seasons.season_of(today) and keeps_reserve(plan)
+  }
+
+  claim every plan in result {
+    every it in plan.jars { it.share.packets == 0 or not plan.must_regrow() }
+  }
+
+  (forecasts, season) = (forecast.all(jars, today), seasons.season_of(today))
+  by_variety = forecasts.group_by(it => it.jar.label.variety)
+  var plans = by_variety.map((variety, group) => make(variety, group, season))
+  prove plans.map(plan => plan.variety) == by_variety.keys()
+  prove plans.all_distinct(plan => plan.variety)
+  prove every plan in plans { plan.season == season and keeps_reserve(plan) }
+  prove every i in 0..jars.size { forecasts[i].jar.label.variety == jars[i].label.variety }
+  prove every plan in plans { has_its_group(plan, forecasts) }
+  prove every plan in plans { has_its_jars(plan, jars, today) } by {
+    group_has_its_jars(plan, forecasts, jars, today)
+  }
+
   plans.sort_by(plan => (Int(plan.urgency()), plan.seasons_left, plan.variety.name[..]))
   plans
 }
 
 fn make(variety: Variety, forecasts: [Forecast], season: Int) -> Plan {
+  claim result.variety == variety and result.season == season
+  claim is_permutation(result.jars.map(it => it.forecast), forecasts)
+
   // Each share is of the seed that's really in its jar, at the low end of next season's range.
   claim every it in result.jars {
     it.share.stock.seeds == it.forecast.jar.seeds()
       and it.share.stock.cautious == it.forecast.in_season(season + 1).low
   }
 
-  // Either the suggestions leave enough for two sowings, or there aren't any.
-  claim result.jars.sum(it => it.share.left() * it.share.stock.cautious)
-      >= 2 * variety.crop.plants * 100
-    or every it in result.jars { it.share.packets == 0 and it.share.test_size == 0 }
+  claim keeps_reserve(result)
   claim if result.must_regrow() {
     every it in result.jars { it.share.packets == 0 }
   }

@@ -42,6 +42,21 @@ test "a good harvest takes over the reserve, and frees the old jar" {
     == [(2, true, true), (1, false, false)]
 }
 
+test "jars share a plan only if both their crop and their name agree" {
+  (beans, peas) = (label(:bean, 2026, 30), label(:pea, 2026, 700))
+  runners = jar.Label {
+    ..label(:bean, 2022, 900),
+    variety: Variety { crop: :bean, name: "Runner" },
+  }
+
+  jars = [jar_of(1, beans), jar_of(2, peas), jar_of(3, runners), jar_of(4, label(:bean, 2025, 5))]
+  plans = all(jars, today)
+  expect plans.map(plan => plan.jars.map(it => it.forecast.jar.number)) == [[1, 4], [3], [2]]
+  expect plans.map(plan => (plan.seeds(), plan.urgency()))
+    == [(35, :overdue), (900, :this_season), (700, :safe)]
+  expect all([], today).is_empty()
+}
+
 test "an empty variety stays on the list" {
   emptied = only_plan([jar_of(1, label(:bean, 2026, 30), [sent("2027-02-01")])])
   expect emptied.urgency() == :gone and emptied.must_regrow() and emptied.is_with_grower()
