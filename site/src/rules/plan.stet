@@ -52,6 +52,21 @@ spec fn keeps_reserve(plan: Plan) -> Bool {
     or every it in plan.jars { it.share.packets == 0 and it.share.test_size == 0 }
 }
 
+// What's shown as held is the reserve, or all the seed that counts if that's less. Packets and
+// tests come from the rest, and no whole packet of that is kept back unless the variety must be
+// regrown.
+spec fn is_divided(plan: Plan) -> Bool {
+  needed = 2 * plan.variety.crop.plants * 100
+  in_stock = plan.jars.sum(it => it.share.stock.seeds * it.share.stock.cautious)
+  held = plan.jars.sum(it => it.share.held * it.share.stock.cautious)
+  min(in_stock, needed) <= held < needed + 100 and every it in plan.jars {
+    (spare, size) = (it.share.left() - it.share.held, it.share.packet_size)
+    spare >= 0
+      and size == reserve.packet_size(plan.variety.crop.packet, it.share.stock.likely)
+      and (plan.must_regrow() or size == 0 or spare < size)
+  }
+}
+
 // The plans come in order of how soon they need a grower.
 pub fn all(jars: [Jar], today: Date) -> List<Plan> {
   // Each variety on the shelf has one plan, with each of its jars once, and no other jar.
@@ -70,17 +85,19 @@ pub fn all(jars: [Jar], today: Date) -> List<Plan> {
     plan.jars.sum(it => it.share.stock.seeds) == jars_of(plan.variety, jars).sum(it => it.seeds())
   }
 
-  // Each share is of its own jar's seed, at the low end of its own fit's range for next season.
+  // Each share goes by its own jar's seed and fit. The reserve counts on the low end of next
+  // season's range, and packets on today's rate.
   claim every plan in result {
     every it in plan.jars {
       forecast.is_own(it.forecast, jars, today)
         and it.share.stock.seeds == it.forecast.jar.seeds()
         and it.share.stock.cautious == it.forecast.in_season(seasons.season_of(today) + 1).low
+        and it.share.stock.likely == it.forecast.now().likely
     }
   }
 
   claim every plan in result {
-    plan.season == seasons.season_of(today) and keeps_reserve(plan)
+    plan.season == seasons.season_of(today) and keeps_reserve(plan) and is_divided(plan)
   }
 
   claim every plan in result {
@@ -92,7 +109,10 @@ pub fn all(jars: [Jar], today: Date) -> List<Plan> {
   var plans = by_variety.map((variety, group) => make(variety, group, season))
   prove plans.map(plan => plan.variety) == by_variety.keys()
   prove plans.all_distinct(plan => plan.variety)
-  prove every plan in plans { plan.season == season and keeps_reserve(plan) }
+  prove every plan in plans {
+    plan.season == season and keeps_reserve(plan) and is_divided(plan)
+  }
+
   prove every i in 0..jars.size { forecasts[i].jar.label.variety == jars[i].label.variety }
   prove every plan in plans { has_its_group(plan, forecasts) }
   prove every plan in plans { has_its_jars(plan, jars, today) } by {
@@ -111,9 +131,11 @@ fn make(variety: Variety, forecasts: [Forecast], season: Int) -> Plan {
   claim every it in result.jars {
     it.share.stock.seeds == it.forecast.jar.seeds()
       and it.share.stock.cautious == it.forecast.in_season(season + 1).low
+      and it.share.stock.likely == it.forecast.now().likely
   }
 
   claim keeps_reserve(result)
+  claim is_divided(result)
   claim if result.must_regrow() {
     every it in result.jars { it.share.packets == 0 }
   }

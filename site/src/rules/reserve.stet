@@ -27,7 +27,12 @@ pub data Share { stock: Stock, held: Count, test_size: Count, packet_size: Count
 pub fn Share.left(self) -> Int { @stock.seeds - @test_size - @packets * @packet_size }
 
 // How many of the reserve's seeds would go if this many were taken from the jar.
-pub fn Share.from_reserve(self, taken: Count) -> Int { max(0, taken - (@stock.seeds - @held)) }
+pub fn Share.from_reserve(self, taken: Count) -> Int {
+  // A form warns of just those loans and tests that would leave less than is held.
+  claim (result > 0) == (@stock.seeds - taken < @held)
+
+  max(0, taken - (@stock.seeds - @held))
+}
 
 // The seeds in a packet, counted in fives. It's 0 for seed that's too weak to lend.
 pub fn packet_size(seedlings: Plants, rate: Percent) -> Count {
