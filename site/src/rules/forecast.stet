@@ -56,11 +56,7 @@ pub proof fn fresh_seed_changes_no_rate(
 ) {
   claim every a in all(shelf, today) {
     every b in all(other_shelf, today) {
-      if a.jar == b.jar
-          and identical(
-            leaning.without_fresh_seed(a.jar, shelf),
-            leaning.without_fresh_seed(a.jar, other_shelf),
-          ) {
+      if a.jar == b.jar and leaning.differ_in_fresh_seed(a.jar, shelf, other_shelf) {
         identical(a, b)
           and a.now() == b.now()
           and a.on(day) == b.on(day)

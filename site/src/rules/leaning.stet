@@ -78,16 +78,21 @@ pub proof fn returned_seed_changes_no_old_jar(aged: Jar, before: [Jar], fresh: J
 }
 
 // The shelf without any of the returned seed that the jar is old beside.
-pub spec fn without_fresh_seed(aged: Jar, jars: [Jar]) -> [Jar] {
+spec fn without_fresh_seed(aged: Jar, jars: [Jar]) -> [Jar] {
   jars.filter(other => {
     is_newer = other.number > aged.number or other.label.harvest_year >= aged.label.harvest_year
     not (other.origin is :returned(_, _) and is_newer)
   })
 }
 
-// The same goes for any number of such jars, and for the kin whose tests an old jar's chart shows.
+// The shelves are the same, apart from such seed.
+pub spec fn differ_in_fresh_seed(aged: Jar, shelf: [Jar], other_shelf: [Jar]) -> Bool {
+  identical(without_fresh_seed(aged, shelf), without_fresh_seed(aged, other_shelf))
+}
+
+// However many such jars there are, an old jar has the same fit, and the same kin on its chart.
 pub proof fn fresh_seed_changes_no_fit(aged: Jar, shelf: [Jar], other_shelf: [Jar]) {
-  require identical(without_fresh_seed(aged, shelf), without_fresh_seed(aged, other_shelf))
+  require differ_in_fresh_seed(aged, shelf, other_shelf)
   claim identical(fit_among(aged, shelf), fit_among(aged, other_shelf))
   claim identical(tested_kin(aged, shelf), tested_kin(aged, other_shelf))
 
