@@ -28,6 +28,17 @@ test "fresh seed doesn't move an old jar even if it's entered as a donation" {
   expect is_unmoved_by(jar_of(2, label(:bean, 2026), perfect))
 }
 
+test "a test is shared from the first day of its seed's second year" {
+  tested = jar_of(2, label(:bean, 2023), [counted("2024-08-31", 19), counted("2024-09-01", 18)])
+  expect shared_samples(tested).map(sample => sample.sprouted) == [18]
+}
+
+test "returned seed teaches a later jar from the very next harvest on" {
+  child = jar_of(2, label(:bean, 2022), perfect, origin: returned)
+  expect leans_on(jar_of(3, label(:bean, 2023)), child)
+  expect not leans_on(jar_of(3, label(:bean, 2022)), child)
+}
+
 test "returned seed does teach the generations after it" {
   child = jar_of(2, label(:bean, 2022), perfect, origin: returned)
   grandchild = jar_of(3, label(:bean, 2026), origin: :returned(2, today))

@@ -80,6 +80,9 @@ test "a variety keeps one spelling within its crop" {
 
   library.relabel(3, named("Black Beauty", :squash), today)
   expect library.jar(3)?.label.variety.name == "Black Beauty"
+
+  library.relabel(3, named("black BEAUTY", :eggplant), today)
+  expect library.jar(3)?.label.variety == library.jar(1)?.label.variety
 }
 
 test "a removed jar's number isn't used again" {

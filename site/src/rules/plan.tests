@@ -23,6 +23,20 @@ test "fresh seed has to be regrown if there's too little, and none of it is lent
   expect scarce.jars[0].share.left() == 150 and scarce.jars[0].retest() is none
 }
 
+test "a reserve that's just full keeps a variety off the list, and one seed less doesn't" {
+  low = only_plan([jar_of(1, label(:bean, 2026))]).jars[0].forecast.in_season(2028).low
+
+  // Two sowings of beans are 40 seedlings.
+  enough = (40 * 100).ceil_div(low)
+  expect not only_plan([jar_of(1, label(:bean, 2026, enough))]).must_regrow()
+  expect only_plan([jar_of(1, label(:bean, 2026, enough - 1))]).must_regrow()
+}
+
+test "a jar at exactly half still counts for its season" {
+  found = all([jar_of(1, label(:bean, 2022, 5000))], date("2027-08-31"))[0]
+  expect found.best_rate_in(2027) == 50 and found.urgency() == :this_season
+}
+
 test "a variety on the list isn't lent, however much of it there is" {
   (fading, safe) = (jar_of(1, label(:bean, 2022, 5000)), jar_of(1, label(:bean, 2023, 5000)))
   expect only_plan([fading]).jars[0].share.packets == 0
