@@ -96,6 +96,28 @@ test "a correction can't date a jar after the seed that was grown from it" {
   expect tab.texts(css("#provenance")) == ["Bean · jar 1 · harvested 2024"]
 }
 
+test "a correction is checked against seed that another tab has just taken back" {
+  (tab, other) = (open_tab("/#jar-6"), open_tab("/#jar-6"))
+  choose_for_jar(tab, "Correct the label")
+  tab.type("Harvest year", "2025")
+  other.click("Seed returned")
+  other.type("Seeds returned", "600")
+  other.type("Harvest year", "2024")
+  other.click("Shelve it")
+  tab.click("Save")
+  expect problems(tab) == ["It can't be newer than jar 17's 2024 seed, which was grown from it."]
+}
+
+test "Undo goes back 50 steps" {
+  set_time_limit(120s)
+  tab = open_empty_library()
+  add_jar(tab, "Bean", "Borlotti", "1970", "400")
+  for year in 1971..=2021 { correct_year(tab, "{year}") }
+  for _ in 0..50 { tab.click("Undo") }
+  expect tab.texts(css("#provenance")) == ["Bean · jar 1 · harvested 1971"]
+  expect tab.is_disabled("Undo")
+}
+
 test "removing a jar can be undone and redone" {
   tab = open_tab("/#jar-4")
   expect tab.is_disabled("Undo")

@@ -38,6 +38,34 @@ test "a count has to be given, and can't be more than was sown" {
   expect tab.texts(css(".towels h3")) == ["Carlin"]
 }
 
+test "a count goes on the towel whose button was pressed" {
+  tab = open_tab("/#jar-10")
+  tab.click("Test")
+  tab.type("Seeds sown", "20")
+  tab.click("Log the test")
+
+  // The lettuce's towel comes first, then the peas' earlier one, and then today's.
+  tab.visit("/#tests")
+  tab.click(css(".towels li:nth-child(3) button"))
+  tab.type("Sprouted, of 20", "14")
+  tab.click("Save the count")
+  expect tab.texts(css(".towels p")) == ["Ready to count", "Ready in 5 days"]
+  tab.visit("/#jar-10")
+  expect column(tab, "#log", 1)[..2] == ["Test: 14 of 20 sprouted", "Test: on the towel"]
+}
+
+test "a second tab's count doesn't replace the first's" {
+  tabs = [open_tab("/#jar-7"), open_tab("/#jar-7")]
+  for i, tab in tabs {
+    tab.click("Count jar 7's towel")
+    tab.type("Sprouted, of 20", "{14 + i}")
+  }
+
+  for tab in tabs { tab.click("Save the count") }
+  expect problems(tabs[1]) == ["That entry has been changed in another tab."]
+  expect column(tabs[0], "#log", 1)[0] == "Test: 14 of 20 sprouted"
+}
+
 test "a spoiled towel keeps its seeds, and leaves the estimate alone" {
   tab = open_tab("/#jar-7")
   before = (figure(tab, "count"), figure(tab, "rate"))
