@@ -96,8 +96,8 @@ pub proof fn fresh_seed_changes_no_fit(aged: Jar, shelf: [Jar], other_shelf: [Ja
   claim identical(fit_among(aged, shelf), fit_among(aged, other_shelf))
   claim identical(tested_kin(aged, shelf), tested_kin(aged, other_shelf))
 
-  fresh_seed_teaches_nothing(aged, shelf)
-  fresh_seed_teaches_nothing(aged, other_shelf)
+  fresh_seed_teaches_nothing(aged, shelf)        // The teachers are among what the shelves share,
+  fresh_seed_teaches_nothing(aged, other_shelf)  // and that goes for both.
 }
 
 proof fn fresh_seed_teaches_nothing(aged: Jar, jars: [Jar]) {

@@ -30,10 +30,7 @@ proof fn group_has_its_jars(plan: Plan, forecasts: [Forecast], jars: [Jar], toda
   permutation_map(planned, group, it => it.jar)
   prove identical(counted, planned.map(it => it.jar))
   jars_of_group(plan.variety, forecasts)
-  prove is_permutation(counted, jars_of(plan.variety, jars))
-  permutation_sum(counted, jars_of(plan.variety, jars), it => it.seeds())
   prove plan.jars.sum(it => it.share.stock.seeds) == counted.sum(it => it.seeds())
-  permutation_all(planned, group, it => forecast.is_own(it, jars, today))
   prove every i in 0..planned.size {
     forecast.is_own(planned[i], jars, today) and identical(planned[i], plan.jars[i].forecast)
   }
