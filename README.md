@@ -26,16 +26,41 @@ The brief leaves these open. They're decided as follows, and a seed librarian sh
 - **When must a variety be regrown?** When its jars at 50% or better won't fill that reserve next season. None of it is then suggested for lending.
 - **What's usual for a crop?** The lifespans and plant counts in `site/src/rules/crops.stet` are round rules of thumb, and weren't checked against a reference. Tests correct the lifespans. The counts can only be changed there.
 - **When is a season?** Seed counts as harvested on September 1 and sown on May 1, which suits the northern hemisphere.
+- **Can returned seed be corrected to another variety than its parent's?** Yes. It may have crossed or been mixed up, and a misspelled name has to be corrected a jar at a time.
 
 ## The rules that it keeps
 
-**Seeds used in tests are subtracted exactly.** It's proved that logging a test takes just the seeds that were sown, from that jar and no other, and that counting the towel later takes no more. No jar can give more seed than was put in it. An entry is refused only if its jar is missing, has too few seeds or can't have that date.
+**Seeds used in tests are subtracted exactly.** It's proved that:
 
-**Suggested lending never touches the reserve.** It's proved of each variety's plan that taking every suggested packet and test at once leaves a full reserve, or else that nothing is suggested. So is that a variety on the list to regrow gets no packets, that a packet is the fewest fives of seeds that should give its seedlings, and that dividing the seed holds back less than one seedling too many. All of that takes the estimated rates as given. Estimating them, and sorting jars into varieties, are only tested.
+- Logging a test takes just the seeds that were sown, from that jar and no other. An entry is refused only if its jar is missing, has too few seeds or can't have that date.
+- No jar can give more seed than was put in it.
+- A count goes on the towel that was named, takes no more seed and changes nothing else. It's refused only if that towel isn't in the jar's log.
+- Erasing an entry removes it once, and gives back just its seeds.
 
-**Returned seed starts its own history, and never makes an old jar look younger.** It's proved that a return makes a new jar with an empty log, and leaves every other jar as it was. It's also proved that a jar's fit comes only from its own tests and the jars that it leans on, and that those never include returned seed that was shelved after it, or harvested in its year or later.
+**Suggested lending never touches the reserve.** It's proved of the plans that the page draws from that:
 
-**Only tested:** the fit, the schedule, the list to regrow, saving, and all that the page shows. In 400 simulated libraries that follow the fit's own assumptions, its range held the true rate about four times in five. It hasn't been tried against real seed.
+- Each variety has one plan. Each jar is in its own variety's plan, once, with its own seeds and its own fit.
+- Taking every suggested packet and test at once leaves a full reserve, or else nothing is suggested.
+- The seed that's held fills the reserve if there's enough, and is less than one seedling over.
+- A variety on the list to regrow gets no packets. Any other gets all that its spare seed would fill, unless that's too weak to lend.
+- A packet is the fewest fives of seeds that should give its seedlings at today's rate.
+
+All of that takes the estimated rates as given. Estimating them is only tested.
+
+**Returned seed starts its own history, and never makes an old jar look younger.** A jar is old beside returned seed if it was shelved first, or wasn't harvested later. It's proved that:
+
+- A return makes a new jar of its parent's variety, with an empty log. It's refused only if the parent is missing, or its year is before the parent's or still to come.
+- However much such seed is shelved, tested or removed, an old jar keeps the same fit, the same rates for every day and season, and the same day for its next test. Its part of the reserve can change, and so can its packets and whether it has seed to spare for that test.
+
+**A change to one jar leaves the others alone.** That's proved of adding, returning, logging, counting, erasing, correcting and removing, and so is that a refused change does nothing. It's about the jars' records, since their fits do lean on each other. A corrected jar keeps its number, its log and where it came from.
+
+**Dates stay possible.** It's proved that none of those changes can make seed older than the jar that it was grown from, or date a harvest after the seed was used or came back, in a library that had no such date. A correction is refused only for such a date, a year that's still to come, fewer seeds than the log has used, or a missing jar. A saved library or a backup isn't checked for such dates, since it has to open before it can be corrected.
+
+**Checked at run time:** a saved library or a backup is refused if a jar is overdrawn, a towel sprouted more than was sown, or two jars have one number.
+
+**Where the proofs stop:** they cover the calls in `site/src/rules/` that return, and don't rule out a panic. They don't cover what the forms pass to those rules, or what the screens do with the answers.
+
+**Only tested:** the fit and its rates, the schedule, which varieties go on the list to regrow, what a grower is given, matching a name to the shelf's spelling, saving, Undo, and all that the page shows. In 400 simulated libraries that follow the fit's own assumptions, its range held the true rate about four times in five. It hasn't been tried against real seed.
 
 ## Other things that you'd notice
 
@@ -44,12 +69,13 @@ The brief leaves these open. They're decided as follows, and a seed librarian sh
 - Jars that are filed under Other lean only on their own variety.
 - A towel holds 1 to 100 seeds, and a jar up to a million. A spoiled towel's seeds stay subtracted.
 - There's no way to add seed to a jar, except to erase a mistaken entry or correct its label.
+- If a saved library already has seed that's older than its parent, a correction to either jar has to put that right. Removing a jar lifts its limits on its parent's year and its children's.
 - A variety whose jars are all empty stays on the list until they're removed. A grower counts for the season in which they took the seed.
 - Undo goes back 50 steps, and forgets them at a reload or when another tab saves.
 - Each save refits every jar, which took about half a second with 600 jars.
 
 ## The code
 
-`site/src/rules/` has the rules and their claims, and no vars or views. Begin with `jar.stet`, and then read `decline.stet`, `leaning.stet`, `reserve.stet` and `plan.stet`. `site/src/store.stet` saves the library, and the files beside it are screens and forms.
+`site/src/rules/` has the rules and their claims, and no vars or views. Begin with `jar.stet`, and then read `decline.stet`, `leaning.stet`, `reserve.stet` and `plan.stet`, whose lemmas are in `rules/proofs/`. `site/src/store.stet` saves the library, and the files beside it are screens and forms.
 
 The page uses Stet's look, data tables, dialogs, menus, toasts, tooltips, combobox, uploads, icons and undo. It leaves out `widgets/tabs`, since screens are links that Back should follow, and `extra/zoomable`, since a jar's chart always fits. Stet has no part for charts, so those are drawn here.
