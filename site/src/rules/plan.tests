@@ -56,6 +56,21 @@ test "a good harvest takes over the reserve, and frees the old jar" {
     == [(2, true, true), (1, false, false)]
 }
 
+test "a jar that has just sprouted nothing isn't lent, and doesn't hold the reserve" {
+  tests = [counted("2025-02-01", 19), counted("2026-02-01", 19), counted("2027-02-01", 0, sown: 10)]
+  var jars: List<Jar> = [jar_of(1, label(:tomato, 2024), tests), jar_of(2, label(:tomato, 2021))]
+
+  // The library's other tomatoes keep well.
+  other = jar.Label { ..label(:tomato, 2019), variety: Variety { crop: :tomato, name: "Other" } }
+  for number in 3..=6 {
+    jars.push(jar_of(number, other, [counted("2026-02-01", 17)]))
+  }
+
+  found = all(jars, today).first_where(plan => plan.variety.name == "Test") else panic("no plan")
+  uses = found.jars.map(it => (it.forecast.jar.number, it.share.held > 0, it.share.packets > 0))
+  expect uses == [(2, true, true), (1, false, false)]
+}
+
 test "jars share a plan only if both their crop and their name agree" {
   (beans, peas) = (label(:bean, 2026, 30), label(:pea, 2026, 700))
   runners = jar.Label {
