@@ -60,6 +60,39 @@ test "whatever the tests say, seed never gets better with age" (
   }
 }
 
+// The chance that seed of this rate would do no better than the sample did.
+fn chance_of_no_more(counted: Sample, rate: F64) -> F64 {
+  var total = 0.0, ways = 1.0
+  for count in 0..=counted.sprouted {
+    total += ways * rate.pow(F64(count)) * (1.0 - rate).pow(F64(counted.sown - count))
+    ways *= F64(counted.sown - count) / F64(count + 1)
+  }
+
+  total
+}
+
+type Sown = Int where 10 <= it <= 100
+type History = List<(Sown, Percent)> where it.size <= 6
+type KinCount = Int where 0 <= it <= 8
+
+// A jar is tested once a year, beside kin that keep well.
+test "whatever came before, a jar isn't put at a rate that its latest towel rules out" (
+  crop: Crop,
+  earlier: History,
+  latest: (Sown, Percent),
+  kin: KinCount,
+) {
+  var own = List<Sample>()
+  for (sown, rate) in earlier + [latest] {
+    own.push(sample(0.5 + F64(own.size), sown * rate / 100, sown))
+  }
+
+  // Tests may have been logged in any order.
+  last = own[own.size - 1]
+  fitted = fit(crop, own.reversed(), List.filled(kin, lesson(crop, [sample(6.0, 18)])))
+  expect chance_of_no_more(last, fitted.at(last.age).likely) > 0.001
+}
+
 fn normal(edit rng: random.Rng) -> F64 {
   var total = -6.0
   for _ in 0..12 { total += rng.float() }
