@@ -29,7 +29,7 @@ pub view AboutPage() {
   </hgroup>
   <div class="cards">
     <Topic title="The curve">
-      "Seed holds up for a while, and then fades along an S-shaped curve. A jar's curve begins as a rule of thumb for its crop, is corrected by your other jars of that crop, and follows its own tests as they add up. The true rate should be in the shaded range four times in five."
+      "Seed holds up for a while, and then fades along an S-shaped curve. A jar's curve begins as a rule of thumb for its crop, is corrected by your other jars of that crop, and follows its own tests as they add up. If its latest tests are far worse than age can explain, the earlier ones are left out. The true rate should be in the shaded range four times in five."
     </Topic>
     <Topic title="The reserve">
       "Each variety holds back enough for two sowings, at the low end of the range, as the seed will be next season. That comes from its best jars. Only what's left is offered for tests and packets, and a packet gets more seeds as they weaken, until it's below {least_rate_to_lend}%."

@@ -8,6 +8,7 @@ import ./chart { Chart }
 import ./desk
 import ./jar_log { JarLog }
 import ./jar_picture { JarPicture }
+import ./rules/forecast { Forecast }
 import ./rules/jar { Jar }
 import ./rules/leaning
 import ./rules/plan { JarPlan, Plan }
@@ -45,7 +46,7 @@ view Details(of: JarPlan, variety_plan: Plan) {
   <Figures of={of}/>
   <div class="beside">
     <section class="card stack">
-      <hgroup><h2>"How it's fading"</h2><p id="evidence">{evidence(jar, kin)}</p></hgroup>
+      <hgroup><h2>"How it's fading"</h2><p id="evidence">{evidence(of.forecast, kin)}</p></hgroup>
       <Chart of={of.forecast} kin={kin}/>
     </section>
     <div class="stack">
@@ -149,8 +150,8 @@ fn test_figure(of: JarPlan) -> (Text, Text) {
   (when, "With {words.seeds(of.share.test_size)}")
 }
 
-fn evidence(jar: Jar, kin: [Jar]) -> Text {
-  own = leaning.samples(jar).size
+fn evidence(of: Forecast, kin: [Jar]) -> Text {
+  (own, used) = (leaning.samples(of.jar).size, of.fit.tests_used)
   borrowed = kin.sum(other => leaning.shared_samples(other).size).with_noun("test", "tests")
   leaned_on = if kin.is_empty() {
     "what's usual for the crop"
@@ -160,6 +161,8 @@ fn evidence(jar: Jar, kin: [Jar]) -> Text {
 
   if own == 0 {
     "It has no counted test yet, so this leans wholly on {leaned_on}."
+  } else if used < own {
+    "It has fallen too fast for age alone, so this leaves out {(own - used).with_noun("earlier test", "earlier tests")}. Look for damp or weevils, and test it again if you doubt the towel."
   } else {
     "Fitted to {own.with_noun("test", "tests")} of its own, leaning on {leaned_on}."
   }

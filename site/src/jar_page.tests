@@ -40,6 +40,17 @@ test "a variety that's short holds every seed, and says why" {
     == ["This season we can count on only 186 of the 200 seedlings that its reserve needs."]
 }
 
+test "a jar that dies suddenly puts its variety on the list, and says which tests it goes by" {
+  tab = open_tab("/#jar-9")
+  expect tab.texts(css("#variety .badge")) == ["Safe"]
+  tab.click("Test")
+  tab.type("Seeds sown", "10")
+  tab.type("Seeds that sprouted", "0")
+  tab.click("Log the test")
+  expect tab.texts(css("#variety .badge")) == ["At risk now"]
+  expect tab.has_text(css("#evidence"), "this leaves out 2 earlier tests.")
+}
+
 fn numbers(tab: BrowserTab, selector: Str, attribute: Str) -> List<F64> {
   text = tab.attribute(css(selector), attribute) else panic("no such attribute")
   text.replace("%", "").replace(",", " ").split(' ').list().filter_map(part => part.to_float())

@@ -5,6 +5,9 @@
 // its crop's pace in this library, which is near the crop's rule of thumb. The fit weighs every
 // pair of a start and a pace on a grid by how well it explains the tests, as Bayes' rule says. So a
 // jar with few tests follows its crop, and one with many goes its own way.
+//
+// Seed can also die all at once, from damp or weevils, and its earlier tests then say nothing of
+// what's left. So if a jar's latest tests fall far below its curve, it's fitted to those alone.
 import ./crops { Crop }
 
 pub type Percent = Int where 0 <= it <= 100
@@ -18,6 +21,9 @@ const jar_spread = 0.3
 
 // A range reaches this many standard deviations each way, and so is right four times in five.
 const range_reach = 1.2816
+
+// Seed that's fading steadily gives a surprise above this in under one test in a hundred.
+const largest_surprise = 6.6
 
 // The grid's starts run from under 1% to over 99%, and its paces from a fifth of the usual one to
 // five times it.
@@ -96,9 +102,48 @@ fn pace_weights(lessons: [Lesson]) -> List<F64> {
 }
 
 // The means of a jar's start and pace, and how unsure they are.
-pub type Fit { start: F64, pace: F64, start_variance: F64, pace_variance: F64, covariance: F64 }
+pub type Fit {
+  start: F64,
+  pace: F64,
+  start_variance: F64,
+  pace_variance: F64,
+  covariance: F64,
+  pub readonly tests_used: Int,
+}
 
 pub fn fit(crop: Crop, samples: [Sample], lessons: [Lesson]) -> Fit {
+  var used: List<Sample> = copy samples
+  loop {
+    fitted = steady_fit(crop, used, lessons)
+    used = since_sudden_fall(fitted, used) else return fitted
+  }
+}
+
+// The tests from some day on, if they did far worse than the curve. That's never all of them.
+fn since_sudden_fall(fitted: Fit, samples: [Sample]) -> List<Sample>? {
+  var found: List<Sample>? = none, worst = largest_surprise
+  for first in samples {
+    since = samples.filter(sample => sample.age >= first.age)
+    if since.size < samples.size and surprise(fitted, since) > worst {
+      (worst, found) = (surprise(fitted, since), since)
+    }
+  }
+
+  found
+}
+
+// How far the tests together fall short of the curve, as the statistic of a G-test.
+fn surprise(fitted: Fit, samples: [Sample]) -> F64 {
+  (sown, sprouted) = (F64(samples.sum(it => it.sown)), F64(samples.sum(it => it.sprouted)))
+  expected = samples.sum(it => F64(it.sown) * fitted.at(it.age).likely)
+  if sprouted >= expected { return 0.0 }
+
+  living = if sprouted == 0.0 { 0.0 } else { sprouted * (sprouted / expected).ln() }
+  dead = (sown - sprouted) * ((sown - sprouted) / (sown - expected)).ln()
+  2.0 * (living + dead)
+}
+
+fn steady_fit(crop: Crop, samples: [Sample], lessons: [Lesson]) -> Fit {
   cells = cell_weights(crop, samples)
   row_weights = pace_weights(lessons)
   var total = 0.0, start_sum = 0.0, pace_sum = 0.0
@@ -122,6 +167,7 @@ pub fn fit(crop: Crop, samples: [Sample], lessons: [Lesson]) -> Fit {
     start_variance: start_squares / total - start * start,
     pace_variance: pace_squares / total - pace * pace,
     covariance: products / total - start * pace,
+    tests_used: samples.size,
   }
 }
 

@@ -33,6 +33,20 @@ test "a harvest that failed is believed at once" {
   expect likely(fit(:tomato, [sample(0.2, 0)], []), 0.2) < 10
 }
 
+test "a jar is fitted to all its tests since a sudden fall, and an ordinary dip isn't one" {
+  good = [sample(1.0, 19), sample(2.0, 19), sample(3.0, 18)]
+  after = [sample(4.0, 1), sample(4.5, 0, sown: 2)]
+  expect fit(:tomato, good[..] + after, []) == fit(:tomato, after, [])
+  expect fit(:tomato, good[..] + [sample(4.0, 12)], []).tests_used == 4
+  expect fit(:tomato, good[..] + [sample(4.0, 0, sown: 1)], []).tests_used == 4
+}
+
+test "a good towel after a bad one brings the earlier tests back" {
+  tests = [sample(1.0, 19), sample(2.0, 19), sample(3.0, 0, sown: 10)]
+  expect fit(:tomato, tests, []).tests_used == 1
+  expect fit(:tomato, tests[..] + [sample(3.05, 18)], []).tests_used == 4
+}
+
 test "a test narrows the range" {
   (before, after) = (fit(:pea, [], []).at(4.0), fit(:pea, [sample(4.0, 13)], []).at(4.0))
   expect before.low < after.low and after.high < before.high
