@@ -48,6 +48,13 @@ test "the crop's own varieties are offered" {
   expect tab.value("Variety") == "Black Krim"
 }
 
+test "fresh seed rescues its variety, even if a phone curls the name's apostrophe" {
+  tab = open_tab("/")
+  add_jar(tab, "Tomato", "Aunt Ruby’s Green", "2026", "900")
+  tab.click("This season")
+  expect tab.texts(css("#regrow h3")) == ["Glass Gem", "Hollow Crown", "Fish"]
+}
+
 test "a label can be corrected, but not below what the log has used" {
   tab = open_tab("/#jar-4")
   choose_for_jar(tab, "Correct the label")
