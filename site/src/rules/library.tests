@@ -85,6 +85,39 @@ test "a variety keeps one spelling within its crop" {
   expect library.jar(3)?.label.variety == library.jar(1)?.label.variety
 }
 
+// Each is one part of a name, as different keyboards would type it or a paste would bring it.
+table Part   | forms: List<Text> {
+  ruby       | ["Ruby", "ruby", "RUBY"]
+  plural     | ["s", "S", "s"]
+  accented   | ["é", "e\u{301}", "É"]
+  apostrophe | ["'", "’", "‘"]
+  quote      | ["\"", "“", "”"]
+  dash       | ["-", "–", "—"]
+  gap        | [" x", "  x", "\u{a0}x"]
+}
+
+type Form = Int where 0 <= it <= 2
+
+fn typed(parts: [(Part, Form)]) -> Label {
+  named("A" + parts.map(((part, form)) => copy part.forms[form]).join(""), :bean)
+}
+
+test "names are one variety just when they read the same, whether shelved or corrected" (
+  parts: List<(Part, Form, Form)>,
+  extra: Part?,
+) {
+  first = typed(parts.map(it => (it.0, it.1)))
+  var retyped = parts.map(it => (it.0, it.2))
+  if extra is some(part) { retyped.push((part, 0)) }
+
+  var library = Library()
+  for written in [first, typed(retyped), label(:pea, 2024)] { _ = library.add(written, today) }
+  library.relabel(3, typed(retyped), today)
+  for later in library.jars[1..] {
+    expect (later.label.variety == first.variety) == (extra is none)
+  }
+}
+
 test "a removed jar's number isn't used again" {
   var library = Library()
   library.remove(library.add(label(:pea, 2024), today))
