@@ -1,6 +1,7 @@
 // What the page assumes about each crop. These are round rules of thumb for seed that's kept dry in
 // a cool room.
 import json { Json }
+import unicode
 
 pub type Plants = Int where 1 <= it <= 200
 
@@ -49,3 +50,21 @@ pub type Name = Text where not it.is_blank(), "can't be blank"
 
 pub data Variety { crop: Crop, name: Name }
 pub Variety is Json
+
+const plain_marks = [
+  ("’", "'"),
+  ("‘", "'"),
+  ("“", "\""),
+  ("”", "\""),
+  ("–", "-"),
+  ("—", "-"),
+  ("\u{a0}", " "),
+]
+
+// Names that read the same have one key. It ignores capitals and extra spaces, and the curled marks
+// and long dashes that a phone types in place of plain ones.
+pub fn name_key(name: Str) -> Text {
+  var plain = unicode.name_key(name)
+  for (typeset, mark) in plain_marks { plain = plain.replace(typeset, mark) }
+  plain.split(' ').list().filter(word => not word.is_empty()).join(" ")
+}

@@ -1,7 +1,6 @@
 // All the jars of a seed library. This is what's saved.
 import json { Json }
 import time { Date }
-import unicode
 import ./crops { Variety }
 import ./jar { Entry, HarvestYear, Jar, Label, Origin, Outcome, Refusal, Seeds, Towel }
 
@@ -52,15 +51,15 @@ fn Library.position(self, number: Int) -> Size {
   @jars.find_where(shelved => shelved.number == number) else fail Refusal.no_such_jar
 }
 
-// Jars share a reserve only if their varieties are equal, so a name that differs from one on the
-// shelf just by its capitals takes that one's spelling.
+// Jars share a reserve only if their varieties are equal, so a name that reads the same as one on
+// the shelf takes that one's spelling.
 fn respelled(variety: Variety, jars: [Jar]) -> Variety {
   claim is_namesake(result, variety)
 
-  name_key = unicode.name_key(variety.name)
+  name_key = crops.name_key(variety.name)
   for shelved in jars {
     known = shelved.label.variety
-    if known.crop == variety.crop and unicode.name_key(known.name) == name_key { return known }
+    if known.crop == variety.crop and crops.name_key(known.name) == name_key { return known }
   }
 
   variety
@@ -72,7 +71,7 @@ spec fn is_as_written(kept: Label, written: Label) -> Bool {
 }
 
 spec fn is_namesake(a: Variety, b: Variety) -> Bool {
-  a.crop == b.crop and unicode.name_key(a.name) == unicode.name_key(b.name)
+  a.crop == b.crop and crops.name_key(a.name) == crops.name_key(b.name)
 }
 
 fn Library.shelve(edit self, label: Label, origin: Origin, today: Date) -> Int {
