@@ -67,6 +67,16 @@ test "a label can be corrected, but not below what the log has used" {
   expect tab.texts(css("#provenance")) == ["Squash · jar 4 · harvested 2022 by Priya"]
 }
 
+test "a correction says so if the name keeps the shelf's spelling" {
+  tab = open_empty_library()
+  for year in ["2024", "2025"] { add_jar(tab, "Pea", "alderman", year, "90") }
+  choose_for_jar(tab, "Correct the label")
+  tab.type("Variety", "Alderman")
+  tab.click("Save")
+  expect tab.texts(css("h1")) == ["alderman"] and not tab.is_visible("The label is corrected.")
+  expect tab.is_visible("Saved, but spelled “alderman” like the variety's other jars.")
+}
+
 fn correct_year(tab: BrowserTab, year: Str) {
   choose_for_jar(tab, "Correct the label")
   tab.type("Harvest year", year)
