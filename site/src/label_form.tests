@@ -77,6 +77,16 @@ test "a correction says so if the name keeps the shelf's spelling" {
   expect tab.is_visible("Saved, but spelled “alderman” like the variety's other jars.")
 }
 
+// The sample has two jars of Trail of Tears, and one of Mayflower.
+test "a label is called corrected just when it now reads as it was typed" {
+  tab = open_tab(each("/#jar-1", "/#jar-6"))
+  name = each("Trail Of Tears", "Trail of Tears", "MAYFLOWER", "Borlotti")
+  choose_for_jar(tab, "Correct the label")
+  tab.type("Variety", name)
+  tab.click("Save")
+  expect tab.is_visible("The label is corrected.") == (tab.texts(css("h1")) == [name])
+}
+
 fn correct_year(tab: BrowserTab, year: Str) {
   choose_for_jar(tab, "Correct the label")
   tab.type("Harvest year", year)
