@@ -67,7 +67,7 @@ All of that takes the estimated rates as given. Estimating them is only tested.
 - A volunteer can log a loan that reaches the reserve, by ticking a box that says so. A test that does gets a warning. Sending seed to a grower uses the reserve freely, since that's what it's for.
 - A test in a seed's first year counts only for its own jar. So fresh seed can't lift an old jar even if it's entered as a donation.
 - If a jar's latest tests are far worse than its curve, it may have got damp, so it's fitted to those tests alone and its page says so. A good towel afterward brings the earlier tests back.
-- A name takes the shelf's spelling if it differs only in capitals, extra spaces, or the style of its apostrophes, quotes or dashes.
+- A name takes the shelf's spelling if it differs only in capitals, extra spaces, or the style of its apostrophes, quotes or dashes. A correction says when that happens. So to change just those in a variety of several jars, give its other jars another name first.
 - Jars that are filed under Other lean only on their own variety.
 - A towel holds 1 to 100 seeds, and a jar up to a million. A spoiled towel's seeds stay subtracted.
 - There's no way to add seed to a jar, except to erase a mistaken entry or correct its label.

@@ -27,7 +27,9 @@ pub view AddJarForm() {
 pub view RelabelForm(of: Jar) {
   fn relabel(label: Label) {
     store.relabel(of.number, label) catch refusal { return desk.refuse(refusal) }
-    desk.finish("The label is corrected.")
+    kept = (store.library.jar(of.number) else panic("the form's jar is missing")).label
+    if kept == label { return desk.finish("The label is corrected.") }
+    desk.finish("Saved, but spelled “{kept.variety.name}” like the variety's other jars.")
   }
 
   <LabelForm
