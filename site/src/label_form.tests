@@ -135,6 +135,18 @@ test "a correction is checked against seed that another tab has just taken back"
   expect problems(tab) == ["It can't be newer than jar 17's 2024 seed, which was grown from it."]
 }
 
+test "a form that was left open doesn't put back a count that another tab has corrected" {
+  (tab, other) = (open_tab("/#jar-4"), open_tab("/#jar-4"))
+  choose_for_jar(tab, "Correct the label")
+  tab.type("Grown by", "Ada")
+  choose_for_jar(other, "Correct the label")
+  other.type("Starting seeds", "100")
+  other.click("Save")
+  tab.click("Save")
+  expect figure(other, "count")[0] == "40"
+  expect problems(tab) == ["That label has been changed in another tab. Cancel, and look again."]
+}
+
 test "Undo goes back 50 steps" {
   set_time_limit(120s)
   tab = open_empty_library()
