@@ -147,6 +147,25 @@ test "a form that was left open doesn't put back a count that another tab has co
   expect problems(tab) == ["That label has been changed in another tab. Cancel, and look again."]
 }
 
+test "whichever part of a label another tab corrects, an open form leaves its save alone" {
+  (field, entry) = each(
+    ("Crop", "Melon"),
+    ("Variety", "Seminole"),
+    ("Harvest year", "2021"),
+    ("Starting seeds", "100"),
+    ("Grown by", "Bo"),
+  )
+
+  (tab, other) = (open_tab("/#jar-4"), open_tab("/#jar-4", browser: "phone"))
+  for each_tab in [tab, other] { choose_for_jar(each_tab, "Correct the label") }
+  other.type(field, entry)
+  other.click("Save")
+  saved = other.stored(:local, "seed-jars")
+  tab.store(:local, "seed-jars", saved, is_heard: each(true, false))
+  tab.click("Save")
+  expect tab.stored(:local, "seed-jars") == saved
+}
+
 test "Undo goes back 50 steps" {
   set_time_limit(120s)
   tab = open_empty_library()
