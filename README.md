@@ -73,6 +73,7 @@ All of that takes the estimated rates as given. Estimating them is only tested.
 - There's no way to add seed to a jar, except to erase a mistaken entry or correct its label.
 - If a saved library already has seed that's older than its parent, a correction to either jar has to put that right. Removing a jar lifts its limits on its parent's year and its children's.
 - A variety whose jars are all empty stays on the list until they're removed. A grower counts for the season in which they took the seed.
+- A correction is refused if another tab has changed that label since the form was opened.
 - Undo goes back 50 steps, and forgets them at a reload or when another tab saves.
 - Each save refits every jar, which took about half a second with 600 jars.
 

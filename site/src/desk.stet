@@ -49,6 +49,7 @@ pub fn explain(refusal: Refusal) -> Text {
       "It can't be newer than jar {number}'s {year} seed, which was grown from it."
     :no_such_jar => "That jar has been removed."
     :no_such_entry => "That entry has been changed in another tab."
+    :label_changed => "That label has been changed in another tab. Cancel, and look again."
   }
 }
 

@@ -25,8 +25,10 @@ pub view AddJarForm() {
 }
 
 pub view RelabelForm(of: Jar) {
+  var seen = of.label
+
   fn relabel(label: Label) {
-    store.relabel(of.number, label) catch refusal { return desk.refuse(refusal) }
+    store.relabel(of.number, @seen, label) catch refusal { return desk.refuse(refusal) }
     kept = (store.library.jar(of.number) else panic("the form's jar is missing")).label
     if kept == label { return desk.finish("The label is corrected.") }
     desk.finish("Saved, but spelled “{kept.variety.name}” like the variety's other jars.")
@@ -36,7 +38,7 @@ pub view RelabelForm(of: Jar) {
     title="Correct jar {of.number}'s label"
     about="This is only for mistakes. Never top up a jar, since new seed needs a history of its own."
     button="Save"
-    first={of.label}
+    first={@seen}
     on.done={relabel(value)}
   />
 }

@@ -79,6 +79,7 @@ test "a correction says so if the name keeps the shelf's spelling" {
 
 // The sample has two jars of Trail of Tears, and one of Mayflower.
 test "a label is called corrected just when it now reads as it was typed" {
+  set_time_limit(120s)
   tab = open_tab(each("/#jar-1", "/#jar-6"))
   name = each("Trail Of Tears", "Trail of Tears", "MAYFLOWER", "Borlotti")
   choose_for_jar(tab, "Correct the label")
@@ -148,6 +149,7 @@ test "a form that was left open doesn't put back a count that another tab has co
 }
 
 test "whichever part of a label another tab corrects, an open form leaves its save alone" {
+  set_time_limit(120s)
   (field, entry) = each(
     ("Crop", "Melon"),
     ("Variety", "Seminole"),

@@ -66,9 +66,16 @@ pub fn take_back(harvest: Harvest) -> Int {
   change(saved => saved.library.take_back(harvest, day))
 }
 
-pub fn relabel(number: Int, label: Label) {
+// A correction replaces the whole label, so that has to be the one that the volunteer saw.
+pub fn relabel(number: Int, seen: Label, label: Label) {
   day = @today
-  change(saved => saved.library.relabel(number, label, day))
+  change(saved => {
+    if saved.library.jar(number) is some(found) and found.label != seen {
+      fail Refusal.label_changed
+    }
+
+    saved.library.relabel(number, label, day)
+  })
 }
 
 pub fn log(number: Int, entry: Entry) { log_all([(number, entry)]) }

@@ -54,6 +54,7 @@ pub type Refusal =
   | newer_than_child(number: Int, harvest_year: Int)
   | no_such_jar
   | no_such_entry
+  | label_changed
 
 pub type Jar {
   pub readonly number: Int,
