@@ -73,3 +73,14 @@ test "Undo leaves alone a save that it hadn't yet heard of" {
   tab.click("Undo")
   expect tab.count(css(".shelf li")) == 17
 }
+
+test "undoing an emptied shelf brings back a save that the tab hadn't yet heard of" {
+  other = open_tab("/", browser: "phone")
+  add_jar(other, "Pea", "Alderman", "2025", "90")
+  tab = open_tab("/#shelf")
+  tab.store(:local, "seed-jars", other.stored(:local, "seed-jars"), is_heard: false)
+  choose(tab, "Start an empty library")
+  tab.click("Empty the shelf")
+  tab.click("Undo")
+  expect tab.count(css(".shelf li")) == 17
+}
