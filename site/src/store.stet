@@ -49,7 +49,7 @@ pub fn must_regrow(variety: Variety) -> Bool { plan_of(variety)?.must_regrow() =
 
 pub fn plan_of(variety: Variety) -> Plan? { @plans.first_where(it => it.variety == variety) }
 
-// Every change goes through here. It's saved whole or not at all, and is one step for Undo.
+// Every change to a jar goes through here. It's saved whole or not at all, and is one step for Undo.
 fn change<R: Owned>(make_change: pure fn(edit Saved) -> R fails Refusal) -> R fails Refusal {
   (before, outcome) = @slot.change(saved => (copy saved, make_change(edit saved)))
   @history.record(before)
@@ -96,8 +96,8 @@ pub fn erase(number: Int, entry: Entry) { change(saved => saved.library.erase(nu
 pub fn remove(number: Int) { change(saved => saved.library.remove(number)) }
 
 pub fn replace_library(replacement: Library) {
-  @history.record(@slot.value)
-  @slot.set(Saved { library: replacement })
+  before = @slot.change(saved => replace(edit saved, Saved { library: replacement }))
+  @history.record(before)
 }
 
 pub live can_undo = @history.can_undo()
