@@ -1,4 +1,4 @@
-import test_tabs { BrowserTab, css, open_tab }
+import test_tabs { BrowserTab, css, open_tab, wait }
 import ./steps { column, figure, problems }
 
 with test_tabs
@@ -49,4 +49,18 @@ test "a return needs a count, and a harvest that isn't before its parent's" {
   tab.type("Harvest year", "2021")
   tab.click("Shelve it")
   expect problems(tab) == ["It can't be older than the 2022 seed that it was grown from."]
+}
+
+// Opens the sample some days after March 1, 2027. In it, Deon took the peppers two days before.
+fn open_after(days: Int) -> BrowserTab {
+  open_tab("/").close()
+  wait(24h * days)
+  open_tab("/")
+}
+
+test "seed that a grower brings back in August is offered as that year's" {
+  tab = open_after(170)
+  expect tab.texts(css(".errand")) == ["Deon took seed on Aug 16, 2027, and none is back yet."]
+  tab.click("Seed returned: Fish")
+  expect tab.value("Grown by") == "Deon" and tab.value("Harvest year") == "2027"
 }
