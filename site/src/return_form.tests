@@ -64,3 +64,23 @@ test "seed that a grower brings back in August is offered as that year's" {
   tab.click("Seed returned: Fish")
   expect tab.value("Grown by") == "Deon" and tab.value("Harvest year") == "2027"
 }
+
+// The days are either side of sowing on May 1, of the harvest on September 1, and of the new year.
+test "the year that's offered turns at sowing for a grower's seed, and at harvest for any other" {
+  set_time_limit(120s)
+  (days, growers, others) = each(
+    (60, "2026", "2026"),
+    (61, "2027", "2026"),
+    (183, "2027", "2026"),
+    (184, "2027", "2027"),
+    (310, "2027", "2027"),
+  )
+
+  tab = open_after(days)
+  for (number, year) in [(5, growers), (4, others)] {
+    tab.visit("/#jar-{number}")
+    tab.click("Seed returned")
+    expect tab.value("Harvest year") == year
+    tab.click("Cancel")
+  }
+}
