@@ -4,10 +4,11 @@ import unicode
 import ./desk { Form, NumberField }
 import ./rules/jar { HarvestYear, Jar, Seeds }
 import ./rules/library { Harvest }
+import ./rules/seasons
 import ./store
 
 pub view ReturnForm(parent: Jar) {
-  var year: Int? = max(store.season - 1, parent.label.harvest_year)
+  var year: Int? = likeliest_year(parent)
   var count: Int? = none
   var grower: Text = store.plan_of(parent.label.variety)?.errand?.grower else ""
 
@@ -38,4 +39,11 @@ pub view ReturnForm(parent: Jar) {
     </div>
     <label>"Grown by" <input placeholder="Optional" value={edit @grower}/></label>
   </Form>
+}
+
+// An early crop comes back from this season's grower before the season turns.
+fn likeliest_year(parent: Jar) -> Int {
+  is_with_grower = store.plan_of(parent.label.variety)?.is_with_grower() == true
+  latest = if is_with_grower { seasons.last_sown(store.today) } else { store.season - 1 }
+  max(latest, parent.label.harvest_year)
 }

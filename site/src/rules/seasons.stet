@@ -11,6 +11,11 @@ pub fn season_of(day: Date) -> Int {
   if day.month >= harvest_month { day.year + 1 } else { day.year }
 }
 
+// The latest spring that seed has been sown in.
+pub fn last_sown(day: Date) -> Int {
+  if day.month >= sowing_month { day.year } else { day.year - 1 }
+}
+
 // Ages are in years. Seed that was gathered early counts as new until September.
 pub fn age_on(day: Date, harvest_year: HarvestYear) -> F64 {
   harvest = Date { year: harvest_year, month: harvest_month, day: 1 }
