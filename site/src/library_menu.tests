@@ -84,3 +84,16 @@ test "undoing an emptied shelf brings back a save that the tab hadn't yet heard 
   tab.click("Undo")
   expect tab.count(css(".shelf li")) == 17
 }
+
+// Jar 2 is the sample's one jar of 2019, and its log begins in 2021.
+test "a backup with a year that can't be right opens with a warning, until that's corrected" {
+  tab = open_tab("/")
+  offer(tab, backup_of(tab).replace(`"harvest_year":2019`, `"harvest_year":2026`))
+  tab.click("Restore")
+  expect tab.texts(css("#misdated a")) == ["Jar 2"]
+  tab.click("Jar 2")
+  choose_for_jar(tab, "Correct the label")
+  tab.type("Harvest year", "2019")
+  tab.click("Save")
+  expect tab.count(css("#misdated")) == 0
+}
