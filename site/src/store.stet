@@ -49,7 +49,8 @@ pub fn must_regrow(variety: Variety) -> Bool { plan_of(variety)?.must_regrow() =
 
 pub fn plan_of(variety: Variety) -> Plan? { @plans.first_where(it => it.variety == variety) }
 
-// Every change to a jar goes through here. It's saved whole or not at all, and is one step for Undo.
+// Every change to a jar goes through here. It's saved whole or not at all, and is one step for
+// Undo.
 fn change<R: Owned>(make_change: pure fn(edit Saved) -> R fails Refusal) -> R fails Refusal {
   (before, outcome) = @slot.change(saved => (copy saved, make_change(edit saved)))
   @history.record(before)

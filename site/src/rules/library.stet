@@ -270,6 +270,19 @@ fn check_generations(corrected: Jar, year: HarvestYear, jars: [Jar]) {
   }
 }
 
+// The jars whose harvest years can't all be right. They come from a backup that was edited, an
+// earlier version of the page, or a clock that was wrong.
+pub fn Library.misdated(self, today: Date) -> List<Int> {
+  claim every shelved in @jars {
+    result.has(shelved.number)
+      == not (shelved.label.harvest_year <= today.year
+        and jar.agrees_with(shelved.label, shelved)
+        and fits_generations(shelved, shelved.label.harvest_year, @jars))
+  }
+
+  []
+}
+
 pub fn Library.remove(edit self, number: Int) {
   claim succeeds == any named in old @jars { named.number == number }
   claim if fails { identical(self, old self) }
