@@ -54,7 +54,7 @@ All of that takes the estimated rates as given. Estimating them is only tested.
 
 **A change to one jar leaves the others alone.** That's proved of adding, returning, logging, counting, erasing, correcting and removing, and so is that a refused change does nothing. It's about the jars' records, since their fits do lean on each other. A corrected jar keeps its number, its log and where it came from.
 
-**Dates stay possible.** It's proved that none of those changes can make seed older than the jar that it was grown from, or date a harvest after the seed was used or came back, in a library that had no such date. A correction is refused only for such a date, a year that's still to come, fewer seeds than the log has used, or a missing jar. A saved library or a backup isn't checked for such dates, since it has to open before it can be corrected.
+**Dates stay possible.** It's proved that none of those changes can make seed older than the jar that it was grown from, or date a harvest after the seed was used or came back, in a library that had no such date. A correction is refused only for such a date, a year that's still to come, fewer seeds than the log has used, or a missing jar. A saved library or a backup with such a date still opens, so that it can be corrected. The page then warns of it, and it's proved that the warning's list has just the jars with such a date or a year that's still to come.
 
 **Checked at run time:** a saved library or a backup is refused if a jar is overdrawn, a towel sprouted more than was sown, or two jars have one number.
 

@@ -113,4 +113,14 @@ view Notice() {
       <button class="link" on.click={library_menu.start_afresh()}>"Start your own"</button>
     </p>
   }
+  if not store.misdated.is_empty() {
+    <div id="misdated" class="alert warning">
+      <p>
+        "Some harvest years can't be right, so don't rely on these jars' figures until their labels are corrected."
+      </p>
+      <p class="row">
+        for number in store.misdated { <a href="#jar-{number}">"Jar {number}"</a> }
+      </p>
+    </div>
+  }
 }

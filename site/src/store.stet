@@ -37,6 +37,7 @@ live slot = storage.slot("seed-jars", @first_visit, on.outside_change: @history.
 pub live library = @slot.value.library
 pub live is_sample = @slot.value.is_sample
 pub live is_unreadable = @slot.is_unreadable
+pub live misdated = @library.misdated(@today)
 pub live season = seasons.season_of(@today)
 pub live plans = plan.all(@library.jars, @today)
 pub live jar_plans = @plans.flat_map(it => it.jars)

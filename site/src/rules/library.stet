@@ -280,7 +280,15 @@ pub fn Library.misdated(self, today: Date) -> List<Int> {
         and fits_generations(shelved, shelved.label.harvest_year, @jars))
   }
 
-  []
+  @jars.filter(shelved => not is_well_dated(shelved, @jars, today)).map(shelved => shelved.number)
+}
+
+// A year is possible if a correction would accept it.
+fn is_well_dated(shelved: Jar, jars: [Jar], today: Date) -> Bool {
+  var trial = copy shelved
+  trial.relabel(shelved.label) catch _ { return false }
+  check_generations(shelved, shelved.label.harvest_year, jars) catch _ { return false }
+  shelved.label.harvest_year <= today.year
 }
 
 pub fn Library.remove(edit self, number: Int) {

@@ -65,9 +65,10 @@ test "a removed jar no longer limits its parent's year or its children's" {
 test "a library that was saved with seed older than its parent still opens, and can be put right" {
   text = json.encode(three_generations()).replace(`"harvest_year":2020`, `"harvest_year":2010`)
   var library = json.decode<Library>(text)
+  expect library.misdated(today) == [1, 2]
   expect library.relabel(1, label(:bean, 2018), today) fails Refusal.newer_than_child(2, 2010)
   library.relabel(2, label(:bean, 2020), today)
-  expect library == three_generations()
+  expect library == three_generations() and library.misdated(today).is_empty()
 }
 
 test "a variety keeps one spelling within its crop" {
