@@ -144,7 +144,14 @@ fn lending_figure(of: JarPlan) -> (Text, Text) {
 
 fn test_figure(of: JarPlan) -> (Text, Text) {
   if retest.has_towel_waiting(of.forecast.jar) { return ("Under way", "A towel is waiting") }
-  if of.forecast.retest is none { return ("None", "It wouldn't change anything") }
+  if of.forecast.retest is none {
+    has_fallen = of.forecast.fit.tests_used < leaning.samples(of.forecast.jar).size
+    return (
+      "None",
+      if has_fallen { "Unless you doubt the towel" } else { "It wouldn't change anything" },
+    )
+  }
+
   next = of.retest() else return ("None", "No seed to spare")
   when = if next.day <= of.forecast.today { "Due now" } else { words.month(next.day) }
   (when, "With {words.seeds(of.share.test_size)}")

@@ -49,6 +49,7 @@ test "a jar that dies suddenly puts its variety on the list, and says which test
   tab.click("Log the test")
   expect tab.texts(css("#variety .badge")) == ["At risk now"]
   expect tab.has_text(css("#evidence"), "this leaves out 2 earlier tests.")
+  expect figure(tab, "next-test") == ["None", "Unless you doubt the towel"]
 }
 
 fn numbers(tab: BrowserTab, selector: Str, attribute: Str) -> List<F64> {
