@@ -42,10 +42,11 @@ The brief leaves these open. They're decided as follows, and a seed librarian sh
 - Each variety has one plan. Each jar is in its own variety's plan, once, with its own seeds and its own fit.
 - Taking every suggested packet and test at once leaves a full reserve, or else nothing is suggested.
 - The seed that's held fills the reserve if there's enough, and is less than one seedling over.
+- A variety is on the list to regrow just when its jars at 50% or better wouldn't fill its reserve, in this season or the next.
 - A variety on the list to regrow gets no packets. Any other gets all that its spare seed would fill, unless that's too weak to lend.
 - A packet is the fewest fives of seeds that should give its seedlings at today's rate.
 
-All of that takes the estimated rates as given. Estimating them is only tested.
+All of that takes the estimated rates as given. Estimating them is only tested. So is keeping the reserve in the strongest jars, which is why lending what's suggested can't put a variety on the list.
 
 **Returned seed starts its own history, and never makes an old jar look younger.** A jar is old beside returned seed if it was shelved first, or wasn't harvested later. It's proved that:
 
@@ -60,7 +61,7 @@ All of that takes the estimated rates as given. Estimating them is only tested.
 
 **Where the proofs stop:** they cover the calls in `site/src/rules/` that return, and don't rule out a panic. They don't cover what the forms pass to those rules, or what the screens do with the answers.
 
-**Only tested:** the fit and its rates, the schedule, which varieties go on the list to regrow, what a grower is given, matching a name to the shelf's spelling, saving, Undo, and all that the page shows. In 400 simulated libraries that follow the fit's own assumptions, its range held the true rate about four times in five. It hasn't been tried against real seed.
+**Only tested:** the fit and its rates, the schedule, how long a variety that isn't listed can wait, what a grower is given, matching a name to the shelf's spelling, saving, Undo, and all that the page shows. In 400 simulated libraries that follow the fit's own assumptions, its range held the true rate about four times in five. It hasn't been tried against real seed.
 
 ## Other things that you'd notice
 

@@ -68,6 +68,25 @@ spec fn is_divided(plan: Plan) -> Bool {
   }
 }
 
+// What the jars at 50% or better would give in a season, at the low ends of their ranges.
+spec fn strong_hundredths(forecasts: [Forecast], season: Int) -> Int {
+  forecasts.sum(it => {
+    rates = it.in_season(season)
+    if rates.likely >= 50 { it.jar.seeds() * rates.low } else { 0 }
+  })
+}
+
+// There's strong seed for the reserve in this season and in the next.
+spec fn can_wait(forecasts: [Forecast], season: Int, needed: Int) -> Bool {
+  strong_hundredths(forecasts, season) >= needed * 100
+    and strong_hundredths(forecasts, season + 1) >= needed * 100
+}
+
+spec fn is_listed_rightly(plan: Plan) -> Bool {
+  forecasts = plan.jars.map(it => it.forecast)
+  plan.must_regrow() == not can_wait(forecasts, plan.season, 2 * plan.variety.crop.plants)
+}
+
 // The plans come in order of how soon they need a grower.
 pub fn all(jars: [Jar], today: Date) -> List<Plan> {
   // Each variety on the shelf has one plan, with each of its jars once, and no other jar.
@@ -104,6 +123,9 @@ pub fn all(jars: [Jar], today: Date) -> List<Plan> {
   claim every plan in result {
     every it in plan.jars { it.share.packets == 0 or not plan.must_regrow() }
   }
+
+  // A variety is on the list to regrow just when it can't wait.
+  claim every plan in result { is_listed_rightly(plan) }
 
   (forecasts, season) = (forecast.all(jars, today), seasons.season_of(today))
   by_variety = forecasts.group_by(it => it.jar.label.variety)
@@ -155,6 +177,7 @@ fn make(variety: Variety, forecasts: [Forecast], season: Int) -> Plan {
 
   claim keeps_reserve(result)
   claim is_divided(result)
+  claim is_listed_rightly(result)
   claim if result.must_regrow() {
     every it in result.jars { it.share.packets == 0 }
   }
@@ -174,11 +197,18 @@ fn make(variety: Variety, forecasts: [Forecast], season: Int) -> Plan {
 
   prove every i in 0..jars.size { shares[i].stock == stocks[i] }
   prove jars.map(it => it.share) == shares
+  prove identical(jars.map(it => it.forecast), ranked)
   Plan { variety, season, jars, seasons_left, errand: open_errand(ranked) }
 }
 
 fn safe_seasons(forecasts: [Forecast], from: Int, needed: Seedlings) -> Int {
+  claim (result > 1) == can_wait(forecasts, from, needed)
+
   for count in 0..horizon {
+    invariant every earlier in 0..count {
+      strong_hundredths(forecasts, from + earlier) >= needed * 100
+    }
+
     if seedlings(forecasts, from + count, least_strong_rate) < needed { return count }
   }
 
@@ -202,6 +232,8 @@ fn stock(of: Forecast, season: Int) -> Stock {
 
 // The seedlings that can be counted on in a season, from the jars that reach a rate.
 fn seedlings(forecasts: [Forecast], season: Int, least_rate: Percent) -> Int {
+  claim if least_rate == 50 { result == strong_hundredths(forecasts, season) / 100 }
+
   hundredths = forecasts.sum(it => {
     rates = it.in_season(season)
     if rates.likely >= least_rate { it.jar.seeds() * rates.low } else { 0 }
