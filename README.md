@@ -57,11 +57,13 @@ All of that takes the estimated rates as given. Estimating them is only tested. 
 
 **Dates stay possible.** It's proved that none of those changes can make seed older than the jar that it was grown from, or date a harvest after the seed was used or came back, in a library that had no such date. A correction is refused only for such a date, a year that's still to come, fewer seeds than the log has used, or a missing jar. A saved library or a backup with such a date still opens, so that it can be corrected. The page then warns of it, and it's proved that the warning's list has just the jars with such a date or a year that's still to come.
 
+**A variety keeps one spelling.** It's proved that no change gives two spellings to names that read the same, in a library that had none. Which names read the same is only tested.
+
 **Checked at run time:** a saved library or a backup is refused if a jar is overdrawn, a towel sprouted more than was sown, or two jars have one number.
 
 **Where the proofs stop:** they cover the calls in `site/src/rules/` that return, and don't rule out a panic. They don't cover what the forms pass to those rules, or what the screens do with the answers.
 
-**Only tested:** the fit and its rates, the schedule, how long a variety that isn't listed can wait, what a grower is given, matching a name to the shelf's spelling, saving, Undo, and all that the page shows. In 400 simulated libraries that follow the fit's own assumptions, its range held the true rate about four times in five. It hasn't been tried against real seed.
+**Only tested:** the fit and its rates, the schedule, how long a variety that isn't listed can wait, what a grower is given, saving, two tabs at once, Undo, and all that the page shows. In 400 simulated libraries that follow the fit's own assumptions, its range held the true rate about four times in five. It hasn't been tried against real seed.
 
 ## Other things that you'd notice
 

@@ -14,6 +14,9 @@ pub type Library { pub readonly jars: List<Jar>, pub readonly next_number: Int }
   claim every method except [shelve] {
     if has_possible_dates(old @jars) { has_possible_dates(@jars) }
   }
+  claim every method except [shelve] {
+    if has_one_spelling(old @jars) { has_one_spelling(@jars) }
+  }
 
 pub Library is Json
 
@@ -30,6 +33,15 @@ spec fn has_possible_dates(jars: [Jar]) -> Bool {
       } else {
         true
       }
+  }
+}
+
+// No variety is split in two by how its name was typed.
+spec fn has_one_spelling(jars: [Jar]) -> Bool {
+  every a in jars {
+    every b in jars {
+      a.label.variety == b.label.variety or not is_namesake(a.label.variety, b.label.variety)
+    }
   }
 }
 
@@ -55,6 +67,11 @@ fn Library.position(self, number: Int) -> Size {
 // the shelf takes that one's spelling.
 fn respelled(variety: Variety, jars: [Jar]) -> Variety {
   claim is_namesake(result, variety)
+  claim if any shelved in jars { is_namesake(shelved.label.variety, variety) } {
+    any shelved in jars { shelved.label.variety == result }
+  } else {
+    result == variety
+  }
 
   name_key = crops.name_key(variety.name)
   for shelved in jars {
