@@ -134,3 +134,25 @@ test "saved text is refused if two jars have one number" {
   expect json.try_decode<Library>(text) == library
   expect json.try_decode<Library>(text.replace(`"number":2`, `"number":1`)) is none
 }
+
+// People keep their backups for years, so this text has every part of the format and mustn't
+// change.
+const backup = [
+  `{"jars":[{"number":2,"label":{"variety":{"crop":"bean","name":"Borlotti"},`,
+  `"harvest_year":2021,"first_count":600,"grower":"Walter"},"origin":"donated","entries":[`,
+  `{"day":"2022-02-15","use":{"tested":{"sown":20,"outcome":{"sprouted":19}}}},`,
+  `{"day":"2023-02-15","use":{"tested":{"sown":10,"outcome":"spoiled"}}},`,
+  `{"day":"2024-02-15","use":{"lent":[4,25,"Ada"]}},`,
+  `{"day":"2025-02-15","use":{"discarded":7}},`,
+  `{"day":"2026-02-15","use":{"sent_to_regrow":[60,"Bo"]}}]},`,
+  `{"number":5,"label":{"variety":{"crop":"bean","name":"Borlotti"},`,
+  `"harvest_year":2026,"first_count":800,"grower":"Bo"},"origin":{"returned":[2,"2026-12-31"]},`,
+  `"entries":[{"day":"2027-02-25","use":{"tested":{"sown":20,"outcome":"waiting"}}}]}],`,
+  `"next_number":7}`,
+].join("")
+
+test "a backup that was made in 2027 still opens, and is written back the same" {
+  library = json.decode<Library>(backup)
+  expect library.jars.map(shelved => (shelved.number, shelved.seeds())) == [(2, 403), (5, 780)]
+  expect json.encode(library) == backup
+}

@@ -1,6 +1,7 @@
 import ./crops { Crop }
 import ./fixtures { counted, date, jar_of, label, today }
 import ./jar { Entry }
+import ./library { Library }
 
 fn only_plan(jars: [Jar]) -> Plan {
   [found] = all(jars, today) else panic("expected one variety")
@@ -139,4 +140,8 @@ test "lending every suggested packet never puts a variety on the list, or frees 
   expect after.must_regrow() == before.must_regrow()
   expect after.seedlings_in(2028) >= min(needed, before.seedlings_in(2028))
   expect after.jars.all(it => it.share.packets == 0)
+}
+
+test "any library that a backup could hold has plans, however odd its dates" (shelf: Library) {
+  expect all(shelf.jars, today).sum(plan => plan.jars.size) == shelf.jars.size
 }
