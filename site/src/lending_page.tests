@@ -1,5 +1,5 @@
-import test_tabs { css, open_tab }
-import ./steps { column, figure, open_empty_library, problems }
+import test_tabs { BrowserTab, css, open_tab }
+import ./steps { add_jar, column, figure, log_test, open_empty_library, problems }
 
 with test_tabs
 
@@ -77,4 +77,103 @@ test "an empty library has nothing to lend" {
   tab = open_empty_library()
   tab.click("Lending")
   expect tab.is_visible("0 packets to lend") and tab.is_visible("No jar has a packet to spare.")
+}
+
+// What a jar's page says that it holds, and can lend.
+fn division(tab: BrowserTab, number: Int) -> List<Text> {
+  tab.visit("/#jar-{number}")
+  [figure(tab, "count")[1]] + figure(tab, "to-lend")
+}
+
+// Jar 1 has 3,000 beans at 60%, and jar 2 has 80 fresh ones that nobody has tested.
+fn open_old_and_fresh_beans(is_returned: Bool = true) -> BrowserTab {
+  tab = open_empty_library()
+  add_jar(tab, "Bean", "Borlotti", "2021", "3020")
+  log_test(tab, "20", sprouted: "12")
+  if is_returned {
+    tab.click("Seed returned")
+    tab.type("Seeds returned", "80")
+    tab.click("Shelve it")
+  } else {
+    add_jar(tab, "Bean", "Borlotti", "2026", "80")
+  }
+
+  tab
+}
+
+test "uncounted seed takes a variety off the list, but doesn't free the old jar" {
+  set_time_limit(120s)
+  tab = open_old_and_fresh_beans(is_returned: each(true, false))
+  expect figure(tab, "count") == ["80", "65 held in reserve"]
+  expect figure(tab, "next-test") == ["Due now", "With 10 seeds"]
+  tab.click("This season")
+  expect tab.texts(css("h1")) == ["Nothing has to be regrown in 2027"]
+
+  expect division(tab, 1) == ["125 held in reserve", "None", "Waiting for jar 2"]
+  expect figure(tab, "count")[0] == "3,000" and figure(tab, "rate")[0] == "60%"
+  expect tab.texts(css("#waiting a")) == ["jar 2"]
+
+  tab.click("Lend")
+  expect tab.has_text(css("dialog"), "waiting for jar 2 to be counted")
+  tab.type("Packets", "1")
+  tab.type("Seeds in each", "2876")
+  tab.click("Log the loan")
+  expect problems(tab) == ["Lend less, or tick the box."]
+  tab.type("Seeds in each", "2875")
+  tab.click("Log the loan")
+  expect figure(tab, "count") == ["125", "125 held in reserve"]
+}
+
+test "a towel that's waiting or spoiled isn't a count" {
+  tab = open_old_and_fresh_beans()
+  log_test(tab, "10")
+  expect division(tab, 1) == ["125 held in reserve", "None", "Waiting for jar 2"]
+  tab.visit("/#tests")
+  tab.click("Count jar 2's towel")
+  tab.click("The towel spoiled")
+  expect division(tab, 1) == ["125 held in reserve", "None", "Waiting for jar 2"]
+}
+
+test "a good count frees the old jar" {
+  tab = open_old_and_fresh_beans()
+  log_test(tab, "10", sprouted: "10")
+  expect figure(tab, "count") == ["70", "50 held in reserve"]
+  expect division(tab, 1) == ["0 held in reserve", "85 packets", "35 seeds in each"]
+  expect tab.count(css("#waiting")) == 0
+}
+
+test "a dead harvest leaves the old jar held, and its variety on the list" {
+  tab = open_old_and_fresh_beans()
+  log_test(tab, "10", sprouted: "0")
+  expect division(tab, 1) == ["125 held in reserve", "None", "Kept for growers"]
+  tab.click("This season")
+  expect tab.texts(css("#regrow h3")) == ["Borlotti"]
+}
+
+test "a jar that could lend by itself lends no more until fresh seed is counted" {
+  tab = open_empty_library()
+  add_jar(tab, "Bean", "Borlotti", "2023", "520")
+  log_test(tab, "20", sprouted: "17")
+  expect division(tab, 1) == ["67 held in reserve", "16 packets", "25 seeds in each"]
+  add_jar(tab, "Bean", "Borlotti", "2026", "80")
+  expect division(tab, 1) == ["67 held in reserve", "16 packets", "25 seeds in each"]
+  tab.click(css("#waiting a", text: "jar 2"))
+  log_test(tab, "10", sprouted: "10")
+  expect division(tab, 1) == ["0 held in reserve", "19 packets", "25 seeds in each"]
+}
+
+test "two uncounted jars each hold a whole reserve" {
+  tab = open_empty_library()
+  for _ in 0..2 { add_jar(tab, "Bean", "Borlotti", "2026", "300") }
+  for number in [1, 2] {
+    expect division(tab, number) == ["68 held in reserve", "8 packets", "25 seeds in each"]
+    expect figure(tab, "next-test") == ["Due now", "With 20 seeds"]
+
+    // Jar 1 would have held the reserve in any case.
+    expect tab.count(css("#waiting")) == number - 1
+  }
+}
+
+test "the sample has 181 packets to lend" {
+  expect open_tab("/#lending").texts(css("h1")) == ["181 packets to lend"]
 }

@@ -32,3 +32,11 @@ pub fn choose_for_jar(tab: BrowserTab, item: Str) {
 pub fn column(tab: BrowserTab, within: Str, number: Int) -> List<Text> {
   tab.texts(css("{within} tbody tr > :nth-child({number})"))
 }
+
+// Logs a towel from the jar that's showing. With no count, it's left waiting.
+pub fn log_test(tab: BrowserTab, sown: Str, sprouted: Str = "") {
+  tab.click("Test")
+  tab.type("Seeds sown", sown)
+  tab.type("Seeds that sprouted", sprouted)
+  tab.click("Log the test")
+}
