@@ -81,6 +81,11 @@ pub fn Jar.is_grown_from(self, other: Jar) -> Bool {
   @origin is :returned(parent, _) and parent == other.number
 }
 
+// A towel that's waiting or spoiled isn't a count.
+pub fn Jar.is_counted(self) -> Bool {
+  @entries.any(entry => entry.use is :tested(towel) and towel.outcome is :sprouted(_))
+}
+
 pub fn Jar.log(edit self, entry: Entry, today: Date) {
   spec is_possible_day = entry.day <= today and entry.day.year >= (old @label).harvest_year
   claim succeeds == (is_possible_day and entry.seeds() <= old @seeds())

@@ -53,6 +53,21 @@ spec fn keeps_reserve(plan: Plan) -> Bool {
     or every it in plan.jars { it.share.packets == 0 and it.share.test_size == 0 }
 }
 
+// A jar relies on its own seed, and on no other jar's until that has been counted.
+spec fn relied_on(own: JarPlan, jars: [JarPlan]) -> [JarPlan] {
+  counted = jars.filter(it => it.forecast.jar.is_counted())
+  if own.forecast.jar.is_counted() { counted } else { counted + [own] }
+}
+
+// Lending can't lose a variety, even if all the other seed that nobody has counted is dead.
+spec fn lends_safely(plan: Plan) -> Bool {
+  every own in plan.jars {
+    own.share.packets == 0
+      or relied_on(own, plan.jars).sum(it => it.share.left() * it.share.stock.cautious)
+        >= 2 * plan.variety.crop.plants * 100
+  }
+}
+
 // What's shown as held is the reserve, or all the seed that counts if that's less. Packets and
 // tests come from the rest, and no whole packet of that is kept back unless the variety must be
 // regrown.
@@ -120,6 +135,7 @@ pub fn all(jars: [Jar], today: Date) -> List<Plan> {
     plan.season == seasons.season_of(today) and keeps_reserve(plan) and is_divided(plan)
   }
 
+  claim every plan in result { lends_safely(plan) }
   claim every plan in result {
     every it in plan.jars { it.share.packets == 0 or not plan.must_regrow() }
   }
@@ -176,6 +192,7 @@ fn make(variety: Variety, forecasts: [Forecast], season: Int) -> Plan {
   }
 
   claim keeps_reserve(result)
+  claim lends_safely(result)
   claim is_divided(result)
   claim is_listed_rightly(result)
   claim if result.must_regrow() {

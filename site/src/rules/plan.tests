@@ -1,6 +1,6 @@
 import ./crops { Crop }
 import ./fixtures { counted, date, jar_of, label, today }
-import ./jar { Entry }
+import ./jar { Entry, Origin, Outcome, Towel }
 import ./library { Library }
 
 fn only_plan(jars: [Jar]) -> Plan {
@@ -140,6 +140,68 @@ test "lending every suggested packet never puts a variety on the list, or frees 
   expect after.must_regrow() == before.must_regrow()
   expect after.seedlings_in(2028) >= min(needed, before.seedlings_in(2028))
   expect after.jars.all(it => it.share.packets == 0)
+}
+
+type Uncounted = untested | waiting | spoiled
+type Checked = sprouted(Sprouted) | uncounted(Uncounted)
+data Drawn { year: Year, seeds: Filling, checked: Checked, is_returned: Bool }
+type Shelf = List<Drawn> where 1 <= it.size <= 5
+
+fn drawn_jar(number: Int, crop: Crop, drawn: Drawn) -> Jar {
+  outcomes: List<Outcome> = match drawn.checked {
+    :sprouted(count) => [:sprouted(count)]
+    :uncounted(:untested) => []
+    :uncounted(:waiting) => [:waiting]
+    :uncounted(:spoiled) => [:spoiled]
+  }
+
+  tests = outcomes.map(outcome => Entry { day: today, use: :tested(Towel { sown: 20, outcome }) })
+  origin: Origin = if drawn.is_returned and number > 1 { :returned(1, today) } else { :donated }
+  jar_of(number, label(crop, drawn.year, drawn.seeds), tests, origin)
+}
+
+fn drawn_jars(crop: Crop, shelf: [Drawn]) -> List<Jar> {
+  List.filled_by(shelf.size, i => drawn_jar(i + 1, crop, shelf[i]))
+}
+
+fn part_of(number: Int, found: Plan) -> JarPlan {
+  found.jars.first_where(it => it.forecast.jar.number == number) else panic("no such jar")
+}
+
+test "shelving an uncounted jar never lowers another's reserve, or adds to its packets" (
+  crop: Crop,
+  shelf: Shelf,
+  fresh: (Year, Filling, Uncounted, Bool),
+) {
+  added = Drawn {
+    year: fresh.0,
+    seeds: fresh.1,
+    checked: :uncounted(fresh.2),
+    is_returned: fresh.3,
+  }
+
+  later = only_plan(drawn_jars(crop, shelf + [added]))
+  for before in only_plan(drawn_jars(crop, shelf)).jars {
+    after = part_of(before.forecast.jar.number, later)
+    expect after.share.held >= before.share.held and after.share.packets <= before.share.packets
+  }
+}
+
+test "a jar has the share that it would have without the other uncounted jars" (
+  crop: Crop,
+  shelf: Shelf,
+) {
+  jars = drawn_jars(crop, shelf)
+  for it in only_plan(jars).jars {
+    number = it.forecast.jar.number
+    kept = jars.filter(other => {
+      other.number == number or shelf[other.number - 1].checked is :sprouted(_)
+    })
+
+    alone = only_plan(kept)
+    expect it.share == part_of(number, alone).share
+    expect it.share.packets == 0 or not alone.must_regrow()
+  }
 }
 
 test "any library that a backup could hold has plans, however odd its dates" (shelf: Library) {
