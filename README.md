@@ -27,7 +27,6 @@ The brief leaves these open. They're decided as follows, and a seed librarian sh
 - **What's usual for a crop?** The lifespans and plant counts in `site/src/rules/crops.stet` are round rules of thumb, and weren't checked against a reference. Tests correct the lifespans. The counts can only be changed there.
 - **When is a season?** Seed counts as harvested on September 1 and sown on May 1, which suits the northern hemisphere.
 - **Can returned seed be corrected to another variety than its parent's?** Yes. It may have crossed or been mixed up, and a misspelled name has to be corrected a jar at a time. But it then fills that variety's reserve: correcting the sample's returned beans to Glass Gem takes the corn off the list to regrow. The page could refuse any variety on the shelf but its parent's.
-- **May untested seed hold the reserve?** Yes. So 80 returned beans free all 3,000 of an old jar's for lending, though a harvest sometimes fails. The old jar could be held until the new one is counted.
 - **May a scheduled test use the reserve?** No. But an old, untested jar is all reserve, so 3,000 beans at anywhere from 3 to 85% get no test, which is the one that would tell most. The brief protects the reserve only from lending.
 - **Which return ends a grower's errand?** Any of that variety, even a borrower's older seed, and the page then asks for a grower again. Only the latest grower is shown. Each errand could be followed by itself.
 - **Is seed ever frozen?** It's assumed not. No jar is fitted as lasting much over ten times its crop's usual life, so onions of 1990 that sprout 95 of 100 are put at 26%.
@@ -42,16 +41,16 @@ The brief leaves these open. They're decided as follows, and a seed librarian sh
 - A count goes on the towel that was named, takes no more seed and changes nothing else. It's refused only if that towel isn't in the jar's log.
 - Erasing an entry removes it once, and gives back just its seeds.
 
-**Suggested lending never touches the reserve.** It's proved of the plans that the page draws from that:
+**Suggested lending never touches the reserve.** A jar is *uncounted* if its log has no counted towel, and a waiting or spoiled towel isn't a count. Each jar's reserve, test size and packets are worked out as if its variety's other uncounted jars weren't on the shelf. The list to regrow, how long a variety can wait, and a grower's seed go by all of its jars. It's proved of the plans that the page draws from that:
 
 - Each variety has one plan. Each jar is in its own variety's plan, once, with its own seeds and its own fit.
-- Taking every suggested packet and test at once leaves a full reserve, or else nothing is suggested.
-- The seed that's held fills the reserve if there's enough, and is less than one seedling over.
+- If a jar is offered for a packet or a test, then after every suggested packet and test, that jar and its variety's counted jars still fill the reserve.
+- A variety's counted jars hold its reserve if they have enough, and less than one seedling over. Each jar holds just what the counted jars ahead of it leave missing, so an uncounted jar frees no other.
 - A variety is on the list to regrow just when its jars at 50% or better wouldn't fill its reserve, in this season or the next.
-- A variety on the list to regrow gets no packets. Any other gets all that its spare seed would fill, unless that's too weak to lend.
+- A jar gets no packets if its variety is on the list to regrow, or would be without its other uncounted jars. Any other gets all that its spare seed would fill, unless that's too weak to lend.
 - A packet is the fewest fives of seeds that should give its seedlings at today's rate.
 
-All of that takes the estimated rates as given. Estimating them is only tested. So is keeping the reserve in the strongest jars, which is why lending what's suggested can't put a variety on the list.
+All of that takes the estimated rates as given. Estimating them is only tested. So is keeping the reserve in the strongest jars, which is why lending what's suggested can't put a variety on the list. That shelving an uncounted jar never lowers another's reserve or adds to its packets is tested on drawn shelves, and so is when a jar says that it's waiting.
 
 **Returned seed starts its own history, and never makes an old jar look younger.** A jar is old beside returned seed if it was shelved first, or wasn't harvested later. It's proved that:
 
@@ -73,6 +72,7 @@ All of that takes the estimated rates as given. Estimating them is only tested. 
 ## Other things that you'd notice
 
 - A volunteer can log a loan that reaches the reserve, by ticking a box that says so. A test that does gets a warning. Sending seed to a grower uses the reserve freely, since that's what it's for.
+- A jar that holds more or lends less because of uncounted jars says that it's waiting for them. It names each one that has seed and is either better than its own or at 50% or more this season.
 - A test in a seed's first year counts only for its own jar. So fresh seed can't lift an old jar even if it's entered as a donation.
 - If a jar's latest tests are far worse than its curve, it may have got damp, so it's fitted to those tests alone and its page says so. A good towel afterward brings the earlier tests back.
 - A name takes the shelf's spelling if it differs only in capitals, extra spaces, or the style of its apostrophes, quotes or dashes. A correction says when that happens. So to change just those in a variety of several jars, give its other jars another name first.

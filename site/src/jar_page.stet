@@ -44,6 +44,7 @@ view Details(of: JarPlan, variety_plan: Plan) {
     <Buttons jar={jar}/>
   </div>
   <Figures of={of}/>
+  if not of.waiting_for.is_empty() { <WaitingFor numbers={of.waiting_for}/> }
   <div class="beside">
     <section class="card stack">
       <hgroup><h2>"How it's fading"</h2><p id="evidence">{evidence(of.forecast, kin)}</p></hgroup>
@@ -130,6 +131,19 @@ view Figures(of: JarPlan) {
   </dl>
 }
 
+view WaitingFor(numbers: [Int]) {
+  <div id="waiting" class="alert">
+    <p>
+      "This jar is waiting for "
+      for i, number in numbers key number {
+        if i > 0 { " and " }
+        <a href="#jar-{number}">"jar {number}"</a>
+      }
+      " to be counted. That seed could be dead, so until then this jar holds more or lends less, as if it weren't on the shelf."
+    </p>
+  </div>
+}
+
 fn lending_figure(of: JarPlan) -> (Text, Text) {
   share = of.share
   if share.stock.seeds == 0 { return ("None", "The jar is empty") }
@@ -138,7 +152,11 @@ fn lending_figure(of: JarPlan) -> (Text, Text) {
     return ("None", "Too weak below {reserve.least_rate_to_lend}%")
   }
 
-  if share.packets == 0 { return ("None", "No packet to spare") }
+  if share.packets == 0 {
+    if of.waiting_for.is_empty() { return ("None", "No packet to spare") }
+    return ("None", "Waiting for {words.jars(of.waiting_for)}")
+  }
+
   (share.packets.with_noun("packet", "packets"), "{words.seeds(share.packet_size)} in each")
 }
 
@@ -182,6 +200,9 @@ view VarietyCard(of: Plan, current: Int) {
     <p id="prospects">{words.prospects(of)}</p>
     <p class="muted">
       "Regrowing it takes {of.variety.crop.plants} plants. A full reserve is enough to try twice, even if that waits until {of.season + 1}."
+      if of.jars.any(it => not it.waiting_for.is_empty()) {
+        " No jar relies on another's uncounted seed, so together they may hold more than that."
+      }
     </p>
     <ul class="list">
       for it in of.jars key it.forecast.jar.number {

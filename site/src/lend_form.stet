@@ -65,7 +65,11 @@ fn advice(of: JarPlan) -> Text {
   }
 
   if share.packet_size == 0 { return "At {rate}%, this seed is too weak to lend." }
-  if share.packets == 0 { return "This jar has no packet to spare." }
+  if share.packets == 0 {
+    if of.waiting_for.is_empty() { return "This jar has no packet to spare." }
+    return "This jar has no packet to spare while it's waiting for {words.jars(of.waiting_for)} to be counted."
+  }
+
   seedlings = share.packet_size * rate / 100
   "It can spare {words.packets(share.packets, share.packet_size)}. At {rate}%, each should give about {seedlings} seedlings."
 }

@@ -10,6 +10,9 @@ pub fn seeds(count: Int) -> Text { count.with_noun("seed", "seeds") }
 
 pub fn packets(count: Int, size: Int) -> Text { "{count.with_noun("packet", "packets")} of {size}" }
 
+// Such as "jar 2 and jar 5".
+pub fn jars(numbers: [Int]) -> Text { locale.list(numbers.map(number => "jar {number}")) }
+
 pub fn month(day: Date) -> Text { "{locale.month_name(day.month, short: true)} {day.year}" }
 
 // Such as "Glass Gem corn".

@@ -23,8 +23,14 @@ pub table Urgency | label: Str {
   safe            | "Safe"
 }
 
-// `sowing` is this jar's part of what a grower should be given this season.
-pub data JarPlan { forecast: Forecast, share: Share, sowing: Count }
+pub data JarPlan {
+  forecast: Forecast,
+  share: Share,
+  // This jar's part of what a grower should be given this season.
+  sowing: Count,
+  // The numbers of other jars, if this one holds more or lends less until they've been counted.
+  waiting_for: List<Int>,
+}
 
 // Seed that went from the numbered jar to a grower.
 pub data Errand { number: Int, day: Date, grower: Text }
@@ -46,40 +52,58 @@ spec fn jars_of(variety: Variety, jars: [Jar]) -> [Jar] {
   jars.filter(shelved => shelved.label.variety == variety)
 }
 
-// Either the suggestions leave enough for two sowings, or there aren't any.
-spec fn keeps_reserve(plan: Plan) -> Bool {
-  plan.jars.sum(it => it.share.left() * it.share.stock.cautious)
-      >= 2 * plan.variety.crop.plants * 100
-    or every it in plan.jars { it.share.packets == 0 and it.share.test_size == 0 }
-}
-
 // A jar relies on its own seed, and on no other jar's until that has been counted.
 spec fn relied_on(own: JarPlan, jars: [JarPlan]) -> [JarPlan] {
   counted = jars.filter(it => it.forecast.jar.is_counted())
   if own.forecast.jar.is_counted() { counted } else { counted + [own] }
 }
 
-// Lending can't lose a variety, even if all the other seed that nobody has counted is dead.
-spec fn lends_safely(plan: Plan) -> Bool {
-  every own in plan.jars {
-    own.share.packets == 0
-      or relied_on(own, plan.jars).sum(it => it.share.left() * it.share.stock.cautious)
-        >= 2 * plan.variety.crop.plants * 100
+// With every suggestion followed, the seed that a jar relies on is enough for two sowings.
+spec fn leaves_reserve(own: JarPlan, plan: Plan) -> Bool {
+  relied_on(own, plan.jars).sum(it => it.share.left() * it.share.stock.cautious)
+    >= 2 * plan.variety.crop.plants * 100
+}
+
+// No packet or test can lose a variety, even if all its other uncounted seed is dead.
+spec fn keeps_reserve(plan: Plan) -> Bool {
+  opaque
+  every it in plan.jars {
+    (it.share.packets == 0 and it.share.test_size == 0) or leaves_reserve(it, plan)
   }
 }
 
-// What's shown as held is the reserve, or all the seed that counts if that's less. Packets and
-// tests come from the rest, and no whole packet of that is kept back unless the variety must be
-// regrown.
+// The counted jars hold the reserve, or all their seed if that's less. Each jar holds just what the
+// counted jars before it leave missing, and packets and tests come from the rest.
 spec fn is_divided(plan: Plan) -> Bool {
+  opaque
   needed = 2 * plan.variety.crop.plants * 100
-  in_stock = plan.jars.sum(it => it.share.stock.seeds * it.share.stock.cautious)
-  held = plan.jars.sum(it => it.share.held * it.share.stock.cautious)
-  min(in_stock, needed) <= held < needed + 100 and every it in plan.jars {
-    (spare, size) = (it.share.left() - it.share.held, it.share.packet_size)
-    spare >= 0
-      and size == reserve.packet_size(plan.variety.crop.packet, it.share.stock.likely)
-      and (plan.must_regrow() or size == 0 or spare < size)
+  stocks = plan.jars.map(it => it.share.stock)
+  held = plan.jars.sum(it => {
+    if it.share.stock.is_counted { it.share.held * it.share.stock.cautious } else { 0 }
+  })
+
+  min(reserve.counted_hundredths(stocks), needed) <= held < needed + 100
+    and every i, it in plan.jars {
+      it.share.stock.is_counted == it.forecast.jar.is_counted()
+        and reserve.makes_up(it.share, needed - reserve.counted_hundredths(stocks[..i]))
+        and it.share.left() >= it.share.held
+    }
+}
+
+// A jar lends every whole packet that it can spare, unless its seed is too weak, or its variety
+// would have to be regrown without the other uncounted jars.
+spec fn is_lent_rightly(plan: Plan) -> Bool {
+  opaque
+  crop = plan.variety.crop
+  every own in plan.jars {
+    forecasts = relied_on(own, plan.jars).map(it => it.forecast)
+    size = own.share.packet_size
+    size == reserve.packet_size(crop.packet, own.share.stock.likely)
+      and if size > 0 and can_wait(forecasts, plan.season, 2 * crop.plants) {
+        own.share.left() - own.share.held < size
+      } else {
+        own.share.packets == 0
+      }
   }
 }
 
@@ -135,7 +159,7 @@ pub fn all(jars: [Jar], today: Date) -> List<Plan> {
     plan.season == seasons.season_of(today) and keeps_reserve(plan) and is_divided(plan)
   }
 
-  claim every plan in result { lends_safely(plan) }
+  claim every plan in result { is_lent_rightly(plan) }
   claim every plan in result {
     every it in plan.jars { it.share.packets == 0 or not plan.must_regrow() }
   }
@@ -152,6 +176,7 @@ pub fn all(jars: [Jar], today: Date) -> List<Plan> {
     plan.season == season and keeps_reserve(plan) and is_divided(plan)
   }
 
+  prove every plan in plans { is_lent_rightly(plan) }
   prove every i in 0..jars.size { forecasts[i].jar.label.variety == jars[i].label.variety }
   prove every plan in plans { has_its_group(plan, forecasts) }
   prove every plan in plans { has_its_jars(plan, jars, today) } by {
@@ -192,7 +217,7 @@ fn make(variety: Variety, forecasts: [Forecast], season: Int) -> Plan {
   }
 
   claim keeps_reserve(result)
-  claim lends_safely(result)
+  claim is_lent_rightly(result)
   claim is_divided(result)
   claim is_listed_rightly(result)
   claim if result.must_regrow() {
@@ -200,22 +225,40 @@ fn make(variety: Variety, forecasts: [Forecast], season: Int) -> Plan {
   }
 
   // The reserve has to last until next season, in case nobody regrows the variety in this one.
-  ranked = forecasts.sorted_by(it => rank(it, season + 1))
+  next_season = season + 1
+  ranked = forecasts.sorted_by(it => rank(it, next_season))
   (crop, needed) = (variety.crop, reserve_of(variety))
   seasons_left = safe_seasons(ranked, season, needed)
-  stocks = ranked.map(it => stock(it, season + 1))
-  shares = reserve.divide(stocks, needed, crop.packet, is_lending: seasons_left > 1)
+  stocks = wary_stocks(ranked, season, needed)
+  shares = reserve.divide(stocks, needed, crop.packet)
 
-  // A grower's seed is chosen as a reserve is, but for a single sowing in this season.
+  // These are the shares that the jars would have if uncounted seed could be trusted.
+  trusted = stocks.map(it => Stock { ..it, is_counted: true, may_lend: seasons_left > 1 })
+  hoped_for = reserve.divide(trusted, needed, crop.packet)
+  waits = List.filled_by(ranked.size, i => {
+    is_waiting = shares[i].held > hoped_for[i].held or shares[i].packets < hoped_for[i].packets
+    if is_waiting { stand_ins(i, ranked, season) } else { List<Int>() }
+  })
+
+  // A grower's seed is chosen as a reserve is, but from every jar, for one sowing in this season.
   sowings = reserve.divide(ranked.map(it => stock(it, season)), crop.plants, crop.packet)
   jars = List.filled_by(ranked.size, i => {
-    JarPlan { forecast: ranked[i], share: shares[i], sowing: sowings[i].held }
+    JarPlan {
+      forecast: ranked[i],
+      share: shares[i],
+      sowing: sowings[i].held,
+      waiting_for: waits[i],
+    }
   })
 
   prove every i in 0..jars.size { shares[i].stock == stocks[i] }
   prove jars.map(it => it.share) == shares
+  prove jars.map(it => it.share.stock) == stocks
   prove identical(jars.map(it => it.forecast), ranked)
-  Plan { variety, season, jars, seasons_left, errand: open_errand(ranked) }
+  made = Plan { variety, season, jars, seasons_left, errand: open_errand(ranked) }
+  proof shares_keep_reserve(made)
+  proof stocks_say_what_is_lent(made)
+  made
 }
 
 fn safe_seasons(forecasts: [Forecast], from: Int, needed: Seedlings) -> Int {
@@ -247,16 +290,62 @@ fn stock(of: Forecast, season: Int) -> Stock {
   }
 }
 
+// A jar isn't lent if its variety would have to be regrown without the other uncounted jars.
+fn wary_stocks(forecasts: [Forecast], season: Int, needed: Seedlings) -> List<Stock> {
+  claim result.size == forecasts.size
+  claim every i, it in forecasts {
+    result[i].seeds == it.jar.seeds()
+      and result[i].cautious == it.in_season(season + 1).low
+      and result[i].likely == it.now().likely
+      and result[i].is_counted == it.jar.is_counted()
+      and result[i].may_lend == is_strong_with(it, forecasts, season, needed)
+  }
+
+  now = counted_strength(forecasts, season)
+  next = counted_strength(forecasts, season + 1)
+  forecasts.map(it => {
+    is_counted = it.jar.is_counted()
+    own_now = if is_counted { 0 } else { hundredths(it, season, least_strong_rate) }
+    own_next = if is_counted { 0 } else { hundredths(it, season + 1, least_strong_rate) }
+    may_lend = min(now + own_now, next + own_next) >= needed * 100
+    Stock { ..stock(it, season + 1), is_counted, may_lend }
+  })
+}
+
+fn counted_strength(forecasts: [Forecast], season: Int) -> Int {
+  claim result == strong_hundredths(forecasts.filter(it => it.jar.is_counted()), season)
+
+  forecasts.sum(it => if it.jar.is_counted() {
+    hundredths(it, season, least_strong_rate)
+  } else {
+    0
+  })
+}
+
+// The uncounted jars that could take over from the one at a position, since they have seed that's
+// better than its own, or strong enough to keep the variety off the list.
+fn stand_ins(position: Int, ranked: [Forecast], season: Int) -> List<Int> {
+  var numbers = List<Int>()
+  for i, other in ranked {
+    if i == position or other.jar.is_counted() or other.jar.seeds() == 0 { continue }
+    if i < position or other.in_season(season).likely >= least_strong_rate {
+      numbers.push(other.jar.number)
+    }
+  }
+
+  numbers.sorted()
+}
+
 // The seedlings that can be counted on in a season, from the jars that reach a rate.
 fn seedlings(forecasts: [Forecast], season: Int, least_rate: Percent) -> Int {
   claim if least_rate == 50 { result == strong_hundredths(forecasts, season) / 100 }
 
-  hundredths = forecasts.sum(it => {
-    rates = it.in_season(season)
-    if rates.likely >= least_rate { it.jar.seeds() * rates.low } else { 0 }
-  })
+  forecasts.sum(it => hundredths(it, season, least_rate)) / 100
+}
 
-  hundredths / 100
+fn hundredths(of: Forecast, season: Int, least_rate: Percent) -> Int {
+  rates = of.in_season(season)
+  if rates.likely >= least_rate { of.jar.seeds() * rates.low } else { 0 }
 }
 
 fn open_errand(forecasts: [Forecast]) -> Errand? {

@@ -50,16 +50,38 @@ test "a pinch of fresh seed doesn't hide a jar that's fading" {
 }
 
 test "a good harvest takes over the reserve, and frees the old jar" {
-  fresh = jar_of(2, label(:bean, 2026), origin: :returned(1, today))
+  fresh = jar_of(2, label(:bean, 2026), [counted("2027-03-01", 19)], origin: :returned(1, today))
   rescued = only_plan([jar_of(1, label(:bean, 2022)), fresh])
   expect rescued.urgency() == :safe
   expect rescued.jars.map(it => (it.forecast.jar.number, it.share.held > 0, it.sowing > 0))
     == [(2, true, true), (1, false, false)]
 }
 
+test "an uncounted harvest makes a variety safe and goes to its grower, but frees nothing" {
+  fresh = jar_of(2, label(:bean, 2026), origin: :returned(1, today))
+  rescued = only_plan([jar_of(1, label(:bean, 2022)), fresh])
+  expect rescued.urgency() == :safe
+  expect rescued.jars.map(it => (it.forecast.jar.number, it.share.held > 0, it.sowing > 0))
+    == [(2, true, true), (1, true, false)]
+}
+
+test "a jar waits for each uncounted jar that could take over, and not for an empty or dead one" {
+  found = only_plan([
+    jar_of(1, label(:bean, 2021, 3020), [counted("2027-03-01", 12)]),
+    jar_of(2, label(:bean, 2025, 40)),
+    jar_of(3, label(:bean, 2026, 30), [sent("2027-02-01")]),
+    jar_of(4, label(:bean, 2010)),
+    jar_of(5, label(:bean, 2026, 40)),
+  ])
+
+  expect part_of(1, found).waiting_for == [2, 5]
+  expect part_of(5, found).waiting_for.is_empty()
+}
+
 test "a jar that has just sprouted nothing isn't lent, and doesn't hold the reserve" {
   tests = [counted("2025-02-01", 19), counted("2026-02-01", 19), counted("2027-02-01", 0, sown: 10)]
-  var jars: List<Jar> = [jar_of(1, label(:tomato, 2024), tests), jar_of(2, label(:tomato, 2021))]
+  living = jar_of(2, label(:tomato, 2021), [counted("2027-02-01", 17)])
+  var jars: List<Jar> = [jar_of(1, label(:tomato, 2024), tests), living]
 
   // The library's other tomatoes keep well.
   other = jar.Label { ..label(:tomato, 2019), variety: Variety { crop: :tomato, name: "Other" } }
@@ -201,6 +223,31 @@ test "a jar has the share that it would have without the other uncounted jars" (
     alone = only_plan(kept)
     expect it.share == part_of(number, alone).share
     expect it.share.packets == 0 or not alone.must_regrow()
+  }
+}
+
+test "a jar is waiting just when it holds more or lends less than if all seed were trusted" (
+  crop: Crop,
+  shelf: Shelf,
+) {
+  found = only_plan(drawn_jars(crop, shelf))
+  var missing = 2 * crop.plants * 100
+  for it in found.jars {
+    (share, given) = (it.share, it.share.stock)
+    var held = 0
+    while missing > 0 and held < given.seeds {
+      (held, missing) = (held + 1, missing - given.cautious)
+    }
+
+    spare = given.seeds - held
+    for_test = [given.test_wanted, 10].first_where(size => size <= spare) else 0
+    is_lent = not found.must_regrow() and share.packet_size > 0
+    packets = if is_lent { (spare - for_test) / share.packet_size } else { 0 }
+
+    expect it.waiting_for.is_empty() == (share.held <= held and share.packets >= packets)
+    for number in it.waiting_for {
+      expect number != it.forecast.jar.number and shelf[number - 1].checked is :uncounted(_)
+    }
   }
 }
 

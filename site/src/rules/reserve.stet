@@ -19,7 +19,14 @@ pub type Count = Int where 0 <= it <= max_seeds
 pub type Seedlings = Int where 1 <= it <= 1000
 
 // `likely` sizes a jar's packets, and `cautious` is the rate that the reserve counts on.
-pub data Stock { seeds: Count, likely: Percent, cautious: Percent, test_wanted: Count = 0 }
+pub data Stock {
+  seeds: Count,
+  likely: Percent,
+  cautious: Percent,
+  test_wanted: Count = 0,
+  is_counted: Bool = true,
+  may_lend: Bool = true,
+}
 
 pub data Share { stock: Stock, held: Count, test_size: Count, packet_size: Count, packets: Count }
 
@@ -44,47 +51,57 @@ pub fn packet_size(seedlings: Plants, rate: Percent) -> Count {
   (seedlings * 100).ceil_div(rate * 5) * 5
 }
 
-// The reserve is taken from the first jars, so the best should come first.
-pub fn divide(
-  stocks: [Stock],
-  reserve: Seedlings,
-  per_packet: Plants,
-  is_lending: Bool = true,
-) -> List<Share> {
-  spec in_stock = stocks.sum(stock => stock.seeds * stock.cautious)
-  spec held = result.sum(share => share.held * share.stock.cautious)
-  claim result.map(share => share.stock) == stocks
+// What the counted jars have, in hundredths of a seedling.
+pub spec fn counted_hundredths(stocks: [Stock]) -> Int {
+  stocks.sum(stock => if stock.is_counted { stock.seeds * stock.cautious } else { 0 })
+}
 
-  // The reserve is full if there's enough seed, and is never a whole seedling more than that.
-  claim min(in_stock, reserve * 100) <= held < (reserve + 1) * 100
+// A jar holds the fewest seeds that would make up what's missing, or else all that it has.
+pub spec fn makes_up(share: Share, missing: Int) -> Bool {
+  (held, rate) = (share.held, share.stock.cautious)
+  (held == share.stock.seeds or held * rate >= missing)
+    and (held == 0 or (held - 1) * rate < missing)
+}
+
+// The reserve is taken from the first jars, so the best should come first. An uncounted jar may be
+// dead, so it holds its part, but the jars after it hold theirs as if it weren't there.
+pub fn divide(stocks: [Stock], reserve: Seedlings, per_packet: Plants) -> List<Share> {
+  spec held = result.sum(share => {
+    if share.stock.is_counted { share.held * share.stock.cautious } else { 0 }
+  })
+
+  claim result.map(share => share.stock) == stocks
+  claim every i, share in result {
+    makes_up(share, reserve * 100 - counted_hundredths(stocks[..i]))
+  }
+
+  // The counted jars fill the reserve if they can, and never hold a whole seedling more than that.
+  claim min(counted_hundredths(stocks), reserve * 100) <= held < (reserve + 1) * 100
+
+  // A jar only has seed to spare once it and the counted jars have filled the reserve.
+  claim every share in result {
+    own = if share.stock.is_counted { 0 } else { share.held * share.stock.cautious }
+    share.held == share.stock.seeds or held + own >= reserve * 100
+  }
 
   // Every packet and test comes from seed that isn't held.
   claim every share in result {
     share.left() >= share.held and share.packet_size == packet_size(per_packet, share.stock.likely)
   }
 
-  // If the variety is being lent, so is every packet that the rest of its seed would fill.
+  // If a jar may be lent, so is every packet that the rest of its seed would fill.
   claim every share in result {
-    if is_lending and share.packet_size > 0 {
+    if share.stock.may_lend and share.packet_size > 0 {
       share.left() - share.held < share.packet_size
     } else {
       share.packets == 0
     }
   }
 
-  // Following every suggestion at once leaves enough to regrow the variety. If there wasn't enough
-  // to begin with, not one seed is given up.
-  claim if in_stock >= reserve * 100 {
-    result.sum(share => share.left() * share.stock.cautious) >= reserve * 100
-  } else {
-    every share in result { share.left() == share.stock.seeds }
-  }
-
   var shares = List<Share>(), missing = reserve * 100
   for stock in stocks {
-    share = share_out(stock, seeds_to_hold(stock, missing), per_packet, is_lending)
-    missing -= share.held * stock.cautious
-    shares.push(share)
+    shares.push(share_out(stock, seeds_to_hold(stock, missing), per_packet))
+    if stock.is_counted { missing -= stock.seeds * stock.cautious }
   }
 
   shares
@@ -96,7 +113,7 @@ fn seeds_to_hold(stock: Stock, missing: Int) -> Count {
   missing.ceil_div(stock.cautious)
 }
 
-fn share_out(stock: Stock, held: Count, per_packet: Plants, is_lending: Bool) -> Share {
+fn share_out(stock: Stock, held: Count, per_packet: Plants) -> Share {
   spare = stock.seeds - held
   test_size = if stock.test_wanted <= spare {
     stock.test_wanted
@@ -107,6 +124,6 @@ fn share_out(stock: Stock, held: Count, per_packet: Plants, is_lending: Bool) ->
   }
 
   size = packet_size(per_packet, stock.likely)
-  packets = if is_lending and size > 0 { (spare - test_size) / size } else { 0 }
+  packets = if stock.may_lend and size > 0 { (spare - test_size) / size } else { 0 }
   Share { stock, held, test_size, packet_size: size, packets }
 }

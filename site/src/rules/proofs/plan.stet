@@ -42,3 +42,71 @@ proof fn jars_of_group(variety: Variety, forecasts: [Forecast]) {
     jars_of(variety, forecasts.map(it => it.jar)),
   )
 }
+
+// What's left in each jar is at least what it holds, and that fills the reserve.
+proof fn shares_keep_reserve(plan: Plan) {
+  spec needed = 2 * plan.variety.crop.plants * 100
+  spec held = plan.jars.sum(it => {
+    if it.share.stock.is_counted { it.share.held * it.share.stock.cautious } else { 0 }
+  })
+
+  require every it in plan.jars {
+    own = if it.share.stock.is_counted { 0 } else { it.share.held * it.share.stock.cautious }
+    it.share.stock.is_counted == it.forecast.jar.is_counted()
+      and it.share.left() >= it.share.held
+      and (it.share.packets == 0 or it.share.packet_size > 0)
+      and (it.share.held == it.share.stock.seeds or held + own >= needed)
+  }
+
+  claim keeps_reserve(plan)
+
+  counted = plan.jars.filter(it => it.forecast.jar.is_counted())
+  prove held == counted.sum(it => it.share.held * it.share.stock.cautious)
+  prove held <= counted.sum(it => it.share.left() * it.share.stock.cautious)
+}
+
+// The variety can wait on the counted jars and this one.
+spec fn is_strong_with(own: Forecast, forecasts: [Forecast], season: Int, needed: Int) -> Bool {
+  counted = forecasts.filter(it => it.jar.is_counted())
+  can_wait(if own.jar.is_counted() { counted } else { counted + [own] }, season, needed)
+}
+
+proof fn stocks_say_what_is_lent(plan: Plan) {
+  require plan.season < Int.max_value()
+
+  spec forecasts = plan.jars.map(it => it.forecast)
+  spec needed = 2 * plan.variety.crop.plants
+  claim every own in plan.jars {
+    is_strong_with(own.forecast, forecasts, plan.season, needed)
+      == can_wait(relied_on(own, plan.jars).map(it => it.forecast), plan.season, needed)
+  }
+
+  claim every own in forecasts {
+    not is_strong_with(own, forecasts, plan.season, needed)
+      or can_wait(forecasts, plan.season, needed)
+  } by {
+    relied_on_is_part(own, forecasts, plan.season)
+    relied_on_is_part(own, forecasts, plan.season + 1)
+  }
+
+  prove identical(
+    forecasts.filter(it => it.jar.is_counted()),
+    plan.jars.filter(it => it.forecast.jar.is_counted()).map(it => it.forecast),
+  )
+}
+
+proof fn relied_on_is_part(own: Forecast, forecasts: [Forecast], season: Int) {
+  require any it in forecasts { identical(it, own) }
+
+  spec counted = forecasts.filter(it => it.jar.is_counted())
+  claim strong_hundredths(if own.jar.is_counted() { counted } else { counted + [own] }, season)
+    <= strong_hundredths(forecasts, season)
+
+  uncounted = forecasts.filter(it => not it.jar.is_counted())
+  prove strong_hundredths(counted, season) + strong_hundredths(uncounted, season)
+    == strong_hundredths(forecasts, season)
+  prove strong_hundredths(uncounted, season) >= 0
+  prove own.jar.is_counted() or any it in uncounted { identical(it, own) }
+  prove own.jar.is_counted()
+    or strong_hundredths([own], season) <= strong_hundredths(uncounted, season)
+}
