@@ -1,5 +1,5 @@
 import test_tabs { css, in_row, open_tab, wait }
-import ./steps { add_jar, column, figure, open_empty_library, problems }
+import ./steps { add_jar, column, figure, log_test, open_empty_library, problems }
 
 with test_tabs
 
@@ -123,6 +123,67 @@ test "the schedule leaves out jars that are on a towel, surely weak, or all rese
   tab.click("Log the test")
   expect not tab.texts(css("#schedule tbody a")).has("Black Krim")
   expect tab.texts(css(".towels h3")) == ["Forellenschluss", "Carlin", "Black Krim"]
+}
+
+test "an old uncounted jar is due a test from its reserve, which can make it safe" {
+  tab = open_empty_library()
+  add_jar(tab, "Bean", "Borlotti", "2020", "500")
+  expect figure(tab, "count") == ["500", "500 held in reserve"]
+  expect figure(tab, "next-test") == ["Due now", "With 10 seeds, using the reserve"]
+  tab.visit("/#tests")
+  expect column(tab, "#schedule", 3) == ["It has no counted test, so this one uses the reserve"]
+  expect column(tab, "#schedule", 4) == ["10"]
+
+  tab.click("This season")
+  expect tab.texts(css("#regrow .first-test"))
+    == ["Test it first, with 10 seeds from jar 1. Until that's counted, its rate is only a guess."]
+  tab.click("Start a test of jar 1")
+  expect tab.value("Seeds sown") == "10"
+  tab.type("Seeds that sprouted", "9")
+  tab.click("Log the test")
+  expect tab.texts(css("h1")) == ["Nothing has to be regrown in 2027"]
+
+  tab.visit("/#jar-1")
+  expect figure(tab, "count") == ["490", "73 held in reserve"] and figure(tab, "rate")[0] == "81%"
+  expect figure(tab, "to-lend") == ["15 packets", "25 seeds in each"]
+  expect tab.texts(css("#variety .badge")) == ["Safe"]
+}
+
+test "a first test only uses the reserve of a jar with 100 seeds" {
+  (seeds, when, note, offers) = each(
+    ("100", "Due now", "With 10 seeds, using the reserve", 1),
+    ("99", "None", "No seed to spare", 0),
+  )
+
+  tab = open_empty_library()
+  add_jar(tab, "Bean", "Borlotti", "2020", seeds)
+  expect figure(tab, "next-test") == [when, note]
+  tab.click("This season")
+  expect tab.count(css("#regrow .first-test")) == offers
+}
+
+test "seed that should be long dead gets one test, and no more if it is" {
+  tab = open_empty_library()
+  add_jar(tab, "Onion", "Walla Walla", "2015", "5000")
+  expect figure(tab, "next-test") == ["Due now", "With 10 seeds, using the reserve"]
+  log_test(tab, "10", sprouted: "0")
+  expect figure(tab, "next-test") == ["None", "It wouldn't change anything"]
+}
+
+test "a listed variety's card offers each first test, until its towel is sown" {
+  tab = open_empty_library()
+  add_jar(tab, "Bean", "Borlotti", "2021", "5000")
+  add_jar(tab, "Bean", "Borlotti", "2015", "200")
+  tab.visit("/#tests")
+  expect column(tab, "#schedule", 3)
+    == ["It has no counted test", "It has no counted test, so this one uses the reserve"]
+
+  tab.click("This season")
+  expect tab.has_text(css(".first-test"), "with 20 seeds from jar 1 and 10 seeds from jar 2.")
+  tab.click("Start a test of jar 2")
+  tab.click("Log the test")
+  expect tab.has_text(css(".first-test"), "with 20 seeds from jar 1.")
+  expect not tab.is_visible("Start a test of jar 2")
 }
 
 test "a page that's left open overnight moves on a day" {
