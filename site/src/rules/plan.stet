@@ -107,6 +107,18 @@ spec fn is_lent_rightly(plan: Plan) -> Bool {
   }
 }
 
+// A jar that's due a test gets one if it can spare ten seeds, or is uncounted and has a hundred.
+// Only such a jar's test uses the reserve, and that takes ten seeds, and a tenth of it at most.
+spec fn is_tested_rightly(plan: Plan) -> Bool {
+  opaque
+  every it in plan.jars {
+    (seeds, size) = (it.forecast.jar.seeds(), it.share.test_size)
+    (spare, is_first) = (seeds - it.share.held, not it.forecast.jar.is_counted())
+    (size > 0) == (it.forecast.retest is not none and (spare >= 10 or (is_first and seeds >= 100)))
+      and (size <= spare or (is_first and spare < 10 and size == 10 and size * 10 <= seeds))
+  }
+}
+
 // What the jars at 50% or better would give in a season, at the low ends of their ranges.
 spec fn strong_hundredths(forecasts: [Forecast], season: Int) -> Int {
   forecasts.sum(it => {
@@ -159,7 +171,7 @@ pub fn all(jars: [Jar], today: Date) -> List<Plan> {
     plan.season == seasons.season_of(today) and keeps_reserve(plan) and is_divided(plan)
   }
 
-  claim every plan in result { is_lent_rightly(plan) }
+  claim every plan in result { is_lent_rightly(plan) and is_tested_rightly(plan) }
   claim every plan in result {
     every it in plan.jars { it.share.packets == 0 or not plan.must_regrow() }
   }
@@ -176,7 +188,7 @@ pub fn all(jars: [Jar], today: Date) -> List<Plan> {
     plan.season == season and keeps_reserve(plan) and is_divided(plan)
   }
 
-  prove every plan in plans { is_lent_rightly(plan) }
+  prove every plan in plans { is_lent_rightly(plan) and is_tested_rightly(plan) }
   prove every i in 0..jars.size { forecasts[i].jar.label.variety == jars[i].label.variety }
   prove every plan in plans { has_its_group(plan, forecasts) }
   prove every plan in plans { has_its_jars(plan, jars, today) } by {
@@ -218,6 +230,7 @@ fn make(variety: Variety, forecasts: [Forecast], season: Int) -> Plan {
 
   claim keeps_reserve(result)
   claim is_lent_rightly(result)
+  claim is_tested_rightly(result)
   claim is_divided(result)
   claim is_listed_rightly(result)
   claim if result.must_regrow() {

@@ -42,6 +42,11 @@ pub fn next(tested: Jar, fit: Fit, today: Date) -> Retest? {
   // Nobody is asked to spend more seed on a jar while its last towel is still to be counted.
   claim if has_towel_waiting(tested) { result is none }
 
+  // An estimate with no count behind it is never a reason to skip the test.
+  claim if not has_towel_waiting(tested) and not tested.is_counted() {
+    result == Retest { day: today, reason: :never_tested }
+  }
+
   year = tested.label.harvest_year
   if has_towel_waiting(tested) or is_surely_weak(fit.at(seasons.age_on(today, year))) {
     return none
