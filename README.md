@@ -27,7 +27,6 @@ The brief leaves these open. They're decided as follows, and a seed librarian sh
 - **What's usual for a crop?** The lifespans and plant counts in `site/src/rules/crops.stet` are round rules of thumb, and weren't checked against a reference. Tests correct the lifespans. The counts can only be changed there.
 - **When is a season?** Seed counts as harvested on September 1 and sown on May 1, which suits the northern hemisphere.
 - **Can returned seed be corrected to another variety than its parent's?** Yes. It may have crossed or been mixed up, and a misspelled name has to be corrected a jar at a time. But it then fills that variety's reserve: correcting the sample's returned beans to Glass Gem takes the corn off the list to regrow. The page could refuse any variety on the shelf but its parent's.
-- **May a scheduled test use the reserve?** No. But an old, untested jar is all reserve, so 3,000 beans at anywhere from 3 to 85% get no test, which is the one that would tell most. The brief protects the reserve only from lending.
 - **Which return ends a grower's errand?** Any of that variety, even a borrower's older seed, and the page then asks for a grower again. Only the latest grower is shown. Each errand could be followed by itself.
 - **Is seed ever frozen?** It's assumed not. No jar is fitted as lasting much over ten times its crop's usual life, so onions of 1990 that sprout 95 of 100 are put at 26%.
 - **How safe must the browser's copy be?** A browser that crashes can lose its last minute of saves, and one that clears its storage loses all but the backups. A saved library that can't be read is kept under `seed-jars.unread` at the next change, which also ends the warning, and the page has no way to download it.
@@ -44,13 +43,20 @@ The brief leaves these open. They're decided as follows, and a seed librarian sh
 **Suggested lending never touches the reserve.** A jar is *uncounted* if its log has no counted towel, and a waiting or spoiled towel isn't a count. Each jar's reserve, test size and packets are worked out as if its variety's other uncounted jars weren't on the shelf. The list to regrow, how long a variety can wait, and a grower's seed go by all of its jars. It's proved of the plans that the page draws from that:
 
 - Each variety has one plan. Each jar is in its own variety's plan, once, with its own seeds and its own fit.
-- If a jar is offered for a packet or a test, then after every suggested packet and test, that jar and its variety's counted jars still fill the reserve.
+- If a jar is offered for lending, or for a test from outside its reserve, then after every suggested packet and test, that jar and its variety's counted jars still fill the reserve.
 - A variety's counted jars hold its reserve if they have enough, and less than one seedling over. Each jar holds just what the counted jars ahead of it leave missing, so an uncounted jar frees no other.
 - A variety is on the list to regrow just when its jars at 50% or better wouldn't fill its reserve, in this season or the next.
 - A jar gets no packets if its variety is on the list to regrow, or would be without its other uncounted jars. Any other gets all that its spare seed would fill, unless that's too weak to lend.
 - A packet is the fewest fives of seeds that should give its seedlings at today's rate.
 
 All of that takes the estimated rates as given. Estimating them is only tested. So is keeping the reserve in the strongest jars, which is why lending what's suggested can't put a variety on the list. That shelving an uncounted jar never lowers another's reserve or adds to its packets is tested on drawn shelves, and so is when a jar says that it's waiting.
+
+**An uncounted jar is due its first test now,** however low its estimate, unless a towel is waiting. The schedule says when that test uses the reserve, and a listed variety's card suggests it first. It's proved that:
+
+- Such a jar gets its test just when it has 10 seeds outside its reserve, or 100 in all.
+- Only an uncounted jar with fewer than 10 to spare is scheduled for a test from its reserve. That test is of 10 seeds, which is a tenth of the jar at most.
+
+Any other test is of 20 seeds if the jar began with 300 and can spare 20, and otherwise of 10, which is only tested.
 
 **Returned seed starts its own history, and never makes an old jar look younger.** A jar is old beside returned seed if it was shelved first, or wasn't harvested later. It's proved that:
 
@@ -67,7 +73,7 @@ All of that takes the estimated rates as given. Estimating them is only tested. 
 
 **Where the proofs stop:** they cover the calls in `site/src/rules/` that return, and don't rule out a panic. They don't cover what the forms pass to those rules, or what the screens do with the answers.
 
-**Only tested:** the fit and its rates, the schedule, how long a variety that isn't listed can wait, what a grower is given, saving, two tabs at once, Undo, and all that the page shows. In 400 simulated libraries that follow the fit's own assumptions, its range held the true rate about four times in five. It hasn't been tried against real seed.
+**Only tested:** the fit and its rates, the days of later tests, how long a variety that isn't listed can wait, what a grower is given, saving, two tabs at once, Undo, and all that the page shows. In 400 simulated libraries that follow the fit's own assumptions, its range held the true rate about four times in five. It hasn't been tried against real seed.
 
 ## Other things that you'd notice
 

@@ -2,7 +2,7 @@
 import fields
 import extra/data_table
 import ./rules/crops { Crop }
-import ./rules/reserve { least_rate_to_lend, least_strong_rate }
+import ./rules/reserve { least_rate_to_lend, least_seeds_to_risk, least_strong_rate, smallest_test }
 import ./rules/retest { largest_drop, widest_range }
 
 data Assumed { crop: Text, years: F64, plants: Int, packet: Int, days: Int }
@@ -32,16 +32,16 @@ pub view AboutPage() {
       "Seed holds up for a while, and then fades along an S-shaped curve. A jar's curve begins as a rule of thumb for its crop, is corrected by your other jars of that crop, and follows its own tests as they add up. If its latest tests are far worse than age can explain, the earlier ones are left out. The true rate should be in the shaded range four times in five."
     </Topic>
     <Topic title="The reserve">
-      "Each variety holds back enough for two sowings, at the low end of the range, as the seed will be next season. That comes from its best jars, though an uncounted jar frees no other. Only what's left is offered for tests and packets, and a packet gets more seeds as they weaken, until it's below {least_rate_to_lend}%."
+      "Each variety holds back enough for two sowings, at the low end of the range, as the seed will be next season. That comes from its best jars, though an uncounted jar frees no other. Only what's left is offered for packets and retests, and a packet gets more seeds as they weaken, until it's below {least_rate_to_lend}%."
     </Topic>
     <Topic title="Uncounted seed">
       "A jar with no counted towel could be dead, and a towel that's waiting or spoiled isn't a count. So each jar's reserve, tests and packets are worked out as if its variety's other uncounted jars weren't on the shelf. The list to regrow, how long a variety can wait, and a grower's seed go by all of its jars."
     </Topic>
     <Topic title="The list to regrow">
-      "A variety is listed when it can't wait for next season, because by then its jars that sprout at {least_strong_rate}% or better won't fill its reserve. None of it is offered for lending meanwhile. Seed counts as harvested on September 1 and sown on May 1, so the list turns over each September."
+      "A variety is listed when it can't wait for next season, because by then its jars that sprout at {least_strong_rate}% or better won't fill its reserve. None of it is offered for lending meanwhile, and any uncounted jar should be tested first. Seed counts as harvested on September 1 and sown on May 1, so the list turns over each September."
     </Topic>
-    <Topic title="Retests">
-      "A new jar is due at once. After that it waits at least a year, and until its range is {widest_range} points wide or it should have dropped {largest_drop} points. A jar that's surely below {least_strong_rate}% isn't tested again. Every seed that's sown comes off the count, even if the towel spoils."
+    <Topic title="Tests">
+      "An uncounted jar is due at once, however low its estimate. If it can't spare {smallest_test} seeds, that test takes {smallest_test} and may use the reserve, provided that the jar has {least_seeds_to_risk}. No later test does. After a count it waits at least a year, and until its range is {widest_range} points wide or it should have dropped {largest_drop} points. A jar that's surely below {least_strong_rate}% isn't tested again. Every seed that's sown comes off the count, even if the towel spoils."
     </Topic>
     <Topic title="Returned seed">
       "It goes in a new jar, with an empty log. No jar that was on the shelf before it ever leans on its tests, so a good harvest can save a variety but can't make an old jar look younger. It takes over the old jar's reserve only once it has been counted."

@@ -172,7 +172,8 @@ fn test_figure(of: JarPlan) -> (Text, Text) {
 
   next = of.retest() else return ("None", "No seed to spare")
   when = if next.day <= of.forecast.today { "Due now" } else { words.month(next.day) }
-  (when, "With {words.seeds(of.share.test_size)}")
+  source = if of.share.tests_reserve() { ", using the reserve" } else { "" }
+  (when, "With {words.seeds(of.share.test_size)}{source}")
 }
 
 fn evidence(of: Forecast, kin: [Jar]) -> Text {

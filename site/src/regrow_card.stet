@@ -1,14 +1,14 @@
-// A variety that has to be regrown: why, how much to sow, and who has it.
+// A variety that has to be regrown: why, what to test first, how much to sow, and who has it.
 import icons { Icon }
 import locale
 import ./desk
 import ./jar_picture { JarPicture }
-import ./rules/plan { Plan }
+import ./rules/plan { JarPlan, Plan }
 import ./words
 
 pub view RegrowCard(of: Plan) {
   best = of.jars.first_where(it => it.sowing > 0) else of.jars[0]
-  name = of.variety.name
+  (name, first_tests) = (of.variety.name, of.first_tests())
 
   <li class="card">
     <JarPicture of={best}/>
@@ -25,6 +25,7 @@ pub view RegrowCard(of: Plan) {
         </p>
       </hgroup>
       <p class="why">{words.prospects(of)}</p>
+      if not first_tests.is_empty() { <p class="first-test">{test_advice(first_tests)}</p> }
       if not of.is_with_grower() { <p class="sowing">{words.sowing(of)}</p> }
       if of.errand is some(errand) {
         <p class="errand">
@@ -32,9 +33,18 @@ pub view RegrowCard(of: Plan) {
         </p>
       }
       <div class="row">
+        for i, it in first_tests key it.forecast.jar.number {
+          number = it.forecast.jar.number
+          <button
+            class.primary={i == 0}
+            on.click={desk.open_on(number, :start_test)}
+          >
+            <Icon name={icons.droplets}/>"Test jar {number}"
+          </button>
+        }
         if of.seeds() > 0 {
           <button
-            class.primary={not of.is_with_grower()}
+            class.primary={not of.is_with_grower() and first_tests.is_empty()}
             aria-label="Send to a grower: {name}"
             on.click={desk.open(:send(of.variety))}
           >
@@ -52,4 +62,9 @@ pub view RegrowCard(of: Plan) {
       </div>
     </div>
   </li>
+}
+
+fn test_advice(jars: [JarPlan]) -> Text {
+  portions = jars.map(it => "{words.seeds(it.share.test_size)} from jar {it.forecast.jar.number}")
+  "Test it first, with {locale.list(portions)}. Until that's counted, its rate is only a guess."
 }

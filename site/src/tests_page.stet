@@ -5,8 +5,8 @@ import time { Date }
 import extra/data_table
 import ./desk
 import ./rules/crops { Crop }
-import ./rules/forecast { Forecast }
 import ./rules/jar { Jar, Towel }
+import ./rules/plan { JarPlan }
 import ./rules/retest { Retest }
 import ./store
 import ./towel { SmallTowel }
@@ -37,17 +37,20 @@ live planned = store.jar_plans.filter_map(it => {
     name: jar.label.variety.name,
     crop: jar.label.variety.crop,
     day: next.day,
-    why: why(it.forecast, next),
+    why: why(it, next),
     seeds: it.share.test_size,
   }
 })
 
 pub live due_count = @planned.count(it => it.day <= store.today)
 
-fn why(of: Forecast, next: Retest) -> Text {
-  rates = of.on(max(next.day, of.today))
-  when = if next.day <= of.today { "now" } else { "then" }
+fn why(of: JarPlan, next: Retest) -> Text {
+  today = of.forecast.today
+  rates = of.forecast.on(max(next.day, today))
+  when = if next.day <= today { "now" } else { "then" }
   match next.reason {
+    :never_tested if of.share.tests_reserve() =>
+      "It has no counted test, so this one uses the reserve"
     :never_tested => "It has no counted test"
     :unsure => "By {when} it could be anywhere from {rates.low} to {rates.high}%"
     :has_dropped => "By {when} it should be down to {rates.likely}%"
@@ -69,7 +72,7 @@ pub view TestsPage() {
   <hgroup>
     <h1>"Towel tests"</h1>
     <p>
-      "A test costs seed, so a jar is only scheduled once there's something to learn, and never from its reserve."
+      "A test costs seed, so a jar is only scheduled once there's something to learn. Only its first test may use its reserve."
     </p>
   </hgroup>
   <section class="stack">

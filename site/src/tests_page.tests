@@ -137,7 +137,7 @@ test "an old uncounted jar is due a test from its reserve, which can make it saf
   tab.click("This season")
   expect tab.texts(css("#regrow .first-test"))
     == ["Test it first, with 10 seeds from jar 1. Until that's counted, its rate is only a guess."]
-  tab.click("Start a test of jar 1")
+  tab.click("Test jar 1")
   expect tab.value("Seeds sown") == "10"
   tab.type("Seeds that sprouted", "9")
   tab.click("Log the test")
@@ -180,10 +180,10 @@ test "a listed variety's card offers each first test, until its towel is sown" {
 
   tab.click("This season")
   expect tab.has_text(css(".first-test"), "with 20 seeds from jar 1 and 10 seeds from jar 2.")
-  tab.click("Start a test of jar 2")
+  tab.click("Test jar 2")
   tab.click("Log the test")
   expect tab.has_text(css(".first-test"), "with 20 seeds from jar 1.")
-  expect not tab.is_visible("Start a test of jar 2")
+  expect not tab.is_visible("Test jar 2")
 }
 
 test "a page that's left open overnight moves on a day" {

@@ -64,16 +64,18 @@ spec fn leaves_reserve(own: JarPlan, plan: Plan) -> Bool {
     >= 2 * plan.variety.crop.plants * 100
 }
 
-// No packet or test can lose a variety, even if all its other uncounted seed is dead.
+// No packet or later test can lose a variety, even if all its other uncounted seed is dead. Nor can
+// a first test that the jar has the seed to spare for.
 spec fn keeps_reserve(plan: Plan) -> Bool {
   opaque
   every it in plan.jars {
-    (it.share.packets == 0 and it.share.test_size == 0) or leaves_reserve(it, plan)
+    is_test_spared = 0 < it.share.test_size <= it.share.stock.seeds - it.share.held
+    (it.share.packets == 0 and not is_test_spared) or leaves_reserve(it, plan)
   }
 }
 
 // The counted jars hold the reserve, or all their seed if that's less. Each jar holds just what the
-// counted jars before it leave missing, and packets and tests come from the rest.
+// counted jars before it leave missing, and packets come from the rest.
 spec fn is_divided(plan: Plan) -> Bool {
   opaque
   needed = 2 * plan.variety.crop.plants * 100
@@ -86,7 +88,8 @@ spec fn is_divided(plan: Plan) -> Bool {
     and every i, it in plan.jars {
       it.share.stock.is_counted == it.forecast.jar.is_counted()
         and reserve.makes_up(it.share, needed - reserve.counted_hundredths(stocks[..i]))
-        and it.share.left() >= it.share.held
+        and it.share.held <= it.share.stock.seeds
+        and (it.share.packets == 0 or it.share.left() >= it.share.held)
     }
 }
 
@@ -310,6 +313,7 @@ fn wary_stocks(forecasts: [Forecast], season: Int, needed: Seedlings) -> List<St
     result[i].seeds == it.jar.seeds()
       and result[i].cautious == it.in_season(season + 1).low
       and result[i].likely == it.now().likely
+      and (if it.retest is none { result[i].test_wanted == 0 } else { result[i].test_wanted >= 10 })
       and result[i].is_counted == it.jar.is_counted()
       and result[i].may_lend == is_strong_with(it, forecasts, season, needed)
   }
@@ -400,12 +404,17 @@ pub fn Plan.urgency(self) -> Urgency {
 
 pub fn Plan.must_regrow(self) -> Bool { @seasons_left <= 1 }
 
+// The jars that are due their first test, which may show that the variety can wait after all.
+pub fn Plan.first_tests(self) -> List<JarPlan> {
+  @jars.filter(it => it.retest()?.reason == :never_tested)
+}
+
 // A grower who took seed in an earlier season and brought none back doesn't count.
 pub fn Plan.is_with_grower(self) -> Bool {
   @errand is some(errand) and seasons.season_of(errand.day) == @season
 }
 
-// A test is only scheduled if there's seed to spare for it.
+// A test is only scheduled if the jar's share has seed for it.
 pub fn JarPlan.retest(self) -> Retest? {
   if @share.test_size == 0 { none } else { @forecast.retest }
 }

@@ -18,10 +18,14 @@ test "plenty of seed is safe until the last spring before it falls below half" {
   expect plans.map(it => it.must_regrow()) == [true, true, false, false]
 }
 
-test "fresh seed has to be regrown if there's too little, and none of it is lent or tested" {
+test "fresh seed has to be regrown if there's too little, and gives up only its first test" {
   scarce = only_plan([jar_of(1, label(:corn, 2026, 150))])
   expect scarce.urgency() == :overdue
-  expect scarce.jars[0].share.left() == 150 and scarce.jars[0].retest() is none
+  expect scarce.jars[0].share.left() == 140 and scarce.jars[0].retest()?.day == today
+
+  tested = only_plan([jar_of(1, label(:corn, 2026, 170), [counted("2027-02-01", 19)])])
+  expect tested.urgency() == :overdue
+  expect tested.jars[0].share.left() == 150 and tested.jars[0].retest() is none
 }
 
 test "a reserve that's just full keeps a variety off the list, and one seed less doesn't" {
@@ -223,6 +227,22 @@ test "a jar has the share that it would have without the other uncounted jars" (
     alone = only_plan(kept)
     expect it.share == part_of(number, alone).share
     expect it.share.packets == 0 or not alone.must_regrow()
+  }
+}
+
+test "an uncounted jar is due now if it can spare ten seeds or has a hundred, and isn't on a towel" (
+  crop: Crop,
+  shelf: Shelf,
+) {
+  found = only_plan(drawn_jars(crop, shelf))
+  for it in found.jars {
+    (number, seeds) = (it.forecast.jar.number, it.forecast.jar.seeds())
+    is_due = shelf[number - 1].checked is :uncounted(:untested | :spoiled)
+      and (seeds - it.share.held >= 10 or seeds >= 100)
+
+    expect found.first_tests().any(due => due.forecast.jar.number == number) == is_due
+    expect it.share.tests_reserve() == (is_due and seeds - it.share.held < 10)
+    if is_due { expect it.retest()?.day == today }
   }
 }
 

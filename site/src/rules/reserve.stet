@@ -15,6 +15,9 @@ pub const least_rate_to_lend = 40
 
 pub const smallest_test = 10
 
+// A first test may use the reserve of a jar with this many seeds, so it takes a tenth at most.
+pub const least_seeds_to_risk = 100
+
 pub type Count = Int where 0 <= it <= max_seeds
 pub type Seedlings = Int where 1 <= it <= 1000
 
@@ -40,6 +43,8 @@ pub fn Share.from_reserve(self, taken: Count) -> Int {
 
   max(0, taken - (@stock.seeds - @held))
 }
+
+pub fn Share.tests_reserve(self) -> Bool { @from_reserve(@test_size) > 0 }
 
 // The seeds in a packet, counted in fives. It's 0 for seed that's too weak to lend.
 pub fn packet_size(seedlings: Plants, rate: Percent) -> Count {
@@ -84,9 +89,19 @@ pub fn divide(stocks: [Stock], reserve: Seedlings, per_packet: Plants) -> List<S
     share.held == share.stock.seeds or held + own >= reserve * 100
   }
 
-  // Every packet and test comes from seed that isn't held.
+  // Every packet and test comes from seed that isn't held, except for a first test of ten seeds.
   claim every share in result {
-    share.left() >= share.held and share.packet_size == packet_size(per_packet, share.stock.likely)
+    (given, spare) = (share.stock, share.stock.seeds - share.held)
+    may_use_reserve = not given.is_counted and given.seeds >= 100 and spare < 10
+    spare >= 0
+      and (share.left() >= share.held
+        or (may_use_reserve and share.test_size == 10 and share.packets == 0))
+      and (share.test_size > 0)
+        == (given.test_wanted > 0 and (spare >= min(given.test_wanted, 10) or may_use_reserve))
+  }
+
+  claim every share in result {
+    share.packet_size == packet_size(per_packet, share.stock.likely)
   }
 
   // If a jar may be lent, so is every packet that the rest of its seed would fill.
@@ -115,15 +130,21 @@ fn seeds_to_hold(stock: Stock, missing: Int) -> Count {
 
 fn share_out(stock: Stock, held: Count, per_packet: Plants) -> Share {
   spare = stock.seeds - held
+  may_use_reserve = not stock.is_counted and stock.seeds >= least_seeds_to_risk
   test_size = if stock.test_wanted <= spare {
     stock.test_wanted
-  } else if smallest_test <= spare {
+  } else if smallest_test <= spare or may_use_reserve {
     smallest_test
   } else {
     0
   }
 
   size = packet_size(per_packet, stock.likely)
-  packets = if stock.may_lend and size > 0 { (spare - test_size) / size } else { 0 }
+  packets = if stock.may_lend and size > 0 and test_size <= spare {
+    (spare - test_size) / size
+  } else {
+    0
+  }
+
   Share { stock, held, test_size, packet_size: size, packets }
 }

@@ -30,6 +30,15 @@ test "a test shrinks to fit beside the reserve, or isn't made" {
   expect sizes == [20, 10, 10, 0]
 }
 
+// At 40%, the reserve takes 100 seeds.
+test "a first test is sized as any other, until it has to use the reserve of a large enough jar" {
+  sizes = [120, 119, 110, 109, 100, 99].map(seeds => {
+    divided([Stock { seeds, likely: 90, cautious: 40, test_wanted: 20, is_counted: false }])[0].1
+  })
+
+  expect sizes == [20, 10, 10, 10, 10, 0]
+}
+
 test "weak seed isn't lent" {
   expect divided([Stock { seeds: 5000, likely: 39, cautious: 20 }]) == [(200, 0, 0, 0)]
 }

@@ -47,12 +47,10 @@ pub fn next(tested: Jar, fit: Fit, today: Date) -> Retest? {
     result == Retest { day: today, reason: :never_tested }
   }
 
-  year = tested.label.harvest_year
-  if has_towel_waiting(tested) or is_surely_weak(fit.at(seasons.age_on(today, year))) {
-    return none
-  }
-
+  if has_towel_waiting(tested) { return none }
   last = last_counted(tested) else return Retest { day: today, reason: :never_tested }
+  year = tested.label.harvest_year
+  if is_surely_weak(fit.at(seasons.age_on(today, year))) { return none }
 
   last_rate = decline.percent(fit.at(seasons.age_on(last, year)).likely)
   for months in least_months_between..=most_months_between {

@@ -15,6 +15,7 @@ test "a jar is due until one of its towels has been counted, but not while one i
   expect next_for(2026, []) == Retest { day: today, reason: :never_tested }
   expect next_for(2026, [towel(:spoiled)]) == Retest { day: today, reason: :never_tested }
   expect next_for(2026, [towel(:waiting)]) is none
+  expect next_for(1950, []) == Retest { day: today, reason: :never_tested }
 }
 
 test "strong young seed waits longer than seed that's on the slide, which still waits a year" {
@@ -40,7 +41,6 @@ test "a jar that's known closely is tested again once it should have dropped" {
 
 test "no seed is spent on a jar that's weak whatever the test might show" {
   expect next_for(2018, [counted("2025-02-01", 3)]) is none
-  expect next_for(1950, []) is none
 
   // This is at about 34% now, and at best 48%.
   tests = [counted("2023-02-15", 17), counted("2025-02-15", 12), counted("2026-02-15", 9)]

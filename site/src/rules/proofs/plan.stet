@@ -43,7 +43,7 @@ proof fn jars_of_group(variety: Variety, forecasts: [Forecast]) {
   )
 }
 
-// What's left in each jar is at least what it holds, and that fills the reserve.
+// What's left in each counted jar is at least what it holds, and that fills the reserve.
 proof fn shares_keep_reserve(plan: Plan) {
   spec needed = 2 * plan.variety.crop.plants * 100
   spec held = plan.jars.sum(it => {
@@ -53,7 +53,8 @@ proof fn shares_keep_reserve(plan: Plan) {
   require every it in plan.jars {
     own = if it.share.stock.is_counted { 0 } else { it.share.held * it.share.stock.cautious }
     it.share.stock.is_counted == it.forecast.jar.is_counted()
-      and it.share.left() >= it.share.held
+      and (it.share.left() >= it.share.held
+        or (not it.share.stock.is_counted and it.share.packets == 0))
       and (it.share.packets == 0 or it.share.packet_size > 0)
       and (it.share.held == it.share.stock.seeds or held + own >= needed)
   }
