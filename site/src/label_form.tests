@@ -124,6 +124,55 @@ test "a correction can't date a jar after the seed that was grown from it" {
   expect tab.texts(css("#provenance")) == ["Bean · jar 1 · harvested 2024"]
 }
 
+fn correct_variety(tab: BrowserTab, crop: Str, name: Str) {
+  choose_for_jar(tab, "Correct the label")
+  tab.type("Crop", crop)
+  tab.type("Variety", name)
+  tab.click("Save")
+}
+
+test "returned beans can't be corrected to another variety that's on the shelf" {
+  set_time_limit(120s)
+  (crop, name) = each(("Corn", "Glass Gem"), ("Corn", "glass gem"), ("Bean", "Mayflower"))
+  tab = open_tab("/#jar-16")
+  correct_variety(tab, crop, name)
+  expect problems(tab) == [
+    "It was grown from jar 1, Trail of Tears bean, so it can't join another variety on the shelf. If it has crossed, give it a new name.",
+  ]
+  tab.reload()
+  expect tab.texts(css("h1")) == ["Trail of Tears"]
+  tab.click("This season")
+  expect tab.texts(css("#regrow h3")).has("Glass Gem")
+}
+
+test "returned seed that has crossed can take a new name, and go back to its parent's" {
+  tab = open_tab("/#jar-16")
+  for name in ["Marisol's Cross", "Trail of Tears"] {
+    correct_variety(tab, "Bean", name)
+    expect tab.texts(css("h1")) == [name]
+  }
+}
+
+test "returned seed can keep its name or follow its parent's, and is free once that's removed" {
+  set_time_limit(120s)
+  tab = open_tab("/#jar-1")
+  correct_variety(tab, "Bean", "Cherokee Trail of Tears")
+  tab.visit("/#jar-16")
+  choose_for_jar(tab, "Correct the label")
+  tab.type("Grown by", "Ada")
+  tab.click("Save")
+  expect tab.texts(css("h1")) == ["Trail of Tears"] and tab.has_text(css("#provenance"), "by Ada")
+  correct_variety(tab, "Bean", "Cherokee Trail of Tears")
+  expect tab.texts(css("h1")) == ["Cherokee Trail of Tears"]
+
+  tab.click("jar 1")
+  choose_for_jar(tab, "Remove the jar")
+  tab.click("Remove")
+  tab.visit("/#jar-16")
+  correct_variety(tab, "Bean", "Mayflower")
+  expect tab.texts(css("h1")) == ["Mayflower"]
+}
+
 test "a correction is checked against seed that another tab has just taken back" {
   (tab, other) = (open_tab("/#jar-6"), open_tab("/#jar-6"))
   choose_for_jar(tab, "Correct the label")
