@@ -239,10 +239,21 @@ pub fn Library.relabel(edit self, number: Int, label: Label, today: Date) {
       and label.harvest_year <= today.year
       and jar.agrees_with(label, named)
       and fits_generations(named, label.harvest_year, old @jars)
+      and fits_parent(named, label.variety, old @jars)
   }
 
   claim if fails { identical(self, old self) }
   claim @jars.size == old @jars.size
+
+  // Returned seed never moves in with the jars of a variety that it wasn't grown from.
+  claim every i, before in old @jars {
+    variety = @jars[i].label.variety
+    is_namesake(variety, before.label.variety) or every parent in old @jars {
+      not before.is_grown_from(parent)
+        or is_namesake(variety, parent.label.variety)
+        or every other in old @jars { other.label.variety != variety }
+    }
+  }
 
   // The jar that was named keeps its history, and no other jar changes.
   claim every i, before in old @jars {
@@ -284,6 +295,19 @@ fn check_generations(corrected: Jar, year: HarvestYear, jars: [Jar]) {
     if other.is_grown_from(corrected) and year > other_year {
       fail Refusal.newer_than_child(other.number, other_year)
     }
+  }
+}
+
+// While its parent is on the shelf, returned seed keeps its variety, takes its parent's, or takes
+// one that no other jar has, since it may have crossed.
+spec fn fits_parent(corrected: Jar, variety: Variety, jars: [Jar]) -> Bool {
+  every parent in jars {
+    not corrected.is_grown_from(parent)
+      or is_namesake(variety, corrected.label.variety)
+      or is_namesake(variety, parent.label.variety)
+      or every other in jars {
+        other.number == corrected.number or not is_namesake(variety, other.label.variety)
+      }
   }
 }
 
