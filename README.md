@@ -26,7 +26,6 @@ The brief leaves these open. They're decided as follows, and a seed librarian sh
 - **When must a variety be regrown?** When its jars at 50% or better won't fill that reserve next season. None of it is then suggested for lending.
 - **What's usual for a crop?** The lifespans and plant counts in `site/src/rules/crops.stet` are round rules of thumb, and weren't checked against a reference. Tests correct the lifespans. The counts can only be changed there.
 - **When is a season?** Seed counts as harvested on September 1 and sown on May 1, which suits the northern hemisphere.
-- **Can returned seed be corrected to another variety than its parent's?** Yes. It may have crossed or been mixed up, and a misspelled name has to be corrected a jar at a time. But it then fills that variety's reserve: correcting the sample's returned beans to Glass Gem takes the corn off the list to regrow. The page could refuse any variety on the shelf but its parent's.
 - **Which return ends a grower's errand?** Any of that variety, even a borrower's older seed, and the page then asks for a grower again. Only the latest grower is shown. Each errand could be followed by itself.
 - **Is seed ever frozen?** It's assumed not. No jar is fitted as lasting much over ten times its crop's usual life, so onions of 1990 that sprout 95 of 100 are put at 26%.
 - **How safe must the browser's copy be?** A browser that crashes can lose its last minute of saves, and one that clears its storage loses all but the backups. A saved library that can't be read is kept under `seed-jars.unread` at the next change, which also ends the warning, and the page has no way to download it.
@@ -61,11 +60,12 @@ Any other test is of 20 seeds if the jar began with 300 and can spare 20, and ot
 **Returned seed starts its own history, and never makes an old jar look younger.** A jar is old beside returned seed if it was shelved first, or wasn't harvested later. It's proved that:
 
 - A return makes a new jar of its parent's variety, with an empty log. It's refused only if the parent is missing, or its year is before the parent's or still to come.
+- While its parent is on the shelf, a returned jar can be corrected only to the variety that it has, to its parent's, or to one that no other jar has, since it may have crossed.
 - However much such seed is shelved, tested or removed, an old jar keeps the same fit, the same rates for every day and season, and the same day for its next test. Its part of the reserve can change, and so can its packets and whether it has seed to spare for that test.
 
 **A change to one jar leaves the others alone.** That's proved of adding, returning, logging, counting, erasing, correcting and removing, and so is that a refused change does nothing. It's about the jars' records, since their fits do lean on each other. A corrected jar keeps its number, its log and where it came from.
 
-**Dates stay possible.** It's proved that none of those changes can make seed older than the jar that it was grown from, or date a harvest after the seed was used or came back, in a library that had no such date. A correction is refused only for such a date, a year that's still to come, fewer seeds than the log has used, or a missing jar. The page also refuses one if another tab has changed that label since the form was opened, which is only tested. A saved library or a backup with such a date still opens, so that it can be corrected. The page then warns of it, and it's proved that the warning's list has just the jars with such a date or a year that's still to come.
+**Dates stay possible.** It's proved that none of those changes can make seed older than the jar that it was grown from, or date a harvest after the seed was used or came back, in a library that had no such date. A correction is refused only for such a date, a year that's still to come, fewer seeds than the log has used, a variety that returned seed can't take, or a missing jar. The page also refuses one if another tab has changed that label since the form was opened, which is only tested. A saved library or a backup with such a date still opens, so that it can be corrected. The page then warns of it, and it's proved that the warning's list has just the jars with such a date or a year that's still to come.
 
 **A variety keeps one spelling.** It's proved that no change gives two spellings to names that read the same, in a library that had none. Which names read the same is only tested.
 
@@ -81,12 +81,13 @@ Any other test is of 20 seeds if the jar began with 300 and can spare 20, and ot
 - A jar that holds more or lends less because of uncounted jars says that it's waiting for them. It names each one that has seed and is either better than its own or at 50% or more this season.
 - A test in a seed's first year counts only for its own jar. So fresh seed can't lift an old jar even if it's entered as a donation.
 - If a jar's latest tests are far worse than its curve, it may have got damp, so it's fitted to those tests alone and its page says so. A good towel afterward brings the earlier tests back.
-- A name takes the shelf's spelling if it differs only in capitals, extra spaces, or the style of its apostrophes, quotes or dashes. A correction says when that happens. So to change just those in a variety of several jars, give its other jars another name first.
+- A name takes the shelf's spelling if it differs only in capitals, extra spaces, or the style of its apostrophes, quotes or dashes. A correction says when that happens. So to change just those in a variety of several jars, give each of its other jars a new name first.
 - Jars that are filed under Other lean only on their own variety.
 - The form for returned seed fills in the latest September's harvest. From May it fills in this year's, if the variety is with this season's grower.
 - A towel holds 1 to 100 seeds, and a jar up to a million. A spoiled towel's seeds stay subtracted.
 - There's no way to add seed to a jar, except to erase a mistaken entry or correct its label.
-- If a saved library already has seed that's older than its parent, a correction to either jar has to put that right. Removing a jar lifts its limits on its parent's year and its children's.
+- If a saved library already has seed that's older than its parent, a correction to either jar has to put that right. Removing a jar lifts its limits on its parent's year, and on its children's years and varieties.
+- Only a correction to a returned jar is checked against its parent's variety. A saved library in which the two differ opens with no warning, and a donated jar can be given any name.
 - A variety whose jars are all empty stays on the list until they're removed. A grower counts for the season in which they took the seed.
 - Undo goes back 50 steps, and forgets them at a reload or when another tab saves.
 - Each save refits every jar, which took about half a second with 600 jars.

@@ -44,7 +44,7 @@ pub view AboutPage() {
       "An uncounted jar is due at once, however low its estimate. If it can't spare {smallest_test} seeds, that test takes {smallest_test} and may use the reserve, provided that the jar has {least_seeds_to_risk}. No later test does. After a count it waits at least a year, and until its range is {widest_range} points wide or it should have dropped {largest_drop} points. A jar that's surely below {least_strong_rate}% isn't tested again. Every seed that's sown comes off the count, even if the towel spoils."
     </Topic>
     <Topic title="Returned seed">
-      "It goes in a new jar, with an empty log. No jar that was on the shelf before it ever leans on its tests, so a good harvest can save a variety but can't make an old jar look younger. It takes over the old jar's reserve only once it has been counted."
+      "It goes in a new jar, with an empty log. No jar that was on the shelf before it ever leans on its tests, so a good harvest can save a variety but can't make an old jar look younger. It takes over the old jar's reserve only once it has been counted. If it has crossed, it can be given a new name, but it can't join another variety while its parent is on the shelf."
     </Topic>
     <Topic title="Your records">
       "They're kept in this browser, and are sent nowhere. Download a backup from the Library menu now and then, and use one to move to another computer."

@@ -52,6 +52,7 @@ pub type Refusal =
   | harvest_after_return(Date)
   | older_than_parent(harvest_year: Int)
   | newer_than_child(number: Int, harvest_year: Int)
+  | unlike_parent(number: Int, variety: Variety)
   | no_such_jar
   | no_such_entry
   | label_changed

@@ -73,13 +73,16 @@ fn respelled(variety: Variety, jars: [Jar]) -> Variety {
     result == variety
   }
 
-  name_key = crops.name_key(variety.name)
   for shelved in jars {
-    known = shelved.label.variety
-    if known.crop == variety.crop and crops.name_key(known.name) == name_key { return known }
+    if reads_as(variety, shelved) { return shelved.label.variety }
   }
 
   variety
+}
+
+fn reads_as(variety: Variety, shelved: Jar) -> Bool {
+  known = shelved.label.variety
+  known.crop == variety.crop and crops.name_key(known.name) == crops.name_key(variety.name)
 }
 
 // The label is the one that was written, though its name may have the shelf's spelling.
@@ -271,6 +274,7 @@ pub fn Library.relabel(edit self, number: Int, label: Label, today: Date) {
   if label.harvest_year > today.year { fail Refusal.in_the_future }
   position = @position(number)
   check_generations(@jars[position], label.harvest_year, @jars)
+  check_parent(@jars[position], label.variety, @jars)
   variety = respelled(label.variety, @jars.filter(shelved => shelved.number != number))
   @jars[position].relabel(Label { ..label, variety })
 }
@@ -308,6 +312,18 @@ spec fn fits_parent(corrected: Jar, variety: Variety, jars: [Jar]) -> Bool {
       or every other in jars {
         other.number == corrected.number or not is_namesake(variety, other.label.variety)
       }
+  }
+}
+
+fn check_parent(corrected: Jar, variety: Variety, jars: [Jar]) {
+  claim succeeds == fits_parent(corrected, variety, jars)
+
+  is_taken = jars.any(other => other.number != corrected.number and reads_as(variety, other))
+  if reads_as(variety, corrected) or not is_taken { return }
+  for parent in jars {
+    if corrected.is_grown_from(parent) and not reads_as(variety, parent) {
+      fail Refusal.unlike_parent(parent.number, parent.label.variety)
+    }
   }
 }
 

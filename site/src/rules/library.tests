@@ -71,6 +71,22 @@ test "a library that was saved with seed older than its parent still opens, and 
   expect library == three_generations() and library.misdated(today).is_empty()
 }
 
+test "a library that was saved with returned seed in another variety still opens, and can be put right" {
+  var library = three_generations()
+  corn = named("Glass Gem", :corn)
+  library.relabel(4, corn, today)
+  _ = library.add(corn, today)
+
+  var saved = json.decode<Library>(json.encode(library))
+  expect saved == library and saved.misdated(today).is_empty()
+  expect saved.relabel(4, Label { ..named("glass gem", :corn), grower: "Ada" }, today) succeeds
+  expect saved.relabel(4, named("TEST", :bean), today) succeeds
+  expect saved.relabel(4, corn, today) fails Refusal.unlike_parent(2, Variety {
+    crop: :bean,
+    name: "Test",
+  })
+}
+
 test "a variety keeps one spelling within its crop" {
   var library = Library()
   _ = library.add(named("Black Beauty", :eggplant), today)
