@@ -76,3 +76,57 @@ test "every open tab gets the warning, and loses it when one of them dismisses i
   other.click("Dismiss the warning")
   expect warnings(tab).is_empty()
 }
+
+type Damage = first | second
+type Step = damage(Damage, is_open: Bool) | change | undo | reload | dismiss(is_oldest: Bool)
+type Steps = List<Step> where it.size <= 8
+
+// Takes the steps, and expects a warning for each text from when it's found until it's dismissed.
+fn follow(steps: [Step]) {
+  tab = open_tab("/#shelf")
+  var expected = Set<Text>()
+  for step in steps {
+    match step {
+      :damage(text, is_open) => if tab.stored(:local, "seed-jars") != text.name {
+        tab.store(:local, "seed-jars", text.name, is_heard: is_open)
+        if not is_open { tab.reload() }
+        expected.add(text.name)
+      }
+      :change => empty_the_shelf(tab)
+      :undo => if tab.is_enabled("Undo") { tab.click("Undo") }
+      :reload => tab.reload()
+      :dismiss(is_oldest) => if not expected.is_empty() {
+        position = if is_oldest { 0 } else { expected.size - 1 }
+        expected.swap_remove(downloads(tab)[position])
+        press(tab, position, "Dismiss the warning")
+      }
+    }
+
+    expect downloads(tab).sorted() == expected.keys().sorted()
+    is_sample = tab.count(css(".shelf li")) == 16
+    expect warnings(tab).all(warning => warning.contains("is the sample") == is_sample)
+  }
+}
+
+test "each unreadable library has its warning until it's dismissed, whatever else happens" (
+  steps: Steps,
+) {
+  set_time_limit(120s)
+  follow(steps)
+}
+
+test "a second damaged library doesn't hide the first, and one that comes back is news again" {
+  set_time_limit(120s)
+  follow([
+    :damage(:first, false),
+    :change,
+    :damage(:second, true),
+    :dismiss(false),
+    :reload,
+    :change,
+    :dismiss(true),
+    :damage(:first, false),
+    :change,
+    :reload,
+  ])
+}
