@@ -18,17 +18,15 @@ It opens on a sample library. **Start your own** empties the shelf.
 
 Records stay in the browser. The top bar has Undo, and a menu with backups and **How it works**, which explains each figure.
 
-## Open questions
+## Rules of thumb, and limits
 
-The brief leaves these open. They're decided as follows, and a seed librarian should look them over.
-
-- **How large is a reserve?** It's enough for two sowings of the crop's fewest plants, at the low end of each jar's 80% range, as the seed will be next season.
-- **When must a variety be regrown?** When its jars at 50% or better won't fill that reserve next season. None of it is then suggested for lending.
-- **What's usual for a crop?** The lifespans and plant counts in `site/src/rules/crops.stet` are round rules of thumb, and weren't checked against a reference. Tests correct the lifespans. The counts can only be changed there.
-- **When is a season?** Seed counts as harvested on September 1 and sown on May 1, which suits the northern hemisphere.
-- **Which return ends a grower's errand?** Any of that variety, even a borrower's older seed, and the page then asks for a grower again. Only the latest grower is shown. Each errand could be followed by itself.
-- **Is seed ever frozen?** It's assumed not. No jar is fitted as lasting much over ten times its crop's usual life, so onions of 1990 that sprout 95 of 100 are put at 26%.
-- **How safe must the browser's copy be?** A browser that crashes can lose its last minute of saves, and one that clears its storage loses all but the backups. A saved library that can't be read is kept under `seed-jars.unread` at the next change, which also ends the warning, and the page has no way to download it.
+- **The reserve** is enough for two sowings of the crop's fewest plants, at the low end of each jar's 80% range, as the seed will be next season.
+- **A variety must be regrown** when its jars at 50% or better won't fill that reserve next season. None of it is then suggested for lending.
+- **The crop figures,** which are the lifespans and plant counts in `site/src/rules/crops.stet`, are round rules of thumb, and weren't checked against a reference. Tests correct the lifespans. The counts can only be changed there.
+- **Seasons** suit the northern hemisphere. Seed counts as harvested on September 1 and sown on May 1.
+- **A grower's errand** ends with any return of that variety, even a borrower's older seed, and the page then asks for a grower again if it still needs one. Only the latest grower is shown.
+- **Frozen seed** is outside the fit. No jar is fitted as lasting much over ten times its crop's usual life, so onions of 1990 that sprout 95 of 100 are put at 26%.
+- **A browser that crashes** can lose its last minute of saves, and one that clears its storage loses all but the backups.
 
 ## The rules that it keeps
 
@@ -71,6 +69,8 @@ Any other test is of 20 seeds if the jar began with 300 and can spare 20, and ot
 
 **Checked at run time:** a saved library or a backup is refused if a jar is overdrawn, a towel sprouted more than was sown, or two jars have one number.
 
+**A saved library that can't be read stays in reach.** Its warning downloads the text exactly as it was saved, says whether the sample is showing, and stays through changes and reloads until it's dismissed. That's only tested.
+
 **Where the proofs stop:** they cover the calls in `site/src/rules/` that return, and don't rule out a panic. They don't cover what the forms pass to those rules, or what the screens do with the answers.
 
 **Only tested:** the fit and its rates, the days of later tests, how long a variety that isn't listed can wait, what a grower is given, saving, two tabs at once, Undo, and all that the page shows. In 400 simulated libraries that follow the fit's own assumptions, its range held the true rate about four times in five. It hasn't been tried against real seed.
@@ -89,6 +89,7 @@ Any other test is of 20 seeds if the jar began with 300 and can spare 20, and ot
 - If a saved library already has seed that's older than its parent, a correction to either jar has to put that right. Removing a jar lifts its limits on its parent's year, and on its children's years and varieties.
 - Only a correction to a returned jar is checked against its parent's variety. A saved library in which the two differ opens with no warning, and a donated jar can be given any name.
 - A variety whose jars are all empty stays on the list until they're removed. A grower counts for the season in which they took the seed.
+- Each unreadable library has a warning of its own, and dismissing it deletes nothing. The page's next save moves the text to the browser's key `seed-jars.unread`, or `seed-jars.unread.2` and so on. Until then, anything outside the page that overwrites it also ends its warning. In a repaired text, the `library` field is a backup that can be restored.
 - Undo goes back 50 steps, and forgets them at a reload or when another tab saves.
 - Each save refits every jar, which took about half a second with 600 jars.
 

@@ -47,7 +47,7 @@ pub view AboutPage() {
       "It goes in a new jar, with an empty log. No jar that was on the shelf before it ever leans on its tests, so a good harvest can save a variety but can't make an old jar look younger. It takes over the old jar's reserve only once it has been counted. If it has crossed, it can be given a new name, but it can't join another variety while its parent is on the shelf."
     </Topic>
     <Topic title="Your records">
-      "They're kept in this browser, and are sent nowhere. Download a backup from the Library menu now and then, and use one to move to another computer."
+      "They're kept in this browser, and are sent nowhere. Download a backup from the Library menu now and then, and use one to move to another computer. If they ever can't be read, a warning offers their text to download, until you dismiss it."
     </Topic>
   </div>
   <section id="crops" class="stack">

@@ -15,6 +15,7 @@ import ./season_page { SeasonPage }
 import ./shelf { Shelf }
 import ./store
 import ./tests_page { TestsPage }
+import ./unreadable { UnreadableWarnings }
 
 const config = site.Config { base: "./" }
 
@@ -103,11 +104,8 @@ view UndoButtons() {
 }
 
 view Notice() {
-  if store.is_unreadable {
-    <p class="alert danger" role="alert">
-      "The library that this browser saved can't be read, so this is the sample. Restore a backup from the Library menu if you have one."
-    </p>
-  } else if store.is_sample {
+  <UnreadableWarnings/>
+  if store.is_sample {
     <p class="sample-notice">
       "This is a sample library, so try anything. "
       <button class="link" on.click={library_menu.start_afresh()}>"Start your own"</button>

@@ -11,6 +11,8 @@ import ./rules/plan { JarPlan, Plan }
 import ./rules/sample
 import ./rules/seasons
 
+pub const saved_as = "seed-jars"
+
 data Saved { library: Library, is_sample: Bool = false }
 Saved is Json
 
@@ -32,7 +34,7 @@ var first_visit = Saved { library: sample.as_of(local_day()), is_sample: true }
 var history = undo.History<Saved>.new(max_steps: 50)
 
 // Undo would erase another tab's work, so it forgets its steps when that tab saves.
-live slot = storage.slot("seed-jars", @first_visit, on.outside_change: @history.clear())
+live slot = storage.slot(saved_as, @first_visit, on.outside_change: @history.clear())
 
 pub live library = @slot.value.library
 pub live is_sample = @slot.value.is_sample

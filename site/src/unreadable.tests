@@ -18,13 +18,13 @@ fn press(tab: BrowserTab, position: Int, button: Str) {
 
 // What each warning's button downloads.
 fn downloads(tab: BrowserTab) -> List<Text> {
-  var texts = List<Text>()
+  var found = List<Text>()
   for position in 0..warnings(tab).size {
     press(tab, position, "Download its text")
-    texts.push((tab.downloads().last() else panic("nothing was downloaded")).text())
+    found.push((tab.downloads().last() else panic("nothing was downloaded")).text())
   }
 
-  texts
+  found
 }
 
 fn empty_the_shelf(tab: BrowserTab) {
@@ -84,10 +84,13 @@ type Steps = List<Step> where it.size <= 8
 // Takes the steps, and expects a warning for each text from when it's found until it's dismissed.
 fn follow(steps: [Step]) {
   tab = open_tab("/#shelf")
-  var expected = Set<Text>()
+  var expected = Set<Text>(), saved_over = Set<Text>()
   for step in steps {
+    before = tab.stored(:local, "seed-jars") else ""
     match step {
-      :damage(text, is_open) => if tab.stored(:local, "seed-jars") != text.name {
+      :damage(text, is_open) => if before != text.name {
+        // What's overwritten from outside the page is gone, unless the page had set it aside.
+        if not saved_over.has(before) { expected.swap_remove(before) }
         tab.store(:local, "seed-jars", text.name, is_heard: is_open)
         if not is_open { tab.reload() }
         expected.add(text.name)
@@ -100,6 +103,10 @@ fn follow(steps: [Step]) {
         expected.swap_remove(downloads(tab)[position])
         press(tab, position, "Dismiss the warning")
       }
+    }
+
+    if step is :change | :undo and tab.stored(:local, "seed-jars") != before {
+      saved_over.add(before)
     }
 
     expect downloads(tab).sorted() == expected.keys().sorted()
@@ -129,4 +136,8 @@ test "a second damaged library doesn't hide the first, and one that comes back i
     :change,
     :reload,
   ])
+}
+
+test "a text that's overwritten from outside keeps its warning only if the page had set it aside" {
+  follow([:damage(:second, false), :damage(:first, false), :change, :damage(:second, false)])
 }
