@@ -38,7 +38,7 @@ pub view AboutPage() {
       "A jar with no counted towel could be dead, and a towel that's waiting or spoiled isn't a count. So each jar's reserve, tests and packets are worked out as if its variety's other uncounted jars weren't on the shelf. The list to regrow, how long a variety can wait, and a grower's seed go by all of its jars."
     </Topic>
     <Topic title="The list to regrow">
-      "A variety is listed when it can't wait for next season, because by then its jars that sprout at {least_strong_rate}% or better won't fill its reserve. None of it is offered for lending meanwhile, and any uncounted jar should be tested first. Seed counts as harvested on September 1 and sown on May 1, so the list turns over each September."
+      "A variety is listed when it can't wait for next season, because by then its jars that sprout at {least_strong_rate}% or better won't fill its reserve. None of it is offered for lending meanwhile, and its card suggests any first test that's due. Seed counts as harvested on September 1 and sown on May 1, so the list turns over each September."
     </Topic>
     <Topic title="Tests">
       "An uncounted jar is due at once, however low its estimate. If it can't spare {smallest_test} seeds, that test takes {smallest_test} and may use the reserve, provided that the jar has {least_seeds_to_risk}. No later test does. After a count it waits at least a year, and until its range is {widest_range} points wide or it should have dropped {largest_drop} points. A jar that's surely below {least_strong_rate}% isn't tested again. Every seed that's sown comes off the count, even if the towel spoils."

@@ -139,7 +139,7 @@ view WaitingFor(numbers: [Int]) {
         if i > 0 { " and " }
         <a href="#jar-{number}">"jar {number}"</a>
       }
-      " to be counted. That seed could be dead, so until then this jar holds more or lends less, as if it weren't on the shelf."
+      " to be counted. That seed could be dead, so this jar's reserve and packets are worked out without it."
     </p>
   </div>
 }

@@ -35,10 +35,7 @@ pub view RegrowCard(of: Plan) {
       <div class="row">
         for i, it in first_tests key it.forecast.jar.number {
           number = it.forecast.jar.number
-          <button
-            class.primary={i == 0}
-            on.click={desk.open_on(number, :start_test)}
-          >
+          <button class.primary={i == 0} on.click={desk.open_on(number, :start_test)}>
             <Icon name={icons.droplets}/>"Test jar {number}"
           </button>
         }

@@ -50,7 +50,7 @@ fn why(of: JarPlan, next: Retest) -> Text {
   when = if next.day <= today { "now" } else { "then" }
   match next.reason {
     :never_tested if of.share.tests_reserve() =>
-      "It has no counted test, so this one uses the reserve"
+      "It has no counted test, and this one uses the reserve"
     :never_tested => "It has no counted test"
     :unsure => "By {when} it could be anywhere from {rates.low} to {rates.high}%"
     :has_dropped => "By {when} it should be down to {rates.likely}%"
@@ -72,7 +72,7 @@ pub view TestsPage() {
   <hgroup>
     <h1>"Towel tests"</h1>
     <p>
-      "A test costs seed, so a jar is only scheduled once there's something to learn. Only its first test may use its reserve."
+      "A test costs seed, so a jar is only scheduled once there's something to learn. A test never uses the reserve of a jar that has been counted."
     </p>
   </hgroup>
   <section class="stack">

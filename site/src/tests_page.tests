@@ -131,7 +131,7 @@ test "an old uncounted jar is due a test from its reserve, which can make it saf
   expect figure(tab, "count") == ["500", "500 held in reserve"]
   expect figure(tab, "next-test") == ["Due now", "With 10 seeds, using the reserve"]
   tab.visit("/#tests")
-  expect column(tab, "#schedule", 3) == ["It has no counted test, so this one uses the reserve"]
+  expect column(tab, "#schedule", 3) == ["It has no counted test, and this one uses the reserve"]
   expect column(tab, "#schedule", 4) == ["10"]
 
   tab.click("This season")
@@ -176,7 +176,7 @@ test "a listed variety's card offers each first test, until its towel is sown" {
   add_jar(tab, "Bean", "Borlotti", "2015", "200")
   tab.visit("/#tests")
   expect column(tab, "#schedule", 3)
-    == ["It has no counted test", "It has no counted test, so this one uses the reserve"]
+    == ["It has no counted test", "It has no counted test, and this one uses the reserve"]
 
   tab.click("This season")
   expect tab.has_text(css(".first-test"), "with 20 seeds from jar 1 and 10 seeds from jar 2.")
