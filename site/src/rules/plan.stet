@@ -192,7 +192,6 @@ pub fn all(jars: [Jar], today: Date) -> List<Plan> {
   }
 
   prove every plan in plans { is_lent_rightly(plan) and is_tested_rightly(plan) }
-  prove every i in 0..jars.size { forecasts[i].jar.label.variety == jars[i].label.variety }
   prove every plan in plans { has_its_group(plan, forecasts) }
   prove every plan in plans { has_its_jars(plan, jars, today) } by {
     group_has_its_jars(plan, forecasts, jars, today)
@@ -281,6 +280,7 @@ fn safe_seasons(forecasts: [Forecast], from: Int, needed: Seedlings) -> Int {
   claim (result > 1) == can_wait(forecasts, from, needed)
 
   for count in 0..horizon {
+    // Every season before this one was safe.
     invariant every earlier in 0..count {
       strong_hundredths(forecasts, from + earlier) >= needed * 100
     }

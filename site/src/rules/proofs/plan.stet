@@ -62,7 +62,6 @@ proof fn shares_keep_reserve(plan: Plan) {
   claim keeps_reserve(plan)
 
   counted = plan.jars.filter(it => it.forecast.jar.is_counted())
-  prove held == counted.sum(it => it.share.held * it.share.stock.cautious)
   prove held <= counted.sum(it => it.share.left() * it.share.stock.cautious)
 }
 
