@@ -246,14 +246,8 @@ fn make(variety: Variety, forecasts: [Forecast], season: Int) -> Plan {
   seasons_left = safe_seasons(ranked, season, needed)
   stocks = wary_stocks(ranked, season, needed)
   shares = reserve.divide(stocks, needed, crop.packet)
-
-  // These are the shares that the jars would have if uncounted seed could be trusted.
   trusted = stocks.map(it => Stock { ..it, is_counted: true, may_lend: seasons_left > 1 })
-  hoped_for = reserve.divide(trusted, needed, crop.packet)
-  waits = List.filled_by(ranked.size, i => {
-    is_waiting = shares[i].held > hoped_for[i].held or shares[i].packets < hoped_for[i].packets
-    if is_waiting { stand_ins(i, ranked, season) } else { List<Int>() }
-  })
+  waits = waits_of(ranked, shares, reserve.divide(trusted, needed, crop.packet), season)
 
   // A grower's seed is chosen as a reserve is, but from every jar, for one sowing in this season.
   sowings = reserve.divide(ranked.map(it => stock(it, season)), crop.plants, crop.packet)
@@ -339,18 +333,28 @@ fn counted_strength(forecasts: [Forecast], season: Int) -> Int {
   })
 }
 
-// The uncounted jars that could take over from the one at a position, since they have seed that's
-// better than its own, or strong enough to keep the variety off the list.
-fn stand_ins(position: Int, ranked: [Forecast], season: Int) -> List<Int> {
-  var numbers = List<Int>()
-  for i, other in ranked {
-    if i == position or other.jar.is_counted() or other.jar.seeds() == 0 { continue }
-    if i < position or other.in_season(season).likely >= least_strong_rate {
-      numbers.push(other.jar.number)
-    }
+// A jar is waiting if it would hold less or lend more with all seed trusted. It waits for the other
+// uncounted jars whose seed is better than its own, or strong enough to keep a variety off the
+// list.
+fn waits_of(
+  ranked: [Forecast],
+  shares: [Share],
+  if_trusted: [Share],
+  season: Int,
+) -> List<List<Int>> {
+  var uncounted = List<(Int, Int, Bool)>()
+  for position, it in ranked {
+    if it.jar.is_counted() or it.jar.seeds() == 0 { continue }
+    uncounted.push((it.jar.number, position, it.in_season(season).likely >= least_strong_rate))
   }
 
-  numbers.sorted()
+  uncounted.sort()
+  List.filled_by(ranked.size, i => {
+    is_waiting = shares[i].held > if_trusted[i].held or shares[i].packets < if_trusted[i].packets
+    uncounted.filter_map(((number, position, is_strong)) => {
+      if is_waiting and (position < i or (position > i and is_strong)) { number } else { none }
+    })
+  })
 }
 
 // The seedlings that can be counted on in a season, from the jars that reach a rate.
