@@ -11,7 +11,7 @@ A seed library's log of small sprouting tests. It follows each jar's decline, an
 
 It opens on a sample library. **Start your own** empties the shelf.
 
-- **This season** lists the varieties to regrow, why, and how many seeds to give a grower. A chart shows how long the others can wait.
+- **This season** lists the varieties to regrow, why, which jars to test first, and how many seeds to give a grower. A chart shows how long the others can wait.
 - **Shelf** draws every jar. Open one for its curve and its log, and to test it, lend from it or shelve seed that was returned.
 - **Tests** has the towels that are under way, and the schedule. To count a towel, tap the seeds that sprouted.
 - **Lending** says how many packets each jar can spare, and how full to make them.
@@ -46,7 +46,7 @@ Records stay in the browser. The top bar has Undo, and a menu with backups and *
 - A jar gets no packets if its variety is on the list to regrow, or would be without its other uncounted jars. Any other gets all that its spare seed would fill, unless that's too weak to lend.
 - A packet is the fewest fives of seeds that should give its seedlings at today's rate.
 
-All of that takes the estimated rates as given. Estimating them is only tested. So is keeping the reserve in the strongest jars, which is why lending what's suggested can't put a variety on the list. That shelving an uncounted jar never lowers another's reserve or adds to its packets is tested on drawn shelves, and so is when a jar says that it's waiting.
+All of that takes as given the estimated rates, and which jars are uncounted. Working those out is only tested. So is keeping the reserve in the strongest jars, which is why lending what's suggested can't put a variety on the list. That shelving an uncounted jar never lowers another's reserve or adds to its packets is tested on drawn shelves, and so is when a jar says that it's waiting.
 
 **An uncounted jar is due its first test now,** however low its estimate, unless a towel is waiting. The schedule says when that test uses the reserve, and a listed variety's card suggests it first. It's proved that:
 
@@ -78,7 +78,7 @@ Any other test is of 20 seeds if the jar began with 300 and can spare 20, and ot
 ## Other things that you'd notice
 
 - A volunteer can log a loan that reaches the reserve, by ticking a box that says so. A test that does gets a warning. Sending seed to a grower uses the reserve freely, since that's what it's for.
-- A jar that holds more or lends less because of uncounted jars says that it's waiting for them. It names each one that has seed and is either better than its own or at 50% or more this season.
+- A jar that holds more or lends less because of uncounted jars says that it's waiting for them. It names each one that has seed and is either better than its own or at 50% or more this season. One of those may be too small for the schedule, and then has to be tested from its own page.
 - A test in a seed's first year counts only for its own jar. So fresh seed can't lift an old jar even if it's entered as a donation.
 - If a jar's latest tests are far worse than its curve, it may have got damp, so it's fitted to those tests alone and its page says so. A good towel afterward brings the earlier tests back.
 - A name takes the shelf's spelling if it differs only in capitals, extra spaces, or the style of its apostrophes, quotes or dashes. A correction says when that happens. So to change just those in a variety of several jars, give each of its other jars a new name first.
@@ -95,6 +95,6 @@ Any other test is of 20 seeds if the jar began with 300 and can spare 20, and ot
 
 ## The code
 
-`site/src/rules/` has the rules and their claims, and no vars or views. Begin with `jar.stet`, and then read `decline.stet`, `leaning.stet`, `reserve.stet` and `plan.stet`, whose lemmas are in `rules/proofs/`. `site/src/store.stet` saves the library, and the files beside it are screens and forms.
+`site/src/rules/` has the rules and their claims, and no vars or views. Begin with `jar.stet`, and then read `decline.stet`, `leaning.stet`, `reserve.stet` and `plan.stet`, whose lemmas are in `rules/proofs/`. `site/src/store.stet` saves the library, `unreadable.stet` looks after any that can't be read, and the other files beside them are screens and forms.
 
 The page uses Stet's look, data tables, dialogs, menus, toasts, tooltips, combobox, uploads, icons and undo. It leaves out `widgets/tabs`, since screens are links that Back should follow, and `extra/zoomable`, since a jar's chart always fits. Stet has no part for charts, so those are drawn here.
