@@ -47,8 +47,7 @@ pub fn explain(refusal: Refusal) -> Text {
     :older_than_parent(year) => "It can't be older than the {year} seed that it was grown from."
     :newer_than_child(number, year) =>
       "It can't be newer than jar {number}'s {year} seed, which was grown from it."
-    :unlike_parent(number, variety) =>
-      "It was grown from jar {number}, {words.variety(variety)}, so it can't join another variety on the shelf. If it has crossed, give it a new name."
+    :unlike_parent(number, variety) => "It was grown from jar {number}, {words.variety(variety)}, so it can't join another variety on the shelf. If it has crossed, give it a new name."
     :no_such_jar => "That jar has been removed."
     :no_such_entry => "That entry has been changed in another tab."
     :label_changed => "That label has been changed in another tab. Cancel, and look again."
