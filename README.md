@@ -15,8 +15,22 @@ It opens on a sample library. **Start your own** empties the shelf.
 - **Shelf** draws every jar. Open one for its curve and its log, and to test it, lend from it or shelve seed that was returned.
 - **Tests** has the towels that are under way, and the schedule. To count a towel, tap the seeds that sprouted.
 - **Lending** says how many packets each jar can spare, and how full to make them.
+- **Growers** follows each grow-out until its seed is home, or it fails.
 
 Records stay in the browser. The top bar has Undo, and a menu with backups and **How it works**, which explains each figure.
+
+## Grow-outs
+
+- **Starting.** Sending seed starts a *grow-out*. It belongs to the season of the day sent, and is due by December 31 of that season's year, or of the next if "Seeds in its second year" is ticked. That starts ticked for beet, cabbage, carrot, chard, kale, leek, onion, parsley, parsnip and turnip, and the call for growers says that these take two years.
+- **More seed** for the same grower, variety and season joins their newest such open grow-out, whose due date stays. Growers' names match as varieties' do.
+- **Its variety** is that of its *main jar*, which gave the most seeds, or has the lowest number on a tie.
+- **Its plants** are each sending's seeds times that jar's best estimate in whole percent, added up and rounded down. The estimate is the jar's current fit at that season's May 1, or on the day sent if that's later. A jar whose label now gives another variety adds none.
+- **With a grower.** A grow-out is *short* below its crop's fewest plants, and *overdue* after its due date. A listed variety is "With a grower" just when some open grow-out is neither. Otherwise the page asks for a grower, with a full sowing.
+- **Returned.** If a variety has open grow-outs, its return form needs a choice of one, or none. Choosing one fills in its grower, and the earlier of its due year and this year. The new jar is grown from the main jar, and can't have a harvest year before the year of the last sending, even by a correction.
+- **Failed.** That takes a day from the last sending to today, and an optional reason.
+- **Only a volunteer ends one, and never twice.** It can be reopened, unless its returned jar is on the shelf. Removing that jar doesn't reopen it.
+- **Erasing a sending, or removing its jar,** takes it out of its grow-out, which goes when it has none. A jar with seed in an open grow-out can't be removed.
+- **An older library or backup** opens as if its sendings and returns were entered by day, sendings first. Each return then ends the oldest open grow-out of its variety and grower that its year allows, if any.
 
 ## Rules of thumb, and limits
 
@@ -24,7 +38,7 @@ Records stay in the browser. The top bar has Undo, and a menu with backups and *
 - **A variety must be regrown** when its jars at 50% or better won't fill that reserve next season. None of it is then suggested for lending.
 - **The crop figures,** which are the lifespans and plant counts in `site/src/rules/crops.stet`, are round rules of thumb, and weren't checked against a reference. Tests correct the lifespans. The counts can only be changed there.
 - **Seasons** suit the northern hemisphere. Seed counts as harvested on September 1 and sown on May 1.
-- **A grower's errand** ends with any return of that variety, even a borrower's older seed, and the page then asks for a grower again if it still needs one. Only the latest grower is shown.
+- **A first test from the reserve** can itself put a variety on the list to regrow.
 - **Frozen seed** is outside the fit. No jar is fitted as lasting much over ten times its crop's usual life, so onions of 1990 that sprout 95 of 100 are put at 26%.
 - **A browser that crashes** can lose its last minute of saves, and one that clears its storage loses all but the backups.
 
@@ -83,12 +97,12 @@ Any other test is of 20 seeds if the jar began with 300 and can spare 20, and ot
 - If a jar's latest tests are far worse than its curve, it may have got damp, so it's fitted to those tests alone and its page says so. A good towel afterward brings the earlier tests back.
 - A name takes the shelf's spelling if it differs only in capitals, extra spaces, or the style of its apostrophes, quotes or dashes. A correction says when that happens. So to change just those in a variety of several jars, give each of its other jars a new name first.
 - Jars that are filed under Other lean only on their own variety.
-- The form for returned seed fills in the latest September's harvest. From May it fills in this year's, if the variety is with this season's grower.
+- The form for returned seed fills in the latest September's harvest. From May it fills in this year's, if the variety is with a grower.
 - A towel holds 1 to 100 seeds, and a jar up to a million. A spoiled towel's seeds stay subtracted.
 - There's no way to add seed to a jar, except to erase a mistaken entry or correct its label.
 - If a saved library already has seed that's older than its parent, a correction to either jar has to put that right. Removing a jar lifts its limits on its parent's year, and on its children's years and varieties.
 - Only a correction to a returned jar is checked against its parent's variety. A saved library in which the two differ opens with no warning, and a donated jar can be given any name.
-- A variety whose jars are all empty stays on the list until they're removed. A grower counts for the season in which they took the seed.
+- A variety whose jars are all empty stays on the list until they're removed.
 - Each unreadable library has a warning of its own, and dismissing it deletes nothing. The page's next save moves the text to the browser's key `seed-jars.unread`, or `seed-jars.unread.2` and so on. Until then, anything outside the page that overwrites it also ends its warning. In a repaired text, the `library` field is a backup that can be restored.
 - Undo goes back 50 steps, and forgets them at a reload or when another tab saves.
 - Each save refits every jar, which took about half a second with 600 jars.
