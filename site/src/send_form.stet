@@ -2,7 +2,8 @@
 import time { Date }
 import unicode
 import ./desk { DayField, Form, NumberField }
-import ./rules/jar { Entry, Seeds }
+import ./rules/jar { Seeds }
+import ./rules/library { Sending }
 import ./rules/plan { Plan }
 import ./store
 import ./words
@@ -19,6 +20,7 @@ pub view SendForm(of: Plan) {
   var portions = suggested(of)
   var grower = ""
   var day: Date? = store.today
+  var takes_two_years = of.variety.crop.is_biennial()
 
   fn submit() {
     name = unicode.trim(@grower)
@@ -27,17 +29,23 @@ pub view SendForm(of: Plan) {
     }
 
     sent_on = @day else return desk.complain(desk.day_needed)
-    var entries = List<(Int, Entry)>()
+    var sendings = List<Sending>()
     for portion in @portions {
       count = portion.seeds else 0
       if count == 0 { continue }
       seeds = Seeds.of(count) else return desk.complain(desk.count_needed)
-      entries.push((portion.number, Entry { day: sent_on, use: :sent_to_regrow(seeds, name) }))
+      sendings.push(Sending {
+        jar: portion.number,
+        seeds,
+        grower: name,
+        day: sent_on,
+        takes_two_years: @takes_two_years,
+      })
     }
 
-    if entries.is_empty() { return desk.complain(desk.count_needed) }
-    store.log_all(entries) catch refusal { return desk.refuse(refusal) }
-    desk.finish("{words.seeds(entries.sum(it => it.1.seeds()))} went to {name}.")
+    if sendings.is_empty() { return desk.complain(desk.count_needed) }
+    store.send(sendings) catch refusal { return desk.refuse(refusal) }
+    desk.finish("{words.seeds(sendings.sum(it => it.seeds))} went to {name}.")
   }
 
   <Form
@@ -56,5 +64,14 @@ pub view SendForm(of: Plan) {
         />
       }
     </div>
+    <label>
+      <input type="checkbox" checked={edit @takes_two_years}/>"Seeds in its second year"
+    </label>
+    if @day is some(sent_on)
+        and store.library.to_join(@grower, of.variety, sent_on) is some(joined) {
+      <p id="joins" class="alert">
+        "This joins {joined.grower}'s grow-out, which stays due {words.due(joined)}."
+      </p>
+    }
   </Form>
 }

@@ -6,7 +6,7 @@ import time { Date }
 import extra/undo
 import ./rules/crops { Variety }
 import ./rules/jar { Entry, Label, Outcome, Refusal, Towel }
-import ./rules/library { Harvest, Library }
+import ./rules/library { Harvest, Library, Sending }
 import ./rules/plan { JarPlan, Plan }
 import ./rules/sample
 import ./rules/seasons
@@ -82,12 +82,15 @@ pub fn relabel(number: Int, seen: Label, label: Label) {
   })
 }
 
-pub fn log(number: Int, entry: Entry) { log_all([(number, entry)]) }
+pub fn log(number: Int, entry: Entry) {
+  day = @today
+  change(saved => saved.library.log(number, entry, day))
+}
 
-pub fn log_all(entries: [(Int, Entry)]) {
+pub fn send(sendings: [Sending]) {
   day = @today
   change(saved => {
-    for (number, entry) in entries { saved.library.log(number, entry, day) }
+    for sending in sendings { _ = saved.library.send(sending, day) }
   })
 }
 

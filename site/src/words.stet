@@ -3,6 +3,7 @@ import locale
 import time { Date }
 import unicode
 import ./rules/crops { Variety }
+import ./rules/grow_out { GrowOut }
 import ./rules/plan { Plan }
 import ./rules/reserve
 
@@ -14,6 +15,10 @@ pub fn packets(count: Int, size: Int) -> Text { "{count.with_noun("packet", "pac
 pub fn jars(numbers: [Int]) -> Text { locale.list(numbers.map(number => "jar {number}")) }
 
 pub fn month(day: Date) -> Text { "{locale.month_name(day.month, short: true)} {day.year}" }
+
+pub fn due(of: GrowOut) -> Text {
+  locale.date(Date.of(of.due_year(), 12, 31) else return "after the calendar ends")
+}
 
 // Such as "Glass Gem corn".
 pub fn variety(named: Variety) -> Text {

@@ -46,6 +46,12 @@ pub table Crop | label: Str   | years: F64 | plants: Plants | packet: Plants | d
   other        | "Other"      | 4.0        | 30             | 25             | 14
 }
 
+// These seed in their second year.
+pub fn Crop.is_biennial(self) -> Bool {
+  self is :beet | :cabbage | :carrot | :chard | :kale | :leek | :onion | :parsley | :parsnip
+    | :turnip
+}
+
 pub type Name = Text where not it.is_blank(), "can't be blank"
 
 pub data Variety { crop: Crop, name: Name }

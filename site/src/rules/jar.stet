@@ -26,7 +26,11 @@ pub type Use =
   | sent_to_regrow(seeds: Seeds, grower: Text)
   | discarded(Seeds)
 
-pub data Entry { day: Date, use: Use }
+// A sending has the number of its grow-out, which also tells apart two that are otherwise equal.
+pub data Entry { day: Date, use: Use, grow_out: Int? = none }
+  where grow_out is none or use is :sent_to_regrow(_, _)
+
+pub fn Entry.is_sending(self) -> Bool { @use is :sent_to_regrow(_, _) }
 
 pub fn Entry.seeds(self) -> Int {
   claim result >= 1
@@ -85,6 +89,21 @@ pub fn Jar.is_grown_from(self, other: Jar) -> Bool {
 // A towel that's waiting or spoiled isn't a count.
 pub fn Jar.is_counted(self) -> Bool {
   @entries.any(entry => entry.use is :tested(towel) and towel.outcome is :sprouted(_))
+}
+
+pub fn Jar.has_sent_to(self, grow_out: Int) -> Bool {
+  @entries.any(entry => entry.grow_out == grow_out)
+}
+
+pub fn Jar.seeds_sent_to(self, grow_out: Int) -> Int {
+  @entries.sum(entry => if entry.grow_out == grow_out { entry.seeds() } else { 0 })
+}
+
+// Puts a sending from an older library in its grow-out.
+pub fn Jar.mark(edit self, position: Int, grow_out: Int) {
+  require @entries[position].is_sending()
+
+  @entries[position] = Entry { ..@entries[position], grow_out }
 }
 
 pub fn Jar.log(edit self, entry: Entry, today: Date) {

@@ -1,14 +1,33 @@
-// All the jars of a seed library. This is what's saved.
+// All the jars of a seed library, and its grow-outs. This is what's saved.
 import json { Json }
 import time { Date }
 import ./crops { Variety }
+import ./grow_out { GrowOut }
 import ./jar { Entry, HarvestYear, Jar, Label, Origin, Outcome, Refusal, Seeds, Towel }
+import ./older
+import ./seasons
 
-pub type Library { pub readonly jars: List<Jar>, pub readonly next_number: Int }
+pub type Library {
+  pub readonly jars: List<Jar>,
+  pub readonly next_number: Int,
+  pub readonly grow_outs: List<GrowOut>,
+  pub readonly next_grow_out: Int,
+}
   // Numbers go up in the order that jars were shelved, and are never used twice.
   claim every i in 1..@jars.size { @jars[i - 1].number < @jars[i].number }
   claim every shelved in @jars { shelved.number < @next_number }
   claim every method { @next_number >= old @next_number }
+  // Grow-outs are numbered in the same way.
+  claim every i in 1..@grow_outs.size { @grow_outs[i - 1].number < @grow_outs[i].number }
+  claim every it in @grow_outs { it.number < @next_grow_out }
+  claim every method { @next_grow_out >= old @next_grow_out }
+  // Every sending is in exactly one grow-out, and every grow-out has a sending.
+  claim every shelved in @jars {
+    every entry in shelved.entries {
+      not entry.is_sending() or any it in @grow_outs { entry.grow_out == it.number }
+    }
+  }
+  claim every it in @grow_outs { it.has_seed_in(@jars) }
   // This is claimed of each change and not of every library, since one that was saved with a wrong
   // year has to open before it can be corrected. `shelve` is private, so its callers prove it.
   claim every method except [shelve] {
@@ -18,7 +37,51 @@ pub type Library { pub readonly jars: List<Jar>, pub readonly next_number: Int }
     if has_one_spelling(old @jars) { has_one_spelling(@jars) }
   }
 
+// A library as it's saved. One from before there were grow-outs has only the first two fields.
+pub data Written {
+  jars: List<Jar>,
+  next_number: Int,
+  grow_outs: List<GrowOut>? = none,
+  next_grow_out: Int? = none,
+}
+
 pub Library is Json
+
+pub Library is StandIn {
+  fn stand_in(self) -> Written {
+    Written {
+      jars: @jars,
+      next_number: @next_number,
+      grow_outs: @grow_outs,
+      next_grow_out: @next_grow_out,
+    }
+  }
+
+  fn from_stand_in(take written: Written) -> Library? {
+    var jars = take written.jars
+    next_number = written.next_number
+    grow_outs = take written.grow_outs else older.replay(edit jars)
+    next_grow_out = written.next_grow_out else (grow_outs.size + 1)
+    is_sound = are_numbered(jars.map(shelved => shelved.number), next_number)
+      and are_numbered(grow_outs.map(it => it.number), next_grow_out)
+      and jars.all(shelved => shelved.entries.all(entry => is_placed(entry, grow_outs)))
+      and grow_outs.all(it => it.has_seed_in(jars))
+
+    if is_sound { Library { jars, next_number, grow_outs, next_grow_out } } else { none }
+  }
+}
+
+fn are_numbered(numbers: [Int], next: Int) -> Bool {
+  for i in 1..numbers.size {
+    if numbers[i - 1] >= numbers[i] { return false }
+  }
+
+  numbers.all(number => number < next)
+}
+
+fn is_placed(entry: Entry, grow_outs: [GrowOut]) -> Bool {
+  not entry.is_sending() or grow_outs.any(it => entry.grow_out == it.number)
+}
 
 // No seed was used or came back before its harvest, and none is older than the seed that it was
 // grown from, whose jar was shelved first.
@@ -48,7 +111,7 @@ spec fn has_one_spelling(jars: [Jar]) -> Bool {
 pub fn Library.new() -> Library {
   claim result.jars.is_empty()
 
-  Library { jars: [], next_number: 1 }
+  Library { jars: [], next_number: 1, grow_outs: [], next_grow_out: 1 }
 }
 
 pub fn Library.jar(self, number: Int) -> Jar? {
@@ -167,7 +230,9 @@ spec fn is_same_jar(a: Jar, b: Jar) -> Bool {
   a.number == b.number and a.label == b.label and a.origin == b.origin
 }
 
+// Logs anything but a sending, which needs a grow-out.
 pub fn Library.log(edit self, number: Int, entry: Entry, today: Date) {
+  require not entry.is_sending()
   claim succeeds == any named in old @jars {
     named.number == number
       and entry.seeds() <= named.seeds()
@@ -190,6 +255,79 @@ pub fn Library.log(edit self, number: Int, entry: Entry, today: Date) {
   }
 
   @jars[@position(number)].log(entry, today)
+}
+
+// Seed that goes from the numbered jar to a grower.
+pub data Sending { jar: Int, seeds: Seeds, grower: Text, day: Date, takes_two_years: Bool }
+
+// The grow-out that more seed would join, which is the newest that can take it.
+pub fn Library.to_join(self, grower: Str, variety: Variety, day: Date) -> GrowOut? {
+  @grow_outs.last_where(it => it.takes(grower, variety, day, @jars))
+}
+
+// Logs a sending, and returns the number of the grow-out that it starts or joins.
+pub fn Library.send(edit self, sending: Sending, today: Date) -> Int {
+  claim succeeds == any named in old @jars {
+    named.number == sending.jar
+      and sending.seeds <= named.seeds()
+      and sending.day <= today
+      and sending.day.year >= named.label.harvest_year
+  }
+
+  claim if fails { identical(self, old self) }
+  claim @jars.size == old @jars.size
+
+  // The seeds come out of the jar that was named, and no other jar changes.
+  claim every i, before in old @jars {
+    if succeeds and before.number == sending.jar {
+      use = jar.Use.sent_to_regrow(sending.seeds, sending.grower)
+      @jars[i].seeds() == before.seeds() - sending.seeds
+        and @jars[i].entries == before.entries + [Entry { day: sending.day, use, grow_out: result }]
+        and is_same_jar(@jars[i], before)
+    } else {
+      identical(@jars[i], before)
+    }
+  }
+
+  // They join the newest grow-out that can take them, which stays as it was, or else start one.
+  claim every named in old @jars {
+    if succeeds and named.number == sending.jar {
+      fitting = (old @grow_outs).filter(it => {
+        it.takes(sending.grower, named.label.variety, sending.day, old @jars)
+      })
+
+      if fitting.is_empty() {
+        @grow_outs == old @grow_outs + [started_by(sending, result)]
+      } else {
+        @grow_outs == old @grow_outs
+          and (any it in fitting { it.number == result })
+          and every it in fitting { it.number <= result }
+      }
+    }
+  }
+
+  Sending { seeds, grower, day, .. } = sending
+  position = @position(sending.jar)
+  joined = @to_join(grower, @jars[position].label.variety, day)
+  number = joined?.number else @next_grow_out
+  @jars[position].log(Entry { day, use: :sent_to_regrow(seeds, grower), grow_out: number }, today)
+  if joined is none {
+    season = seasons.season_of(day)
+    @grow_outs.push(GrowOut { number, grower, season, takes_two_years: sending.takes_two_years })
+    @next_grow_out += 1
+  }
+
+  number
+}
+
+spec fn started_by(sending: Sending, number: Int) -> GrowOut {
+  GrowOut {
+    number,
+    grower: sending.grower,
+    season: seasons.season_of(sending.day),
+    takes_two_years: sending.takes_two_years,
+    ending: none,
+  }
 }
 
 pub fn Library.settle(edit self, number: Int, day: Date, towel: Towel, outcome: Outcome) {
@@ -233,7 +371,11 @@ pub fn Library.erase(edit self, number: Int, entry: Entry) {
     }
   }
 
+  // A grow-out goes with its last sending, and the rest stay as they were.
+  claim @grow_outs == (old @grow_outs).filter(it => it.has_seed_in(@jars))
+
   @jars[@position(number)].erase(entry)
+  @grow_outs.retain(it => it.has_seed_in(@jars))
 }
 
 pub fn Library.relabel(edit self, number: Int, label: Label, today: Date) {
@@ -355,5 +497,9 @@ pub fn Library.remove(edit self, number: Int) {
   // Every other jar stays as it was, even one that was grown from this one.
   claim identical(@jars, (old @jars).filter(shelved => shelved.number != number))
 
+  // A grow-out goes with its last sending, and the rest stay as they were.
+  claim @grow_outs == (old @grow_outs).filter(it => it.has_seed_in(@jars))
+
   _ = @jars.remove(@position(number))
+  @grow_outs.retain(it => it.has_seed_in(@jars))
 }

@@ -167,8 +167,29 @@ const backup = [
   `"next_number":7}`,
 ].join("")
 
-test "a backup that was made in 2027 still opens, and is written back the same" {
-  library = json.decode<Library>(backup)
+// The same library, as it's written now that it has grow-outs.
+const backup_with_grow_outs = backup
+  .replace(`[60,"Bo"]}`, `[60,"Bo"]},"grow_out":1`)
+  .replace(
+    `"next_number":7`,
+    `"next_number":7,"grow_outs":[{"number":1,"grower":"Bo","season":2026,"takes_two_years":false}],"next_grow_out":2`,
+  )
+
+test "a backup that was made in 2027 still opens, and is written back with only its grow-outs added" {
+  library = json.decode<Library>(each(backup, backup_with_grow_outs))
   expect library.jars.map(shelved => (shelved.number, shelved.seeds())) == [(2, 403), (5, 780)]
-  expect json.encode(library) == backup
+  expect json.encode(library) == backup_with_grow_outs
+}
+
+test "saved text is refused if a sending is in no grow-out, or a grow-out has no sending" {
+  spare = `{"number":0,"grower":"Al","season":2026,"takes_two_years":false}`
+  (from, to) = each(
+    (`,"grow_out":1`, ""),
+    (`"grow_out":1`, `"grow_out":0`),
+    (`"grow_outs":[`, `"grow_outs":[` + spare + ","),
+    (`"grow_outs":[`, `"grow_outs":[` + spare.replace(":0", ":1") + ","),
+    (`"next_grow_out":2`, `"next_grow_out":1`),
+  )
+
+  expect json.try_decode<Library>(backup_with_grow_outs.replace(from, to)) is none
 }

@@ -1,7 +1,6 @@
 import ./crops { Crop }
 import ./fixtures { counted, date, jar_of, label, today }
 import ./jar { Entry, Origin, Outcome, Towel }
-import ./library { Library }
 
 fn only_plan(jars: [Jar]) -> Plan {
   [found] = all(jars, today) else panic("expected one variety")
@@ -271,6 +270,6 @@ test "a jar is waiting just when it holds more or lends less than if all seed we
   }
 }
 
-test "any library that a backup could hold has plans, however odd its dates" (shelf: Library) {
-  expect all(shelf.jars, today).sum(plan => plan.jars.size) == shelf.jars.size
+test "any library that a backup could hold has plans, however odd its dates" (jars: List<Jar>) {
+  expect all(jars, today).sum(plan => plan.jars.size) == jars.size
 }

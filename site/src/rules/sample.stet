@@ -2,7 +2,7 @@
 import time { Date }
 import ./crops { Crop, Name, Variety }
 import ./jar { Entry, HarvestYear, Label, Seeds, Towel, TowelSize, Use }
-import ./library { Harvest, Library }
+import ./library { Harvest, Library, Sending }
 import ./seasons
 
 type When = winters_ago(Int) | days_ago(Int)
@@ -106,7 +106,12 @@ fn build(today: Date) -> Library {
 
     number = built.add(label, today)
     for (when, use) in told.log {
-      built.log(number, Entry { day: day_of(when, today), use }, today)
+      day = day_of(when, today)
+      if use is :sent_to_regrow(seeds, grower) {
+        _ = built.send(Sending { jar: number, seeds, grower, day, takes_two_years: false }, today)
+      } else {
+        built.log(number, Entry { day, use }, today)
+      }
     }
   }
 

@@ -6,8 +6,11 @@ import ./jar { HarvestYear }
 const harvest_month = 9
 const sowing_month = 5
 
+// The calendar's last autumn is in the season after its last year.
+pub type Season = Int where 0 <= it <= 10_000
+
 // Once the harvest is in, "this season" means next spring.
-pub fn season_of(day: Date) -> Int {
+pub fn season_of(day: Date) -> Season {
   if day.month >= harvest_month { day.year + 1 } else { day.year }
 }
 
