@@ -51,6 +51,14 @@ pub fn explain(refusal: Refusal) -> Text {
     :no_such_jar => "That jar has been removed."
     :no_such_entry => "That entry has been changed in another tab."
     :label_changed => "That label has been changed in another tab. Cancel, and look again."
+    :no_such_grow_out => "That grow-out has been erased in another tab."
+    :already_ended => "That grow-out has already been ended in another tab."
+    :already_open => "That grow-out has already been reopened in another tab."
+    :before_last_sending(day) =>
+      "That's before the grower's last seed was sent, on {locale.date(day)}."
+    :returned_jar_is_shelved(number) =>
+      "It can't be reopened while its seed is on the shelf, as jar {number}."
+    :with_growers(growers) => "Seed from this jar is still with {locale.list(Set.of(growers).keys())}, so it can't be removed until that's returned or has failed."
   }
 }
 

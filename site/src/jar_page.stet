@@ -81,8 +81,8 @@ view Buttons(jar: Jar) {
       accept: "Remove",
       is_destructive: true,
     ) {
+      store.remove(number) catch refusal { return toasts.show(desk.explain(refusal), kind: :error) }
       router.push("#shelf")
-      store.remove(number) catch refusal { toasts.show(desk.explain(refusal), kind: :error) }
     }
   }
 

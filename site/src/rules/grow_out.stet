@@ -23,8 +23,21 @@ pub fn GrowOut.due_year(self) -> Int {
 
 pub fn GrowOut.is_open(self) -> Bool { @ending is none }
 
+pub fn GrowOut.returned_jar(self) -> Int? {
+  if @ending is some(:returned(number, _)) { number } else { none }
+}
+
 pub fn GrowOut.has_seed_in(self, jars: [Jar]) -> Bool {
   jars.any(shelved => shelved.has_sent_to(@number))
+}
+
+// The jar gave the most seeds, and has the lowest number of those that did.
+pub spec fn is_main(main: Jar, sent: GrowOut, jars: [Jar]) -> Bool {
+  most = main.seeds_sent_to(sent.number)
+  every other in jars {
+    seeds = other.seeds_sent_to(sent.number)
+    seeds < most or (seeds == most and main.number <= other.number)
+  }
 }
 
 // The jar that gave the most seeds. The shelf is in order, so a tie goes to the lowest number.
@@ -38,6 +51,35 @@ pub fn GrowOut.main_jar(self, jars: [Jar]) -> read Jar {
   }
 
   jars[position]
+}
+
+pub fn GrowOut.days_sent(self, jars: [Jar]) -> List<Date> {
+  var days = List<Date>()
+  for shelved in jars {
+    for entry in shelved.entries {
+      if entry.grow_out == @number { days.push(entry.day) }
+    }
+  }
+
+  days
+}
+
+pub fn GrowOut.last_sent(self, jars: [Jar]) -> Date {
+  @days_sent(jars).max() else panic("a grow-out has no sending")
+}
+
+// None of its seed was sent after the day.
+pub spec fn is_sent_by(sent: GrowOut, day: Date, jars: [Jar]) -> Bool {
+  every shelved in jars {
+    every entry in shelved.entries { entry.grow_out != sent.number or entry.day <= day }
+  }
+}
+
+// None of its seed was sent after the year.
+pub spec fn allows_harvest(sent: GrowOut, year: Int, jars: [Jar]) -> Bool {
+  every shelved in jars {
+    every entry in shelved.entries { entry.grow_out != sent.number or entry.day.year <= year }
+  }
 }
 
 // Whether more seed for this grower, variety and season could join it.

@@ -60,6 +60,12 @@ pub type Refusal =
   | no_such_jar
   | no_such_entry
   | label_changed
+  | no_such_grow_out
+  | already_ended
+  | already_open
+  | before_last_sending(Date)
+  | returned_jar_is_shelved(number: Int)
+  | with_growers(List<Text>)
 
 pub type Jar {
   pub readonly number: Int,

@@ -2,7 +2,7 @@
 import json { Json }
 import time { Date }
 import ./crops { Variety }
-import ./grow_out { GrowOut }
+import ./grow_out { Ending, GrowOut }
 import ./jar { Entry, HarvestYear, Jar, Label, Origin, Outcome, Refusal, Seeds, Towel }
 import ./older
 import ./seasons
@@ -28,6 +28,21 @@ pub type Library {
     }
   }
   claim every it in @grow_outs { it.has_seed_in(@jars) }
+  // A returned jar ends one at most.
+  claim every a in @grow_outs {
+    every b in @grow_outs {
+      a.returned_jar() is none or a.returned_jar() != b.returned_jar() or a.number == b.number
+    }
+  }
+  claim every it in @grow_outs {
+    if it.returned_jar() is some(number) { number < @next_number }
+  }
+  // Nothing ends or reopens a grow-out but the changes that a volunteer makes for just that.
+  claim every method except [bring_home, record_failure, reopen] {
+    every it in @grow_outs {
+      (old @grow_outs).has(it) or (it.is_open() and it.number >= old @next_grow_out)
+    }
+  }
   // This is claimed of each change and not of every library, since one that was saved with a wrong
   // year has to open before it can be corrected. `shelve` is private, so its callers prove it.
   claim every method except [shelve] {
@@ -35,6 +50,9 @@ pub type Library {
   }
   claim every method except [shelve] {
     if has_one_spelling(old @jars) { has_one_spelling(@jars) }
+  }
+  claim every method {
+    if has_possible_harvests(old @grow_outs, old @jars) { has_possible_harvests(@grow_outs, @jars) }
   }
 
 // A library as it's saved. One from before there were grow-outs has only the first two fields.
@@ -65,7 +83,7 @@ pub Library is StandIn {
     is_sound = are_numbered(jars.map(shelved => shelved.number), next_number)
       and are_numbered(grow_outs.map(it => it.number), next_grow_out)
       and jars.all(shelved => shelved.entries.all(entry => is_placed(entry, grow_outs)))
-      and grow_outs.all(it => it.has_seed_in(jars))
+      and grow_outs.all(it => it.has_seed_in(jars) and has_own_return(it, grow_outs, next_number))
 
     if is_sound { Library { jars, next_number, grow_outs, next_grow_out } } else { none }
   }
@@ -81,6 +99,19 @@ fn are_numbered(numbers: [Int], next: Int) -> Bool {
 
 fn is_placed(entry: Entry, grow_outs: [GrowOut]) -> Bool {
   not entry.is_sending() or grow_outs.any(it => entry.grow_out == it.number)
+}
+
+fn has_own_return(ended: GrowOut, grow_outs: [GrowOut], next_number: Int) -> Bool {
+  number = ended.returned_jar() else return true
+  number < next_number
+    and grow_outs.all(it => it.returned_jar() != number or it.number == ended.number)
+}
+
+// No jar that ended a grow-out was harvested in a year before any of its seed was sent.
+spec fn has_possible_harvests(grow_outs: [GrowOut], jars: [Jar]) -> Bool {
+  every shelved in jars {
+    fits_sendings(shelved.number, shelved.label.harvest_year, grow_outs, jars)
+  }
 }
 
 // No seed was used or came back before its harvest, and none is older than the seed that it was
@@ -223,6 +254,114 @@ pub fn Library.take_back(edit self, harvest: Harvest, today: Date) -> Int {
   }
 
   @shelve(label, :returned(harvest.parent, today), today)
+}
+
+pub fn Library.grow_out(self, number: Int) -> GrowOut? {
+  @grow_outs.first_where(it => it.number == number)
+}
+
+fn Library.grow_out_position(self, number: Int) -> Size {
+  claim if succeeds {
+    every i, it in @grow_outs { (it.number == number) == (i == result) }
+  }
+
+  @grow_outs.find_where(it => it.number == number) else fail Refusal.no_such_grow_out
+}
+
+// The numbered grow-out has this ending, and nothing else about any of them has changed.
+spec fn has_ending(before: [GrowOut], after: [GrowOut], number: Int, ending: Ending?) -> Bool {
+  after.size == before.size and every i, it in before {
+    after[i] == if it.number == number { GrowOut { ..it, ending } } else { it }
+  }
+}
+
+// Shelves a grow-out's harvest, which ends it, and returns the new jar's number.
+pub fn Library.bring_home(
+  edit self,
+  number: Int,
+  year: HarvestYear,
+  seeds: Seeds,
+  grower: Str,
+  today: Date,
+) -> Int {
+  claim succeeds == any named in old @grow_outs {
+    named.number == number
+      and named.is_open()
+      and grow_out.allows_harvest(named, year, old @jars)
+      and named.main_jar(old @jars).label.harvest_year <= year <= today.year
+  }
+
+  claim if fails { identical(self, old self) }
+  claim if succeeds {
+    has_ending(old @grow_outs, @grow_outs, number, some(:returned(result, today)))
+  }
+
+  // As with any return, the jars that were there stay as they were, and the new one's log is empty.
+  claim if succeeds { identical(@jars[..@jars.size - 1], old @jars[..]) }
+  claim every named in old @grow_outs {
+    if succeeds and named.number == number {
+      fresh = @jars[@jars.size - 1]
+      fresh.number == result and fresh.entries.is_empty() and any main in old @jars {
+        grow_out.is_main(main, named, old @jars)
+          and fresh.origin == :returned(main.number, today)
+          and fresh.label
+            == Label { variety: main.label.variety, harvest_year: year, first_count: seeds, grower }
+      }
+    }
+  }
+
+  position = @grow_out_position(number)
+  if not @grow_outs[position].is_open() { fail Refusal.already_ended }
+  last_sent = @grow_outs[position].last_sent(@jars)
+  if year < last_sent.year { fail Refusal.before_last_sending(last_sent) }
+  parent = @grow_outs[position].main_jar(@jars).number
+  fresh = @take_back(Harvest { parent, year, seeds, grower }, today)
+  @grow_outs[position].ending = :returned(fresh, today)
+  fresh
+}
+
+pub fn Library.record_failure(edit self, number: Int, day: Date, reason: Str, today: Date) {
+  claim succeeds == any named in old @grow_outs {
+    named.number == number
+      and named.is_open()
+      and grow_out.is_sent_by(named, day, old @jars)
+      and day <= today
+  }
+
+  claim if fails { identical(self, old self) }
+  claim if succeeds {
+    has_ending(old @grow_outs, @grow_outs, number, some(:failed(day, reason)))
+  }
+
+  // Fits, reserves, packets and the list to regrow are worked out from the jars alone.
+  claim identical(@jars, old @jars)
+
+  position = @grow_out_position(number)
+  if not @grow_outs[position].is_open() { fail Refusal.already_ended }
+  if day > today { fail Refusal.in_the_future }
+  last_sent = @grow_outs[position].last_sent(@jars)
+  if day < last_sent { fail Refusal.before_last_sending(last_sent) }
+  @grow_outs[position].ending = :failed(day, reason)
+}
+
+pub fn Library.reopen(edit self, number: Int) {
+  claim succeeds == any named in old @grow_outs {
+    named.number == number
+      and not named.is_open()
+      and every shelved in old @jars { named.returned_jar() != shelved.number }
+  }
+
+  claim if fails { identical(self, old self) }
+  claim if succeeds { has_ending(old @grow_outs, @grow_outs, number, none) }
+  claim identical(@jars, old @jars)
+
+  position = @grow_out_position(number)
+  if @grow_outs[position].is_open() { fail Refusal.already_open }
+  if @grow_outs[position].returned_jar() is some(returned) and @jar(returned) is not none {
+    fail Refusal.returned_jar_is_shelved(returned)
+  }
+
+  @grow_outs[position].ending = none
 }
 
 // The two differ in nothing but their logs.
@@ -385,6 +524,7 @@ pub fn Library.relabel(edit self, number: Int, label: Label, today: Date) {
       and jar.agrees_with(label, named)
       and fits_generations(named, label.harvest_year, old @jars)
       and fits_parent(named, label.variety, old @jars)
+      and fits_sendings(number, label.harvest_year, old @grow_outs, old @jars)
   }
 
   claim if fails { identical(self, old self) }
@@ -416,6 +556,7 @@ pub fn Library.relabel(edit self, number: Int, label: Label, today: Date) {
   if label.harvest_year > today.year { fail Refusal.in_the_future }
   position = @position(number)
   check_generations(@jars[position], label.harvest_year, @jars)
+  check_sendings(number, label.harvest_year, @grow_outs, @jars)
   check_parent(@jars[position], label.variety, @jars)
   variety = respelled(label.variety, @jars.filter(shelved => shelved.number != number))
   @jars[position].relabel(Label { ..label, variety })
@@ -441,6 +582,23 @@ fn check_generations(corrected: Jar, year: HarvestYear, jars: [Jar]) {
     if other.is_grown_from(corrected) and year > other_year {
       fail Refusal.newer_than_child(other.number, other_year)
     }
+  }
+}
+
+// A jar that ended a grow-out wasn't harvested in a year before that seed was sent.
+spec fn fits_sendings(number: Int, year: Int, grow_outs: [GrowOut], jars: [Jar]) -> Bool {
+  every it in grow_outs {
+    it.returned_jar() != number or grow_out.allows_harvest(it, year, jars)
+  }
+}
+
+fn check_sendings(number: Int, year: HarvestYear, grow_outs: [GrowOut], jars: [Jar]) {
+  claim succeeds == fits_sendings(number, year, grow_outs, jars)
+
+  for it in grow_outs {
+    if it.returned_jar() != number { continue }
+    last_sent = it.last_sent(jars)
+    if year < last_sent.year { fail Refusal.before_last_sending(last_sent) }
   }
 }
 
@@ -476,22 +634,33 @@ pub fn Library.misdated(self, today: Date) -> List<Int> {
     result.has(shelved.number)
       == not (shelved.label.harvest_year <= today.year
         and jar.agrees_with(shelved.label, shelved)
-        and fits_generations(shelved, shelved.label.harvest_year, @jars))
+        and fits_generations(shelved, shelved.label.harvest_year, @jars)
+        and fits_sendings(shelved.number, shelved.label.harvest_year, @grow_outs, @jars))
   }
 
-  @jars.filter(shelved => not is_well_dated(shelved, @jars, today)).map(shelved => shelved.number)
+  @jars
+    .filter(shelved => not is_well_dated(shelved, @jars, @grow_outs, today))
+    .map(shelved => shelved.number)
 }
 
 // A year is possible if a correction would accept it.
-fn is_well_dated(shelved: Jar, jars: [Jar], today: Date) -> Bool {
+fn is_well_dated(shelved: Jar, jars: [Jar], grow_outs: [GrowOut], today: Date) -> Bool {
   var trial = copy shelved
   trial.relabel(shelved.label) catch _ { return false }
   check_generations(shelved, shelved.label.harvest_year, jars) catch _ { return false }
+  check_sendings(shelved.number, shelved.label.harvest_year, grow_outs, jars) catch _ {
+    return false
+  }
+
   shelved.label.harvest_year <= today.year
 }
 
 pub fn Library.remove(edit self, number: Int) {
-  claim succeeds == any named in old @jars { named.number == number }
+  claim succeeds == any named in old @jars {
+    named.number == number
+      and every it in old @grow_outs { not (it.is_open() and named.has_sent_to(it.number)) }
+  }
+
   claim if fails { identical(self, old self) }
 
   // Every other jar stays as it was, even one that was grown from this one.
@@ -500,6 +669,12 @@ pub fn Library.remove(edit self, number: Int) {
   // A grow-out goes with its last sending, and the rest stay as they were.
   claim @grow_outs == (old @grow_outs).filter(it => it.has_seed_in(@jars))
 
-  _ = @jars.remove(@position(number))
+  // So no grower who still has seed is forgotten.
+  claim every it in old @grow_outs { not it.is_open() or @grow_outs.has(it) }
+
+  position = @position(number)
+  growing = @grow_outs.filter(it => it.is_open() and @jars[position].has_sent_to(it.number))
+  if not growing.is_empty() { fail Refusal.with_growers(growing.map(it => it.grower)) }
+  _ = @jars.remove(position)
   @grow_outs.retain(it => it.has_seed_in(@jars))
 }

@@ -2,7 +2,7 @@
 import time { Date }
 import ./crops { Crop, Name, Variety }
 import ./jar { Entry, HarvestYear, Label, Seeds, Towel, TowelSize, Use }
-import ./library { Harvest, Library, Sending }
+import ./library { Library, Sending }
 import ./seasons
 
 type When = winters_ago(Int) | days_ago(Int)
@@ -115,9 +115,9 @@ fn build(today: Date) -> Library {
     }
   }
 
-  // Marisol's beans came back, so the first jar has a fresh one beside it.
-  harvest = Harvest { parent: 1, year: harvest_year(1, today), seeds: 800, grower: "Marisol" }
-  fresh = built.take_back(harvest, day_of(:days_ago(60), today))
+  // Marisol's beans were the first grow-out. They came back, so the first jar has a fresh one
+  // beside it.
+  fresh = built.bring_home(1, harvest_year(1, today), 800, "Marisol", day_of(:days_ago(60), today))
   built.log(fresh, Entry { day: day_of(:days_ago(25), today), use: towel(20) }, today)
   built
 }
