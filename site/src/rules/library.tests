@@ -172,7 +172,10 @@ const backup_with_grow_outs = backup
   .replace(`[60,"Bo"]}`, `[60,"Bo"]},"grow_out":1`)
   .replace(
     `"next_number":7`,
-    `"next_number":7,"grow_outs":[{"number":1,"grower":"Bo","season":2026,"takes_two_years":false}],"next_grow_out":2`,
+    [
+      `"next_number":7,"grow_outs":[{"number":1,"grower":"Bo","season":2026,`,
+      `"takes_two_years":false,"ending":{"returned":[5,"2026-12-31"]}}],"next_grow_out":2`,
+    ].join(""),
   )
 
 test "a backup that was made in 2027 still opens, and is written back with only its grow-outs added" {

@@ -5,37 +5,59 @@ import ./grow_out { GrowOut }
 import ./jar { Jar }
 import ./seasons
 
-// Enters the sendings by day, and marks each with its grow-out's number.
+// A sending from the jar at a position, or that jar's own return.
+data Event { day: Date, position: Int, grower: Text, entry: Int? }
+
+// An open grow-out's place in the list, and the year of its last sending so far.
+data Open { at: Int, last_year: Int }
+
+// Enters the sendings and returns in order, and marks each sending with its grow-out's number.
 pub fn replay(edit jars: List<Jar>) -> List<GrowOut> {
   var grow_outs = List<GrowOut>()
 
-  // The positions of the open grow-outs of each variety and grower, oldest first.
-  var open = Map<(Variety, Text), List<Int>>()
-  for (day, position, at) in sendings(jars) {
-    :sent_to_regrow(_, grower) = copy jars[position].entries[at].use else panic("not a sending")
-    (variety, season) = (jars[position].label.variety, seasons.season_of(day))
-    edit theirs = open.get_or_insert((variety, crops.name_key(grower)), [])
-    if not theirs.any(i => grow_outs[i].season == season) {
-      theirs.push(grow_outs.size)
-      takes_two_years = variety.crop.is_biennial()
-      grow_outs.push(GrowOut { number: grow_outs.size + 1, grower, season, takes_two_years })
-    }
+  // The open grow-outs of each variety and grower, oldest first.
+  var open = Map<(Variety, Text), List<Open>>()
+  for event in events(jars) {
+    (number, label) = (jars[event.position].number, copy jars[event.position].label)
+    edit theirs = open.get_or_insert((label.variety, crops.name_key(event.grower)), [])
+    if event.entry is some(entry) {
+      // The days are in order, so only their newest can be of this season.
+      season = seasons.season_of(event.day)
+      if not (theirs.last() is some(newest) and grow_outs[newest.at].season == season) {
+        theirs.push(Open { at: grow_outs.size, last_year: event.day.year })
+        grow_outs.push(GrowOut {
+          number: grow_outs.size + 1,
+          grower: event.grower,
+          season,
+          takes_two_years: label.variety.crop.is_biennial(),
+        })
+      }
 
-    // The days are in order, so this season's is their newest.
-    jars[position].mark(at, grow_outs[theirs[theirs.size - 1]].number)
+      edit joined = theirs[theirs.size - 1]
+      joined.last_year = event.day.year
+      jars[event.position].mark(entry, grow_outs[joined.at].number)
+    } else if theirs.find_where(it => it.last_year <= label.harvest_year) is some(oldest) {
+      grow_outs[theirs.remove(oldest).at].ending = :returned(number, event.day)
+    }
   }
 
   grow_outs
 }
 
-// The day of each sending, its jar's position, and its own in that jar's log.
-fn sendings(jars: [Jar]) -> List<(Date, Int, Int)> {
-  var found = List<(Date, Int, Int)>()
+// By day, with sendings first, and then as they are on the shelf and in the logs.
+fn events(jars: [Jar]) -> List<Event> {
+  var found = List<Event>()
   for position, shelved in jars {
-    for at, entry in shelved.entries {
-      if entry.is_sending() { found.push((entry.day, position, at)) }
+    if shelved.origin is :returned(_, day) {
+      found.push(Event { day, position, grower: shelved.label.grower, entry: none })
+    }
+
+    for i, entry in shelved.entries {
+      if entry.use is :sent_to_regrow(_, grower) {
+        found.push(Event { day: entry.day, position, grower, entry: i })
+      }
     }
   }
 
-  found.sorted()
+  found.sorted_by(event => (event.day, event.entry is none))
 }

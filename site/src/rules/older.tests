@@ -1,13 +1,16 @@
 import json { Json }
-import ./jar { Entry, Label, Origin }
+import ./crops { Crop }
+import ./fixtures { date, jar_of, label, today }
+import ./jar { Entry, HarvestYear, Label, Origin }
 import ./library { Library }
+import ./sample
 
 data OlderJar { number: Int, label: Label, origin: Origin, entries: List<Entry> }
 data Older { jars: List<OlderJar>, next_number: Int }
 Older is Json
 
 // The jars, numbered in order, as they'd have been saved before there were grow-outs.
-fn older_text(jars: [Jar]) -> Text {
+pub fn older_text(jars: [Jar]) -> Text {
   unmarked = List.filled_by(jars.size, i => {
     entries = jars[i].entries.map(entry => Entry { ..entry, grow_out: none })
     OlderJar { number: i + 1, label: jars[i].label, origin: jars[i].origin, entries }
@@ -23,4 +26,54 @@ test "any older library opens with the records that it had, however odd its date
   library = json.decode<Library>(text)
   expect older_text(library.jars) == text
   expect json.decode<Library>(json.encode(library)) == library
+}
+
+test "the sample as it was saved before opens as today's sample, in any month" {
+  library = sample.as_of(Date { year: 2027, month: each(1..=12), day: 1 })
+  expect json.decode<Library>(older_text(library.jars)) == library
+}
+
+fn sent(day: Str, grower: Str) -> Entry {
+  Entry { day: date(day), use: :sent_to_regrow(10, grower) }
+}
+
+fn came_back(day: Str, grower: Str, year: HarvestYear, crop: Crop = :bean) -> Jar {
+  jar_of(0, Label { ..label(crop, year), grower }, origin: :returned(1, date(day)))
+}
+
+// Each grow-out's due year, its seeds from jar 1, and the jar that ended it.
+fn opened(sendings: [Entry], returns: [Jar], crop: Crop = :bean) -> List<(Int, Int, Int?)> {
+  library = json.decode<Library>(older_text([jar_of(1, label(crop, 2020), sendings)] + returns))
+  library.grow_outs.map(it => {
+    (it.due_year(), library.jars[0].seeds_sent_to(it.number), it.returned_jar())
+  })
+}
+
+test "an older sending of a crop that takes two years is given them" {
+  expect opened([sent("2026-03-01", "Tom")], [], crop: :parsnip) == [(2027, 10, none)]
+}
+
+test "an older return ends the oldest grow-out of its own variety and grower that its year allows" {
+  sendings = [sent("2026-03-01", "Ada"), sent("2025-03-01", "Ada")]
+  expect opened(sendings, [came_back("2026-10-01", "ADA ", 2026)])
+    == [(2025, 10, some(2)), (2026, 10, none)]
+  expect opened(sendings, [
+    came_back("2026-10-01", "Ada", 2025), came_back("2026-10-02", "Ada", 2025),
+  ]) == [(2025, 10, some(2)), (2026, 10, none)]
+
+  unrelated = each(
+    came_back("2026-10-01", "Bo", 2026),
+    came_back("2026-10-01", "", 2026),
+    came_back("2026-10-01", "Ada", 2024),
+    came_back("2026-10-01", "Ada", 2026, crop: :pea),
+  )
+
+  expect opened(sendings, [unrelated]) == [(2025, 10, none), (2026, 10, none)]
+}
+
+test "older sendings go before that day's returns, and one from the next day starts afresh" {
+  sendings = [sent("2026-08-02", "Ada"), sent("2026-08-01", "ada"), sent("2025-10-01", "Ada")]
+  expect opened(sendings, [came_back("2026-08-01", "Ada", 2026)])
+    == [(2026, 20, some(2)), (2026, 10, none)]
+  expect opened(sendings, [came_back("2026-08-01", "Ada", 2025)]) == [(2026, 30, none)]
 }
