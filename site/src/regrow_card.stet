@@ -4,11 +4,14 @@ import locale
 import ./desk
 import ./jar_picture { JarPicture }
 import ./rules/plan { JarPlan, Plan }
+import ./rules/progress { Progress }
+import ./store
 import ./words
 
 pub view RegrowCard(of: Plan) {
   best = of.jars.first_where(it => it.sowing > 0) else of.jars[0]
   (name, first_tests) = (of.variety.name, of.first_tests())
+  (growing, is_with_grower) = (store.growing_of(of.variety), store.is_with_grower(of.variety))
 
   <li class="card">
     <JarPicture of={best}/>
@@ -17,7 +20,7 @@ pub view RegrowCard(of: Plan) {
         <h3><a href="#jar-{best.forecast.jar.number}">{name}</a></h3>
         <p>
           "{of.variety.crop.label} "
-          if of.is_with_grower() {
+          if is_with_grower {
             <span class="badge urgency-safe">"With a grower"</span>
           } else {
             <span class="badge urgency-{of.urgency().name}">{of.urgency().label}</span>
@@ -26,12 +29,8 @@ pub view RegrowCard(of: Plan) {
       </hgroup>
       <p class="why">{words.prospects(of)}</p>
       if not first_tests.is_empty() { <p class="first-test">{test_advice(first_tests)}</p> }
-      if not of.is_with_grower() { <p class="sowing">{words.sowing(of)}</p> }
-      if of.errand is some(errand) {
-        <p class="errand">
-          "{errand.grower} took seed on {locale.date(errand.day)}, and none is back yet."
-        </p>
-      }
+      if not is_with_grower { <p class="sowing">{words.sowing(of)}</p> }
+      for it in growing key it.grow_out.number { <GrowOutLine of={it}/> }
       <div class="row">
         for i, it in first_tests key it.forecast.jar.number {
           number = it.forecast.jar.number
@@ -41,17 +40,17 @@ pub view RegrowCard(of: Plan) {
         }
         if of.seeds() > 0 {
           <button
-            class.primary={not of.is_with_grower() and first_tests.is_empty()}
+            class.primary={not is_with_grower and first_tests.is_empty()}
             aria-label="Send to a grower: {name}"
             on.click={desk.open(:send(of.variety))}
           >
             "Send to a grower"
           </button>
         }
-        if of.errand is some(errand) {
+        if growing.first() is some(soonest) {
           <button
             aria-label="Seed returned: {name}"
-            on.click={desk.open_on(errand.number, :take_back)}
+            on.click={desk.open_on(soonest.main_jar, :take_back)}
           >
             <Icon name={icons.sprout}/>"Seed returned"
           </button>
@@ -59,6 +58,14 @@ pub view RegrowCard(of: Plan) {
       </div>
     </div>
   </li>
+}
+
+view GrowOutLine(of: Progress) {
+  <p class="grow-out">
+    "{of.grow_out.grower} has seed for {of.plants.with_noun("plant", "plants")}, due {words.due(of.grow_out)}."
+    if of.is_short { " " <span class="badge warning">"Short"</span> }
+    if of.is_overdue { " " <span class="badge danger">"Overdue"</span> }
+  </p>
 }
 
 fn test_advice(jars: [JarPlan]) -> Text {

@@ -43,7 +43,7 @@ pub view ReturnForm(parent: Jar) {
 
 // An early crop comes back from this season's grower before the season turns.
 fn likeliest_year(parent: Jar) -> Int {
-  is_with_grower = store.plan_of(parent.label.variety)?.is_with_grower() == true
+  is_with_grower = store.is_with_grower(parent.label.variety)
   latest = if is_with_grower { seasons.last_sown(store.today) } else { store.season - 1 }
   max(latest, parent.label.harvest_year)
 }

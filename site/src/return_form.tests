@@ -60,7 +60,7 @@ fn open_after(days: Int) -> BrowserTab {
 
 test "seed that a grower brings back in August is offered as that year's" {
   tab = open_after(170)
-  expect tab.texts(css(".errand")) == ["Deon took seed on Aug 16, 2027, and none is back yet."]
+  expect tab.texts(css(".grow-out")) == ["Deon has seed for 17 plants, due Dec 31, 2027."]
   tab.click("Seed returned: Fish")
   expect tab.value("Grown by") == "Deon" and tab.value("Harvest year") == "2027"
 }

@@ -9,8 +9,10 @@ import ./tests_page
 import ./timeline { Timeline }
 import ./words
 
-live to_regrow = store.plans.filter(it => it.must_regrow()).sorted_by(it => it.is_with_grower())
-live unplaced = @to_regrow.filter(it => not it.is_with_grower())
+live to_regrow =
+  store.plans.filter(it => it.must_regrow()).sorted_by(it => store.is_with_grower(it.variety))
+
+live unplaced = @to_regrow.filter(it => not store.is_with_grower(it.variety))
 
 // An empty variety has nothing to offer a grower.
 live offered = @unplaced.filter(it => it.seeds() > 0)
@@ -104,7 +106,11 @@ action copy_call() {
 }
 
 fn call_for_growers(plans: [Plan]) -> Text {
-  lines = plans.map(it => "- {words.variety(it.variety)}: room for {it.variety.crop.plants} plants")
+  lines = plans.map(it => {
+    wait = if it.variety.crop.is_biennial() { ", and it takes two years" } else { "" }
+    "- {words.variety(it.variety)}: room for {it.variety.crop.plants} plants{wait}"
+  })
+
   """
     Can you grow one of these for seed in {store.season}? The library could lose them otherwise.
 

@@ -1,5 +1,7 @@
-import test_tabs { BrowserTab, css, open_tab }
-import ./steps { add_jar, column, figure, open_empty_library, problems }
+import test_tabs { BrowserTab, css, in_row, open_tab }
+import ./steps {
+  add_jar, column, figure, log_test, open_empty_library, problems, send, with_growers,
+}
 
 with test_tabs
 
@@ -13,7 +15,7 @@ test "the list has the most urgent first, and those with a grower last" {
 
   // A hundred plants at a cautious 62% take 162 seeds.
   expect tab.texts(css(".sowing"))[1] == "Sow 162 seeds from jar 13 to raise 100 plants."
-  expect tab.texts(css(".errand")) == ["Deon took seed on Feb 27, 2027, and none is back yet."]
+  expect tab.texts(css(".grow-out")) == ["Deon has seed for 19 plants, due Dec 31, 2027."]
 }
 
 test "a variety goes to a grower, comes back, and leaves the list" {
@@ -71,8 +73,10 @@ test "last season's grower is remembered, and what they return is credited to th
   expect problems(tab) == ["That's still in the future."]
   tab.type("Sent on", "2026-04-10")
   tab.click("Send it")
-  expect tab.texts(css(".errand")) == ["Ada took seed on Apr 10, 2026, and none is back yet."]
-  expect tab.texts(css("#regrow .badge")) == ["At risk now"]
+
+  // She took all 200 seeds of jar 1, which in May 2026 was at 54%.
+  expect tab.texts(css(".grow-out")) == ["Ada has seed for 108 plants, due Dec 31, 2026. Overdue"]
+  expect tab.texts(css("#regrow hgroup .badge")) == ["At risk now"]
   tab.click("Seed returned: Borlotti")
   expect tab.has_text(css("dialog"), "Jar 1 stays just as it is")
 }
@@ -84,7 +88,7 @@ test "the call for growers names only the varieties that need one" {
   expect lines == [
     "- Aunt Ruby's Green tomato: room for 10 plants",
     "- Glass Gem corn: room for 100 plants",
-    "- Hollow Crown parsnip: room for 50 plants",
+    "- Hollow Crown parsnip: room for 50 plants, and it takes two years",
   ]
 }
 
@@ -119,4 +123,39 @@ test "the bench agrees with the screens that it leads to" {
   expect ready == "1" and due == "4"
   tab.click("Packets to lend")
   expect tab.texts(css("h1")) == ["{packets} packets to lend"]
+}
+
+fn lines(tab: BrowserTab) -> List<Text> {
+  tab.visit("/#season")
+  tab.texts(css(".grow-out"))
+}
+
+test "a short grow-out leaves its variety without a grower, until one more seed joins it" {
+  set_time_limit(120s)
+  tab = open_tab("/")
+  deons = "Deon has seed for 19 plants, due Dec 31, 2027."
+  short = "Priya has seed for 99 plants, due Dec 31, 2027. Short"
+  send(tab, "Priya", [(13, 123)])
+  expect lines(tab) == [short, deons] and with_growers(tab) == ["Fish"]
+  expect tab.has_text(css("#summary"), "and 3 could be lost")
+  expect tab.texts(css(".sowing")).has("Sow 162 seeds from jar 13 to raise 100 plants.")
+
+  send(tab, "priya", [(13, 1)])
+  expect lines(tab) == [deons, "Priya has seed for 100 plants, due Dec 31, 2027."]
+  expect with_growers(tab) == ["Fish", "Glass Gem"]
+
+  tab.visit("/#jar-13")
+  tab.click(in_row("Sent to priya to regrow", "Erase"))
+  expect lines(tab) == [short, deons] and with_growers(tab) == ["Fish"]
+
+  send(tab, "Tom", [(13, 1)])
+  expect lines(tab) == [short, "Tom has seed for 0 plants, due Dec 31, 2027. Short", deons]
+  expect with_growers(tab) == ["Fish"]
+}
+
+test "a poor towel makes a grow-out short, so its variety needs a grower" {
+  tab = open_tab("/#jar-5")
+  log_test(tab, "20", sprouted: "2")
+  expect lines(tab) == ["Deon has seed for 9 plants, due Dec 31, 2027. Short"]
+  expect with_growers(tab).is_empty() and tab.has_text(css("#summary"), "and 4 could be lost")
 }

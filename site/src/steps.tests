@@ -40,3 +40,31 @@ pub fn log_test(tab: BrowserTab, sown: Str, sprouted: Str = "") {
   tab.type("Seeds that sprouted", sprouted)
   tab.click("Log the test")
 }
+
+// Fills in the form that sends seeds from some of a variety's jars, and leaves its others blank.
+pub fn begin_sending(tab: BrowserTab, grower: Str, portions: [(Int, Int)]) {
+  tab.visit("/#jar-{portions[0].0}")
+  choose_for_jar(tab, "Send to a grower")
+  tab.type("Grower", grower)
+  for field in tab.texts(css("dialog label")).filter(it => it.starts_with("From jar")) {
+    portion = portions.first_where(it => field.starts_with("From jar {it.0}'s"))
+    tab.type(field, portion.map(it => "{it.1}") else "")
+  }
+}
+
+pub fn send(tab: BrowserTab, grower: Str, portions: [(Int, Int)]) {
+  begin_sending(tab, grower, portions)
+  tab.click("Send it")
+}
+
+// The listed varieties that are said to be with a grower.
+pub fn with_growers(tab: BrowserTab) -> List<Text> {
+  tab.visit("/#season")
+  (names, badges) = (tab.texts(css("#regrow h3")), tab.texts(css("#regrow hgroup .badge")))
+  var found = List<Text>()
+  for i, name in names {
+    if badges[i] == "With a grower" { found.push(name) }
+  }
+
+  found.sorted()
+}

@@ -8,6 +8,7 @@ import ./rules/crops { Variety }
 import ./rules/jar { Entry, Label, Outcome, Refusal, Towel }
 import ./rules/library { Harvest, Library, Sending }
 import ./rules/plan { JarPlan, Plan }
+import ./rules/progress { Progress }
 import ./rules/sample
 import ./rules/seasons
 
@@ -43,6 +44,12 @@ pub live misdated = @library.misdated(@today)
 pub live season = seasons.season_of(@today)
 pub live plans = plan.all(@library.jars, @today)
 pub live jar_plans = @plans.flat_map(it => it.jars)
+pub live grow_outs = progress.all(@library, @jar_plans, @today)
+pub live growing = progress.still_open(@grow_outs)
+
+pub fn is_with_grower(variety: Variety) -> Bool { progress.is_with_grower(variety, @growing) }
+
+pub fn growing_of(variety: Variety) -> List<Progress> { @growing.filter(it => it.variety == variety) }
 
 pub fn jar_plan(number: Int) -> JarPlan? {
   @jar_plans.first_where(it => it.forecast.jar.number == number)

@@ -45,6 +45,11 @@ pub fn Forecast.in_season(self, season: Int) -> Rates {
   rates_of(@fit.at(seasons.age_at_sowing(season, @jar.label.harvest_year, @today)))
 }
 
+// The rates of seed that a grower took on a day, to sow in a season.
+pub fn Forecast.when_sown(self, season: Int, sent: Date) -> Rates {
+  rates_of(@fit.at(seasons.age_at_sowing(season, @jar.label.harvest_year, sent)))
+}
+
 // If two shelves differ only in returned seed, an old jar has the same rates on both, for any day
 // or season. So that seed can be shelved, tested, corrected or removed, and the rates won't move.
 pub proof fn fresh_seed_changes_no_rate(

@@ -413,11 +413,6 @@ pub fn Plan.first_tests(self) -> List<JarPlan> {
   @jars.filter(it => it.retest()?.reason == :never_tested)
 }
 
-// A grower who took seed in an earlier season and brought none back doesn't count.
-pub fn Plan.is_with_grower(self) -> Bool {
-  @errand is some(errand) and seasons.season_of(errand.day) == @season
-}
-
 // A test is only scheduled if the jar's share has seed for it.
 pub fn JarPlan.retest(self) -> Retest? {
   if @share.test_size == 0 { none } else { @forecast.retest }

@@ -114,28 +114,12 @@ test "jars share a plan only if both their crop and their name agree" {
 
 test "an empty variety stays on the list" {
   emptied = only_plan([jar_of(1, label(:bean, 2026, 30), [sent("2027-02-01")])])
-  expect emptied.urgency() == :gone and emptied.must_regrow() and emptied.is_with_grower()
+  expect emptied.urgency() == :gone and emptied.must_regrow()
 }
 
 test "an empty jar isn't the best jar" {
   emptied = jar_of(2, label(:bean, 2026, 30), [sent("2027-02-01")])
   expect only_plan([jar_of(1, label(:bean, 2022)), emptied]).best_rate_in(2028) == 41
-}
-
-test "an errand is current for its own season, and is closed by a return" {
-  stale = jar_of(1, label(:bean, 2021), [sent("2026-08-31")])
-  expect only_plan([stale]).errand?.grower == "Ada" and not only_plan([stale]).is_with_grower()
-  expect only_plan([jar_of(1, label(:bean, 2021), [sent("2026-09-01")])]).is_with_grower()
-
-  earlier = jar_of(2, label(:bean, 2025, 5), origin: :returned(1, date("2025-10-01")))
-  later = jar_of(2, label(:bean, 2026, 5), origin: :returned(1, date("2026-10-01")))
-  expect only_plan([stale, earlier]).errand is not none
-  expect only_plan([stale, later]).errand is none
-}
-
-test "seed that goes out again on the day that it came back is with a grower" {
-  again = jar_of(2, label(:bean, 2026, 40), [sent("2027-03-01")], origin: :returned(1, today))
-  expect only_plan([jar_of(1, label(:bean, 2021), [sent("2026-04-01")]), again]).is_with_grower()
 }
 
 type Year = Int where 2018 <= it <= 2026
