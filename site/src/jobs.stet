@@ -34,7 +34,7 @@ view JarForm(of: JarPlan, work: JarJob) {
     :relabel => <RelabelForm of={jar}/>
     :discard => <DiscardForm of={jar}/>
     :lend => <LendForm of={of}/>
-    :take_back => <ReturnForm parent={jar}/>
+    :take_back => <ReturnForm opened_on={jar}/>
     :start_test => <StartTestForm of={of}/>
     :count(day, towel) => <CountForm of={jar} day={day} waiting={towel}/>
   }

@@ -1,5 +1,5 @@
 import test_tabs { BrowserTab, css, open_tab, wait }
-import ./steps { column, figure, problems }
+import ./steps { column, figure, problems, send, with_growers }
 
 with test_tabs
 
@@ -24,7 +24,9 @@ test "returned seed rescues the variety, and its tests leave the old jar as it w
   expect tab.texts(css("#variety .badge")) == ["At risk now"]
 
   tab.click("Seed returned")
-  expect tab.value("Grown by") == "Deon" and tab.value("Harvest year") == "2026"
+  expect tab.value("Grown by") == "" and tab.value("Harvest year") == "2026"
+  tab.click("None")
+  tab.type("Grown by", "Deon")
   tab.type("Seeds returned", "600")
   tab.type("Harvest year", year)
   tab.click("Shelve it")
@@ -43,6 +45,7 @@ test "returned seed rescues the variety, and its tests leave the old jar as it w
 test "a return needs a count, and a harvest that isn't before its parent's" {
   tab = open_tab("/#jar-5")
   tab.click("Seed returned")
+  tab.click("None")
   tab.click("Shelve it")
   expect problems(tab) == [desk.count_needed]
   tab.type("Seeds returned", "600")
@@ -62,6 +65,7 @@ test "seed that a grower brings back in August is offered as that year's" {
   tab = open_after(170)
   expect tab.texts(css(".grow-out")) == ["Deon has seed for 17 plants, due Dec 31, 2027."]
   tab.click("Seed returned: Fish")
+  tab.click("Deon's 45 seeds, sent Aug 16, 2027")
   expect tab.value("Grown by") == "Deon" and tab.value("Harvest year") == "2027"
 }
 
@@ -83,4 +87,80 @@ test "the year that's offered turns at sowing for a grower's seed, and at harves
     expect tab.value("Harvest year") == year
     tab.click("Cancel")
   }
+}
+
+const deons = "Deon's 45 seeds, sent Feb 27, 2027"
+
+test "a borrower's old seed needs a choice, can't end a grow-out, and leaves it open" {
+  tab = open_tab("/#jar-5")
+  tab.click("Seed returned")
+  tab.type("Seeds returned", "5")
+  tab.type("Harvest year", "2023")
+  tab.type("Grown by", "Ingrid")
+  tab.click("Shelve it")
+  expect problems(tab) == ["Choose the grow-out that this seed ends, or none."]
+
+  tab.click(deons)
+  expect tab.value("Grown by") == "Deon" and tab.value("Harvest year") == "2027"
+  for year in ["2023", "2026"] {
+    tab.type("Harvest year", year)
+    tab.click("Shelve it")
+    expect problems(tab) == ["That's before the grower's last seed was sent, on Feb 27, 2027."]
+  }
+
+  tab.type("Harvest year", "2023")
+  tab.click("None")
+  tab.click("Shelve it")
+  expect tab.texts(css("#provenance"))
+    == ["Pepper · jar 17 · harvested 2023 by Ingrid · grown from jar 5"]
+  expect with_growers(tab) == ["Fish"] and tab.count(css(".grow-out")) == 1
+}
+
+test "choosing none takes back the year and the grower that were filled in" {
+  tab = open_tab("/#jar-5")
+  tab.click("Seed returned")
+  tab.click(deons)
+  tab.click("None")
+  expect tab.value("Grown by") == "" and tab.value("Harvest year") == "2026"
+}
+
+test "a grow-out fills in the earlier of its due year and this year" {
+  (days, year) = each((0, "2027"), (310, "2028"), (700, "2028"))
+  tab = open_tab("/")
+  send(tab, "Tom", [(12, 250)])
+  tab.close()
+  wait(24h * days)
+  later = open_tab("/#jar-12")
+  later.click("Seed returned")
+  later.click("Tom's 250 seeds, sent Mar 1, 2027")
+  expect later.value("Grown by") == "Tom" and later.value("Harvest year") == year
+}
+
+test "a grow-out's return is grown from its main jar, whichever jar's page it's shelved from" {
+  set_time_limit(120s)
+  (seeds, main) = each((20, 1), (21, 16))
+  tab = open_tab("/")
+  send(tab, "Walter", [(1, 20), (16, seeds)])
+  tab.visit(each("/#jar-1", "/#jar-16"))
+  tab.click("Seed returned")
+  tab.click("Walter's {20 + seeds} seeds, sent Mar 1, 2027")
+  expect tab.has_text(css("dialog"), "Jar {main} stays just as it is")
+  tab.type("Seeds returned", "300")
+  tab.click("Shelve it")
+  expect tab.texts(css("#provenance"))
+    == ["Bean · jar 17 · harvested 2027 by Walter · grown from jar {main}"]
+}
+
+test "two tabs can't both return one grow-out" {
+  tabs = [open_tab("/#jar-5"), open_tab("/#jar-5")]
+  for tab in tabs {
+    tab.click("Seed returned")
+    tab.click(deons)
+    tab.type("Seeds returned", "300")
+  }
+
+  for tab in tabs { tab.click("Shelve it") }
+  expect problems(tabs[1]) == ["That grow-out has already been ended in another tab."]
+  tabs[0].click("Shelf")
+  expect tabs[0].count(css(".shelf li")) == 17
 }

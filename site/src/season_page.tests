@@ -28,6 +28,7 @@ test "a variety goes to a grower, comes back, and leaves the list" {
   expect listed(tab) == ["Aunt Ruby's Green", "Hollow Crown", "Fish", "Glass Gem"]
 
   tab.click("Seed returned: Glass Gem")
+  tab.click("Ada's 162 seeds, sent Mar 1, 2027")
   tab.type("Seeds returned", "2000")
   tab.click("Shelve it")
   expect tab.has_text(css("#provenance"), "by Ada · grown from jar 13")

@@ -5,7 +5,7 @@ import storage
 import time { Date }
 import extra/undo
 import ./rules/crops { Variety }
-import ./rules/jar { Entry, Label, Outcome, Refusal, Towel }
+import ./rules/jar { Entry, HarvestYear, Label, Outcome, Refusal, Seeds, Towel }
 import ./rules/library { Harvest, Library, Sending }
 import ./rules/plan { JarPlan, Plan }
 import ./rules/progress { Progress }
@@ -75,6 +75,11 @@ pub fn add(label: Label) -> Int {
 pub fn take_back(harvest: Harvest) -> Int {
   day = @today
   change(saved => saved.library.take_back(harvest, day))
+}
+
+pub fn bring_home(grow_out: Int, year: HarvestYear, seeds: Seeds, grower: Str) -> Int {
+  day = @today
+  change(saved => saved.library.bring_home(grow_out, year, seeds, grower, day))
 }
 
 // A correction replaces the whole label, so that has to be the one that the volunteer saw.

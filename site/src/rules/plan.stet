@@ -32,17 +32,12 @@ pub data JarPlan {
   waiting_for: List<Int>,
 }
 
-// Seed that went from the numbered jar to a grower.
-pub data Errand { number: Int, day: Date, grower: Text }
-
 pub data Plan {
   key variety: Variety,
   season: Int,
   jars: List<JarPlan>,
   // How many seasons in a row, from this one, the variety could safely be regrown in.
   seasons_left: Int,
-  // The latest time that seed went to a grower, if none has come back since.
-  errand: Errand?,
 }
 
 // The reserve allows for two sowings, so that one bad summer doesn't end a variety.
@@ -264,7 +259,7 @@ fn make(variety: Variety, forecasts: [Forecast], season: Int) -> Plan {
   prove jars.map(it => it.share) == shares
   prove jars.map(it => it.share.stock) == stocks
   prove identical(jars.map(it => it.forecast), ranked)
-  made = Plan { variety, season, jars, seasons_left, errand: open_errand(ranked) }
+  made = Plan { variety, season, jars, seasons_left }
   proof shares_keep_reserve(made)
   proof stocks_say_what_is_lent(made)
   made
@@ -367,22 +362,6 @@ fn seedlings(forecasts: [Forecast], season: Int, least_rate: Percent) -> Int {
 fn hundredths(of: Forecast, season: Int, least_rate: Percent) -> Int {
   rates = of.in_season(season)
   if rates.likely >= least_rate { of.jar.seeds() * rates.low } else { 0 }
-}
-
-fn open_errand(forecasts: [Forecast]) -> Errand? {
-  errands = forecasts.flat_map(it => it.jar.entries.filter_map(entry => {
-    :sent_to_regrow(_, grower) = entry.use else return none
-    Errand { number: it.jar.number, day: entry.day, grower }
-  }))
-
-  latest = try errands.sorted_by(errand => (errand.day, errand.number)).last()
-
-  // What comes back is shelved after the jar that it went from, which settles a tie on the day.
-  is_back = forecasts.any(it => {
-    it.jar.origin is :returned(_, day) and day >= latest.day and it.jar.number > latest.number
-  })
-
-  if is_back { none } else { latest }
 }
 
 pub fn Plan.seeds(self) -> Int { @jars.sum(it => it.share.stock.seeds) }

@@ -20,6 +20,8 @@ pub data Progress {
   is_overdue: Bool,
 }
 
+pub fn Progress.seeds(self) -> Int { @portions.sum(it => it.seeds) }
+
 // What a variety's jars have sent to a grow-out, in hundredths of a plant.
 spec fn expected_hundredths(sent: GrowOut, variety: Variety, plans: [JarPlan]) -> Int {
   plans.sum(it => {
