@@ -6,6 +6,7 @@ import widgets/toasts
 import widgets/tooltips
 import ./about_page { AboutPage }
 import ./desk
+import ./growers_page { GrowersPage }
 import ./jar_page { JarPage }
 import ./jobs { JobForm }
 import ./lending_page { LendingPage }
@@ -52,6 +53,7 @@ view Page() {
         :shelf => <Shelf/>
         :tests => <TestsPage/>
         :lending => <LendingPage/>
+        :growers => <GrowersPage/>
         :about => <AboutPage/>
         :jar(number) => <JarPage key={number} number={number}/>
       }
@@ -78,6 +80,9 @@ view Navigation() {
     </a>
     <a href="#lending" aria-current={if current is :lending { "page" }}>
       <Icon name={icons.mail}/>"Lending"
+    </a>
+    <a href="#growers" aria-current={if current is :growers { "page" }}>
+      <Icon name={icons.users}/>"Growers"
     </a>
   </nav>
 }

@@ -1,5 +1,5 @@
 import test_tabs { css, open_tab, role }
-import ./steps { add_jar, column }
+import ./steps { add_jar, column, send }
 
 with test_tabs
 
@@ -31,8 +31,9 @@ test "every screen fits a small phone, even with a long name" {
   set_time_limit(120s)
   tab = open_tab("/")
   add_jar(tab, "Bean", "Runner".repeat(12), "2020", "1000000")
+  send(tab, "Wolfeschlegel".repeat(5), [(17, 999_990)])
   tab.resize(340, 700)
-  for screen in ["season", "shelf", "tests", "lending", "about", "jar-7", "jar-17"] {
+  for screen in ["season", "shelf", "tests", "lending", "growers", "about", "jar-7", "jar-17"] {
     tab.visit("/#{screen}")
     expect not tab.overflows_horizontally(css("html"))
   }
@@ -40,5 +41,5 @@ test "every screen fits a small phone, even with a long name" {
 
 test "clicking and typing at random never breaks the page" {
   set_time_limit(120s)
-  open_tab(each("/", "/#tests", "/#jar-7")).run_random_steps(60)
+  open_tab(each("/", "/#tests", "/#jar-7", "/#growers")).run_random_steps(60)
 }

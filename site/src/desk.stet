@@ -7,7 +7,14 @@ import ./rules/crops { Variety }
 import ./rules/jar { Refusal, Towel }
 import ./words
 
-pub type Job = add_jar | restore | send(Variety) | on_jar(number: Int, work: JarJob)
+pub type Job =
+  | add_jar
+  | restore
+  | send(Variety)
+  | on_jar(number: Int, work: JarJob)
+  | bring_home(grow_out: Int)
+  | record_failure(grow_out: Int)
+
 pub type JarJob = relabel | discard | lend | take_back | start_test | count(Date, Towel)
 
 pub const year_needed = "Give the harvest year in full, such as 2024."

@@ -1,6 +1,7 @@
 // Draws the form for whichever job is open.
 import ./desk { JarJob, Job }
 import ./discard_form { DiscardForm }
+import ./failure_form { FailureForm }
 import ./label_form { AddJarForm, RelabelForm }
 import ./lend_form { LendForm }
 import ./library_menu { RestoreForm }
@@ -21,6 +22,16 @@ pub view JobForm(job: Job) {
     }
     :on_jar(number, work) => if store.jar_plan(number) is some(found) {
       <JarForm of={found} work={work}/>
+    } else {
+      <Gone/>
+    }
+    :bring_home(number) => if store.grow_out(number) is some(found) and store.library.jar(found.main_jar) is some(main) {
+      <ReturnForm opened_on={main} first={found}/>
+    } else {
+      <Gone/>
+    }
+    :record_failure(number) => if store.grow_out(number) is some(found) {
+      <FailureForm of={found}/>
     } else {
       <Gone/>
     }

@@ -1,7 +1,7 @@
 // The screen is named after the address's #, so the page works from any folder of any host.
 import router
 
-pub type Screen = season | shelf | tests | lending | about | jar(Int)
+pub type Screen = season | shelf | tests | lending | growers | about | jar(Int)
 
 pub live current = named(router.fragment())
 
@@ -11,6 +11,7 @@ fn named(fragment: Str) -> Screen {
     "shelf" => :shelf
     "tests" => :tests
     "lending" => :lending
+    "growers" => :growers
     "about" => :about
     else => :season
   }

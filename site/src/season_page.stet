@@ -49,6 +49,7 @@ pub view SeasonPage() {
 view Bench() {
   ready = tests_page.waiting.count(it => it.days_left <= 0)
   packets = store.jar_plans.sum(it => it.share.packets)
+  overdue = store.growing.count(it => it.is_overdue)
 
   <section id="bench" class="card stack">
     <h2>"On the bench"</h2>
@@ -56,6 +57,7 @@ view Bench() {
       <li><a href="#tests">"Towels ready to count"</a><strong>"{ready}"</strong></li>
       <li><a href="#tests">"Jars due a test"</a><strong>"{tests_page.due_count}"</strong></li>
       <li><a href="#lending">"Packets to lend"</a><strong>{packets.with_commas()}</strong></li>
+      <li><a href="#growers">"Grow-outs overdue"</a><strong>"{overdue}"</strong></li>
     </ul>
   </section>
 }

@@ -120,8 +120,9 @@ test "each bar ends at the last spring before its seed falls below half" {
 
 test "the bench agrees with the screens that it leads to" {
   tab = open_tab("/")
-  [ready, due, packets] = tab.texts(css("#bench strong")) else panic("expected three figures")
-  expect ready == "1" and due == "4"
+  [ready, due, packets, overdue] =
+    tab.texts(css("#bench strong")) else panic("expected four figures")
+  expect ready == "1" and due == "4" and overdue == "0"
   tab.click("Packets to lend")
   expect tab.texts(css("h1")) == ["{packets} packets to lend"]
 }

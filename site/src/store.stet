@@ -47,6 +47,8 @@ pub live jar_plans = @plans.flat_map(it => it.jars)
 pub live grow_outs = progress.all(@library, @jar_plans, @today)
 pub live growing = progress.still_open(@grow_outs)
 
+pub fn grow_out(number: Int) -> Progress? { @grow_outs.first_where(it => it.grow_out.number == number) }
+
 pub fn is_with_grower(variety: Variety) -> Bool { progress.is_with_grower(variety, @growing) }
 
 pub fn growing_of(variety: Variety) -> List<Progress> { @growing.filter(it => it.variety == variety) }
@@ -77,10 +79,17 @@ pub fn take_back(harvest: Harvest) -> Int {
   change(saved => saved.library.take_back(harvest, day))
 }
 
-pub fn bring_home(grow_out: Int, year: HarvestYear, seeds: Seeds, grower: Str) -> Int {
+pub fn bring_home(number: Int, year: HarvestYear, seeds: Seeds, grower: Str) -> Int {
   day = @today
-  change(saved => saved.library.bring_home(grow_out, year, seeds, grower, day))
+  change(saved => saved.library.bring_home(number, year, seeds, grower, day))
 }
+
+pub fn record_failure(number: Int, failed_on: Date, reason: Str) {
+  day = @today
+  change(saved => saved.library.record_failure(number, failed_on, reason, day))
+}
+
+pub fn reopen(number: Int) { change(saved => saved.library.reopen(number)) }
 
 // A correction replaces the whole label, so that has to be the one that the volunteer saw.
 pub fn relabel(number: Int, seen: Label, label: Label) {

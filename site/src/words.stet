@@ -5,6 +5,7 @@ import unicode
 import ./rules/crops { Variety }
 import ./rules/grow_out { GrowOut }
 import ./rules/plan { Plan }
+import ./rules/progress { Progress }
 import ./rules/reserve
 
 pub fn seeds(count: Int) -> Text { count.with_noun("seed", "seeds") }
@@ -15,6 +16,9 @@ pub fn packets(count: Int, size: Int) -> Text { "{count.with_noun("packet", "pac
 pub fn jars(numbers: [Int]) -> Text { locale.list(numbers.map(number => "jar {number}")) }
 
 pub fn month(day: Date) -> Text { "{locale.month_name(day.month, short: true)} {day.year}" }
+
+// Such as "Deon's Fish".
+pub fn grow_out(of: Progress) -> Text { "{of.grow_out.grower}'s {of.variety.name}" }
 
 pub fn due(of: GrowOut) -> Text {
   locale.date(Date.of(of.due_year(), 12, 31) else return "after the calendar ends")

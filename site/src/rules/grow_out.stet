@@ -8,6 +8,12 @@ import ./seasons { Season }
 
 pub type Ending = returned(jar: Int, day: Date) | failed(day: Date, reason: Text)
 
+pub fn Ending.day(self) -> Date {
+  match self {
+    :returned(_, day) | :failed(day, _) => day
+  }
+}
+
 pub data GrowOut {
   key number: Int,
   grower: Text,

@@ -256,10 +256,6 @@ pub fn Library.take_back(edit self, harvest: Harvest, today: Date) -> Int {
   @shelve(label, :returned(harvest.parent, today), today)
 }
 
-pub fn Library.grow_out(self, number: Int) -> GrowOut? {
-  @grow_outs.first_where(it => it.number == number)
-}
-
 fn Library.grow_out_position(self, number: Int) -> Size {
   claim if succeeds {
     every i, it in @grow_outs { (it.number == number) == (i == result) }
