@@ -2,7 +2,9 @@ import json { Json }
 import ./crops { Crop }
 import ./fixtures { date, jar_of, label, today }
 import ./jar { Entry, HarvestYear, Label, Origin }
-import ./library { Library }
+import ./library { Harvest, Library, Sending }
+import ./plan
+import ./progress
 import ./sample
 
 data OlderJar { number: Int, label: Label, origin: Origin, entries: List<Entry> }
@@ -26,6 +28,10 @@ test "any older library opens with the records that it had, however odd its date
   library = json.decode<Library>(text)
   expect older_text(library.jars) == text
   expect json.decode<Library>(json.encode(library)) == library
+
+  found = progress.all(library, plan.all(library.jars, today).flat_map(it => it.jars), today)
+  expect found.sum(it => it.seeds())
+    == jars.sum(it => it.entries.filter(entry => entry.is_sending()).sum(entry => entry.seeds()))
 }
 
 test "the sample as it was saved before opens as today's sample, in any month" {
@@ -76,4 +82,43 @@ test "older sendings go before that day's returns, and one from the next day sta
   expect opened(sendings, [came_back("2026-08-01", "Ada", 2026)])
     == [(2026, 20, some(2)), (2026, 10, none)]
   expect opened(sendings, [came_back("2026-08-01", "Ada", 2025)]) == [(2026, 30, none)]
+}
+
+type Pick = Int where 0 <= it <= 2
+
+// Sendings and returns of two crops, by two growers, on days either side of a season's turn.
+data Happening { is_return: Bool, jar: Pick, grower: Pick, year: Pick, day: Pick }
+
+test "an older library opens as if its records were entered by day, sendings first" (
+  happenings: List<Happening>,
+) {
+  var library = Library()
+  for crop in [Crop.bean, :bean, :leek] { _ = library.add(label(crop, 2020, 900_000), today) }
+  for it in happenings.sorted_by(it => (it.day, it.is_return, it.jar)) {
+    (parent, grower) = (it.jar + 1, ["Ada", "ada", "Bo"][it.grower])
+    day = date(["2025-10-01", "2026-08-31", "2026-09-01"][it.day])
+    if not it.is_return {
+      _ = library.send(
+        Sending { jar: parent, seeds: 9, grower, day, takes_two_years: parent == 3 },
+        day,
+      )
+      continue
+    }
+
+    year = min(2024 + it.year, day.year)
+    oldest = library.grow_outs.first_where(found => {
+      found.is_open()
+        and (found.grower == "Bo") == (grower == "Bo")
+        and (found.main_jar(library.jars).number == 3) == (parent == 3)
+        and found.last_sent(library.jars).year <= year
+    })
+
+    _ = if oldest is some(found) {
+      library.bring_home(found.number, year, 90, grower, day)
+    } else {
+      library.take_back(Harvest { parent, year, seeds: 90, grower }, day)
+    }
+  }
+
+  expect json.decode<Library>(older_text(library.jars)) == library
 }

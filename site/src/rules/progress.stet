@@ -96,10 +96,13 @@ pub fn still_open(all_of_them: [Progress]) -> List<Progress> {
 pub fn ended(all_of_them: [Progress]) -> List<Progress> {
   claim is_permutation(result, all_of_them.filter(it => it.grow_out.ending is not none))
 
-  all_of_them.filter(it => not it.grow_out.is_open()).sorted_by(it => {
-    ending = it.grow_out.ending else panic("it's still open")
-    ending.day()
-  }).reversed()
+  all_of_them
+    .filter(it => not it.grow_out.is_open())
+    .sorted_by(it => {
+      ending = it.grow_out.ending else panic("it's still open")
+      ending.day()
+    })
+    .reversed()
 }
 
 pub fn is_with_grower(variety: Variety, open: [Progress]) -> Bool {

@@ -1,4 +1,5 @@
-import ./fixtures { counted, date, today }
+import json
+import ./fixtures { counted, date, label, today }
 import ./jar { Label, Seeds }
 import ./library { Sending }
 import ./sample
@@ -92,4 +93,207 @@ test "seed that goes out again on the day that it came back is with a grower" {
   expect with_growers(today, library).is_empty()
   send(edit library, fresh, 40, "Deon")
   expect with_growers(today, library) == ["Fish"]
+}
+
+// A plain model, from the ticket's words. Its grow-outs hold their own sendings, and it reads only
+// labels and fits from the real library.
+data Taken { jar: Int, seeds: Int, day: Date }
+
+data Modeled {
+  grower: Grower,
+  season: Int,
+  due: Int,
+  taken: List<Taken>,
+  is_open: Bool = true,
+  came_back_as: Int? = none,
+}
+
+table Grower | typed: Text | person: Int {
+  ada        | "Ada"       | 1
+  ada_again  | "ADA "      | 1
+  bo         | "Bo"        | 2
+}
+
+table Day   | text: Str    | season: Int {
+  spring    | "2026-03-01" | 2026
+  august    | "2026-08-31" | 2026
+  september | "2026-09-01" | 2027
+  last      | "2027-03-01" | 2027
+}
+
+type Pick = Int where 0 <= it <= 2
+type Year = Int where 2025 <= it <= 2027
+
+type Step =
+  | send(jar: Pick, tens: Pick, Grower, Day, is_ticked: Bool)
+  | send_more(jar: Pick, tens: Pick)
+  | bring_home(Pick, Year)
+  | record_failure(Pick, Day)
+  | reopen(Pick)
+  | erase(grow_out: Pick, sending: Pick)
+  | remove(is_newest: Bool)
+  | rename(jar: Pick)
+  | redate(Year)
+
+fn label_of(number: Int, library: Library) -> Label {
+  (library.jar(number) else panic("no such jar")).label
+}
+
+fn Modeled.main(self) -> Int {
+  given = @taken.map(
+    it => (-@taken.filter(other => other.jar == it.jar).sum(other => other.seeds), it.jar)
+  )
+  given.sorted()[0].1
+}
+
+fn Modeled.last_day(self) -> Date { @taken.map(it => it.day).sorted()[@taken.size - 1] }
+
+fn Modeled.plants(self, library: Library, forecasts: [Forecast]) -> Int {
+  var total = 0
+  for it in @taken {
+    from = forecasts.first_where(found => found.jar.number == it.jar) else panic("no such jar")
+    if from.jar.label.variety == label_of(@main(), library).variety {
+      total += it.seeds * Forecast { ..from, today: it.day }.in_season(@season).likely
+    }
+  }
+
+  total / 100
+}
+
+fn send_in_both(
+  edit library: Library,
+  edit model: List<Modeled>,
+  jar: Pick,
+  tens: Pick,
+  grower: Grower,
+  day: Day,
+  is_ticked: Bool,
+) {
+  from = copy library.jars[jar % library.jars.size]
+  taken = Taken { jar: from.number, seeds: 10 * (tens + 1), day: date(day.text) }
+  if taken.day.year < from.label.harvest_year { return }
+
+  joined = model.find_last_where(it => {
+    it.is_open
+      and it.grower.person == grower.person
+      and it.season == day.season
+      and label_of(it.main(), library).variety == from.label.variety
+  })
+
+  if joined is some(i) {
+    model[i].taken.push(taken)
+  } else {
+    due = if is_ticked { day.season + 1 } else { day.season }
+    model.push(Modeled { grower, season: day.season, due, taken: [taken] })
+  }
+
+  sending = Sending {
+    jar: taken.jar,
+    seeds: taken.seeds,
+    grower: grower.typed,
+    day: taken.day,
+    takes_two_years: is_ticked,
+  }
+
+  _ = library.send(sending, today)
+}
+
+// Takes the step in both, and expects the library to refuse just what the model does.
+fn step_in_both(edit library: Library, edit model: List<Modeled>, step: Step) {
+  before = copy library
+  newest = before.jars[before.jars.size - 1]
+  var is_allowed = true
+  is_taken = {
+    match step {
+      :send(jar, tens, grower, day, is_ticked) =>
+        send_in_both(edit library, edit model, jar, tens, grower, day, is_ticked)
+      :send_more(jar, tens) => send_in_both(edit library, edit model, jar, tens, :ada, :last, false)
+      :bring_home(i, year) => if i < model.size {
+        is_allowed = model[i].is_open and year >= model[i].last_day().year
+        number = library.bring_home(before.grow_outs[i].number, year, 9000, "", today)
+        expect library.jar(number)?.origin == :returned(model[i].main(), today)
+        model[i] = Modeled { ..model[i], is_open: false, came_back_as: number }
+      }
+      :record_failure(i, day) => if i < model.size {
+        is_allowed = model[i].is_open and date(day.text) >= model[i].last_day()
+        library.record_failure(before.grow_outs[i].number, date(day.text), "", today)
+        model[i].is_open = false
+      }
+      :reopen(i) => if i < model.size {
+        is_allowed =
+          not model[i].is_open and before.jars.all(it => it.number != model[i].came_back_as)
+        library.reopen(before.grow_outs[i].number)
+        model[i] = Modeled { ..model[i], is_open: true, came_back_as: none }
+      }
+      :erase(i, sending) => if i < model.size {
+        taken = model[i].taken.remove(sending % model[i].taken.size)
+        entry = before.jar(taken.jar)?.entries.first_where(it => {
+          it.grow_out == before.grow_outs[i].number
+            and it.day == taken.day
+            and it.seeds() == taken.seeds
+        })
+
+        library.erase(taken.jar, entry else panic("the sending isn't in its jar's log"))
+      }
+      :remove(is_newest) => if before.jars.size > 1 {
+        number = if is_newest { newest.number } else { before.jars[0].number }
+        is_allowed = not model.any(it => it.is_open and it.taken.any(taken => taken.jar == number))
+        library.remove(number)
+        for edit it in model { it.taken.retain(taken => taken.jar != number) }
+      }
+      :rename(jar) => if before.jars.get(jar) is some(it) and it.origin is :donated {
+        name = if it.label.variety.name == "Test" { "Other" } else { "Test" }
+        library.relabel(
+          it.number,
+          Label { ..it.label, variety: Variety { crop: :bean, name } },
+          today,
+        )
+      }
+      :redate(year) => if newest.origin is :returned(parent, _) {
+        is_allowed = model.all(it => it.came_back_as != newest.number or year >= it.last_day().year)
+          and newest.entries.all(it => year <= it.day.year)
+          and year >= (before.jar(parent)?.label.harvest_year else 0)
+        library.relabel(newest.number, Label { ..newest.label, harvest_year: year }, today)
+      }
+    }
+
+    true
+  } catch _ {
+    false
+  }
+
+  expect is_taken == is_allowed
+  model.retain(it => not it.taken.is_empty())
+}
+
+type Steps = List<Step> where it.size <= 40
+
+test "grow-outs agree with a plain model, whatever is sent, ended, erased or corrected" (
+  steps: Steps,
+) {
+  set_time_limit(120s)
+  var library = Library(), model = List<Modeled>()
+  for year in [2021, 2023, 2025] { _ = library.add(label(:bean, year, 9000), today) }
+  for step in [Step.send(0, 2, :ada, :spring, false), :send_more(1, 1)][..] + steps {
+    step_in_both(edit library, edit model, step)
+    expect library.grow_outs.map(it => (it.grower, it.due_year(), it.is_open(), it.returned_jar()))
+      == model.map(it => (it.grower.typed, it.due, it.is_open, it.came_back_as))
+  }
+
+  expect json.decode<Library>(json.encode(library)) == library
+  plans = plan.all(library.jars, today)
+  (jar_plans, forecasts) = (plans.flat_map(it => it.jars), forecast.all(library.jars, today))
+  found = all(library, jar_plans, today)
+  expect found.map(it => (it.main_jar, it.seeds(), it.plants)) == model.map(
+    it => (it.main(), it.taken.sum(taken => taken.seeds), it.plants(library, forecasts))
+  )
+
+  for variety in plans.map(it => it.variety) {
+    expect is_with_grower(variety, still_open(found)) == model.any(it => {
+      it.is_open
+        and label_of(it.main(), library).variety == variety
+        and it.due >= 2027
+        and it.plants(library, forecasts) >= 20
+    })
+  }
 }
