@@ -16,6 +16,9 @@ h2 { font-family: var(--font-heading); font-size: 1.45rem }
 .flow > section { border-top-color: var(--border); border-top-width: 1px }
 .brand { font-family: var(--font-heading); font-size: 1.25rem }
 
+/* Just above a phone's width, the top bar has no room for five links with their icons. */
+@media (48rem < width < 56rem) { .shell > header nav svg { display: none } }
+
 /* A main column with a narrow one beside it, which goes below on a small screen. */
 .beside { display: grid; grid-template-columns: minmax(0, 1fr); gap: 1rem; align-items: start }
 @media (min-width: 56rem) { .beside { grid-template-columns: minmax(0, 1fr) 21rem } }
