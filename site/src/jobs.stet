@@ -25,7 +25,8 @@ pub view JobForm(job: Job) {
     } else {
       <Gone/>
     }
-    :bring_home(number) => if store.grow_out(number) is some(found) and store.library.jar(found.main_jar) is some(main) {
+    :bring_home(number) => if store.grow_out(number) is some(found)
+        and store.library.jar(found.main_jar) is some(main) {
       <ReturnForm opened_on={main} first={found}/>
     } else {
       <Gone/>

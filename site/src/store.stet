@@ -47,11 +47,15 @@ pub live jar_plans = @plans.flat_map(it => it.jars)
 pub live grow_outs = progress.all(@library, @jar_plans, @today)
 pub live growing = progress.still_open(@grow_outs)
 
-pub fn grow_out(number: Int) -> Progress? { @grow_outs.first_where(it => it.grow_out.number == number) }
+pub fn grow_out(number: Int) -> Progress? {
+  @grow_outs.first_where(it => it.grow_out.number == number)
+}
 
 pub fn is_with_grower(variety: Variety) -> Bool { progress.is_with_grower(variety, @growing) }
 
-pub fn growing_of(variety: Variety) -> List<Progress> { @growing.filter(it => it.variety == variety) }
+pub fn growing_of(variety: Variety) -> List<Progress> {
+  @growing.filter(it => it.variety == variety)
+}
 
 pub fn jar_plan(number: Int) -> JarPlan? {
   @jar_plans.first_where(it => it.forecast.jar.number == number)

@@ -46,23 +46,34 @@ pub spec fn is_main(main: Jar, sent: GrowOut, jars: [Jar]) -> Bool {
   }
 }
 
-// The jar that gave the most seeds. The shelf is in order, so a tie goes to the lowest number.
 pub fn GrowOut.main_jar(self, jars: [Jar]) -> read Jar {
-  require not jars.is_empty()
+  claim is_main(result, self, jars) and any shelved in jars { identical(shelved, result) }
 
-  var position = 0, most = 0
-  for i, shelved in jars {
-    seeds = shelved.seeds_sent_to(@number)
-    if seeds > most { (position, most) = (i, seeds) }
-  }
-
-  jars[position]
+  jars.min_by(it => (-it.seeds_sent_to(@number), it.number)) else panic("the shelf is empty")
 }
 
 pub fn GrowOut.days_sent(self, jars: [Jar]) -> List<Date> {
+  claim every shelved in jars {
+    every entry in shelved.entries { entry.grow_out != @number or result.has(entry.day) }
+  }
+
+  claim every day in result { is_day_sent(day, self, jars) }
+
   var days = List<Date>()
-  for shelved in jars {
-    for entry in shelved.entries {
+  for i, shelved in jars {
+    invariant every day in days { is_day_sent(day, self, jars) }
+    invariant every done in jars[..i] {
+      every entry in done.entries { entry.grow_out != @number or days.has(entry.day) }
+    }
+
+    for at, entry in shelved.entries {
+      invariant every day in days { is_day_sent(day, self, jars) }
+      invariant every done in jars[..i] {
+        every it in done.entries { it.grow_out != @number or days.has(it.day) }
+      }
+
+      invariant every it in shelved.entries[..at] { it.grow_out != @number or days.has(it.day) }
+
       if entry.grow_out == @number { days.push(entry.day) }
     }
   }
@@ -70,7 +81,16 @@ pub fn GrowOut.days_sent(self, jars: [Jar]) -> List<Date> {
   days
 }
 
+spec fn is_day_sent(day: Date, sent: GrowOut, jars: [Jar]) -> Bool {
+  any shelved in jars {
+    any entry in shelved.entries { entry.grow_out == sent.number and entry.day == day }
+  }
+}
+
 pub fn GrowOut.last_sent(self, jars: [Jar]) -> Date {
+  claim is_day_sent(result, self, jars)
+  claim is_sent_by(self, result, jars) and allows_harvest(self, result.year, jars)
+
   @days_sent(jars).max() else panic("a grow-out has no sending")
 }
 

@@ -108,6 +108,8 @@ pub fn Jar.seeds_sent_to(self, grow_out: Int) -> Int {
 // Puts a sending from an older library in its grow-out.
 pub fn Jar.mark(edit self, position: Int, grow_out: Int) {
   require @entries[position].is_sending()
+  claim identical(self, Jar { ..old self, entries: @entries })
+  claim @entries.map(it => (it.day, it.use)) == (old @entries).map(it => (it.day, it.use))
 
   @entries[position] = Entry { ..@entries[position], grow_out }
 }

@@ -18,7 +18,9 @@ pub type Library {
   claim every shelved in @jars { shelved.number < @next_number }
   claim every method { @next_number >= old @next_number }
   // Grow-outs are numbered in the same way.
-  claim every i in 1..@grow_outs.size { @grow_outs[i - 1].number < @grow_outs[i].number }
+  claim every i, later in @grow_outs {
+    every earlier in @grow_outs[..i] { earlier.number < later.number }
+  }
   claim every it in @grow_outs { it.number < @next_grow_out }
   claim every method { @next_grow_out >= old @next_grow_out }
   // Every sending is in exactly one grow-out, and every grow-out has a sending.
@@ -312,6 +314,12 @@ pub fn Library.bring_home(
   if year < last_sent.year { fail Refusal.before_last_sending(last_sent) }
   parent = @grow_outs[position].main_jar(@jars).number
   fresh = @take_back(Harvest { parent, year, seeds, grower }, today)
+  prove every it in @grow_outs {
+    every y: HarvestYear {
+      grow_out.allows_harvest(it, y, @jars) == grow_out.allows_harvest(it, y, old @jars)
+    }
+  }
+
   @grow_outs[position].ending = :returned(fresh, today)
   fresh
 }
@@ -660,7 +668,9 @@ pub fn Library.remove(edit self, number: Int) {
   claim if fails { identical(self, old self) }
 
   // Every other jar stays as it was, even one that was grown from this one.
-  claim identical(@jars, (old @jars).filter(shelved => shelved.number != number))
+  claim if succeeds {
+    identical(@jars, (old @jars).filter(shelved => shelved.number != number))
+  }
 
   // A grow-out goes with its last sending, and the rest stay as they were.
   claim @grow_outs == (old @grow_outs).filter(it => it.has_seed_in(@jars))

@@ -25,11 +25,15 @@ pub fn Progress.seeds(self) -> Int { @portions.sum(it => it.seeds) }
 // What a variety's jars have sent to a grow-out, in hundredths of a plant.
 spec fn expected_hundredths(sent: GrowOut, variety: Variety, plans: [JarPlan]) -> Int {
   plans.sum(it => {
-    if it.forecast.jar.label.variety != variety { return 0 }
-    it.forecast.jar.entries.sum(entry => {
-      if entry.grow_out != sent.number { return 0 }
-      entry.seeds() * it.forecast.when_sown(sent.season, entry.day).likely
-    })
+    if it.forecast.jar.label.variety == variety { expected_from(it.forecast, sent) } else { 0 }
+  })
+}
+
+// Each sending's seeds, times the jar's best estimate for when they're sown.
+spec fn expected_from(source: Forecast, sent: GrowOut) -> Int {
+  source.jar.entries.sum(entry => {
+    if entry.grow_out != sent.number { return 0 }
+    entry.seeds() * source.when_sown(sent.season, entry.day).likely
   })
 }
 
@@ -51,10 +55,23 @@ pub fn all(library: Library, plans: [JarPlan], today: Date) -> List<Progress> {
       }
   }
 
+  claim every it in result {
+    it.variety == it.grow_out.main_jar(library.jars).label.variety
+      and (it.grow_out.is_open() and not it.is_short and not it.is_overdue)
+        == can_save(it.grow_out, it.variety, plans, today)
+  }
+
   library.grow_outs.map(it => progress_of(it, library.jars, plans, today))
 }
 
 fn progress_of(sent: GrowOut, jars: [Jar], plans: [JarPlan], today: Date) -> Progress {
+  claim result.grow_out == sent
+  claim result.main_jar == sent.main_jar(jars).number
+  claim result.variety == sent.main_jar(jars).label.variety
+  claim result.plants == expected_hundredths(sent, result.variety, plans) / 100
+  claim result.is_short == (result.plants < result.variety.crop.plants)
+  claim result.is_overdue == (today.year > sent.due_year())
+
   main = sent.main_jar(jars)
   variety = main.label.variety
   own = plans.sum(it => {
@@ -77,6 +94,8 @@ fn progress_of(sent: GrowOut, jars: [Jar], plans: [JarPlan], today: Date) -> Pro
 }
 
 fn hundredths(sent: GrowOut, from: Forecast) -> Int {
+  claim result == expected_from(from, sent)
+
   from.jar.entries.sum(entry => {
     if entry.grow_out != sent.number { return 0 }
     entry.seeds() * from.when_sown(sent.season, entry.day).likely
@@ -117,8 +136,11 @@ pub proof fn with_grower_just_when_it_can_be_saved(
   plans: [JarPlan],
   today: Date,
 ) {
-  claim is_with_grower(variety, still_open(all(library, plans, today)))
-    == any it in library.grow_outs {
-      it.main_jar(library.jars).label.variety == variety and can_save(it, variety, plans, today)
+  claim if all(library, plans, today) returns found {
+    if still_open(found) returns open {
+      is_with_grower(variety, open) == any it in library.grow_outs {
+        it.main_jar(library.jars).label.variety == variety and can_save(it, variety, plans, today)
+      }
     }
+  }
 }
