@@ -61,18 +61,12 @@ pub fn GrowOut.days_sent(self, jars: [Jar]) -> List<Date> {
 
   var days = List<Date>()
   for i, shelved in jars {
-    invariant every day in days { is_day_sent(day, self, jars) }
     invariant every done in jars[..i] {
       every entry in done.entries { entry.grow_out != @number or days.has(entry.day) }
     }
 
-    for at, entry in shelved.entries {
+    for entry in shelved.entries {
       invariant every day in days { is_day_sent(day, self, jars) }
-      invariant every done in jars[..i] {
-        every it in done.entries { it.grow_out != @number or days.has(it.day) }
-      }
-
-      invariant every it in shelved.entries[..at] { it.grow_out != @number or days.has(it.day) }
 
       if entry.grow_out == @number { days.push(entry.day) }
     }

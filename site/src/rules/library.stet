@@ -314,12 +314,6 @@ pub fn Library.bring_home(
   if year < last_sent.year { fail Refusal.before_last_sending(last_sent) }
   parent = @grow_outs[position].main_jar(@jars).number
   fresh = @take_back(Harvest { parent, year, seeds, grower }, today)
-  prove every it in @grow_outs {
-    every y: HarvestYear {
-      grow_out.allows_harvest(it, y, @jars) == grow_out.allows_harvest(it, y, old @jars)
-    }
-  }
-
   @grow_outs[position].ending = :returned(fresh, today)
   fresh
 }
