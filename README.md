@@ -22,15 +22,16 @@ Records stay in the browser. The top bar has Undo, and a menu with backups and *
 ## Grow-outs
 
 - **Starting.** Sending seed starts a *grow-out*. It belongs to the season of the day sent, and is due by December 31 of that season's year, or of the next if "Seeds in its second year" is ticked. That starts ticked for beet, cabbage, carrot, chard, kale, leek, onion, parsley, parsnip and turnip, and the call for growers says that these take two years.
-- **More seed** for the same grower, variety and season joins their newest such open grow-out, whose due date stays. Growers' names match as varieties' do.
+- **More seed** for the same grower, variety and season joins their newest such open grow-out, whose due date stays. The newest is the last to be entered, whatever day it was given. Growers' names match as varieties' do.
 - **Its variety** is that of its *main jar*, which gave the most seeds, or has the lowest number on a tie.
 - **Its plants** are each sending's seeds times that jar's best estimate in whole percent, added up and rounded down. The estimate is the jar's current fit at that season's May 1, or on the day sent if that's later. A jar whose label now gives another variety adds none.
 - **With a grower.** A grow-out is *short* below its crop's fewest plants, and *overdue* after its due date. A listed variety is "With a grower" just when some open grow-out is neither. Otherwise the page asks for a grower, with a full sowing.
 - **Returned.** If a variety has open grow-outs, its return form needs a choice of one, or none. Choosing one fills in its grower, and the earlier of its due year and this year. The new jar is grown from the main jar, and can't have a harvest year before the year of the last sending, even by a correction.
 - **Failed.** That takes a day from the last sending to today, and an optional reason.
 - **Only a volunteer ends one, and never twice.** It can be reopened, unless its returned jar is on the shelf. Removing that jar doesn't reopen it.
+- **Growers** lists the open ones by due date, then day first sent, then grower. Ended ones follow, latest first, and newest first within a day. "On the bench" counts every overdue one, even if its variety isn't listed.
 - **Erasing a sending, or removing its jar,** takes it out of its grow-out, which goes when it has none. A jar with seed in an open grow-out can't be removed.
-- **An older library or backup** opens as if its sendings and returns were entered by day, sendings first. Each return then ends the oldest open grow-out of its variety and grower that its year allows, if any.
+- **An older library or backup** opens as if its sendings and returns were entered by day, sendings first. Each return then ends the oldest open grow-out of its variety and grower that its year allows, if any. The tick is as it would have started, and a return's variety and grower are the ones now on its label. So a return with no grower's name leaves its grow-out open, until someone records it as failed or erases the sending.
 
 ## Rules of thumb, and limits
 
@@ -71,17 +72,28 @@ Any other test is of 20 seeds if the jar began with 300 and can spare 20, and ot
 
 **Returned seed starts its own history, and never makes an old jar look younger.** A jar is old beside returned seed if it was shelved first, or wasn't harvested later. It's proved that:
 
-- A return makes a new jar of its parent's variety, with an empty log. It's refused only if the parent is missing, or its year is before the parent's or still to come.
+- A return makes a new jar of its parent's variety, with an empty log. Unless it ends a grow-out, it's refused only if the parent is missing, or its year is before the parent's or still to come.
 - While its parent is on the shelf, a returned jar can be corrected only to the variety that it has, to its parent's, or to one that no other jar has, since it may have crossed.
 - However much such seed is shelved, tested or removed, an old jar keeps the same fit, the same rates for every day and season, and the same day for its next test. Its part of the reserve can change, and so can its packets and whether it has seed to spare for that test.
 
-**A change to one jar leaves the others alone.** That's proved of adding, returning, logging, counting, erasing, correcting and removing, and so is that a refused change does nothing. It's about the jars' records, since their fits do lean on each other. A corrected jar keeps its number, its log and where it came from.
+**Every sending is in exactly one grow-out, and a returned jar ends one at most.** That's proved of every change, and checked whenever a library is read. It's also proved that:
 
-**Dates stay possible.** It's proved that none of those changes can make seed older than the jar that it was grown from, or date a harvest after the seed was used or came back, in a library that had no such date. A correction is refused only for such a date, a year that's still to come, fewer seeds than the log has used, a variety that returned seed can't take, or a missing jar. The page also refuses one if another tab has changed that label since the form was opened, which is only tested. A saved library or a backup with such a date still opens, so that it can be corrected. The page then warns of it, and it's proved that the warning's list has just the jars with such a date or a year that's still to come.
+- Seed joins the newest grow-out that can take it, which stays as it was, or else starts one. Which ones can take it is only tested.
+- Nothing but a return, a failure or a reopening changes how a grow-out has ended, and each changes only the one that's named. Only an open one can be ended.
+- A grow-out's return is grown from its main jar. It's refused only if the grow-out is missing or has ended, or the year is before a sending's or that jar's, or still to come.
+- A failure is taken just when the grow-out is open and the day is from its last sending to today. A reopening is taken just when it has ended and no jar on the shelf ended it.
+- Failing or reopening one leaves every jar as it was. Fits, reserves, packets and the list to regrow are worked out from the jars and the date alone, so they can't change either.
+- A grow-out goes just when it has no sending left. A jar that's on the shelf can be removed just when it has no seed in an open one.
+
+**No variety is "With a grower" because of a grow-out that's short, overdue or ended,** and any other grow-out of it is enough. That's proved, and so is how plants are added up, taking as given the plans and each sending's estimated rate. Reading that rate for the right day is only tested, and so are the order on Growers and working out an older library's grow-outs. Drawn runs of changes are compared with a plain model of these rules.
+
+**A change to one jar leaves the others alone.** That's proved of adding, returning, logging, sending, counting, erasing, correcting and removing, and so is that a refused change does nothing. It's about the jars' records, since their fits do lean on each other. A corrected jar keeps its number, its log and where it came from.
+
+**Dates stay possible.** It's proved that none of those changes can make seed older than the jar that it was grown from, or date a harvest after the seed was used or came back, or before the year of its grow-out's last sending, in a library that had no such date. A correction is refused only for such a date, a year that's still to come, fewer seeds than the log has used, a variety that returned seed can't take, or a missing jar. The page also refuses one if another tab has changed that label since the form was opened, which is only tested. A saved library or a backup with such a date still opens, so that it can be corrected. The page then warns of it, and it's proved that the warning's list has just the jars with such a date or a year that's still to come.
 
 **A variety keeps one spelling.** It's proved that no change gives two spellings to names that read the same, in a library that had none. Which names read the same is only tested.
 
-**Checked at run time:** a saved library or a backup is refused if a jar is overdrawn, a towel sprouted more than was sown, or two jars have one number.
+**Checked at run time:** a saved library or a backup is refused if a jar is overdrawn, a towel sprouted more than was sown, two jars or two grow-outs have one number, a sending is in no grow-out, a grow-out has no sending, or one jar ends two.
 
 **A saved library that can't be read stays in reach.** Its warning downloads the text exactly as it was saved, says whether the sample is showing, and stays through changes and reloads until it's dismissed. That's only tested.
 
@@ -97,7 +109,9 @@ Any other test is of 20 seeds if the jar began with 300 and can spare 20, and ot
 - If a jar's latest tests are far worse than its curve, it may have got damp, so it's fitted to those tests alone and its page says so. A good towel afterward brings the earlier tests back.
 - A name takes the shelf's spelling if it differs only in capitals, extra spaces, or the style of its apostrophes, quotes or dashes. A correction says when that happens. So to change just those in a variety of several jars, give each of its other jars a new name first.
 - Jars that are filed under Other lean only on their own variety.
-- The form for returned seed fills in the latest September's harvest. From May it fills in this year's, if the variety is with a grower.
+- Until a grow-out is chosen, the form for returned seed fills in the latest September's harvest. From May it fills in this year's, if the variety is with a grower. Choosing none takes back the grower and the year that a grow-out filled in.
+- A grow-out keeps its grower's name as it was first typed. To change that or its tick, erase its sendings and send them again.
+- A tab that's still running the page from before grow-outs drops them when it saves. They're then worked out as for an older library, which loses failures and ticks, so reload such tabs first.
 - A towel holds 1 to 100 seeds, and a jar up to a million. A spoiled towel's seeds stay subtracted.
 - There's no way to add seed to a jar, except to erase a mistaken entry or correct its label.
 - If a saved library already has seed that's older than its parent, a correction to either jar has to put that right. Removing a jar lifts its limits on its parent's year, and on its children's years and varieties.
@@ -109,6 +123,6 @@ Any other test is of 20 seeds if the jar began with 300 and can spare 20, and ot
 
 ## The code
 
-`site/src/rules/` has the rules and their claims, and no vars or views. Begin with `jar.stet`, and then read `decline.stet`, `leaning.stet`, `reserve.stet` and `plan.stet`, whose lemmas are in `rules/proofs/`. `site/src/store.stet` saves the library, `unreadable.stet` looks after any that can't be read, and the other files beside them are screens and forms.
+`site/src/rules/` has the rules and their claims, and no vars or views. Begin with `jar.stet`, and then read `decline.stet`, `leaning.stet`, `reserve.stet` and `plan.stet`, whose lemmas are in `rules/proofs/`. Grow-outs are in `grow_out.stet`, `progress.stet` and `older.stet`, and `library.stet` makes every change. `site/src/store.stet` saves the library, `unreadable.stet` looks after any that can't be read, and the other files beside them are screens and forms.
 
 The page uses Stet's look, data tables, dialogs, menus, toasts, tooltips, combobox, uploads, icons and undo. It leaves out `widgets/tabs`, since screens are links that Back should follow, and `extra/zoomable`, since a jar's chart always fits. Stet has no part for charts, so those are drawn here.

@@ -43,6 +43,9 @@ pub view AboutPage() {
     <Topic title="Tests">
       "An uncounted jar is due at once, however low its estimate. If it can't spare {smallest_test} seeds, that test takes {smallest_test} and may use the reserve, provided that the jar has {least_seeds_to_risk}. No later test does. After a count it waits at least a year, and until its range is {widest_range} points wide or it should have dropped {largest_drop} points. A jar that's surely below {least_strong_rate}% isn't tested again. Every seed that's sown comes off the count, even if the towel spoils."
     </Topic>
+    <Topic title="Grow-outs">
+      "Sending seed starts one, which is due by December 31 of its season's year, or a year later if it seeds in its second. More seed for that grower, variety and season joins it. Its plants are its seeds times each jar's best estimate for May 1, or for the day sent if that's later, so a new test can change them. A listed variety is with a grower while it has an open grow-out that's neither short of the crop's plants nor overdue. One ends only when you record its return or its failure."
+    </Topic>
     <Topic title="Returned seed">
       "It goes in a new jar, with an empty log. No jar that was on the shelf before it ever leans on its tests, so a good harvest can save a variety but can't make an old jar look younger. It takes over the old jar's reserve only once it has been counted. If it has crossed, it can be given a new name, but it can't join another variety while its parent is on the shelf."
     </Topic>

@@ -184,6 +184,14 @@ test "a backup that was made in 2027 still opens, and is written back with only 
   expect json.encode(library) == backup_with_grow_outs
 }
 
+test "a backup's failed grow-out still opens, and is written back the same" {
+  text =
+    backup_with_grow_outs.replace(`"returned":[5,"2026-12-31"]`, `"failed":["2026-07-01","Slugs"]`)
+  library = json.decode<Library>(text)
+  expect library.grow_outs[0].ending == some(:failed(date("2026-07-01"), "Slugs"))
+  expect json.encode(library) == text
+}
+
 test "saved text is refused if a sending is in no grow-out, or a grow-out has no sending" {
   spare = `{"number":0,"grower":"Al","season":2026,"takes_two_years":false}`
   (from, to) = each(
