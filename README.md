@@ -33,6 +33,20 @@ Records stay in the browser. The top bar has Undo, and a menu with backups and *
 - **Erasing a sending, or removing its jar,** takes it out of its grow-out, which goes when it has none. A jar with seed in an open grow-out can't be removed.
 - **An older library or backup** opens as if its sendings and returns were entered by day, sendings first. Each return then ends the oldest open grow-out of its variety and grower that its year allows, if any. The tick is as it would have started, and a return's variety and grower are the ones now on its label. So a return with no grower's name leaves its grow-out open, until someone records it as failed or erases the sending.
 
+## Pours
+
+- **Pour into another jar,** in a jar's menu, moves all of its seed into another jar of its variety, dated today. It's disabled if the jar is empty, or is its variety's only one.
+- **Both jars keep** their numbers, labels, logs and grow-outs, and each log gains a line. The seed is then the receiving jar's own, and goes by that jar's year and tests. A pour doesn't change what a jar began with, and its picture is full while it holds that many or more.
+- **Erasing either line** takes back both, and those seeds. That's refused if the receiving jar now has fewer, or either jar has been removed. Removing a jar leaves the other's seeds and line.
+- **Correcting a starting count** doesn't change how many were poured, and is refused if the jar would then hold fewer than none.
+- **No jar passes a million seeds,** whether by a pour, an erasure or a correction.
+
+Three kinds of pour are refused, since they'd break the rules that it keeps. The form says why as soon as the jar is picked.
+
+- **Returned seed is never poured, or poured into.** It would lose its own history. In an old jar it would lift the next test, and old seed in its jar would pass for fresh.
+- **Uncounted seed can't go into a jar that has a towel counted or waiting.** It could be dead, but would pass for counted, miss its first test and free the reserve for lending.
+- **Much weaker seed can't go into a stronger jar.** That's when the mix, at each jar's best estimate for next season, would fall below the low end of the receiving jar's range, which is what its reserve counts on. Lending would then leave too little.
+
 ## Rules of thumb, and limits
 
 - **The reserve** is enough for two sowings of the crop's fewest plants, at the low end of each jar's 80% range, as the seed will be next season.
@@ -113,7 +127,7 @@ Any other test is of 20 seeds if the jar began with 300 and can spare 20, and ot
 - A grow-out keeps its grower's name as it was first typed. To change that or its tick, erase its sendings and send them again.
 - A tab that's still running the page from before grow-outs drops them when it saves. They're then worked out as for an older library, which loses failures and ticks, so reload such tabs first.
 - A towel holds 1 to 100 seeds, and a jar up to a million. A spoiled towel's seeds stay subtracted.
-- There's no way to add seed to a jar, except to erase a mistaken entry or correct its label.
+- There's no way to add seed to a jar, except to pour another jar in, erase a mistaken entry or correct its label.
 - If a saved library already has seed that's older than its parent, a correction to either jar has to put that right. Removing a jar lifts its limits on its parent's year, and on its children's years and varieties.
 - Only a correction to a returned jar is checked against its parent's variety. A saved library in which the two differ opens with no warning, and a donated jar can be given any name.
 - A variety whose jars are all empty stays on the list until they're removed.
