@@ -45,6 +45,9 @@ pub fn refuse(refusal: Refusal) { complain(explain(refusal)) }
 pub fn explain(refusal: Refusal) -> Text {
   match refusal {
     :too_few_seeds(left) => "The jar has only {words.seeds(left)}."
+    :too_many_seeds(number, seeds) =>
+      "Jar {number} would have {words.seeds(seeds)}, and a jar can't hold over a million."
+    :used_beyond_pours(used) => "The log shows {words.seeds(used)} taken out beyond what was poured in, so it began with at least that."
     :already_used(used) => "The log shows {words.seeds(used)} taken out, so it held at least that."
     :in_the_future => "That's still in the future."
     :before_harvest => "That's before this seed was harvested."

@@ -87,12 +87,12 @@ fn lines(of: Jar) -> List<Line> {
 
   for position in List.filled_by(of.entries.size, i => i).sorted_by(i => of.entries[i].day) {
     entry = of.entries[position]
-    left -= entry.seeds()
+    left -= entry.taken()
     found.push(Line {
       position,
       day: entry.day,
       what: describe(entry.use),
-      change: -entry.seeds(),
+      change: -entry.taken(),
       left,
     })
   }
@@ -110,5 +110,7 @@ fn describe(use: Use) -> Text {
     :lent(packets, size, borrower) => "Lent {words.packets(packets, size)}{words.to(borrower)}"
     :sent_to_regrow(_, grower) => "Sent{words.to(grower)} to regrow"
     :discarded(_) => "Thrown away"
+    :poured_out(_, into) => "Poured into jar {into}"
+    :poured_in(_, from) => "Poured in from jar {from}"
   }
 }

@@ -6,7 +6,9 @@ import ./seed_pile
 pub view JarPicture(of: JarPlan) {
   jar = of.forecast.jar
   crop = jar.label.variety.crop
-  capacity = F64(jar.label.first_count)
+
+  // A pour can leave it with more than it began with.
+  capacity = F64(max(jar.label.first_count, jar.seeds()))
   pile = seed_pile.pile(crop, jar.number, F64(jar.seeds()) / capacity, of.share.stock.likely)
   reserve_level = seed_pile.level(F64(of.share.held) / capacity)
 

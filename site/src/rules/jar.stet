@@ -1,5 +1,5 @@
-// A jar holds one harvest of one variety. Seed only ever leaves it, and each departure is an entry
-// in its log, so its count is never stored and can't drift from the log.
+// A jar holds one harvest of one variety, and any seed that's poured in. Whatever leaves or joins
+// it is an entry in its log, so its count is never stored and can't drift from the log.
 import json { Json }
 import time { Date }
 import ./crops { Variety }
@@ -25,12 +25,16 @@ pub type Use =
   | lent(packets: Seeds, seeds_each: Seeds, borrower: Text)
   | sent_to_regrow(seeds: Seeds, grower: Text)
   | discarded(Seeds)
+  | poured_out(seeds: Seeds, into: Int)
+  | poured_in(seeds: Seeds, from: Int)
 
 // A sending has the number of its grow-out, which also tells apart two that are otherwise equal.
 pub data Entry { day: Date, use: Use, grow_out: Int? = none }
   where grow_out is none or use is :sent_to_regrow(_, _)
 
 pub fn Entry.is_sending(self) -> Bool { @use is :sent_to_regrow(_, _) }
+
+pub fn Entry.is_pour(self) -> Bool { @use is :poured_out(_, _) | :poured_in(_, _) }
 
 pub fn Entry.seeds(self) -> Int {
   claim result >= 1
@@ -39,7 +43,13 @@ pub fn Entry.seeds(self) -> Int {
     :tested(towel) => towel.sown
     :lent(packets, seeds_each, _) => packets * seeds_each
     :sent_to_regrow(seeds, _) | :discarded(seeds) => seeds
+    :poured_out(seeds, _) | :poured_in(seeds, _) => seeds
   }
+}
+
+// What the entry takes from its jar, which is negative for seed that's poured in.
+pub fn Entry.taken(self) -> Int {
+  if @use is :poured_in(_, _) { -@seeds() } else { @seeds() }
 }
 
 // What's written on a jar when it's shelved.
@@ -49,7 +59,9 @@ pub type Origin = donated | returned(parent: Int, day: Date)
 
 pub type Refusal =
   | too_few_seeds(left: Int)
+  | too_many_seeds(number: Int, seeds: Int)
   | already_used(seeds: Int)
+  | used_beyond_pours(seeds: Int)
   | in_the_future
   | before_harvest
   | harvest_after_entry(Date)
@@ -73,8 +85,9 @@ pub type Jar {
   pub readonly origin: Origin,
   pub readonly entries: List<Entry>,
 }
-  // No jar gives more seed than was put in it.
-  claim @entries.sum(entry => entry.seeds()) <= @label.first_count
+  // No jar gives more seed than was put in it, or holds over a million.
+  claim @entries.sum(entry => entry.taken()) <= @label.first_count
+  claim @label.first_count - max_seeds <= @entries.sum(entry => entry.taken())
 
 pub Jar is Json
 
@@ -83,9 +96,18 @@ pub fn Jar.new(number: Int, take label: Label, origin: Origin) -> Jar {
 }
 
 pub fn Jar.seeds(self) -> Int {
-  claim 0 <= result <= @label.first_count
+  claim 0 <= result <= max_seeds
 
-  @label.first_count - @entries.sum(entry => entry.seeds())
+  @label.first_count - @entries.sum(entry => entry.taken())
+}
+
+// Refuses a change that would leave fewer seeds than none, or more than a jar can hold.
+fn Jar.check_change(self, change: Int) {
+  claim succeeds == (0 <= @seeds() + change <= max_seeds)
+
+  left = @seeds() + change
+  if left < 0 { fail Refusal.too_few_seeds(@seeds()) }
+  if left > max_seeds { fail Refusal.too_many_seeds(@number, left) }
 }
 
 pub fn Jar.is_grown_from(self, other: Jar) -> Bool {
@@ -116,18 +138,18 @@ pub fn Jar.mark(edit self, position: Int, grow_out: Int) {
 
 pub fn Jar.log(edit self, entry: Entry, today: Date) {
   spec is_possible_day = entry.day <= today and entry.day.year >= (old @label).harvest_year
-  claim succeeds == (is_possible_day and entry.seeds() <= old @seeds())
+  claim succeeds == (is_possible_day and 0 <= old @seeds() - entry.taken() <= max_seeds)
   claim if fails { identical(self, old self) }
   claim if succeeds { identical(self, Jar { ..old self, entries: @entries }) }
   claim if succeeds { @entries == old @entries + [entry] }
-  claim if succeeds { @seeds() == old @seeds() - entry.seeds() }
+  claim if succeeds { @seeds() == old @seeds() - entry.taken() }
 
   // A test takes every seed that was sown and no more, however many of them sprout.
   claim if succeeds and entry.use is :tested(towel) { @seeds() == old @seeds() - towel.sown }
 
   if entry.day > today { fail Refusal.in_the_future }
   if entry.day.year < @label.harvest_year { fail Refusal.before_harvest }
-  if entry.seeds() > @seeds() { fail Refusal.too_few_seeds(@seeds()) }
+  @check_change(-entry.taken())
   @entries.push(entry)
 }
 
@@ -175,18 +197,19 @@ pub spec fn is_erased(before: [Entry], after: [Entry], entry: Entry) -> Bool {
 
 // Takes back an entry that was made by mistake.
 pub fn Jar.erase(edit self, entry: Entry) {
-  claim succeeds == (old @entries).has(entry)
+  claim succeeds == ((old @entries).has(entry) and 0 <= old @seeds() + entry.taken() <= max_seeds)
   claim if succeeds { is_erased(old @entries, @entries, entry) }
-  claim if succeeds { @seeds() == old @seeds() + entry.seeds() } else { identical(self, old self) }
+  claim if succeeds { @seeds() == old @seeds() + entry.taken() } else { identical(self, old self) }
   claim identical(self, Jar { ..old self, entries: @entries })
 
   position = @entries.find(entry) else fail Refusal.no_such_entry
+  @check_change(entry.taken())
   _ = @entries.remove(position)
 }
 
 // A label has to agree with the jar's log, and with the day that its seed came back.
 pub spec fn agrees_with(label: Label, labeled: Jar) -> Bool {
-  labeled.entries.sum(entry => entry.seeds()) <= label.first_count
+  0 <= label.first_count - labeled.entries.sum(entry => entry.taken()) <= max_seeds
     and (every entry in labeled.entries { label.harvest_year <= entry.day.year })
     and (if labeled.origin is :returned(_, day) { label.harvest_year <= day.year } else { true })
 }
@@ -197,7 +220,12 @@ pub fn Jar.relabel(edit self, label: Label) {
   claim if fails { identical(self, old self) } else { identical(self, Jar { ..old self, label }) }
 
   used = @label.first_count - @seeds()
-  if label.first_count < used { fail Refusal.already_used(used) }
+  if label.first_count < used {
+    was_poured_into = @entries.any(entry => entry.use is :poured_in(_, _))
+    fail if was_poured_into { Refusal.used_beyond_pours(used) } else { Refusal.already_used(used) }
+  }
+
+  @check_change(label.first_count - @label.first_count)
   if @entries.first_where(entry => entry.day.year < label.harvest_year) is some(entry) {
     fail Refusal.harvest_after_entry(entry.day)
   }

@@ -58,3 +58,29 @@ test "saved text is refused if its jar is overdrawn, or a towel sprouted more th
   expect json.try_decode<Jar>(text.replace("500", "19")) is none
   expect json.try_decode<Jar>(text.replace("17", "21")) is none
 }
+
+fn poured_in(seeds: Seeds) -> Entry { Entry { day: today, use: :poured_in(seeds, 2) } }
+
+fn discarded(seeds: Seeds) -> Entry { Entry { day: today, use: :discarded(seeds) } }
+
+test "seed that's poured in can be used, and then can't be taken back or corrected away" {
+  var jar = jar_of(1, label(:bean, 2024, seeds: 200), [poured_in(130), discarded(270)])
+  expect jar.seeds() == 60
+  expect jar.erase(poured_in(130)) fails Refusal.too_few_seeds(60)
+  expect jar.relabel(label(:bean, 2024, seeds: 139)) fails Refusal.used_beyond_pours(140)
+  jar.relabel(label(:bean, 2024, seeds: 140))
+  expect jar.seeds() == 0
+}
+
+test "no entry, erasure or correction takes a jar past a million seeds" {
+  var jar = jar_of(1, label(:bean, 2024, seeds: 600_000), [discarded(1), poured_in(400_001)])
+  too_many = Refusal.too_many_seeds(1, 1_000_001)
+  expect jar.log(poured_in(1), today) fails too_many
+  expect jar.erase(discarded(1)) fails too_many
+  expect jar.relabel(label(:bean, 2024, seeds: 600_001)) fails too_many
+  expect jar.seeds() == 1_000_000
+
+  text = json.encode(jar)
+  expect json.try_decode<Jar>(text) == jar
+  expect json.try_decode<Jar>(text.replace("400001", "400002")) is none
+}

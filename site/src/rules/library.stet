@@ -367,9 +367,9 @@ spec fn is_same_jar(a: Jar, b: Jar) -> Bool {
   a.number == b.number and a.label == b.label and a.origin == b.origin
 }
 
-// Logs anything but a sending, which needs a grow-out.
+// Logs anything but a sending, which needs a grow-out, or a pour, which needs two jars.
 pub fn Library.log(edit self, number: Int, entry: Entry, today: Date) {
-  require not entry.is_sending()
+  require not entry.is_sending() and not entry.is_pour()
   claim succeeds == any named in old @jars {
     named.number == number
       and entry.seeds() <= named.seeds()
@@ -491,8 +491,15 @@ pub fn Library.settle(edit self, number: Int, day: Date, towel: Towel, outcome: 
   @jars[@position(number)].settle(day, towel, outcome)
 }
 
+// Erases anything but a pour, which has a line in two jars.
 pub fn Library.erase(edit self, number: Int, entry: Entry) {
-  claim succeeds == any named in old @jars { named.number == number and named.entries.has(entry) }
+  require not entry.is_pour()
+  claim succeeds == any named in old @jars {
+    named.number == number
+      and named.entries.has(entry)
+      and named.seeds() + entry.seeds() <= jar.max_seeds
+  }
+
   claim if fails { identical(self, old self) }
   claim @jars.size == old @jars.size
 
