@@ -69,6 +69,10 @@ pub fn explain(refusal: Refusal) -> Text {
     :returned_jar_is_shelved(number) =>
       "It can't be reopened while its seed is on the shelf, as jar {number}."
     :with_growers(growers) => "Seed from this jar is still with {locale.list(Set.of(growers).keys())}, so it can't be removed until that's returned or has failed."
+    :same_jar => "A jar can't be poured into itself."
+    :different_varieties => "Those jars are of different varieties."
+    :poured_jar_removed(number) => "Jar {number} has been removed, so the pour can't be taken back."
+    :poured_seed_used(number, left, poured) => "Jar {number} has only {words.seeds(left)} now, so it can't give back the {poured.with_commas()} poured in."
   }
 }
 

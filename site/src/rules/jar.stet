@@ -78,6 +78,10 @@ pub type Refusal =
   | before_last_sending(Date)
   | returned_jar_is_shelved(number: Int)
   | with_growers(List<Text>)
+  | same_jar
+  | different_varieties
+  | poured_jar_removed(number: Int)
+  | poured_seed_used(number: Int, left: Int, poured: Int)
 
 pub type Jar {
   pub readonly number: Int,

@@ -5,6 +5,7 @@ import ./crops { Variety }
 import ./grow_out { Ending, GrowOut }
 import ./jar { Entry, HarvestYear, Jar, Label, Origin, Outcome, Refusal, Seeds, Towel }
 import ./older
+import ./pour { Pour }
 import ./seasons
 
 pub type Library {
@@ -520,6 +521,104 @@ pub fn Library.erase(edit self, number: Int, entry: Entry) {
 
   @jars[@position(number)].erase(entry)
   @grow_outs.retain(it => it.has_seed_in(@jars))
+}
+
+// Tips all of a jar's seed into another.
+pub fn Library.pour(edit self, from: Int, into: Int, today: Date) -> Pour {
+  claim succeeds == any source in old @jars {
+    source.number == from and any target in old @jars {
+      target.number == into
+        and pour.may_mix(source, target)
+        and source.seeds() > 0
+        and source.seeds() + target.seeds() <= jar.max_seeds
+        and source.label.harvest_year <= today.year
+        and target.label.harvest_year <= today.year
+    }
+  }
+
+  claim if fails { identical(self, old self) }
+  claim identical(self, Library { ..old self, jars: @jars }) and @jars.size == old @jars.size
+  claim if succeeds { result.from == from and result.into == into and result.day == today }
+
+  // No seed is made or lost.
+  claim @jars.sum(it => it.seeds()) == (old @jars).sum(it => it.seeds())
+
+  // All of it moves, each of the two gains its line, and no third jar changes.
+  claim every i, before in old @jars {
+    after = @jars[i]
+    if succeeds and before.number == from {
+      result.seeds == before.seeds()
+        and after.seeds() == 0
+        and after.entries == before.entries + [result.line_out()]
+        and is_same_jar(after, before)
+    } else if succeeds and before.number == into {
+      after.seeds() == before.seeds() + result.seeds
+        and after.entries == before.entries + [result.line_in()]
+        and is_same_jar(after, before)
+    } else {
+      identical(after, before)
+    }
+  }
+
+  (source, target) = (@position(from), @position(into))
+  pour.check_mix(@jars[source], @jars[target])
+  seeds = Seeds.of(@jars[source].seeds()) else fail Refusal.too_few_seeds(0)
+  made = Pour { from, into, seeds, day: today }
+
+  // Either jar may refuse its line, so the first is only replaced once both have taken theirs.
+  var emptied = copy @jars[source]
+  emptied.log(made.line_out(), today)
+  @jars[target].log(made.line_in(), today)
+  @jars[source] = emptied
+  made
+}
+
+// Takes back both lines of a pour, and its seeds.
+pub fn Library.erase_pour(edit self, made: Pour) {
+  claim succeeds == (made.from != made.into
+    and (any source in old @jars {
+      source.number == made.from
+        and source.entries.has(made.line_out())
+        and source.seeds() + made.seeds <= jar.max_seeds
+    })
+    and any target in old @jars {
+      target.number == made.into
+        and target.entries.has(made.line_in())
+        and target.seeds() >= made.seeds
+    })
+
+  claim if fails { identical(self, old self) }
+  claim identical(self, Library { ..old self, jars: @jars }) and @jars.size == old @jars.size
+
+  // No seed is made or lost.
+  claim @jars.sum(it => it.seeds()) == (old @jars).sum(it => it.seeds())
+
+  // Just those seeds go back, each of the two loses its line, and no third jar changes.
+  claim every i, before in old @jars {
+    after = @jars[i]
+    if succeeds and before.number == made.from {
+      after.seeds() == before.seeds() + made.seeds
+        and jar.is_erased(before.entries, after.entries, made.line_out())
+        and is_same_jar(after, before)
+    } else if succeeds and before.number == made.into {
+      after.seeds() == before.seeds() - made.seeds
+        and jar.is_erased(before.entries, after.entries, made.line_in())
+        and is_same_jar(after, before)
+    } else {
+      identical(after, before)
+    }
+  }
+
+  source = @position(made.from) catch _ { fail Refusal.poured_jar_removed(made.from) }
+  target = @position(made.into) catch _ { fail Refusal.poured_jar_removed(made.into) }
+  if source == target { fail Refusal.same_jar }
+
+  var refilled = copy @jars[source]
+  refilled.erase(made.line_out())
+  left = @jars[target].seeds()
+  if left < made.seeds { fail Refusal.poured_seed_used(made.into, left, made.seeds) }
+  @jars[target].erase(made.line_in())
+  @jars[source] = refilled
 }
 
 pub fn Library.relabel(edit self, number: Int, label: Label, today: Date) {

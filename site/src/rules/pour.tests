@@ -1,0 +1,116 @@
+import json
+import ./crops { Variety }
+import ./fixtures { counted, date, label, today }
+import ./jar { Label }
+import ./library { Library, Sending }
+
+// Jar 1 has 180 seeds and jar 2 has 130, after the same test.
+fn two_jars() -> Library {
+  var library = Library()
+  for seeds in [Seeds(200), 150] {
+    library.log(library.add(label(:bean, 2024, seeds), today), counted("2027-03-01", 18), today)
+  }
+
+  library
+}
+
+fn counts(library: Library) -> List<Int> { library.jars.map(it => it.seeds()) }
+
+fn discard(edit library: Library, number: Int, seeds: Seeds) {
+  library.log(number, Entry { day: today, use: :discarded(seeds) }, today)
+}
+
+test "a pour moves all of the seed, and either line takes it back" {
+  var library = two_jars()
+  expect library.pour(2, 1, today) == Pour { from: 2, into: 1, seeds: 130, day: today }
+  expect counts(library) == [310, 0]
+
+  shelved = copy library.jars[each(0, 1)]
+  library.erase_pour(of_line(shelved.number, shelved.entries[1]) else panic("it isn't a pour"))
+  expect library == two_jars()
+}
+
+test "a pour needs seed, another jar of its variety, and a day after both harvests" {
+  var library = two_jars()
+  _ = library.add(label(:pea, 2024), today)
+  _ = library.add(label(:bean, 2025), today)
+  library.log(4, counted("2027-03-01", 18), today)
+  discard(edit library, 2, 130)
+  before = copy library
+  expect library.pour(2, 1, today) fails Refusal.too_few_seeds(0)
+  expect library.pour(1, 1, today) fails Refusal.same_jar
+  expect library.pour(1, 3, today) fails Refusal.different_varieties
+  expect library.pour(1, 9, today) fails Refusal.no_such_jar
+  expect library.pour(9, 1, today) fails Refusal.no_such_jar
+  expect library.pour(1, 4, date("2024-12-31")) fails Refusal.before_harvest
+  expect library.pour(4, 1, date("2024-12-31")) fails Refusal.before_harvest
+  expect library == before
+}
+
+test "a pour isn't taken back twice, or into a jar that has since been filled" {
+  var library = two_jars()
+  made = library.pour(2, 1, today)
+  _ = library.add(label(:bean, 2024, 999_891), today)
+  library.log(3, counted("2027-03-01", 18), today)
+  filling = library.pour(3, 2, today)
+  before = copy library
+  expect library.erase_pour(made) fails Refusal.too_many_seeds(2, 1_000_001)
+  expect library == before
+
+  library.erase_pour(filling)
+  library.erase_pour(made)
+  expect library.erase_pour(made) fails Refusal.no_such_entry
+  expect counts(library) == [180, 130, 999_871]
+}
+
+test "erasing one of two equal pours leaves the other in both logs" {
+  var library = two_jars()
+  made = library.pour(2, 1, today)
+  library.relabel(2, label(:bean, 2024, 280), today)
+  expect library.pour(2, 1, today) == made
+  library.erase_pour(made)
+  expect counts(library) == [310, 130]
+  expect library.jars.map(it => it.entries.count(entry => entry.is_pour())) == [1, 1]
+}
+
+test "a poured jar keeps its grow-out, and a pour is taken back though a label has changed" {
+  var library = two_jars()
+  sending = Sending { jar: 2, seeds: 30, grower: "Ada", day: today, takes_two_years: false }
+  _ = library.send(sending, today)
+  before = copy library.grow_outs
+  made = library.pour(2, 1, today)
+  expect library.grow_outs == before and before[0].main_jar(library.jars).number == 2
+  expect library.remove(2) fails Refusal.with_growers(["Ada"])
+
+  renamed = Label { ..label(:bean, 2024, 200), variety: Variety { crop: :bean, name: "Other" } }
+  library.relabel(1, renamed, today)
+  library.erase_pour(made)
+  expect counts(library) == [180, 100]
+}
+
+// People keep their backups for years, so this text mustn't change.
+const backup = [
+  `{"jars":[{"number":1,"label":{"variety":{"crop":"bean","name":"Test"},"harvest_year":2024,`,
+  `"first_count":200,"grower":""},"origin":"donated",`,
+  `"entries":[{"day":"2027-03-01","use":{"poured_in":[150,2]}}]},`,
+  `{"number":2,"label":{"variety":{"crop":"bean","name":"Test"},"harvest_year":2024,`,
+  `"first_count":150,"grower":""},"origin":"donated",`,
+  `"entries":[{"day":"2027-03-01","use":{"poured_out":[150,1]}}]}],`,
+  `"next_number":3,"grow_outs":[],"next_grow_out":1}`,
+].join("")
+
+test "a backup's pour opens, and is written back the same" {
+  library = json.decode<Library>(backup)
+  expect counts(library) == [350, 0] and json.encode(library) == backup
+}
+
+test "lines that were edited not to match can't be erased, which would make or lose seed" {
+  var library = json.decode<Library>(backup.replace("[150,2]", each("[149,2]", "[150,1]")))
+  before = copy library
+  for shelved in before.jars {
+    half = of_line(shelved.number, shelved.entries[0]) else panic("it isn't a pour")
+    expect library.erase_pour(half) fails
+  }
+
+  expect library == before
+}
