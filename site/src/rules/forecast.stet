@@ -35,6 +35,13 @@ pub fn all(jars: [Jar], today: Date) -> List<Forecast> {
   })
 }
 
+pub fn one(shelved: Jar, jars: [Jar], today: Date) -> Forecast {
+  claim identical(result.jar, shelved) and is_own(result, jars, today)
+
+  fit = leaning.fit_one(shelved, jars)
+  Forecast { jar: shelved, fit, today, retest: retest.next(shelved, fit, today) }
+}
+
 pub fn Forecast.on(self, day: Date) -> Rates {
   rates_of(@fit.at(seasons.age_on(day, @jar.label.harvest_year)))
 }

@@ -80,6 +80,9 @@ pub type Refusal =
   | with_growers(List<Text>)
   | same_jar
   | different_varieties
+  | mixes_returned_seed(number: Int)
+  | mixes_uncounted_seed(from: Int, into: Int)
+  | mixes_weaker_seed(from: Int, into: Int)
   | poured_jar_removed(number: Int)
   | poured_seed_used(number: Int, left: Int, poured: Int)
 

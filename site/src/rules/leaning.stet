@@ -43,6 +43,13 @@ pub spec fn fit_among(fitted: Jar, jars: [Jar]) -> Fit {
   decline.fit(fitted.label.variety.crop, samples(fitted), teachers(fitted, jars).map(lesson_of))
 }
 
+pub fn fit_one(fitted: Jar, jars: [Jar]) -> Fit {
+  claim identical(result, fit_among(fitted, jars))
+
+  lessons = jars.filter(other => leans_on(fitted, other)).map(lesson_of)
+  decline.fit(fitted.label.variety.crop, samples(fitted), lessons)
+}
+
 // Fits every jar. Each one's lesson is worked out once, however many jars lean on it.
 pub fn fit_all(jars: [Jar]) -> List<Fit> {
   claim identical(result, jars.map(fitted => fit_among(fitted, jars)))

@@ -528,7 +528,7 @@ pub fn Library.pour(edit self, from: Int, into: Int, today: Date) -> Pour {
   claim succeeds == any source in old @jars {
     source.number == from and any target in old @jars {
       target.number == into
-        and pour.may_mix(source, target)
+        and pour.may_mix(source, target, old @jars, today)
         and source.seeds() > 0
         and source.seeds() + target.seeds() <= jar.max_seeds
         and source.label.harvest_year <= today.year
@@ -542,6 +542,10 @@ pub fn Library.pour(edit self, from: Int, into: Int, today: Date) -> Pour {
 
   // No seed is made or lost.
   claim @jars.sum(it => it.seeds()) == (old @jars).sum(it => it.seeds())
+
+  // Returned seed is never mixed, and no seed that nobody has counted comes to pass for counted.
+  claim every i, before in old @jars { before.origin == :donated or identical(@jars[i], before) }
+  claim counted_seeds(@jars) <= counted_seeds(old @jars)
 
   // All of it moves, each of the two gains its line, and no third jar changes.
   claim every i, before in old @jars {
@@ -561,7 +565,7 @@ pub fn Library.pour(edit self, from: Int, into: Int, today: Date) -> Pour {
   }
 
   (source, target) = (@position(from), @position(into))
-  pour.check_mix(@jars[source], @jars[target])
+  pour.check_mix(@jars[source], @jars[target], @jars, today)
   seeds = Seeds.of(@jars[source].seeds()) else fail Refusal.too_few_seeds(0)
   made = Pour { from, into, seeds, day: today }
 
@@ -571,6 +575,10 @@ pub fn Library.pour(edit self, from: Int, into: Int, today: Date) -> Pour {
   @jars[target].log(made.line_in(), today)
   @jars[source] = emptied
   made
+}
+
+spec fn counted_seeds(jars: [Jar]) -> Int {
+  jars.sum(it => if it.is_counted() { it.seeds() } else { 0 })
 }
 
 // Takes back both lines of a pour, and its seeds.

@@ -1,7 +1,10 @@
 // A pour tips all of one jar's seed into another. It's stored as a line in each jar's log, and each
 // line says all of it, so either jar can be removed without changing the other.
 import time { Date }
+import ./forecast
 import ./jar { Entry, Jar, Refusal, Seeds }
+import ./retest
+import ./seasons
 
 pub data Pour { from: Int, into: Int, seeds: Seeds, day: Date }
 
@@ -23,14 +26,42 @@ pub fn of_line(number: Int, line: Entry) -> Pour? {
   }
 }
 
-// Whether the one jar's seed may be mixed with the other's.
-pub spec fn may_mix(from: Jar, into: Jar) -> Bool {
-  from.number != into.number and from.label.variety == into.label.variety
+// Poured seed goes by the receiving jar's year and tests, so it mustn't pass for better than it is.
+pub spec fn may_mix(from: Jar, into: Jar, jars: [Jar], today: Date) -> Bool {
+  from.number != into.number
+    and from.label.variety == into.label.variety
+    and from.origin == :donated
+    and into.origin == :donated
+    and (from.is_counted() or not (into.is_counted() or retest.has_towel_waiting(into)))
+    and bears_out_reserve(from, into, jars, today)
 }
 
-pub fn check_mix(from: Jar, into: Jar) {
-  claim succeeds == may_mix(from, into)
+// Next season the mix should sprout at the rate that the receiving jar's reserve counts on.
+spec fn bears_out_reserve(from: Jar, into: Jar, jars: [Jar], today: Date) -> Bool {
+  next_season = seasons.season_of(today) + 1
+  poured = forecast.one(from, jars, today).in_season(next_season)
+  own = forecast.one(into, jars, today).in_season(next_season)
+  from.seeds() * poured.likely + into.seeds() * own.likely
+    >= from.seeds() * own.low + into.seeds() * own.low
+}
+
+pub fn check_mix(from: Jar, into: Jar, jars: [Jar], today: Date) {
+  claim succeeds == may_mix(from, into, jars, today)
 
   if from.number == into.number { fail Refusal.same_jar }
   if from.label.variety != into.label.variety { fail Refusal.different_varieties }
+  if from.origin is :returned(_, _) { fail Refusal.mixes_returned_seed(from.number) }
+  if into.origin is :returned(_, _) { fail Refusal.mixes_returned_seed(into.number) }
+
+  // A towel that's waiting has none of the poured seed on it, but its count would cover that too.
+  if not from.is_counted() and (into.is_counted() or retest.has_towel_waiting(into)) {
+    fail Refusal.mixes_uncounted_seed(from.number, into.number)
+  }
+
+  next_season = seasons.season_of(today) + 1
+  poured = forecast.one(from, jars, today).in_season(next_season)
+  own = forecast.one(into, jars, today).in_season(next_season)
+  if from.seeds() * (own.low - poured.likely) > into.seeds() * (own.likely - own.low) {
+    fail Refusal.mixes_weaker_seed(from.number, into.number)
+  }
 }

@@ -1,8 +1,9 @@
 import json
 import ./crops { Variety }
 import ./fixtures { counted, date, label, today }
-import ./jar { Label }
-import ./library { Library, Sending }
+import ./jar { HarvestYear, Label, Towel }
+import ./library { Harvest, Library, Sending }
+import ./plan
 
 // Jar 1 has 180 seeds and jar 2 has 130, after the same test.
 fn two_jars() -> Library {
@@ -86,6 +87,76 @@ test "a poured jar keeps its grow-out, and a pour is taken back though a label h
   library.relabel(1, renamed, today)
   library.erase_pour(made)
   expect counts(library) == [180, 100]
+}
+
+test "returned seed is never poured or poured into, even beside its own year or other returns" {
+  var library = two_jars()
+  harvest = Harvest { parent: 1, year: each(2024, 2026), seeds: 100, grower: "" }
+  for _ in 0..2 {
+    library.log(library.take_back(harvest, today), counted("2027-03-01", 18), today)
+  }
+
+  expect library.pour(3, 1, today) fails Refusal.mixes_returned_seed(3)
+  expect library.pour(1, 3, today) fails Refusal.mixes_returned_seed(3)
+  expect library.pour(4, 3, today) fails Refusal.mixes_returned_seed(4)
+  expect library.pour(2, 1, today) succeeds
+}
+
+test "uncounted seed can't go in with a towel that's counted or waiting, but can the other way" {
+  outcome = each(jar.Outcome.waiting, :sprouted(18), :spoiled)
+  var library = Library()
+  for _ in 0..2 { _ = library.add(label(:bean, 2024), today) }
+  library.log(1, Entry { day: today, use: :tested(Towel { sown: 20, outcome }) }, today)
+  library.log(2, Entry { day: today, use: :tested(Towel { sown: 20, outcome: :spoiled }) }, today)
+
+  var other_way = copy library
+  expect other_way.pour(1, 2, today) succeeds
+  if outcome == :spoiled {
+    expect library.pour(2, 1, today) succeeds
+  } else {
+    expect library.pour(2, 1, today) fails Refusal.mixes_uncounted_seed(2, 1)
+  }
+}
+
+// Jar 1 has 60 seeds of 2024, which tested at 18 of 20 and are just enough for the reserve.
+fn beside_good_jar(year: HarvestYear, seeds: Seeds, sprouted: Int) -> Library {
+  var library = Library()
+  library.log(library.add(label(:bean, 2024, 80), today), counted("2027-03-01", 18), today)
+  number = library.add(label(:bean, year, seeds + 20), today)
+  library.log(number, counted("2027-03-01", sprouted), today)
+  library
+}
+
+test "nearly dead seed can't be lent as good seed, but good seed can be poured in with it" {
+  var library = beside_good_jar(each(2018, 2024), 1000, 2)
+  expect library.pour(2, 1, today) fails Refusal.mixes_weaker_seed(2, 1)
+  _ = library.pour(1, 2, today)
+  expect plan.all(library.jars, today)[0].must_regrow()
+}
+
+test "seed that's a little weaker or older can be poured, and so can a pinch of dead seed" {
+  (year, seeds, sprouted) = each((2024, 1000, 16), (2023, 1000, 17), (2018, 5, 0))
+  var library = beside_good_jar(year, seeds, sprouted)
+  expect library.pour(2, 1, today) succeeds
+}
+
+type Year = Int where 2018 <= it <= 2026
+type Sprouted = Int where 0 <= it <= 20
+type Handful = Int where 1 <= it <= 2000
+
+test "after a pour and every suggested packet, the mix that's left should still fill the reserve" (
+  year: Year,
+  seeds: Handful,
+  sprouted: Sprouted,
+) {
+  var library = beside_good_jar(year, seeds, sprouted)
+  hundredths =
+    forecast.all(library.jars, today).sum(it => it.jar.seeds() * it.in_season(2028).likely)
+  (from, into) = each((1, 2), (2, 1))
+  _ = library.pour(from, into, today) catch :mixes_weaker_seed(_, _) { return }
+  for it in plan.all(library.jars, today)[0].jars {
+    expect it.share.packets == 0 or it.share.left() * hundredths >= 40 * 100 * (seeds + 60)
+  }
 }
 
 // People keep their backups for years, so this text mustn't change.
