@@ -15,7 +15,7 @@ pub type Job =
   | bring_home(grow_out: Int)
   | record_failure(grow_out: Int)
 
-pub type JarJob = relabel | discard | lend | take_back | start_test | count(Date, Towel)
+pub type JarJob = relabel | discard | pour | lend | take_back | start_test | count(Date, Towel)
 
 pub const year_needed = "Give the harvest year in full, such as 2024."
 pub const day_needed = "Give the date."

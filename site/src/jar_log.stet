@@ -32,7 +32,8 @@ pub view JarLog(of: Jar) {
       return toasts.show(desk.explain(refusal), kind: :error)
     }
 
-    toasts.show("Erased, and {words.seeds(entry.seeds())} counted back in.")
+    back_to = if entry.use is :poured_in(_, from) { " jar {from}" } else { "" }
+    toasts.show("Erased, and {words.seeds(entry.seeds())} counted back in{back_to}.")
 
     // The next row has moved under the pointer, so the second half of a double click would erase
     // it.

@@ -101,6 +101,12 @@ view Buttons(jar: Jar) {
       <menus.MenuItem disabled={jar.seeds() == 0} on.click={desk.open(:send(jar.label.variety))}>
         "Send to a grower"
       </menus.MenuItem>
+      <menus.MenuItem
+        disabled={jar.seeds() == 0 or store.others_of_variety(jar).is_empty()}
+        on.click={desk.open_on(jar.number, :pour)}
+      >
+        "Pour into another jar"
+      </menus.MenuItem>
       <menus.MenuItem on.click={desk.open_on(jar.number, :relabel)}>
         "Correct the label"
       </menus.MenuItem>

@@ -5,6 +5,7 @@ import ./failure_form { FailureForm }
 import ./label_form { AddJarForm, RelabelForm }
 import ./lend_form { LendForm }
 import ./library_menu { RestoreForm }
+import ./pour_form { PourForm }
 import ./return_form { ReturnForm }
 import ./rules/plan { JarPlan }
 import ./send_form { SendForm }
@@ -45,6 +46,7 @@ view JarForm(of: JarPlan, work: JarJob) {
   match work {
     :relabel => <RelabelForm of={jar}/>
     :discard => <DiscardForm of={jar}/>
+    :pour => <PourForm of={jar}/>
     :lend => <LendForm of={of}/>
     :take_back => <ReturnForm opened_on={jar}/>
     :start_test => <StartTestForm of={of}/>

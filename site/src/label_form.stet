@@ -36,7 +36,7 @@ pub view RelabelForm(of: Jar) {
 
   <LabelForm
     title="Correct jar {of.number}'s label"
-    about="This is only for mistakes. Never top up a jar, since new seed needs a history of its own."
+    about="This is only for mistakes. Never top up a jar with new seed, which needs a history of its own."
     button="Save"
     first={@seen}
     on.done={relabel(value)}

@@ -1,23 +1,9 @@
 import test_tabs { BrowserTab, css, open_blank_tab, open_tab, role }
-import ./steps { add_jar, choose_for_jar, figure, open_empty_library, problems }
+import ./steps {
+  add_jar, backup_of, choose_for_jar, choose_for_library, offer, open_empty_library, problems,
+}
 
 with test_tabs
-
-fn choose(tab: BrowserTab, item: Str) {
-  tab.click("Library")
-  tab.click(role(:menuitem, item))
-}
-
-fn backup_of(tab: BrowserTab) -> Text {
-  choose(tab, "Download a backup")
-  (tab.downloads().last() else panic("nothing was downloaded")).text()
-}
-
-fn offer(tab: BrowserTab, text: Str) {
-  choose(tab, "Restore a backup")
-  tab.add_file("backup.json", "application/json", text.bytes)
-  tab.drop_files(css("dialog .drop-zone"), ["backup.json"])
-}
 
 test "a backup brings the whole library to another browser, and restoring can be undone" {
   first = open_tab("/")
@@ -44,7 +30,7 @@ test "a file that isn't a backup, or whose jar is overdrawn, changes nothing" {
 
 test "emptying the library asks first" {
   tab = open_tab("/#shelf")
-  choose(tab, "Start an empty library")
+  choose_for_library(tab, "Start an empty library")
   tab.click("Cancel")
   expect tab.count(css(".shelf li")) == 16
 }
@@ -79,7 +65,7 @@ test "undoing an emptied shelf brings back a save that the tab hadn't yet heard 
   add_jar(other, "Pea", "Alderman", "2025", "90")
   tab = open_tab("/#shelf")
   tab.store(:local, "seed-jars", other.stored(:local, "seed-jars"), is_heard: false)
-  choose(tab, "Start an empty library")
+  choose_for_library(tab, "Start an empty library")
   tab.click("Empty the shelf")
   tab.click("Undo")
   expect tab.count(css(".shelf li")) == 17

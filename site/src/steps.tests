@@ -28,6 +28,22 @@ pub fn choose_for_jar(tab: BrowserTab, item: Str) {
   tab.click(role(:menuitem, item))
 }
 
+pub fn choose_for_library(tab: BrowserTab, item: Str) {
+  tab.click("Library")
+  tab.click(role(:menuitem, item))
+}
+
+pub fn backup_of(tab: BrowserTab) -> Text {
+  choose_for_library(tab, "Download a backup")
+  (tab.downloads().last() else panic("nothing was downloaded")).text()
+}
+
+pub fn offer(tab: BrowserTab, text: Str) {
+  choose_for_library(tab, "Restore a backup")
+  tab.add_file("backup.json", "application/json", text.bytes)
+  tab.drop_files(css("dialog .drop-zone"), ["backup.json"])
+}
+
 // One column of a table, counting from 1.
 pub fn column(tab: BrowserTab, within: Str, number: Int) -> List<Text> {
   tab.texts(css("{within} tbody tr > :nth-child({number})"))

@@ -5,9 +5,10 @@ import storage
 import time { Date }
 import extra/undo
 import ./rules/crops { Variety }
-import ./rules/jar { Entry, HarvestYear, Label, Outcome, Refusal, Seeds, Towel }
+import ./rules/jar { Entry, HarvestYear, Jar, Label, Outcome, Refusal, Seeds, Towel }
 import ./rules/library { Harvest, Library, Sending }
 import ./rules/plan { JarPlan, Plan }
+import ./rules/pour { Pour }
 import ./rules/progress { Progress }
 import ./rules/sample
 import ./rules/seasons
@@ -59,6 +60,10 @@ pub fn growing_of(variety: Variety) -> List<Progress> {
 
 pub fn jar_plan(number: Int) -> JarPlan? {
   @jar_plans.first_where(it => it.forecast.jar.number == number)
+}
+
+pub fn others_of_variety(of: Jar) -> List<Jar> {
+  @library.jars.filter(it => it.label.variety == of.label.variety and it.number != of.number)
 }
 
 pub fn must_regrow(variety: Variety) -> Bool { plan_of(variety)?.must_regrow() == true }
@@ -123,7 +128,18 @@ pub fn settle(number: Int, day: Date, towel: Towel, outcome: Outcome) {
   change(saved => saved.library.settle(number, day, towel, outcome))
 }
 
-pub fn erase(number: Int, entry: Entry) { change(saved => saved.library.erase(number, entry)) }
+pub fn pour(from: Int, into: Int) -> Pour {
+  day = @today
+  change(saved => saved.library.pour(from, into, day))
+}
+
+pub fn erase(number: Int, entry: Entry) {
+  change(saved => if pour.of_line(number, entry) is some(made) {
+    saved.library.erase_pour(made)
+  } else {
+    saved.library.erase(number, entry)
+  })
+}
 
 pub fn remove(number: Int) { change(saved => saved.library.remove(number)) }
 

@@ -1,0 +1,293 @@
+import test_tabs { BrowserTab, css, in_row, open_tab, role, wait }
+import ./steps {
+  add_jar, backup_of, choose_for_jar, column, figure, log_test, offer, open_empty_library, problems,
+}
+
+with test_tabs
+
+const menu_item = "Pour into another jar"
+
+// Jar 1 has 180 seeds and jar 2 has 130, after the same test.
+fn open_two_jars() -> BrowserTab {
+  tab = open_empty_library()
+  for seeds in ["200", "150"] {
+    add_jar(tab, "Bean", "Provider", "2024", seeds)
+    log_test(tab, "20", "18")
+  }
+
+  tab
+}
+
+fn begin_pour(tab: BrowserTab, from: Int) {
+  tab.visit("/#jar-{from}")
+  choose_for_jar(tab, menu_item)
+}
+
+// Pours a jar into its variety's only other one.
+fn pour(tab: BrowserTab, from: Int) {
+  begin_pour(tab, from)
+  tab.click("Pour it")
+}
+
+fn can_pour(tab: BrowserTab, from: Int) -> Bool {
+  tab.visit("/#jar-{from}")
+  tab.click("More for this jar")
+  is_disabled = tab.is_disabled(role(:menuitem, menu_item))
+  tab.press("escape")
+  not is_disabled
+}
+
+fn counts(tab: BrowserTab, numbers: [Int] = [1, 2]) -> List<Text> {
+  var found = List<Text>()
+  for number in numbers {
+    tab.visit("/#jar-{number}")
+    found.push(figure(tab, "count")[0])
+  }
+
+  found
+}
+
+fn newest_line(tab: BrowserTab, number: Int) -> List<Text> {
+  tab.visit("/#jar-{number}")
+  tab.texts(css("#log tbody tr:first-child > *"))[..4]
+}
+
+fn erase_pour(tab: BrowserTab, number: Int) {
+  tab.visit("/#jar-{number}")
+  line = column(tab, "#log", 1).first_where(it => it.starts_with("Poured")) else panic("no pour")
+  wait(10s)  // The toasts of the steps before this one cover the log until they fade.
+  tab.click(in_row(line, "Erase"))
+}
+
+fn discard(tab: BrowserTab, number: Int, seeds: Str) {
+  tab.visit("/#jar-{number}")
+  choose_for_jar(tab, "Throw seed away")
+  tab.type("Seeds", seeds)
+  tab.click("Take them out")
+}
+
+fn correct(tab: BrowserTab, number: Int, seeds: Str) {
+  tab.visit("/#jar-{number}")
+  choose_for_jar(tab, "Correct the label")
+  tab.type("Starting seeds", seeds)
+  tab.click("Save")
+}
+
+fn expect_poured_into_first(tab: BrowserTab) {
+  expect newest_line(tab, 1) == ["Poured in from jar 2", "Mar 1, 2027", "+130", "310"]
+  expect figure(tab, "rate")[0] == "88%" and figure(tab, "count") == ["310", "59 held in reserve"]
+  expect figure(tab, "to-lend") == ["9 packets", "25 seeds in each"]
+  expect figure(tab, "next-test") == ["Feb 2029", "With 10 seeds"]
+  expect newest_line(tab, 2) == ["Poured into jar 1", "Mar 1, 2027", "−130", "0"]
+  expect not can_pour(tab, 2)
+}
+
+test "a pour makes the seed the other jar's own, and lasts through a reload and a backup" {
+  tab = open_two_jars()
+  for number in 1..=2 {
+    tab.visit("/#jar-{number}")
+    expect figure(tab, "rate")[0] == "88%" and figure(tab, "to-lend")[0] == "4 packets"
+  }
+
+  begin_pour(tab, 2)
+  expect tab.texts(css("#will-hold")) == ["Jar 1 will hold 310 seeds."]
+  tab.click("Pour it")
+  expect tab.is_visible("Poured 130 seeds into jar 1.")
+  expect_poured_into_first(tab)
+  tab.reload()
+  expect_poured_into_first(tab)
+
+  other = open_tab("/", browser: "phone")
+  offer(other, backup_of(tab))
+  other.click("Restore")
+  expect_poured_into_first(other)
+}
+
+test "a pour is one step for Undo" {
+  tab = open_two_jars()
+  pour(tab, 1)
+  expect counts(tab) == ["0", "310"] and figure(tab, "count")[1] == "59 held in reserve"
+  expect figure(tab, "to-lend")[0] == "9 packets"
+  tab.click("Undo")
+  expect counts(tab) == ["180", "130"]
+  tab.click("Redo")
+  expect counts(tab) == ["0", "310"]
+}
+
+test "erasing either line takes back both" {
+  (number, news) = each((2, "counted back in."), (1, "counted back in jar 2."))
+  tab = open_two_jars()
+  before = backup_of(tab)
+  pour(tab, 2)
+  erase_pour(tab, number)
+  expect tab.is_visible("Erased, and 130 seeds {news}")
+  expect counts(tab) == ["180", "130"] and backup_of(tab) == before
+}
+
+test "a pour is erased while the receiving jar has its seeds" {
+  tab = open_two_jars()
+  pour(tab, 2)
+  discard(tab, 1, "180")
+  erase_pour(tab, each(1, 2))
+  expect counts(tab) == ["0", "130"]
+}
+
+test "a pour can't be erased once the receiving jar has fewer" {
+  tab = open_two_jars()
+  pour(tab, 2)
+  discard(tab, 1, "181")
+  before = backup_of(tab)
+  erase_pour(tab, each(1, 2))
+  expect tab.is_visible("Jar 1 has only 129 seeds now, so it can't give back the 130 poured in.")
+  expect counts(tab) == ["129", "0"] and backup_of(tab) == before
+}
+
+test "correcting a starting count leaves the pour as it was, and can't overdraw either jar" {
+  tab = open_two_jars()
+  pour(tab, 2)
+  discard(tab, 1, "250")
+  expect counts(tab) == ["60", "0"]
+  correct(tab, 1, "139")
+  expect problems(tab) == [
+    "The log shows 140 seeds taken out beyond what was poured in, so it began with at least that.",
+  ]
+  tab.click("Cancel")
+  correct(tab, 1, "140")
+  expect column(tab, "#log", 3) == ["−250", "+130", "−20", "+140"]
+
+  correct(tab, 2, "149")
+  expect problems(tab) == ["The log shows 150 seeds taken out, so it held at least that."]
+  tab.click("Cancel")
+  correct(tab, 2, "160")
+  expect column(tab, "#log", 3) == ["−130", "−20", "+160"] and counts(tab) == ["0", "10"]
+}
+
+test "removing either jar leaves the other's seeds and line, which can't then be erased" {
+  (removed, kept, what, left) =
+    each((2, 1, "Poured in from jar 2", "310"), (1, 2, "Poured into jar 1", "0"))
+  tab = open_two_jars()
+  pour(tab, 2)
+  tab.visit("/#jar-{removed}")
+  choose_for_jar(tab, "Remove the jar")
+  tab.click("Remove")
+  erase_pour(tab, kept)
+  expect tab.is_visible("Jar {removed} has been removed, so the pour can't be taken back.")
+  expect newest_line(tab, kept)[0] == what and counts(tab, [kept]) == [left]
+}
+
+fn open_two_corns(first: Str, second: Str) -> BrowserTab {
+  tab = open_empty_library()
+  for seeds in [first, second] { add_jar(tab, "Corn", "Bloody Butcher", "2025", seeds) }
+  tab
+}
+
+test "two jars that are too small to test can be tested as one" {
+  tab = open_two_corns("60", "60")
+  for number in 1..=2 {
+    tab.visit("/#jar-{number}")
+    expect figure(tab, "next-test") == ["None", "No seed to spare"]
+  }
+
+  pour(tab, 2)
+  tab.visit("/#jar-1")
+  expect figure(tab, "count") == ["120", "120 held in reserve"]
+  expect figure(tab, "next-test") == ["Due now", "With 10 seeds, using the reserve"]
+}
+
+test "a jar that holds more than it began with is drawn just full, with its reserve inside it" {
+  tab = open_two_corns("60", "60")
+  tab.visit("/#jar-1")
+  full = tab.attribute(css(".jar-picture .living"), "d")
+  pour(tab, 2)
+  tab.visit("/#jar-1")
+  expect full is not none and tab.attribute(css(".jar-picture .living"), "d") == full
+  expect tab.attribute(css(".jar-picture .reserve"), "y1") == "41"
+}
+
+test "a pour can fill a jar to a million seeds" {
+  tab = open_two_corns("600000", "400000")
+  pour(tab, 2)
+  expect counts(tab) == ["1,000,000", "0"]
+}
+
+test "a pour past a million seeds is refused, and says why" {
+  tab = open_two_corns("600000", "400001")
+  before = backup_of(tab)
+  pour(tab, 2)
+  expect problems(tab) == ["Jar 1 would have 1,000,001 seeds, and a jar can't hold over a million."]
+  tab.click("Cancel")
+  expect backup_of(tab) == before
+}
+
+test "a variety's only jar can't be poured" {
+  tab = open_tab("/")
+  expect not can_pour(tab, 5) and can_pour(tab, 1)
+  tab.visit("/#lending")
+  expect tab.texts(css("h1")) == ["181 packets to lend"]
+}
+
+test "the sample's returned beans can't be mixed with the old ones, either way" {
+  tab = open_tab("/")
+  begin_pour(tab, each(1, 16))
+  why = "Jar 16 is returned seed, which keeps a history of its own. Mixing it would make old seed look younger."
+  expect problems(tab) == [why] and tab.count(css("#will-hold")) == 0
+  tab.click("Pour it")
+  expect problems(tab) == [why]
+  tab.click("Cancel")
+  expect tab.is_disabled("Undo")
+}
+
+test "the form offers just the variety's other jars, and says what each would hold or why not" {
+  tab = open_two_jars()
+  add_jar(tab, "Pea", "Provider", "2024", "90")
+  add_jar(tab, "Bean", "Provider", "2020", "920")
+  begin_pour(tab, 4)
+  tab.click("Pour it")
+  expect problems(tab) == ["Choose the jar to pour it into."]
+  tab.click("Jar 1: 180 seeds of 2024")
+  expect problems(tab) == [
+    "Jar 4 has no counted towel, so its seed could be dead, and jar 1's test would vouch for it. Count a towel from jar 4 first.",
+  ]
+  tab.click("Cancel")
+
+  log_test(tab, "20", "2")
+  begin_pour(tab, 4)
+  tab.click("Jar 2: 130 seeds of 2024")
+  expect problems(tab) == [
+    "Jar 4's seed is so much weaker that jar 2's reserve would count on seedlings that won't come up. Try pouring the other way, or keep them apart.",
+  ]
+  tab.click("Cancel")
+
+  begin_pour(tab, 2)
+  expect tab.texts(css("dialog label")) == ["Jar 1: 180 seeds of 2024", "Jar 4: 900 seeds of 2020"]
+  tab.click("Jar 1: 180 seeds of 2024")
+  expect tab.texts(css("#will-hold")) == ["Jar 1 will hold 310 seeds."]
+  tab.click("Jar 4: 900 seeds of 2020")
+  expect tab.texts(css("#will-hold")) == ["Jar 4 will hold 1,030 seeds."]
+  tab.click("Pour it")
+  expect counts(tab, [1, 2, 3, 4]) == ["180", "0", "90", "1,030"]
+}
+
+test "two tabs can't both pour the same seed" {
+  tabs = [open_two_jars(), open_tab("/")]
+  for tab in tabs { begin_pour(tab, 2) }
+  for tab in tabs { tab.click("Pour it") }
+  expect problems(tabs[1]) == ["The jar has only 0 seeds."]
+  expect counts(tabs[0]) == ["310", "0"]
+}
+
+test "a pour goes by a save that the tab hadn't yet heard of" {
+  (tab, other) = (open_two_jars(), open_tab("/", browser: "phone"))
+  offer(other, backup_of(tab))
+  other.click("Restore")
+  other.visit("/#jar-1")
+  choose_for_jar(other, "Remove the jar")
+  other.click("Remove")
+
+  begin_pour(tab, 2)
+  tab.store(:local, "seed-jars", other.stored(:local, "seed-jars"), is_heard: false)
+  tab.click("Pour it")
+  expect problems(tab) == ["That jar has been removed."]
+  tab.click("Cancel")
+  expect counts(tab, [2]) == ["130"]
+}
