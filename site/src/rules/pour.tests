@@ -185,3 +185,122 @@ test "lines that were edited not to match can't be erased, which would make or l
 
   expect library == before
 }
+
+// A plain model, from the ticket's words. It stores each jar's count, and each pour once.
+data Modeled { first: Int, seeds: Int, is_shelved: Bool = true }
+data Model { jars: List<Modeled>, pours: List<(Int, Int, Int)> = [] }
+
+type Pick = Int where 0 <= it <= 2
+
+// Counts go in steps of a fifth of a million, so that jars often run out or overflow.
+type Fifths = Int where 1 <= it <= 5
+
+type Step =
+  | pour(from: Pick, into: Pick)
+  | erase_pour(Pick, is_from_receiver: Bool)
+  | discard(Pick, Fifths)
+  | erase_discard(Pick)
+  | correct(Pick, Fifths)
+  | remove(Pick)
+
+// The model takes every step, so one that should be refused leaves it unsound, or has `named` a jar
+// that's gone.
+fn step_in_both(edit library: Library, edit model: Model, edit named: List<Int>, step: Step) {
+  match step {
+    :pour(from, into) => {
+      seeds = model.jars[from].seeds
+      model.jars[from].seeds -= seeds
+      model.jars[into].seeds += seeds
+      model.pours.push((from, into, seeds))
+      named = [from, into]
+      _ = library.pour(from + 1, into + 1, today)
+    }
+    :erase_pour(pick, is_from_receiver) => if not model.pours.is_empty() {
+      (from, into, seeds) = model.pours.remove(pick % model.pours.size)
+      model.jars[from].seeds += seeds
+      model.jars[into].seeds -= seeds
+      named = [from, into]
+      made = if is_from_receiver {
+        of_line(into + 1, Entry { day: today, use: :poured_in(seeds, from + 1) })
+      } else {
+        of_line(from + 1, Entry { day: today, use: :poured_out(seeds, into + 1) })
+      }
+
+      library.erase_pour(made else panic("it isn't a pour"))
+    }
+    :discard(at, fifths) => {
+      model.jars[at].seeds -= fifths * 200_000
+      named = [at]
+      discard(edit library, at + 1, fifths * 200_000)
+    }
+    :erase_discard(at) => {
+      entry = library.jar(at + 1)?.entries.first_where(it => not it.is_pour()) else return
+      model.jars[at].seeds += entry.seeds()
+      library.erase(at + 1, entry)
+    }
+    :correct(at, fifths) => {
+      model.jars[at].seeds += fifths * 200_000 - model.jars[at].first
+      model.jars[at].first = fifths * 200_000
+      named = [at]
+      library.relabel(at + 1, label(:bean, 2024, fifths * 200_000), today)
+    }
+    :remove(at) => {
+      model.jars[at].is_shelved = false
+      named = [at]
+      library.remove(at + 1)
+    }
+  }
+}
+
+fn Model.is_sound(self) -> Bool {
+  @jars.all(it => 0 <= it.seeds <= 1_000_000)
+    and @pours.all(((from, into, seeds)) => from != into and seeds > 0)
+}
+
+// The jar's pours, as the other jar's number and the seeds that this one gained.
+fn Model.lines(self, at: Int) -> List<(Int, Int)> {
+  given = @pours.filter(it => it.0 == at).map(it => (it.1 + 1, -it.2))
+  (given + @pours.filter(it => it.1 == at).map(it => (it.0 + 1, it.2))).sorted()
+}
+
+fn lines(of: Jar) -> List<(Int, Int)> {
+  of.entries
+    .filter_map(entry => match entry.use {
+      :poured_out(seeds, into) => (into, -seeds)
+      :poured_in(seeds, from) => (from, Int(seeds))
+      else => none
+    })
+    .sorted()
+}
+
+type Steps = List<Step> where it.size <= 30
+
+test "pours agree with a plain model, whatever is poured, used, erased, corrected or removed" (
+  steps: Steps,
+) {
+  var library = Library(), model = Model { jars: [] }
+  for seeds in [Seeds(600_000), 200_000, 400_000] {
+    _ = library.add(label(:bean, 2024, seeds), today)
+    model.jars.push(Modeled { first: seeds, seeds })
+  }
+
+  for step in [Step.pour(1, 0)][..] + steps {
+    before = copy library
+    var proposed = copy model, named = List<Int>()
+    is_taken = {
+      step_in_both(edit library, edit proposed, edit named, step)
+      true
+    } catch _ {
+      false
+    }
+
+    expect is_taken == (proposed.is_sound() and named.all(at => model.jars[at].is_shelved))
+    if is_taken { model = proposed } else { expect library == before }
+    for at, it in model.jars {
+      expect library.jar(at + 1).map(found => (found.seeds(), lines(found)))
+        == if it.is_shelved { some((it.seeds, model.lines(at))) } else { none }
+    }
+  }
+
+  expect json.decode<Library>(json.encode(library)) == library
+}
