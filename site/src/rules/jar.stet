@@ -102,8 +102,13 @@ pub fn Jar.new(number: Int, take label: Label, origin: Origin) -> Jar {
   Jar { number, label, origin, entries: [] }
 }
 
+// A jar's seeds, for claims that add up many jars.
+pub spec fn balance(of: Jar) -> Int {
+  of.label.first_count - of.entries.sum(entry => entry.taken())
+}
+
 pub fn Jar.seeds(self) -> Int {
-  claim 0 <= result <= max_seeds
+  claim result == balance(self) and 0 <= result <= max_seeds
 
   @label.first_count - @entries.sum(entry => entry.taken())
 }

@@ -538,10 +538,12 @@ pub fn Library.pour(edit self, from: Int, into: Int, today: Date) -> Pour {
 
   claim if fails { identical(self, old self) }
   claim identical(self, Library { ..old self, jars: @jars }) and @jars.size == old @jars.size
-  claim if succeeds { result.from == from and result.into == into and result.day == today }
+  claim if succeeds {
+    result.from == from and result.into == into and result.day == today
+  }
 
   // No seed is made or lost.
-  claim @jars.sum(it => it.seeds()) == (old @jars).sum(it => it.seeds())
+  claim all_seeds(@jars) == all_seeds(old @jars)
 
   // Returned seed is never mixed, and no seed that nobody has counted comes to pass for counted.
   claim every i, before in old @jars { before.origin == :donated or identical(@jars[i], before) }
@@ -577,29 +579,32 @@ pub fn Library.pour(edit self, from: Int, into: Int, today: Date) -> Pour {
   made
 }
 
+spec fn all_seeds(jars: [Jar]) -> Int { jars.sum(jar.balance) }
+
 spec fn counted_seeds(jars: [Jar]) -> Int {
-  jars.sum(it => if it.is_counted() { it.seeds() } else { 0 })
+  jars.sum(it => if it.is_counted() { jar.balance(it) } else { 0 })
 }
 
 // Takes back both lines of a pour, and its seeds.
 pub fn Library.erase_pour(edit self, made: Pour) {
-  claim succeeds == (made.from != made.into
-    and (any source in old @jars {
-      source.number == made.from
-        and source.entries.has(made.line_out())
-        and source.seeds() + made.seeds <= jar.max_seeds
-    })
-    and any target in old @jars {
-      target.number == made.into
-        and target.entries.has(made.line_in())
-        and target.seeds() >= made.seeds
-    })
+  claim succeeds
+    == (made.from != made.into
+      and (any source in old @jars {
+        source.number == made.from
+          and source.entries.has(made.line_out())
+          and source.seeds() + made.seeds <= jar.max_seeds
+      })
+      and any target in old @jars {
+        target.number == made.into
+          and target.entries.has(made.line_in())
+          and target.seeds() >= made.seeds
+      })
 
   claim if fails { identical(self, old self) }
   claim identical(self, Library { ..old self, jars: @jars }) and @jars.size == old @jars.size
 
   // No seed is made or lost.
-  claim @jars.sum(it => it.seeds()) == (old @jars).sum(it => it.seeds())
+  claim all_seeds(@jars) == all_seeds(old @jars)
 
   // Just those seeds go back, each of the two loses its line, and no third jar changes.
   claim every i, before in old @jars {
