@@ -45,13 +45,9 @@ pub view JarLog(of: Jar) {
     <data_table.Table table={@table} label="Log">
       view cell(line, field) {
         match field {
-          "change" => if line.change > 0 {
-            "+{line.change.with_commas()}"
-          } else {
-            "−{(-line.change).with_commas()}"
-          }
+          "change" => "{if line.change > 0 { "+" } else { "" }}{written(line.change)}"
           "day" => if line.day is some(day) { "{locale.date(day)}" }
-          "left" => "{line.left.with_commas()}"
+          "left" => "{written(line.left)}"
           "what" => "{line.what}"
           else => if line.position is some(position) and of.entries.get(position) is some(entry) {
             <button
@@ -68,6 +64,11 @@ pub view JarLog(of: Jar) {
     </data_table.Table>
     if @table.page_count > 1 { <data_table.Footer table={@table}/> }
   </section>
+}
+
+// An earlier line can leave fewer than none, if it used seed that a later pour made good.
+fn written(seeds: Int) -> Text {
+  if seeds < 0 { "−{(-seeds).with_commas()}" } else { seeds.with_commas() }
 }
 
 // The newest line comes first.

@@ -162,6 +162,13 @@ test "correcting a starting count leaves the pour as it was, and can't overdraw 
   expect column(tab, "#log", 3) == ["−130", "−20", "+160"] and counts(tab) == ["0", "10"]
 }
 
+test "a correction goes by the jar's count now, and its log shows if it was short before a pour" {
+  tab = open_two_jars()
+  pour(tab, 2)
+  correct(tab, 1, "15")
+  expect column(tab, "#log", 4) == ["125", "−5", "15"]
+}
+
 test "removing either jar leaves the other's seeds and line, which can't then be erased" {
   (removed, kept, what, left) =
     each((2, 1, "Poured in from jar 2", "310"), (1, 2, "Poured into jar 1", "0"))
