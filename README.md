@@ -12,7 +12,7 @@ A seed library's log of small sprouting tests. It follows each jar's decline, an
 It opens on a sample library. **Start your own** empties the shelf.
 
 - **This season** lists the varieties to regrow, why, which jars to test first, and how many seeds to give a grower. A chart shows how long the others can wait.
-- **Shelf** draws every jar. Open one for its curve and its log, and to test it, lend from it or shelve seed that was returned.
+- **Shelf** draws every jar. Open one for its curve and its log, and to test it, lend from it, pour it into another or shelve seed that was returned.
 - **Tests** has the towels that are under way, and the schedule. To count a towel, tap the seeds that sprouted.
 - **Lending** says how many packets each jar can spare, and how full to make them.
 - **Growers** follows each grow-out until its seed is home, or it fails.
@@ -38,7 +38,7 @@ Records stay in the browser. The top bar has Undo, and a menu with backups and *
 - **Pour into another jar,** in a jar's menu, moves all of its seed into another jar of its variety, dated today. It's disabled if the jar is empty, or is its variety's only one.
 - **Both jars keep** their numbers, labels, logs and grow-outs, and each log gains a line. The seed is then the receiving jar's own, and goes by that jar's year and tests. A pour doesn't change what a jar began with, and its picture is full while it holds that many or more.
 - **Erasing either line** takes back both, and those seeds. That's refused if the receiving jar now has fewer, or either jar has been removed. Removing a jar leaves the other's seeds and line.
-- **Correcting a starting count** doesn't change how many were poured, and is refused if the jar would then hold fewer than none.
+- **Correcting a starting count** doesn't change how many were poured, and is refused if it would overdraw the jar. That goes by its count now, as erasures and backdated entries do, so a line from before a pour can show fewer than none left.
 - **No jar passes a million seeds,** whether by a pour, an erasure or a correction.
 
 Three kinds of pour are refused, since they'd break the rules that it keeps. The form says why as soon as the jar is picked.
@@ -46,6 +46,8 @@ Three kinds of pour are refused, since they'd break the rules that it keeps. The
 - **Returned seed is never poured, or poured into.** It would lose its own history. In an old jar it would lift the next test, and old seed in its jar would pass for fresh.
 - **Uncounted seed can't go into a jar that has a towel counted or waiting.** It could be dead, but would pass for counted, miss its first test and free the reserve for lending.
 - **Much weaker seed can't go into a stronger jar.** That's when the mix, at each jar's best estimate for next season, would fall below the low end of the receiving jar's range, which is what its reserve counts on. Lending would then leave too little.
+
+Any other pour is taken, even between harvest years, and changes no fit. So until its next test, a jar that took in somewhat weaker seed is rated too high, and that can take its variety off the list to regrow. Each pour is judged by itself, and a test that's backdated to before one still counts for the whole jar.
 
 ## Rules of thumb, and limits
 
@@ -62,9 +64,9 @@ Three kinds of pour are refused, since they'd break the rules that it keeps. The
 **Seeds used in tests are subtracted exactly.** It's proved that:
 
 - Logging a test takes just the seeds that were sown, from that jar and no other. An entry is refused only if its jar is missing, has too few seeds or can't have that date.
-- No jar can give more seed than was put in it.
+- No jar can give more seed than it began with and has had poured in, or hold over a million.
 - A count goes on the towel that was named, takes no more seed and changes nothing else. It's refused only if that towel isn't in the jar's log.
-- Erasing an entry removes it once, and gives back just its seeds.
+- Erasing an entry other than a pour removes it once, and gives back just its seeds. It's refused only if it's missing, or the jar would pass a million.
 
 **Suggested lending never touches the reserve.** A jar is *uncounted* if its log has no counted towel, and a waiting or spoiled towel isn't a count. Each jar's reserve, test size and packets are worked out as if its variety's other uncounted jars weren't on the shelf. The list to regrow, how long a variety can wait, and a grower's seed go by all of its jars. It's proved of the plans that the page draws from that:
 
@@ -88,6 +90,7 @@ Any other test is of 20 seeds if the jar began with 300 and can spare 20, and ot
 
 - A return makes a new jar of its parent's variety, with an empty log. Unless it ends a grow-out, it's refused only if the parent is missing, or its year is before the parent's or still to come.
 - While its parent is on the shelf, a returned jar can be corrected only to the variety that it has, to its parent's, or to one that no other jar has, since it may have crossed.
+- A pour never changes a returned jar, so no seed goes into one or out of it that way.
 - However much such seed is shelved, tested or removed, an old jar keeps the same fit, the same rates for every day and season, and the same day for its next test. Its part of the reserve can change, and so can its packets and whether it has seed to spare for that test.
 
 **Every sending is in exactly one grow-out, and a returned jar ends one at most.** That's proved of every change, and checked whenever a library is read. It's also proved that:
@@ -101,13 +104,22 @@ Any other test is of 20 seeds if the jar began with 300 and can spare 20, and ot
 
 **No variety is "With a grower" because of a grow-out that's short, overdue or ended,** and any other grow-out of it is enough. That's proved, and so is how plants are added up, taking as given the plans and each sending's estimated rate. Reading that rate for the right day is only tested, and so are the order on Growers and working out an older library's grow-outs. Drawn runs of changes are compared with a plain model of these rules.
 
-**A change to one jar leaves the others alone.** That's proved of adding, returning, logging, sending, counting, erasing, correcting and removing, and so is that a refused change does nothing. It's about the jars' records, since their fits do lean on each other. A corrected jar keeps its number, its log and where it came from.
+**Pouring, or taking a pour back, never makes or loses a seed,** and changes no third jar's records and no grow-out. That's proved, and so is that either does nothing if it's refused. It's also proved that:
 
-**Dates stay possible.** It's proved that none of those changes can make seed older than the jar that it was grown from, or date a harvest after the seed was used or came back, or before the year of its grow-out's last sending, in a library that had no such date. A correction is refused only for such a date, a year that's still to come, fewer seeds than the log has used, a variety that returned seed can't take, or a missing jar. The page also refuses one if another tab has changed that label since the form was opened, which is only tested. A saved library or a backup with such a date still opens, so that it can be corrected. The page then warns of it, and it's proved that the warning's list has just the jars with such a date or a year that's still to come.
+- A pour moves all of the jar's seed, and adds one line to each log. Taking it back removes just those lines, and returns just those seeds.
+- A pour is refused only if a jar is missing, they aren't two jars of one variety, there's no seed to pour, it would pass a million, a harvest year is still to come, or it's one of the three kinds under Pours. Those are always refused, taking as given the estimated rates, and which towels are counted or waiting.
+- A pour never adds to the seed that the counted jars hold between them.
+- Taking one back is refused only if either jar or line is missing, the receiving jar has fewer seeds, or the other would pass a million. A line that was edited to name its own jar is refused too.
+
+That the two lines stay a pair through other changes is only tested, on drawn runs against a plain model. That the mix left after lending should still fill the reserve is tested on drawn pairs of jars.
+
+**A change to one jar leaves the others alone.** That's proved of adding, returning, logging, sending, counting, erasing anything but a pour, correcting and removing, and so is that a refused change does nothing. It's about the jars' records, since their fits do lean on each other. A corrected jar keeps its number, its log and where it came from.
+
+**Dates stay possible.** It's proved that no change can make seed older than the jar that it was grown from, or date a harvest after the seed was used or came back, or before the year of its grow-out's last sending, in a library that had no such date. A correction is refused only for such a date, a year that's still to come, a count that would overdraw the jar or take it past a million, a variety that returned seed can't take, or a missing jar. The page also refuses one if another tab has changed that label since the form was opened, which is only tested. A saved library or a backup with such a date still opens, so that it can be corrected. The page then warns of it, and it's proved that the warning's list has just the jars with such a date or a year that's still to come.
 
 **A variety keeps one spelling.** It's proved that no change gives two spellings to names that read the same, in a library that had none. Which names read the same is only tested.
 
-**Checked at run time:** a saved library or a backup is refused if a jar is overdrawn, a towel sprouted more than was sown, two jars or two grow-outs have one number, a sending is in no grow-out, a grow-out has no sending, or one jar ends two.
+**Checked at run time:** a saved library or a backup is refused if a jar is overdrawn or holds over a million, a towel sprouted more than was sown, two jars or two grow-outs have one number, a sending is in no grow-out, a grow-out has no sending, or one jar ends two.
 
 **A saved library that can't be read stays in reach.** Its warning downloads the text exactly as it was saved, says whether the sample is showing, and stays through changes and reloads until it's dismissed. That's only tested.
 
@@ -126,6 +138,7 @@ Any other test is of 20 seeds if the jar began with 300 and can spare 20, and ot
 - Until a grow-out is chosen, the form for returned seed fills in the latest September's harvest. From May it fills in this year's, if the variety is with a grower. Choosing none takes back the grower and the year that a grow-out filled in.
 - A grow-out keeps its grower's name as it was first typed. To change that or its tick, erase its sendings and send them again.
 - A tab that's still running the page from before grow-outs drops them when it saves. They're then worked out as for an older library, which loses failures and ticks, so reload such tabs first.
+- A tab that's still running the page from before pours can't read a library that has one. It shows the sample and the warning, and a change there sets the real library aside, so reload such tabs first.
 - A towel holds 1 to 100 seeds, and a jar up to a million. A spoiled towel's seeds stay subtracted.
 - There's no way to add seed to a jar, except to pour another jar in, erase a mistaken entry or correct its label.
 - If a saved library already has seed that's older than its parent, a correction to either jar has to put that right. Removing a jar lifts its limits on its parent's year, and on its children's years and varieties.
@@ -137,6 +150,6 @@ Any other test is of 20 seeds if the jar began with 300 and can spare 20, and ot
 
 ## The code
 
-`site/src/rules/` has the rules and their claims, and no vars or views. Begin with `jar.stet`, and then read `decline.stet`, `leaning.stet`, `reserve.stet` and `plan.stet`, whose lemmas are in `rules/proofs/`. Grow-outs are in `grow_out.stet`, `progress.stet` and `older.stet`, and `library.stet` makes every change. `site/src/store.stet` saves the library, `unreadable.stet` looks after any that can't be read, and the other files beside them are screens and forms.
+`site/src/rules/` has the rules and their claims, and no vars or views. Begin with `jar.stet`, and then read `decline.stet`, `leaning.stet`, `reserve.stet` and `plan.stet`, whose lemmas are in `rules/proofs/`. Grow-outs are in `grow_out.stet`, `progress.stet` and `older.stet`, pours are in `pour.stet`, and `library.stet` makes every change. `site/src/store.stet` saves the library, `unreadable.stet` looks after any that can't be read, and the other files beside them are screens and forms.
 
 The page uses Stet's look, data tables, dialogs, menus, toasts, tooltips, combobox, uploads, icons and undo. It leaves out `widgets/tabs`, since screens are links that Back should follow, and `extra/zoomable`, since a jar's chart always fits. Stet has no part for charts, so those are drawn here.
