@@ -520,6 +520,12 @@ pub fn Library.erase(edit self, number: Int, entry: Entry) {
   claim @grow_outs == (old @grow_outs).filter(it => it.has_seed_in(@jars))
 
   @jars[@position(number)].erase(entry)
+
+  // Every entry that's left was in its jar before, so its grow-out is still listed.
+  prove every i, shelved in @jars {
+    every kept in shelved.entries { (old @jars)[i].entries.has(kept) }
+  }
+
   @grow_outs.retain(it => it.has_seed_in(@jars))
 }
 
