@@ -61,61 +61,73 @@ Any other pour is taken, even between harvest years, and changes no fit. So unti
 
 ## The rules that it keeps
 
+A jar is *counted* once its log has a towel with a count, and a waiting or spoiled towel has none. Its *fit* is the curve that gives its estimated rates.
+
+**Where the proofs stop.** These limits apply to every rule below.
+
+- The estimated rates are taken as given, and so is which jars are counted or have a towel waiting. Working those out is only tested.
+- Poured seed is taken to sprout at the receiving jar's rate. If it's really weaker, suggested lending can leave too little for the reserve, and a variety can be missing from the list to regrow.
+- The proofs are about the rules in `site/src/rules/`, one change at a time. They don't cover what the forms pass to those rules or what the screens show, and don't rule out a panic. Undo and restoring a backup replace the whole library, so they aren't changes in this sense.
+
 **Seeds used in tests are subtracted exactly.** It's proved that:
 
-- Logging a test takes just the seeds that were sown, from that jar and no other. An entry is refused only if its jar is missing, has too few seeds or can't have that date.
+- Logging a test takes just the seeds that were sown, from that jar and no other. It's refused only if the jar is missing or has too few seeds, or the date is in the future or before the harvest's year.
 - No jar can give more seed than it began with and has had poured in, or hold over a million.
 - A count goes on the towel that was named, takes no more seed and changes nothing else. It's refused only if that towel isn't in the jar's log.
-- Erasing an entry other than a pour removes it once, and gives back just its seeds. It's refused only if it's missing, or the jar would pass a million.
+- Erasing an entry other than a pour removes just that entry, and gives back just its seeds. It's refused only if the entry is missing, or the jar would pass a million.
 
-**Suggested lending never touches the reserve.** A jar is *uncounted* if its log has no counted towel, and a waiting or spoiled towel isn't a count. Each jar's reserve, test size and packets are worked out as if its variety's other uncounted jars weren't on the shelf. The list to regrow, how long a variety can wait, and a grower's seed go by all of its jars. It's proved of the plans that the page draws from that:
+**Suggested lending never touches the reserve.** An uncounted jar could be dead, so no other jar's reserve, test or packets rely on it. The list to regrow, how long a variety can wait, and a grower's seed do go by all of its jars. It's proved that:
 
-- Each variety has one plan. Each jar is in its own variety's plan, once, with its own seeds and its own fit.
-- If a jar is offered for lending, or for a test from outside its reserve, then after every suggested packet and test, that jar and its variety's counted jars still fill the reserve.
-- A variety's counted jars hold its reserve if they have enough, and less than one seedling over. Each jar holds just what the counted jars ahead of it leave missing, so an uncounted jar frees no other.
+- Each jar is reckoned once, with its own variety, its own seeds and its own fit.
+- If a jar is offered for lending, or for a test from its spare seed, then that jar and its variety's counted jars still fill the reserve after every suggested packet and test.
+- A variety's jars fill its reserve in turn, and each holds back just what the counted jars before it left missing. The counted jars fill it if they can, with less than one seedling over.
 - A variety is on the list to regrow just when its jars at 50% or better wouldn't fill its reserve, in this season or the next.
-- A jar gets no packets if its variety is on the list to regrow, or would be without its other uncounted jars. Any other gets all that its spare seed would fill, unless that's too weak to lend.
-- A packet is the fewest fives of seeds that should give its seedlings at today's rate.
+- A jar gets no packets if its variety is on that list, or would be without its other uncounted jars. Otherwise it gets all that it can fill after its reserve and its next test, unless its seed is too weak to lend.
+- A packet is the smallest multiple of five seeds that should give the crop's seedlings for a packet, at today's rate.
 
-All of that takes as given the estimated rates, and which jars are uncounted. Working those out is only tested. So is keeping the reserve in the strongest jars, which is why lending what's suggested can't put a variety on the list. That shelving an uncounted jar never lowers another's reserve or adds to its packets is tested on drawn shelves, and so is when a jar says that it's waiting.
+That the strongest jars take the first turns is only tested, and so it's only tested that suggested lending can't put a variety on the list. So is that shelving an uncounted jar never lowers another's reserve or adds to its packets, and when a jar says that it's waiting.
 
-**An uncounted jar is due its first test now,** however low its estimate, unless a towel is waiting. The schedule says when that test uses the reserve, and a listed variety's card suggests it first. It's proved that:
+**An uncounted jar is due its first test now, if it has the seed,** however low its estimate, unless a towel is waiting. The schedule says when that test uses the reserve, and a listed variety's card suggests it first. It's proved that:
 
-- Such a jar gets its test just when it has 10 seeds outside its reserve, or 100 in all.
+- The test is scheduled just when the jar has 10 seeds outside its reserve, or 100 in all.
 - Only an uncounted jar with fewer than 10 to spare is scheduled for a test from its reserve. That test is of 10 seeds, which is a tenth of the jar at most.
 
 Any other test is of 20 seeds if the jar began with 300 and can spare 20, and otherwise of 10, which is only tested.
 
-**Returned seed starts its own history, and never makes an old jar look younger.** A jar is old beside returned seed if it was shelved first, or wasn't harvested later. It's proved that:
+**Returned seed starts its own history, and never makes an old jar look younger.** This is about seed that's shelved as returned, and not seed that's entered with "Add a jar". Its *parent* is the jar that it was grown from. An *old jar* is any that was shelved before it, or harvested no later. It's proved that:
 
 - A return makes a new jar of its parent's variety, with an empty log. Unless it ends a grow-out, it's refused only if the parent is missing, or its year is before the parent's or still to come.
-- While its parent is on the shelf, a returned jar can be corrected only to the variety that it has, to its parent's, or to one that no other jar has, since it may have crossed.
-- A pour never changes a returned jar, so no seed goes into one or out of it that way.
-- However much such seed is shelved, tested or removed, an old jar keeps the same fit, the same rates for every day and season, and the same day for its next test. Its part of the reserve can change, and so can its packets and whether it has seed to spare for that test.
+- While its parent is on the shelf, a returned jar can't be corrected into another variety that's there, except its parent's. It can take a new name, since it may have crossed.
+- No seed is ever poured into a returned jar, or out of one.
+- However much returned seed is shelved, tested or removed, an old jar keeps the same rates for every day and season, and the same day for its next test. Its part of the reserve can change, and so can its packets and whether it has seed to spare for that test.
 
 **Every sending is in exactly one grow-out, and a returned jar ends one at most.** That's proved of every change, and checked whenever a library is read. It's also proved that:
 
-- Seed joins the newest grow-out that can take it, which stays as it was, or else starts one. Which ones can take it is only tested.
-- Nothing but a return, a failure or a reopening changes how a grow-out has ended, and each changes only the one that's named. Only an open one can be ended.
+- Seed joins the newest grow-out that can take it, or else starts one, and changes no grow-out's due date. Which ones can take it is only tested.
+- Only a return or a failure ends a grow-out, and only an open one. Only a reopening undoes that. Each changes no grow-out but the one that's named.
 - A grow-out's return is grown from its main jar. It's refused only if the grow-out is missing or has ended, or the year is before a sending's or that jar's, or still to come.
 - A failure is taken just when the grow-out is open and the day is from its last sending to today. A reopening is taken just when it has ended and no jar on the shelf ended it.
-- Failing or reopening one leaves every jar as it was. Fits, reserves, packets and the list to regrow are worked out from the jars and the date alone, so they can't change either.
-- A grow-out goes just when it has no sending left. A jar that's on the shelf can be removed just when it has no seed in an open one.
+- Failing or reopening one leaves every jar as it was, and so changes no rate, reserve or packet, nor the list to regrow.
+- A grow-out goes just when it has no sending left. A jar can be removed just when it has no seed in an open one.
 
-**No variety is "With a grower" because of a grow-out that's short, overdue or ended,** and any other grow-out of it is enough. That's proved, and so is how plants are added up, taking as given the plans and each sending's estimated rate. Reading that rate for the right day is only tested, and so are the order on Growers and working out an older library's grow-outs. Drawn runs of changes are compared with a plain model of these rules.
+**A listed variety is "With a grower" just when it has a grow-out that isn't short, overdue or ended.** That's proved, and so is how its plants are added up. That each sending's rate is read for the right day is only tested, and so are the order on Growers and working out an older library's grow-outs.
 
 **Pouring, or taking a pour back, never makes or loses a seed,** and changes no third jar's records and no grow-out. That's proved, and so is that either does nothing if it's refused. It's also proved that:
 
 - A pour moves all of the jar's seed, and adds one line to each log. Taking it back removes just those lines, and returns just those seeds.
-- A pour is refused only if a jar is missing, they aren't two jars of one variety, there's no seed to pour, it would pass a million, a harvest year is still to come, or it's one of the three kinds under Pours. Those are always refused, taking as given the estimated rates, and which towels are counted or waiting.
-- A pour never adds to the seed that the counted jars hold between them.
-- Taking one back is refused only if either jar or line is missing, the receiving jar has fewer seeds, or the other would pass a million. A line that was edited to name its own jar is refused too.
+- A pour is refused just when a jar is missing, they aren't two jars of one variety, there's no seed to pour, it would pass a million, a harvest year is still to come, or it's one of the three kinds under Pours.
+- A pour never moves uncounted seed into a counted jar.
+- Taking one back is refused only if either jar or line is missing, the receiving jar has fewer seeds than were poured, or the other would pass a million. A line that was edited to name its own jar is refused too.
 
-That the two lines stay a pair through other changes is only tested, on drawn runs against a plain model. That the mix left after lending should still fill the reserve is tested on drawn pairs of jars.
+That the two lines stay a pair through other changes is only tested. So is that after one pour and all suggested lending, the mix should still fill the reserve, at its best estimate. After several pours into one jar, it may not.
 
-**A change to one jar leaves the others alone.** That's proved of adding, returning, logging, sending, counting, erasing anything but a pour, correcting and removing, and so is that a refused change does nothing. It's about the jars' records, since their fits do lean on each other. A corrected jar keeps its number, its log and where it came from.
+**A change to one jar leaves the others' records alone.** That's proved of adding, returning, logging, sending, counting, erasing anything but a pour, correcting and removing, and so is that a refused change does nothing. Their rates can still move, since jars of a crop lean on each other's tests. A corrected jar keeps its number, its log and where it came from.
 
-**Dates stay possible.** It's proved that no change can make seed older than the jar that it was grown from, or date a harvest after the seed was used or came back, or before the year of its grow-out's last sending, in a library that had no such date. A correction is refused only for such a date, a year that's still to come, a count that would overdraw the jar or take it past a million, a variety that returned seed can't take, or a missing jar. The page also refuses one if another tab has changed that label since the form was opened, which is only tested. A saved library or a backup with such a date still opens, so that it can be corrected. The page then warns of it, and it's proved that the warning's list has just the jars with such a date or a year that's still to come.
+**Harvest years stay possible.** A harvest year is impossible if it's before its parent's, before the year of its grow-out's last sending, or after a year in which the seed was used or came back. Only years are compared, so seed of 2026 can have a test dated January 2026, even if it came back later. It's proved that:
+
+- No change gives an impossible year to a library that had none.
+- A correction is refused only for an impossible year, a year that's still to come, a count that would overdraw the jar or take it past a million, a variety that returned seed can't take, or a missing jar. The page also refuses one if another tab has changed that label since the form was opened, which is only tested.
+- If a saved library or a backup has a year that's impossible or still to come, the warning's list has just the jars concerned. Such a library still opens, so that it can be corrected.
 
 **A variety keeps one spelling.** It's proved that no change gives two spellings to names that read the same, in a library that had none. Which names read the same is only tested.
 
@@ -123,9 +135,7 @@ That the two lines stay a pair through other changes is only tested, on drawn ru
 
 **A saved library that can't be read stays in reach.** Its warning downloads the text exactly as it was saved, says whether the sample is showing, and stays through changes and reloads until it's dismissed. That's only tested.
 
-**Where the proofs stop:** they cover the calls in `site/src/rules/` that return, and don't rule out a panic. They don't cover what the forms pass to those rules, or what the screens do with the answers.
-
-**Only tested:** the fit and its rates, the days of later tests, how long a variety that isn't listed can wait, what a grower is given, saving, two tabs at once, Undo, and all that the page shows. In 400 simulated libraries that follow the fit's own assumptions, its range held the true rate about four times in five. It hasn't been tried against real seed.
+**Only tested:** the fit and its rates, the days of later tests, how long a variety that isn't listed can wait, what a grower is given, saving, two tabs at once, Undo, and all that the page shows. Random runs of changes to grow-outs and pours are compared with plain models of their rules. In 400 simulated libraries that follow the fit's own assumptions, its range held the true rate about four times in five. It hasn't been tried against real seed.
 
 ## Other things that you'd notice
 
