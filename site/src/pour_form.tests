@@ -298,3 +298,69 @@ test "a pour goes by a save that the tab hadn't yet heard of" {
   tab.click("Cancel")
   expect counts(tab, [2]) == ["130"]
 }
+
+// The form says why before anything is pressed, and pressing on changes nothing.
+fn expect_refused(tab: BrowserTab, from: Int, why: Str) {
+  before = backup_of(tab)
+  begin_pour(tab, from)
+  expect problems(tab) == [why] and tab.count(css("#will-hold")) == 0
+  tab.click("Pour it")
+  expect problems(tab) == [why]
+  tab.click("Cancel")
+  expect backup_of(tab) == before
+}
+
+fn different_years(from: Int, into: Int) -> Text {
+  "Those jars are of different harvest years, {from} and {into}. Mixed, some of the seed would go by the wrong age."
+}
+
+fn expect_mayflower_listed(tab: BrowserTab) {
+  tab.visit("/#jar-3")
+  expect figure(tab, "rate")[0] == "57%" and figure(tab, "to-lend")[0] == "None"
+  expect tab.texts(css("#variety .badge")) == ["Last safe season"]
+}
+
+test "fresh seed can't be mixed with old, so its test leaves another variety on the list" {
+  tab = open_empty_library()
+  add_jar(tab, "Bean", "Provider", "2018", "40")
+  add_jar(tab, "Bean", "Provider", "2026", "600")
+  add_jar(tab, "Bean", "Mayflower", "2022", "400")
+  expect_refused(tab, 2, different_years(2026, 2018))
+  expect_refused(tab, 1, different_years(2018, 2026))
+  expect_mayflower_listed(tab)
+  tab.visit("/#jar-2")
+  log_test(tab, "10", "9")
+  expect_mayflower_listed(tab)
+}
+
+test "jars that are a year apart can't be mixed, though they tested alike" {
+  tab = open_empty_library()
+  for year in ["2025", "2026"] {
+    add_jar(tab, "Bean", "Provider", year, "200")
+    log_test(tab, "20", "19")
+  }
+
+  expect_refused(tab, 1, different_years(2025, 2026))
+  expect_refused(tab, 2, different_years(2026, 2025))
+}
+
+const backup_with_mixed_years = [
+  `{"jars":[{"number":1,"label":{"variety":{"crop":"bean","name":"Provider"},"harvest_year":2018,`,
+  `"first_count":40,"grower":""},"origin":"donated",`,
+  `"entries":[{"day":"2027-03-01","use":{"poured_in":[600,2]}}]},`,
+  `{"number":2,"label":{"variety":{"crop":"bean","name":"Provider"},"harvest_year":2026,`,
+  `"first_count":600,"grower":""},"origin":"donated",`,
+  `"entries":[{"day":"2027-03-01","use":{"poured_out":[600,1]}}]}],`,
+  `"next_number":3,"grow_outs":[],"next_grow_out":1}`,
+].join("")
+
+test "a backup's pour between years opens with no warning, and can be erased but not made again" {
+  tab = open_tab("/")
+  offer(tab, backup_with_mixed_years)
+  expect tab.count(css(".alert.warning, .alert.danger")) == 0
+  tab.click("Restore")
+  expect counts(tab) == ["640", "0"] and tab.count(css(".alert.warning, .alert.danger")) == 0
+  erase_pour(tab, 1)
+  expect counts(tab) == ["40", "600"]
+  expect_refused(tab, 2, different_years(2026, 2018))
+}
