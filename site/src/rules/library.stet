@@ -551,6 +551,9 @@ pub fn Library.pour(edit self, from: Int, into: Int, today: Date) -> Pour {
   // No seed is made or lost.
   claim all_seeds(@jars) == all_seeds(old @jars)
 
+  // Every seed keeps its age, so no later test can pass fresh seed off as old seed that kept well.
+  claim every year: Int { seeds_of_year(@jars, year) == seeds_of_year(old @jars, year) }
+
   // Returned seed is never mixed, and no seed that nobody has counted comes to pass for counted.
   claim every i, before in old @jars { before.origin == :donated or identical(@jars[i], before) }
   claim counted_seeds(@jars) <= counted_seeds(old @jars)
@@ -586,6 +589,10 @@ pub fn Library.pour(edit self, from: Int, into: Int, today: Date) -> Pour {
 }
 
 spec fn all_seeds(jars: [Jar]) -> Int { jars.sum(jar.balance) }
+
+spec fn seeds_of_year(jars: [Jar], year: Int) -> Int {
+  jars.sum(it => if it.label.harvest_year == year { jar.balance(it) } else { 0 })
+}
 
 spec fn counted_seeds(jars: [Jar]) -> Int {
   jars.sum(it => if it.is_counted() { jar.balance(it) } else { 0 })
