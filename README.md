@@ -36,18 +36,19 @@ Records stay in the browser. The top bar has Undo, and a menu with backups and *
 ## Pours
 
 - **Pour into another jar,** in a jar's menu, moves all of its seed into another jar of its variety, dated today. It's disabled if the jar is empty, or is its variety's only one.
-- **Both jars keep** their numbers, labels, logs and grow-outs, and each log gains a line. The seed is then the receiving jar's own, and goes by that jar's year and tests. A pour doesn't change what a jar began with, and its picture is full while it holds that many or more.
+- **Both jars keep** their numbers, labels, logs and grow-outs, and each log gains a line. The seed is then the receiving jar's own, and goes by that jar's tests. A pour doesn't change what a jar began with, and its picture is full while it holds that many or more.
 - **Erasing either line** takes back both, and those seeds. That's refused if the receiving jar now has fewer, or either jar has been removed. Removing a jar leaves the other's seeds and line.
 - **Correcting a starting count** doesn't change how many were poured, and is refused if it would overdraw the jar. That goes by its count now, as erasures and backdated entries do, so a line from before a pour can show fewer than none left.
 - **No jar passes a million seeds,** whether by a pour, an erasure or a correction.
 
-Three kinds of pour are refused, since they'd break the rules that it keeps. The form says why as soon as the jar is picked.
+These pours are refused, since they'd break the rules that it keeps. The form says why as soon as the jar is picked.
 
 - **Returned seed is never poured, or poured into.** It would lose its own history. In an old jar it would lift the next test, and old seed in its jar would pass for fresh.
+- **Different harvest years aren't mixed.** A test of fresh seed under an old label would make the crop's other old jars look younger.
 - **Uncounted seed can't go into a jar that has a towel counted or waiting.** It could be dead, but would pass for counted, miss its first test and free the reserve for lending.
 - **Much weaker seed can't go into a stronger jar.** That's when the mix, at each jar's best estimate for next season, would fall below the low end of the receiving jar's range, which is what its reserve counts on. Lending would then leave too little.
 
-Any other pour is taken, even between harvest years, and changes no fit. So until its next test, a jar that took in somewhat weaker seed is rated too high, and that can take its variety off the list to regrow. Each pour is judged by itself, and a test that's backdated to before one still counts for the whole jar.
+Any other pour is taken, and changes no fit. So until its next test, a jar that took in somewhat weaker seed is rated too high, and that can take its variety off the list to regrow. Each pour is judged by itself, and a test that's backdated to before one still counts for the whole jar.
 
 ## Rules of thumb, and limits
 
@@ -115,8 +116,8 @@ Any other test is of 20 seeds if the jar began with 300 and can spare 20, and ot
 **Pouring, or taking a pour back, never makes or loses a seed,** and changes no third jar's records and no grow-out. That's proved, and so is that either does nothing if it's refused. It's also proved that:
 
 - A pour moves all of the jar's seed, and adds one line to each log. Taking it back removes just those lines, and returns just those seeds.
-- A pour is refused just when a jar is missing, they aren't two jars of one variety, there's no seed to pour, it would pass a million, a harvest year is still to come, or it's one of the three kinds under Pours.
-- A pour never moves uncounted seed into a counted jar.
+- A pour is refused just when a jar is missing, they aren't two jars of one variety, there's no seed to pour, it would pass a million, a harvest year is still to come, or it's one of the kinds that are listed under Pours.
+- A pour never changes a seed's harvest year, or moves uncounted seed into a counted jar.
 - Taking one back is refused only if either jar or line is missing, the receiving jar has fewer seeds than were poured, or the other would pass a million. A line that was edited to name its own jar is refused too.
 
 That the two lines stay a pair through other changes is only tested. So is that after one pour and all suggested lending, the mix should still fill the reserve, at its best estimate. After several pours into one jar, it may not.

@@ -72,6 +72,7 @@ pub fn explain(refusal: Refusal) -> Text {
     :same_jar => "A jar can't be poured into itself."
     :different_varieties => "Those jars are of different varieties."
     :mixes_returned_seed(number) => "Jar {number} is returned seed, which keeps a history of its own. Mixing it would make old seed look younger."
+    :mixes_harvest_years(from_year, into_year) => "Those jars are of different harvest years, {from_year} and {into_year}. Mixed, some of the seed would go by the wrong age."
     :mixes_uncounted_seed(from, into) => "Jar {from} has no counted towel, so its seed could be dead, and jar {into}'s test would vouch for it. Count a towel from jar {from} first."
     :mixes_weaker_seed(from, into) => "Jar {from}'s seed is so much weaker that jar {into}'s reserve would count on seedlings that won't come up. Try pouring the other way, or keep them apart."
     :poured_jar_removed(number) => "Jar {number} has been removed, so the pour can't be taken back."

@@ -247,7 +247,7 @@ test "the sample's returned beans can't be mixed with the old ones, either way" 
 test "the form offers just the variety's other jars, and says what each would hold or why not" {
   tab = open_two_jars()
   add_jar(tab, "Pea", "Provider", "2024", "90")
-  add_jar(tab, "Bean", "Provider", "2020", "920")
+  add_jar(tab, "Bean", "Provider", "2024", "920")
   begin_pour(tab, 4)
   tab.click("Pour it")
   expect problems(tab) == ["Choose the jar to pour it into."]
@@ -266,10 +266,10 @@ test "the form offers just the variety's other jars, and says what each would ho
   tab.click("Cancel")
 
   begin_pour(tab, 2)
-  expect tab.texts(css("dialog label")) == ["Jar 1: 180 seeds of 2024", "Jar 4: 900 seeds of 2020"]
+  expect tab.texts(css("dialog label")) == ["Jar 1: 180 seeds of 2024", "Jar 4: 900 seeds of 2024"]
   tab.click("Jar 1: 180 seeds of 2024")
   expect tab.texts(css("#will-hold")) == ["Jar 1 will hold 310 seeds."]
-  tab.click("Jar 4: 900 seeds of 2020")
+  tab.click("Jar 4: 900 seeds of 2024")
   expect tab.texts(css("#will-hold")) == ["Jar 4 will hold 1,030 seeds."]
   tab.click("Pour it")
   expect counts(tab, [1, 2, 3, 4]) == ["180", "0", "90", "1,030"]

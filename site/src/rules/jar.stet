@@ -81,6 +81,7 @@ pub type Refusal =
   | same_jar
   | different_varieties
   | mixes_returned_seed(number: Int)
+  | mixes_harvest_years(from_year: Int, into_year: Int)
   | mixes_uncounted_seed(from: Int, into: Int)
   | mixes_weaker_seed(from: Int, into: Int)
   | poured_jar_removed(number: Int)

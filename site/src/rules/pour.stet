@@ -32,6 +32,7 @@ pub spec fn may_mix(from: Jar, into: Jar, jars: [Jar], today: Date) -> Bool {
     and from.label.variety == into.label.variety
     and from.origin == :donated
     and into.origin == :donated
+    and from.label.harvest_year == into.label.harvest_year
     and (from.is_counted() or not (into.is_counted() or retest.has_towel_waiting(into)))
     and bears_out_reserve(from, into, jars, today)
 }
@@ -52,6 +53,9 @@ pub fn check_mix(from: Jar, into: Jar, jars: [Jar], today: Date) {
   if from.label.variety != into.label.variety { fail Refusal.different_varieties }
   if from.origin is :returned(_, _) { fail Refusal.mixes_returned_seed(from.number) }
   if into.origin is :returned(_, _) { fail Refusal.mixes_returned_seed(into.number) }
+  if from.label.harvest_year != into.label.harvest_year {
+    fail Refusal.mixes_harvest_years(from.label.harvest_year, into.label.harvest_year)
+  }
 
   // A towel that's waiting has none of the poured seed on it, but its count would cover that too.
   if not from.is_counted() and (into.is_counted() or retest.has_towel_waiting(into)) {

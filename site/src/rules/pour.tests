@@ -31,10 +31,10 @@ test "a pour moves all of the seed, and either line takes it back" {
   expect library == two_jars()
 }
 
-test "a pour needs seed, another jar of its variety, and a day after both harvests" {
+test "a pour needs seed, another jar of its variety, and a day after the harvest" {
   var library = two_jars()
   _ = library.add(label(:pea, 2024), today)
-  _ = library.add(label(:bean, 2025), today)
+  _ = library.add(label(:bean, 2024), today)
   library.log(4, counted("2027-03-01", 18), today)
   discard(edit library, 2, 130)
   before = copy library
@@ -43,8 +43,8 @@ test "a pour needs seed, another jar of its variety, and a day after both harves
   expect library.pour(1, 3, today) fails Refusal.different_varieties
   expect library.pour(1, 9, today) fails Refusal.no_such_jar
   expect library.pour(9, 1, today) fails Refusal.no_such_jar
-  expect library.pour(1, 4, date("2024-12-31")) fails Refusal.before_harvest
-  expect library.pour(4, 1, date("2024-12-31")) fails Refusal.before_harvest
+  expect library.pour(1, 4, date("2023-12-31")) fails Refusal.before_harvest
+  expect library.pour(4, 1, date("2023-12-31")) fails Refusal.before_harvest
   expect library == before
 }
 
@@ -118,24 +118,33 @@ test "uncounted seed can't go in with a towel that's counted or waiting, but can
   }
 }
 
-// Jar 1 has 60 seeds of 2024, which tested at 18 of 20 and are just enough for the reserve.
+test "jars of different years are refused for that, whatever their towels and rates" {
+  outcome = each(jar.Outcome.waiting, :spoiled, :sprouted(0), :sprouted(18))
+  var library = two_jars()
+  _ = library.add(label(:bean, 2023), today)
+  library.log(3, Entry { day: today, use: :tested(Towel { sown: 20, outcome }) }, today)
+  expect library.pour(3, 1, today) fails Refusal.mixes_harvest_years(2023, 2024)
+  expect library.pour(1, 3, today) fails Refusal.mixes_harvest_years(2024, 2023)
+}
+
+// Jar 1 has 60 seeds, which tested at 18 of 20. In 2024's seed that's just enough for the reserve.
 fn beside_good_jar(year: HarvestYear, seeds: Seeds, sprouted: Int) -> Library {
   var library = Library()
-  library.log(library.add(label(:bean, 2024, 80), today), counted("2027-03-01", 18), today)
+  library.log(library.add(label(:bean, year, 80), today), counted("2027-03-01", 18), today)
   number = library.add(label(:bean, year, seeds + 20), today)
   library.log(number, counted("2027-03-01", sprouted), today)
   library
 }
 
 test "nearly dead seed can't be lent as good seed, but good seed can be poured in with it" {
-  var library = beside_good_jar(each(2018, 2024), 1000, 2)
+  var library = beside_good_jar(2024, 1000, 2)
   expect library.pour(2, 1, today) fails Refusal.mixes_weaker_seed(2, 1)
   _ = library.pour(1, 2, today)
   expect plan.all(library.jars, today)[0].must_regrow()
 }
 
-test "seed that's a little weaker or older can be poured, and so can a pinch of dead seed" {
-  (year, seeds, sprouted) = each((2024, 1000, 16), (2023, 1000, 17), (2018, 5, 0))
+test "seed that's a little weaker can be poured, and so can a pinch of dead seed" {
+  (year, seeds, sprouted) = each((2024, 1000, 16), (2023, 1000, 17), (2024, 5, 0))
   var library = beside_good_jar(year, seeds, sprouted)
   expect library.pour(2, 1, today) succeeds
 }
