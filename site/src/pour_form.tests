@@ -364,3 +364,47 @@ test "a backup's pour between years opens with no warning, and can be erased but
   expect counts(tab) == ["40", "600"]
   expect_refused(tab, 2, different_years(2026, 2018))
 }
+
+// Each jar is its starting count, and how many of 20 sprouted today.
+fn open_tested_beans(year: Str, jars: [(Int, Int)]) -> BrowserTab {
+  tab = open_empty_library()
+  for (seeds, sprouted) in jars {
+    add_jar(tab, "Bean", "Provider", year, "{seeds}")
+    log_test(tab, "20", "{sprouted}")
+  }
+
+  tab
+}
+
+fn too_weak(weaker: Int, likely: Int, stronger: Int, low: Int) -> Text {
+  "Jar {weaker}'s seed is too weak to mix with jar {stronger}'s. Its best estimate for next season is {likely}%, and jar {stronger}'s range starts at {low}%. Keep them apart."
+}
+
+test "jars that are each within the other's range can be poured either way" {
+  tab = open_tested_beans("2024", [(200, 18), (150, 15)])
+  pour(tab, 1)
+  expect counts(tab) == ["0", "310"]
+  tab.click("Undo")
+  pour(tab, 2)
+  tab.visit("/#jar-1")
+  expect figure(tab, "rate")[0] == "88%" and figure(tab, "count") == ["310", "61 held in reserve"]
+  expect figure(tab, "to-lend")[0] == "9 packets"
+}
+
+test "weak and strong seed can't be mixed either way, even a single seed" {
+  (weak, likely, low) = each(((150, 14), 61, 65), ((21, 0), 1, 64))
+  tab = open_tested_beans("2024", [(200, 18), weak])
+  for from in 1..=2 { expect_refused(tab, from, too_weak(2, likely, 1, low)) }
+}
+
+test "a pour can't take its variety off the list to regrow, but can leave it there" {
+  tab = open_tested_beans("2023", [(80, 14), (300, 11)])
+  expect tab.texts(css("#variety .badge")) == ["Last safe season"]
+  why = "That would take the variety off the list to regrow, though its seed would be no better."
+  expect_refused(tab, 2, why)
+  pour(tab, 1)
+  tab.visit("/#jar-2")
+  expect figure(tab, "rate")[0] == "59%" and figure(tab, "count") == ["340", "154 held in reserve"]
+  expect figure(tab, "to-lend")[0] == "None"
+  expect tab.texts(css("#variety .badge")) == ["Last safe season"]
+}
