@@ -5,6 +5,7 @@ import ./crops { Variety }
 import ./grow_out { Ending, GrowOut }
 import ./jar { Entry, HarvestYear, Jar, Label, Origin, Outcome, Refusal, Seeds, Towel }
 import ./older
+import ./plan
 import ./pour { Pour }
 import ./seasons
 
@@ -558,6 +559,16 @@ pub fn Library.pour(edit self, from: Int, into: Int, today: Date) -> Pour {
   claim every i, before in old @jars { before.origin == :donated or identical(@jars[i], before) }
   claim counted_seeds(@jars) <= counted_seeds(old @jars)
 
+  // However few seeds move, none is rated below what its new jar's reserve counts on, and no good
+  // seed is lost in a jar that's rated below what its own reserve counted on.
+  claim if succeeds { bears_out_reserve(from, into, old @jars, today) }
+  claim if succeeds { bears_out_reserve(into, from, old @jars, today) }
+
+  // Every variety that was on the list to regrow stays there.
+  claim every variety: Variety {
+    if plan.lists(variety, old @jars, today) { plan.lists(variety, @jars, today) }
+  }
+
   // All of it moves, each of the two gains its line, and no third jar changes.
   claim every i, before in old @jars {
     after = @jars[i]
@@ -596,6 +607,19 @@ spec fn seeds_of_year(jars: [Jar], year: Int) -> Int {
 
 spec fn counted_seeds(jars: [Jar]) -> Int {
   jars.sum(it => if it.is_counted() { jar.balance(it) } else { 0 })
+}
+
+// One jar's best estimate for next season reaches the rate that the other's reserve counts on.
+spec fn bears_out_reserve(rated: Int, holder: Int, jars: [Jar], today: Date) -> Bool {
+  every planned in plan.all(jars, today) {
+    every a in planned.jars {
+      every b in planned.jars {
+        a.forecast.jar.number != rated
+          or b.forecast.jar.number != holder
+          or a.forecast.in_season(planned.season + 1).likely >= b.share.stock.cautious
+      }
+    }
+  }
 }
 
 // Takes back both lines of a pour, and its seeds.

@@ -196,6 +196,11 @@ pub fn all(jars: [Jar], today: Date) -> List<Plan> {
   plans
 }
 
+// The variety is on the list to regrow, as the page shows it.
+pub spec fn lists(variety: Variety, jars: [Jar], today: Date) -> Bool {
+  any plan in all(jars, today) { plan.variety == variety and plan.must_regrow() }
+}
+
 // The page reads each jar's rates from its plan, and returned seed can't move an old jar's there.
 pub proof fn fresh_seed_changes_no_forecast(shelf: [Jar], other_shelf: [Jar], today: Date) {
   claim every plan in all(shelf, today) {

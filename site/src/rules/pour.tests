@@ -168,6 +168,45 @@ test "after a pour and every suggested packet, the mix that's left should still 
   }
 }
 
+// These are near enough to each other, and to the list to regrow, that any answer is common.
+type NearList = Int where 2022 <= it <= 2024
+type Middling = Int where 10 <= it <= 16
+type Fifties = Int where 1 <= it <= 6
+type Pinch = Int where 0 <= it <= 50
+type SmallJars = List<(Pinch, Middling)> where it.size <= 2
+
+// Beans of one year, whose jars each have that many seeds left after a test.
+fn shelf_of(year: HarvestYear, jars: [(Int, Middling)]) -> Library {
+  var library = Library()
+  for (seeds, sprouted) in jars {
+    number = library.add(label(:bean, year, seeds + 20), today)
+    library.log(number, counted("2027-03-01", sprouted), today)
+  }
+
+  library
+}
+
+fn is_listed(library: Library) -> Bool { plan.all(library.jars, today)[0].must_regrow() }
+
+test "a pour is taken just when each jar is within the other's range, and the list would keep it" (
+  year: NearList,
+  first: (Fifties, Middling),
+  second: (Fifties, Middling),
+  others: SmallJars,
+) {
+  rest = others.map(((seeds, sprouted)) => (Int(seeds), sprouted))
+  (poured, held) = (first.0 * 50, second.0 * 50)
+  var library = shelf_of(year, [(poured, first.1), (held, second.1)][..] + rest)
+  if_poured = shelf_of(year, [(0, first.1), (held + poured, second.1)][..] + rest)
+  rates = forecast.all(library.jars, today).map(it => it.in_season(2028))
+  are_alike = rates[0].likely >= rates[1].low and rates[1].likely >= rates[0].low
+  if are_alike and (is_listed(if_poured) or not is_listed(library)) {
+    expect library.pour(1, 2, today) succeeds
+  } else {
+    expect library.pour(1, 2, today) fails
+  }
+}
+
 // People keep their backups for years, so this text mustn't change.
 const backup = [
   `{"jars":[{"number":1,"label":{"variety":{"crop":"bean","name":"Test"},"harvest_year":2024,`,
