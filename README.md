@@ -46,9 +46,10 @@ These pours are refused, since they'd break the rules that it keeps. The form sa
 - **Returned seed is never poured, or poured into.** It would lose its own history. In an old jar it would lift the next test, and old seed in its jar would pass for fresh.
 - **Different harvest years aren't mixed.** A test of fresh seed under an old label would make the crop's other old jars look younger.
 - **Uncounted seed can't go into a jar that has a towel counted or waiting.** It could be dead, but would pass for counted, miss its first test and free the reserve for lending.
-- **Much weaker seed can't go into a stronger jar.** That's when the mix, at each jar's best estimate for next season, would fall below the low end of the receiving jar's range, which is what its reserve counts on. Lending would then leave too little.
+- **Weak and strong seed aren't mixed,** in either direction and whatever the jars' sizes. That's when either jar's best estimate for next season is below the low end of the other's range, which is what its reserve counts on. Those are whole percents, and a tie is allowed.
+- **No pour takes a variety off the list to regrow.**
 
-Any other pour is taken, and changes no fit. So until its next test, a jar that took in somewhat weaker seed is rated too high, and that can take its variety off the list to regrow. Each pour is judged by itself, and a test that's backdated to before one still counts for the whole jar.
+Any other pour is taken, and changes no fit. So until its next test, a jar that took in somewhat weaker seed is rated too high. Each pour is judged by itself, and a test that's backdated to before one still counts for the whole jar.
 
 ## Rules of thumb, and limits
 

@@ -260,9 +260,7 @@ test "the form offers just the variety's other jars, and says what each would ho
   log_test(tab, "20", "2")
   begin_pour(tab, 4)
   tab.click("Jar 2: 130 seeds of 2024")
-  expect problems(tab) == [
-    "Jar 4's seed is so much weaker that jar 2's reserve would count on seedlings that won't come up. Try pouring the other way, or keep them apart.",
-  ]
+  expect problems(tab) == [too_weak(4, 6, 2, 67)]
   tab.click("Cancel")
 
   begin_pour(tab, 2)
@@ -270,9 +268,17 @@ test "the form offers just the variety's other jars, and says what each would ho
   tab.click("Jar 1: 180 seeds of 2024")
   expect tab.texts(css("#will-hold")) == ["Jar 1 will hold 310 seeds."]
   tab.click("Jar 4: 900 seeds of 2024")
-  expect tab.texts(css("#will-hold")) == ["Jar 4 will hold 1,030 seeds."]
+  expect problems(tab) == [too_weak(4, 6, 2, 67)] and tab.count(css("#will-hold")) == 0
+  tab.click("Cancel")
+
+  add_jar(tab, "Bean", "Provider", "2024", "520")
+  log_test(tab, "20", "18")
+  begin_pour(tab, 2)
+  tab.click("Jar 1: 180 seeds of 2024")
+  tab.click("Jar 5: 500 seeds of 2024")
+  expect tab.texts(css("#will-hold")) == ["Jar 5 will hold 630 seeds."]
   tab.click("Pour it")
-  expect counts(tab, [1, 2, 3, 4]) == ["180", "0", "90", "1,030"]
+  expect counts(tab, [1, 2, 3, 4, 5]) == ["180", "0", "90", "900", "630"]
 }
 
 test "two tabs can't both pour the same seed" {

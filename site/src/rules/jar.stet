@@ -83,7 +83,8 @@ pub type Refusal =
   | mixes_returned_seed(number: Int)
   | mixes_harvest_years(from_year: Int, into_year: Int)
   | mixes_uncounted_seed(from: Int, into: Int)
-  | mixes_weaker_seed(from: Int, into: Int)
+  | mixes_weaker_seed(weaker: Int, likely: Int, stronger: Int, low: Int)
+  | takes_variety_off_list
   | poured_jar_removed(number: Int)
   | poured_seed_used(number: Int, left: Int, poured: Int)
 

@@ -591,11 +591,16 @@ pub fn Library.pour(edit self, from: Int, into: Int, today: Date) -> Pour {
   seeds = Seeds.of(@jars[source].seeds()) else fail Refusal.too_few_seeds(0)
   made = Pour { from, into, seeds, day: today }
 
-  // Either jar may refuse its line, so the first is only replaced once both have taken theirs.
-  var emptied = copy @jars[source]
-  emptied.log(made.line_out(), today)
-  @jars[target].log(made.line_in(), today)
-  @jars[source] = emptied
+  // It can still be refused, so it's tried on a copy of the shelf.
+  var poured = copy @jars
+  poured[source].log(made.line_out(), today)
+  poured[target].log(made.line_in(), today)
+  variety = @jars[source].label.variety
+  if plan.is_listed(variety, @jars, today) and not plan.is_listed(variety, poured, today) {
+    fail Refusal.takes_variety_off_list
+  }
+
+  @jars = poured
   made
 }
 

@@ -201,6 +201,13 @@ pub spec fn lists(variety: Variety, jars: [Jar], today: Date) -> Bool {
   any plan in all(jars, today) { plan.variety == variety and plan.must_regrow() }
 }
 
+// A jar leans only on its own crop, so this needn't fit the rest of the shelf.
+pub fn is_listed(variety: Variety, jars: [Jar], today: Date) -> Bool {
+  same_crop = jars.filter(it => it.label.variety.crop == variety.crop)
+  own = forecast.all(same_crop, today).filter(it => it.jar.label.variety == variety)
+  safe_seasons(own, seasons.season_of(today), reserve_of(variety)) <= 1
+}
+
 // The page reads each jar's rates from its plan, and returned seed can't move an old jar's there.
 pub proof fn fresh_seed_changes_no_forecast(shelf: [Jar], other_shelf: [Jar], today: Date) {
   claim every plan in all(shelf, today) {

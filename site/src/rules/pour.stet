@@ -26,7 +26,7 @@ pub fn of_line(number: Int, line: Entry) -> Pour? {
   }
 }
 
-// Poured seed goes by the receiving jar's year and tests, so it mustn't pass for better than it is.
+// Poured seed goes by the receiving jar's tests, so it mustn't pass for better or worse than it is.
 pub spec fn may_mix(from: Jar, into: Jar, jars: [Jar], today: Date) -> Bool {
   from.number != into.number
     and from.label.variety == into.label.variety
@@ -34,16 +34,15 @@ pub spec fn may_mix(from: Jar, into: Jar, jars: [Jar], today: Date) -> Bool {
     and into.origin == :donated
     and from.label.harvest_year == into.label.harvest_year
     and (from.is_counted() or not (into.is_counted() or retest.has_towel_waiting(into)))
-    and bears_out_reserve(from, into, jars, today)
+    and are_alike(from, into, jars, today)
 }
 
-// Next season the mix should sprout at the rate that the receiving jar's reserve counts on.
-spec fn bears_out_reserve(from: Jar, into: Jar, jars: [Jar], today: Date) -> Bool {
+// Each jar's best estimate for next season reaches the low end of the other's range.
+spec fn are_alike(from: Jar, into: Jar, jars: [Jar], today: Date) -> Bool {
   next_season = seasons.season_of(today) + 1
   poured = forecast.one(from, jars, today).in_season(next_season)
   own = forecast.one(into, jars, today).in_season(next_season)
-  from.seeds() * poured.likely + into.seeds() * own.likely
-    >= from.seeds() * own.low + into.seeds() * own.low
+  poured.likely >= own.low and own.likely >= poured.low
 }
 
 pub fn check_mix(from: Jar, into: Jar, jars: [Jar], today: Date) {
@@ -65,7 +64,11 @@ pub fn check_mix(from: Jar, into: Jar, jars: [Jar], today: Date) {
   next_season = seasons.season_of(today) + 1
   poured = forecast.one(from, jars, today).in_season(next_season)
   own = forecast.one(into, jars, today).in_season(next_season)
-  if from.seeds() * (own.low - poured.likely) > into.seeds() * (own.likely - own.low) {
-    fail Refusal.mixes_weaker_seed(from.number, into.number)
+  if poured.likely < own.low {
+    fail Refusal.mixes_weaker_seed(from.number, poured.likely, into.number, own.low)
+  }
+
+  if own.likely < poured.low {
+    fail Refusal.mixes_weaker_seed(into.number, own.likely, from.number, poured.low)
   }
 }

@@ -128,7 +128,7 @@ test "jars of different years are refused for that, whatever their towels and ra
 }
 
 // Jar 1 has 60 seeds, which tested at 18 of 20. In 2024's seed that's just enough for the reserve.
-fn beside_good_jar(year: HarvestYear, seeds: Seeds, sprouted: Int) -> Library {
+fn beside_good_jar(year: HarvestYear, seeds: Int, sprouted: Int) -> Library {
   var library = Library()
   library.log(library.add(label(:bean, year, 80), today), counted("2027-03-01", 18), today)
   number = library.add(label(:bean, year, seeds + 20), today)
@@ -136,17 +136,24 @@ fn beside_good_jar(year: HarvestYear, seeds: Seeds, sprouted: Int) -> Library {
   library
 }
 
-test "nearly dead seed can't be lent as good seed, but good seed can be poured in with it" {
-  var library = beside_good_jar(2024, 1000, 2)
-  expect library.pour(2, 1, today) fails Refusal.mixes_weaker_seed(2, 1)
-  _ = library.pour(1, 2, today)
-  expect plan.all(library.jars, today)[0].must_regrow()
+test "nearly dead seed isn't mixed with good seed either way, however much or little there is" {
+  var library = beside_good_jar(2024, each(1000, 1, 0), 2)
+  expect library.pour(2, 1, today) fails Refusal.mixes_weaker_seed(2, 5, 1, 64)
+  expect library.pour(1, 2, today) fails Refusal.mixes_weaker_seed(2, 5, 1, 64)
 }
 
-test "seed that's a little weaker can be poured, and so can a pinch of dead seed" {
-  (year, seeds, sprouted) = each((2024, 1000, 16), (2023, 1000, 17), (2024, 5, 0))
-  var library = beside_good_jar(year, seeds, sprouted)
+test "seed that's a little weaker can be poured" {
+  (year, sprouted) = each((2024, 16), (2023, 17))
+  var library = beside_good_jar(year, 1000, sprouted)
   expect library.pour(2, 1, today) succeeds
+}
+
+test "a best estimate that ties with the low end of the other jar's range is enough" {
+  var library = beside_good_jar(2026, 100, 15)
+  rates = forecast.all(library.jars, today).map(it => it.in_season(2028))
+  expect rates[0].low == 72 and rates[1].likely == 72
+  (from, into) = each((1, 2), (2, 1))
+  expect library.pour(from, into, today) succeeds
 }
 
 type Year = Int where 2018 <= it <= 2026
@@ -162,7 +169,11 @@ test "after a pour and every suggested packet, the mix that's left should still 
   hundredths =
     forecast.all(library.jars, today).sum(it => it.jar.seeds() * it.in_season(2028).likely)
   (from, into) = each((1, 2), (2, 1))
-  _ = library.pour(from, into, today) catch :mixes_weaker_seed(_, _) { return }
+  _ = library.pour(from, into, today) catch :mixes_weaker_seed(_, _, _, _)
+      | :takes_variety_off_list {
+    return
+  }
+
   for it in plan.all(library.jars, today)[0].jars {
     expect it.share.packets == 0 or it.share.left() * hundredths >= 40 * 100 * (seeds + 60)
   }
