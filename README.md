@@ -119,6 +119,8 @@ Any other test is of 20 seeds if the jar began with 300 and can spare 20, and ot
 - A pour moves all of the jar's seed, and adds one line to each log. Taking it back removes just those lines, and returns just those seeds.
 - A pour is refused just when a jar is missing, they aren't two jars of one variety, there's no seed to pour, it would pass a million, a harvest year is still to come, or it's one of the kinds that are listed under Pours.
 - A pour never changes a seed's harvest year, or moves uncounted seed into a counted jar.
+- No pour, however small, adds seed whose best estimate for next season is below the rate that the receiving jar's reserve counts on. Nor does it put seed in a jar that's rated below what that seed's own reserve counted on.
+- Every variety that was on the list to regrow before a pour is on it afterward, that day.
 - Taking one back is refused only if either jar or line is missing, the receiving jar has fewer seeds than were poured, or the other would pass a million. A line that was edited to name its own jar is refused too.
 
 That the two lines stay a pair through other changes is only tested. So is that after one pour and all suggested lending, the mix should still fill the reserve, at its best estimate. After several pours into one jar, it may not.

@@ -75,7 +75,8 @@ pub fn explain(refusal: Refusal) -> Text {
     :mixes_harvest_years(from_year, into_year) => "Those jars are of different harvest years, {from_year} and {into_year}. Mixed, some of the seed would go by the wrong age."
     :mixes_uncounted_seed(from, into) => "Jar {from} has no counted towel, so its seed could be dead, and jar {into}'s test would vouch for it. Count a towel from jar {from} first."
     :mixes_weaker_seed(weaker, likely, stronger, low) => "Jar {weaker}'s seed is too weak to mix with jar {stronger}'s. Its best estimate for next season is {likely}%, and jar {stronger}'s range starts at {low}%. Keep them apart."
-    :takes_variety_off_list => "That would take the variety off the list to regrow, though its seed would be no better."
+    :takes_variety_off_list =>
+      "That would take the variety off the list to regrow, though its seed would be no better."
     :poured_jar_removed(number) => "Jar {number} has been removed, so the pour can't be taken back."
     :poured_seed_used(number, left, poured) => "Jar {number} has only {words.seeds(left)} now, so it can't give back the {poured.with_commas()} poured in."
   }

@@ -52,6 +52,14 @@ pub fn Forecast.in_season(self, season: Int) -> Rates {
   rates_of(@fit.at(seasons.age_at_sowing(season, @jar.label.harvest_year, @today)))
 }
 
+// What the jar's forecast would give for a season.
+pub spec fn rates_among(rated: Jar, jars: [Jar], season: Int, today: Date) -> Rates {
+  require jars.size <= Size.max_items()
+
+  age = seasons.age_at_sowing(season, rated.label.harvest_year, today)
+  rates_of(leaning.fit_among(rated, jars).at(age))
+}
+
 // The rates of seed that a grower took on a day, to sow in a season.
 pub fn Forecast.when_sown(self, season: Int, sent: Date) -> Rates {
   rates_of(@fit.at(seasons.age_at_sowing(season, @jar.label.harvest_year, sent)))

@@ -1,7 +1,7 @@
 // Decides whose tests each jar's fit may lean on. If every jar of a crop counted, good tests on
 // returned seed would lift the curve of the old jar that it came from.
 import ./decline { Fit, Lesson, Sample }
-import ./jar { Jar }
+import ./jar { Entry, Jar }
 import ./seasons
 
 pub fn samples(of: Jar) -> List<Sample> {
@@ -28,7 +28,14 @@ pub fn leans_on(leaner: Jar, other: Jar) -> Bool {
   is_same_crop and other.number != leaner.number and (other.origin is :donated or came_first)
 }
 
+// A proof can't look inside code that may panic, so claims use this in place of `lesson_of`.
+spec fn taught_by(teacher: Jar) -> Lesson {
+  decline.lesson(teacher.label.variety.crop, shared_samples(teacher))
+}
+
 fn lesson_of(teacher: Jar) -> Lesson {
+  claim identical(result, taught_by(teacher))
+
   decline.lesson(teacher.label.variety.crop, shared_samples(teacher))
 }
 
@@ -40,7 +47,7 @@ spec fn teachers(leaner: Jar, jars: [Jar]) -> [Jar] {
 pub spec fn fit_among(fitted: Jar, jars: [Jar]) -> Fit {
   require jars.size <= Size.max_items()
 
-  decline.fit(fitted.label.variety.crop, samples(fitted), teachers(fitted, jars).map(lesson_of))
+  decline.fit(fitted.label.variety.crop, samples(fitted), teachers(fitted, jars).map(taught_by))
 }
 
 pub fn fit_one(fitted: Jar, jars: [Jar]) -> Fit {
@@ -61,8 +68,8 @@ pub fn fit_all(jars: [Jar]) -> List<Fit> {
 }
 
 fn lessons_for(leaner: Jar, jars: [Jar], lessons: [Lesson]) -> List<Lesson> {
-  proved require identical(lessons, jars.map(lesson_of))
-  claim identical(result, teachers(leaner, jars).map(lesson_of))
+  proved require identical(lessons, jars.map(taught_by))
+  claim identical(result, teachers(leaner, jars).map(taught_by))
 
   var chosen = List<Lesson>()
   for i, other in jars {
@@ -109,6 +116,51 @@ pub proof fn fresh_seed_changes_no_fit(aged: Jar, shelf: [Jar], other_shelf: [Ja
 
 proof fn fresh_seed_teaches_nothing(aged: Jar, jars: [Jar]) {
   claim identical(teachers(aged, jars), teachers(aged, without_fresh_seed(aged, jars)))
+}
+
+// The two differ in nothing that a fit reads.
+pub spec fn are_tested_alike(a: Jar, b: Jar) -> Bool {
+  a.number == b.number
+    and a.label == b.label
+    and a.origin == b.origin
+    and identical(samples(a), samples(b))
+    and identical(taught_by(a), taught_by(b))
+}
+
+pub proof fn pour_is_no_test(before: Jar, after: Jar, line: Entry) {
+  require before.number == after.number and before.label == after.label
+  require before.origin == after.origin and after.entries == before.entries + [line]
+  require line.is_pour()
+  claim are_tested_alike(before, after)
+
+  prove identical(samples(before), samples(after))
+}
+
+pub proof fn only_tests_change_a_fit(a: Jar, shelf: [Jar], b: Jar, other_shelf: [Jar]) {
+  require are_tested_alike(a, b) and shelf.size == other_shelf.size <= Size.max_items()
+  require every i, it in shelf { are_tested_alike(it, other_shelf[i]) }
+  claim identical(fit_among(a, shelf), fit_among(b, other_shelf))
+
+  only_tests_change_lessons(a, shelf, b, other_shelf)
+}
+
+proof fn only_tests_change_lessons(a: Jar, shelf: [Jar], b: Jar, other_shelf: [Jar]) {
+  require are_tested_alike(a, b) and shelf.size == other_shelf.size <= Size.max_items()
+  require every i, it in shelf { are_tested_alike(it, other_shelf[i]) }
+  claim identical(teachers(a, shelf).map(taught_by), teachers(b, other_shelf).map(taught_by))
+
+  if shelf.size > 0 {
+    only_tests_change_lessons(a, shelf[1..], b, other_shelf[1..])
+  }
+}
+
+pub proof fn other_crops_change_no_fit(fitted: Jar, jars: [Jar]) {
+  require jars.size <= Size.max_items()
+
+  spec same_crop = jars.filter(it => it.label.variety.crop == fitted.label.variety.crop)
+  claim identical(fit_among(fitted, same_crop), fit_among(fitted, jars))
+
+  prove identical(teachers(fitted, same_crop), teachers(fitted, jars))
 }
 
 // The jars that have tests for this one to lean on.

@@ -4,6 +4,7 @@ import time { Date }
 import ./crops { Variety }
 import ./grow_out { Ending, GrowOut }
 import ./jar { Entry, HarvestYear, Jar, Label, Origin, Outcome, Refusal, Seeds, Towel }
+import ./leaning
 import ./older
 import ./plan
 import ./pour { Pour }
@@ -540,6 +541,8 @@ pub fn Library.pour(edit self, from: Int, into: Int, today: Date) -> Pour {
         and source.seeds() + target.seeds() <= jar.max_seeds
         and source.label.harvest_year <= today.year
         and target.label.harvest_year <= today.year
+        and (plan.lacks_reserve_if_poured(source, target, old @jars, today)
+          or not plan.lacks_reserve(source.label.variety, old @jars, today))
     }
   }
 
@@ -561,12 +564,22 @@ pub fn Library.pour(edit self, from: Int, into: Int, today: Date) -> Pour {
 
   // However few seeds move, none is rated below what its new jar's reserve counts on, and no good
   // seed is lost in a jar that's rated below what its own reserve counted on.
-  claim if succeeds { bears_out_reserve(from, into, old @jars, today) }
-  claim if succeeds { bears_out_reserve(into, from, old @jars, today) }
+  claim every planned in plan.all(old @jars, today) {
+    every a in planned.jars {
+      every b in planned.jars {
+        pair = (a.forecast.jar.number, b.forecast.jar.number)
+        if succeeds and (pair == (from, into) or pair == (into, from)) {
+          a.forecast.in_season(planned.season + 1).likely >= b.share.stock.cautious
+        }
+      }
+    }
+  }
 
   // Every variety that was on the list to regrow stays there.
-  claim every variety: Variety {
-    if plan.lists(variety, old @jars, today) { plan.lists(variety, @jars, today) }
+  claim every before in plan.all(old @jars, today) {
+    every after in plan.all(@jars, today) {
+      before.variety != after.variety or not before.must_regrow() or after.must_regrow()
+    }
   }
 
   // All of it moves, each of the two gains its line, and no third jar changes.
@@ -588,6 +601,7 @@ pub fn Library.pour(edit self, from: Int, into: Int, today: Date) -> Pour {
 
   (source, target) = (@position(from), @position(into))
   pour.check_mix(@jars[source], @jars[target], @jars, today)
+  proof pour.alike_jars_bear_out_reserves(@jars, source, target, today)
   seeds = Seeds.of(@jars[source].seeds()) else fail Refusal.too_few_seeds(0)
   made = Pour { from, into, seeds, day: today }
 
@@ -595,11 +609,16 @@ pub fn Library.pour(edit self, from: Int, into: Int, today: Date) -> Pour {
   var poured = copy @jars
   poured[source].log(made.line_out(), today)
   poured[target].log(made.line_in(), today)
+  proof leaning.pour_is_no_test(@jars[source], poured[source], made.line_out())
+  proof leaning.pour_is_no_test(@jars[target], poured[target], made.line_in())
+  proof plan.move_changes_one_variety(@jars, poured, source, target, today)
   variety = @jars[source].label.variety
   if plan.is_listed(variety, @jars, today) and not plan.is_listed(variety, poured, today) {
     fail Refusal.takes_variety_off_list
   }
 
+  proof plan.list_is_from_shelf(@jars, today)
+  proof plan.list_is_from_shelf(poured, today)
   @jars = poured
   made
 }
@@ -612,19 +631,6 @@ spec fn seeds_of_year(jars: [Jar], year: Int) -> Int {
 
 spec fn counted_seeds(jars: [Jar]) -> Int {
   jars.sum(it => if it.is_counted() { jar.balance(it) } else { 0 })
-}
-
-// One jar's best estimate for next season reaches the rate that the other's reserve counts on.
-spec fn bears_out_reserve(rated: Int, holder: Int, jars: [Jar], today: Date) -> Bool {
-  every planned in plan.all(jars, today) {
-    every a in planned.jars {
-      every b in planned.jars {
-        a.forecast.jar.number != rated
-          or b.forecast.jar.number != holder
-          or a.forecast.in_season(planned.season + 1).likely >= b.share.stock.cautious
-      }
-    }
-  }
 }
 
 // Takes back both lines of a pour, and its seeds.

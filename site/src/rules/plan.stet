@@ -11,6 +11,7 @@ import ./seasons
 import ./leaning
 
 part proofs/plan
+part proofs/listing
 
 // A plan looks this many seasons ahead.
 pub const horizon = 8
@@ -121,7 +122,7 @@ spec fn is_tested_rightly(plan: Plan) -> Bool {
 spec fn strong_hundredths(forecasts: [Forecast], season: Int) -> Int {
   forecasts.sum(it => {
     rates = it.in_season(season)
-    if rates.likely >= 50 { it.jar.seeds() * rates.low } else { 0 }
+    if rates.likely >= 50 { jar.balance(it.jar) * rates.low } else { 0 }
   })
 }
 
@@ -196,16 +197,58 @@ pub fn all(jars: [Jar], today: Date) -> List<Plan> {
   plans
 }
 
-// The variety is on the list to regrow, as the page shows it.
-pub spec fn lists(variety: Variety, jars: [Jar], today: Date) -> Bool {
-  any plan in all(jars, today) { plan.variety == variety and plan.must_regrow() }
+// What each of a jar's seeds adds to `strong_hundredths`.
+spec fn strong_rate(rated: Jar, jars: [Jar], season: Int, today: Date) -> Int {
+  rates = forecast.rates_among(rated, jars, season, today)
+  if rates.likely >= 50 { rates.low } else { 0 }
+}
+
+// A variety's `strong_hundredths`, worked out from the shelf.
+spec fn strength(variety: Variety, jars: [Jar], season: Int, today: Date) -> Int {
+  jars_of(variety, jars).sum(it => own_strength(it, jars, season, today))
+}
+
+spec fn own_strength(of: Jar, jars: [Jar], season: Int, today: Date) -> Int {
+  opaque
+  jar.balance(of) * strong_rate(of, jars, season, today)
+}
+
+// The variety's strong seed wouldn't fill its reserve, in this season or the next.
+pub spec fn lacks_reserve(variety: Variety, jars: [Jar], today: Date) -> Bool {
+  (season, needed) = (seasons.season_of(today), 2 * variety.crop.plants * 100)
+  strength(variety, jars, season, today) < needed
+    or strength(variety, jars, season + 1, today) < needed
+}
+
+// Poured seed counts at the rate of the jar that it goes into.
+spec fn strength_if_poured(from: Jar, into: Jar, jars: [Jar], season: Int, today: Date) -> Int {
+  gain = strong_rate(into, jars, season, today) - strong_rate(from, jars, season, today)
+  strength(from.label.variety, jars, season, today) + jar.balance(from) * gain
+}
+
+pub spec fn lacks_reserve_if_poured(from: Jar, into: Jar, jars: [Jar], today: Date) -> Bool {
+  (season, needed) = (seasons.season_of(today), 2 * from.label.variety.crop.plants * 100)
+  strength_if_poured(from, into, jars, season, today) < needed
+    or strength_if_poured(from, into, jars, season + 1, today) < needed
 }
 
 // A jar leans only on its own crop, so this needn't fit the rest of the shelf.
 pub fn is_listed(variety: Variety, jars: [Jar], today: Date) -> Bool {
+  claim result == lacks_reserve(variety, jars, today)
+
   same_crop = jars.filter(it => it.label.variety.crop == variety.crop)
-  own = forecast.all(same_crop, today).filter(it => it.jar.label.variety == variety)
-  safe_seasons(own, seasons.season_of(today), reserve_of(variety)) <= 1
+  forecasts = forecast.all(same_crop, today)
+  own = forecasts.filter(it => it.jar.label.variety == variety)
+  season = seasons.season_of(today)
+  proof jars_of_group(variety, forecasts)
+  prove identical(jars_of(variety, same_crop), jars_of(variety, jars))
+  prove every it in own { forecast.is_own(it, jars, today) } by {
+    leaning.other_crops_change_no_fit(it.jar, jars)
+  }
+
+  proof forecasts_give_strength(own, variety, jars, season, today)
+  proof forecasts_give_strength(own, variety, jars, season + 1, today)
+  safe_seasons(own, season, reserve_of(variety)) <= 1
 }
 
 // The page reads each jar's rates from its plan, and returned seed can't move an old jar's there.

@@ -3,6 +3,7 @@
 import time { Date }
 import ./forecast
 import ./jar { Entry, Jar, Refusal, Seeds }
+import ./plan
 import ./retest
 import ./seasons
 
@@ -40,8 +41,8 @@ pub spec fn may_mix(from: Jar, into: Jar, jars: [Jar], today: Date) -> Bool {
 // Each jar's best estimate for next season reaches the low end of the other's range.
 spec fn are_alike(from: Jar, into: Jar, jars: [Jar], today: Date) -> Bool {
   next_season = seasons.season_of(today) + 1
-  poured = forecast.one(from, jars, today).in_season(next_season)
-  own = forecast.one(into, jars, today).in_season(next_season)
+  poured = forecast.rates_among(from, jars, next_season, today)
+  own = forecast.rates_among(into, jars, next_season, today)
   poured.likely >= own.low and own.likely >= poured.low
 }
 
@@ -71,4 +72,31 @@ pub fn check_mix(from: Jar, into: Jar, jars: [Jar], today: Date) {
   if own.likely < poured.low {
     fail Refusal.mixes_weaker_seed(into.number, own.likely, from.number, poured.low)
   }
+}
+
+// Carries `are_alike` over to the reserves in the shelf's plans.
+pub proof fn alike_jars_bear_out_reserves(jars: [Jar], source: Int, target: Int, today: Date) {
+  require 0 <= source < jars.size and 0 <= target < jars.size <= Size.max_items()
+
+  spec from = jars[source].number
+  spec into = jars[target].number
+
+  require every i, it in jars {
+    (it.number == from) == (i == source) and (it.number == into) == (i == target)
+  }
+
+  require are_alike(jars[source], jars[target], jars, today)
+
+  claim every planned in plan.all(jars, today) {
+    every a in planned.jars {
+      every b in planned.jars {
+        pair = (a.forecast.jar.number, b.forecast.jar.number)
+        if pair == (from, into) or pair == (into, from) {
+          a.forecast.in_season(planned.season + 1).likely >= b.share.stock.cautious
+        }
+      }
+    }
+  }
+
+  plan.rates_are_from_shelf(jars, today)
 }
