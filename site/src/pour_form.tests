@@ -414,3 +414,80 @@ test "a pour can't take its variety off the list to regrow, but can leave it the
   expect figure(tab, "to-lend")[0] == "None"
   expect tab.texts(css("#variety .badge")) == ["Last safe season"]
 }
+
+// Jar 1 has 40 seeds and jar 2 has 500, with a towel waiting.
+fn open_with_towel_waiting() -> BrowserTab {
+  tab = open_tested_beans("2024", [(60, 18)])
+  add_jar(tab, "Bean", "Provider", "2024", "540")
+  log_test(tab, "20", "19", day: "2026-03-01")
+  log_test(tab, "20", day: "2027-02-20")
+  tab
+}
+
+fn count_towel(tab: BrowserTab, sprouted: Str) {
+  tab.click("Count jar 2's towel")
+  tab.type("Sprouted, of 20", sprouted)
+  tab.click("Save the count")
+}
+
+test "a jar with a towel waiting is neither poured nor poured into" {
+  tab = open_with_towel_waiting()
+  why = "Jar 2 has a towel waiting, and its count would go to the wrong seed. Count it first."
+  for from in 1..=2 { expect_refused(tab, from, why) }
+}
+
+test "a waiting towel that turns out dead keeps the jars apart, and lists the variety" {
+  tab = open_with_towel_waiting()
+  count_towel(tab, "0")
+  for from in 1..=2 { expect_refused(tab, from, too_weak(2, 1, 1, 52)) }
+  expect tab.texts(css("#variety .badge")) == ["At risk now"]
+}
+
+test "a jar can be poured once its towel is counted as good" {
+  tab = open_with_towel_waiting()
+  count_towel(tab, "18")
+  pour(tab, 2)
+  tab.visit("/#jar-1")
+  expect figure(tab, "rate")[0] == "88%" and figure(tab, "count") == ["540", "59 held in reserve"]
+  expect figure(tab, "to-lend")[0] == "18 packets"
+}
+
+test "a jar can be poured once its towel is marked as spoiled" {
+  tab = open_with_towel_waiting()
+  tab.click("Count jar 2's towel")
+  tab.click("The towel spoiled")
+  pour(tab, 2)
+  expect counts(tab) == ["540", "0"]
+}
+
+// 900 seeds were poured into jar 1's 60 today, and its page is showing.
+fn open_after_pour() -> BrowserTab {
+  tab = open_empty_library()
+  for seeds in ["60", "900"] { add_jar(tab, "Bean", "Provider", "2018", seeds) }
+  pour(tab, 2)
+  tab.visit("/#jar-1")
+  tab
+}
+
+test "a test can be dated the day of a pour into its jar, but no earlier" {
+  tab = open_after_pour()
+  before = backup_of(tab)
+  for sprouted in ["19", ""] {
+    log_test(tab, "20", sprouted, day: "2027-02-28")
+    expect problems(tab) == [
+      "That's before seed was poured into this jar, on Mar 1, 2027, so it would count for seed that wasn't on the towel. Erase the pour first.",
+    ]
+    tab.click("Cancel")
+  }
+
+  expect counts(tab, [1]) == ["960"] and backup_of(tab) == before
+  log_test(tab, "20", "19", day: "2027-03-01")
+  expect counts(tab, [1]) == ["940"]
+}
+
+test "an earlier test is taken once the pour is erased" {
+  tab = open_after_pour()
+  erase_pour(tab, 1)
+  log_test(tab, "20", "19", day: "2027-02-28")
+  expect counts(tab) == ["40", "900"]
+}

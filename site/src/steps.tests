@@ -50,8 +50,9 @@ pub fn column(tab: BrowserTab, within: Str, number: Int) -> List<Text> {
 }
 
 // Logs a towel from the jar that's showing. With no count, it's left waiting.
-pub fn log_test(tab: BrowserTab, sown: Str, sprouted: Str = "") {
+pub fn log_test(tab: BrowserTab, sown: Str, sprouted: Str = "", day: Str? = none) {
   tab.click("Test")
+  if day is some(sown_on) { tab.type("Sown on", sown_on) }
   tab.type("Seeds sown", sown)
   tab.type("Seeds that sprouted", sprouted)
   tab.click("Log the test")
