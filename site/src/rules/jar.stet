@@ -97,6 +97,20 @@ pub type Jar {
   // No jar gives more seed than was put in it, or holds over a million.
   claim @entries.sum(entry => entry.taken()) <= @label.first_count
   claim @label.first_count - max_seeds <= @entries.sum(entry => entry.taken())
+  // This is claimed of each change and not of every jar, since a saved log may break it.
+  claim every method {
+    if has_no_test_before_pour(old @entries) { has_no_test_before_pour(@entries) }
+  }
+
+// A test counts for the whole jar, so it was sown no earlier than any seed that the jar had taken in
+// by the time it was logged.
+spec fn has_no_test_before_pour(entries: [Entry]) -> Bool {
+  every i, later in entries {
+    every earlier in entries[..i] {
+      earlier.use is not :poured_in(_, _) or later.use is not :tested(_) or earlier.day <= later.day
+    }
+  }
+}
 
 pub Jar is Json
 

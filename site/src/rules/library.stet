@@ -8,6 +8,7 @@ import ./leaning
 import ./older
 import ./plan
 import ./pour { Pour }
+import ./retest
 import ./seasons
 
 pub type Library {
@@ -561,6 +562,11 @@ pub fn Library.pour(edit self, from: Int, into: Int, today: Date) -> Pour {
   // Returned seed is never mixed, and no seed that nobody has counted comes to pass for counted.
   claim every i, before in old @jars { before.origin == :donated or identical(@jars[i], before) }
   claim counted_seeds(@jars) <= counted_seeds(old @jars)
+
+  // No seed joins or leaves a jar while a count is still to come for it.
+  claim every i, before in old @jars {
+    not retest.has_towel_waiting(before) or identical(@jars[i], before)
+  }
 
   // However few seeds move, none is rated below what its new jar's reserve counts on, and no good
   // seed is lost in a jar that's rated below what its own reserve counted on.

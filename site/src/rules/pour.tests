@@ -363,3 +363,76 @@ test "pours agree with a plain model, whatever is poured, used, erased, correcte
 
   expect json.decode<Library>(json.encode(library)) == library
 }
+
+// A second model, of when seed may be poured and tested. No towel is counted, so jars of one year
+// are rated alike. Days count from today.
+data Dated { year: Int = 2024, seeds: Int = 50, waiting: Int = 0, poured_in_on: List<Int> = [] }
+
+type DaysAgo = Int where 0 <= it <= 2
+
+type DatedStep =
+  | next_day
+  | pour(from: Pick, into: Pick)
+  | erase_last_pour
+  | sow(Pick, DaysAgo)
+  | spoil(Pick)
+  | correct_year(Pick)
+
+type DatedSteps = List<DatedStep> where it.size <= 25
+
+fn day_after(days: Int) -> Date { today.plus_days(days) else panic("off the calendar") }
+
+test "pours and tests are taken just when a plain model of years, towels and days allows" (
+  steps: DatedSteps,
+) {
+  var library = Library(), model = List.filled(3, Dated {}), now = 0, pours = List<Pour>()
+  for _ in model { _ = library.add(label(:bean, 2024, 50), today) }
+  towel = Towel { sown: 1, outcome: :waiting }
+  for step in steps {
+    match step {
+      :next_day => now += 1
+      :pour(from, into) => {
+        (a, b) = (copy model[from], copy model[into])
+        if from == into or a.seeds == 0 or a.year != b.year or a.waiting + b.waiting > 0 {
+          expect library.pour(from + 1, into + 1, day_after(now)) fails
+          continue
+        }
+
+        pours.push(library.pour(from + 1, into + 1, day_after(now)))
+        model[from].seeds = 0
+        model[into].seeds += a.seeds
+        model[into].poured_in_on.push(now)
+      }
+      :erase_last_pour => if pours.last() is some(last)
+          and last.seeds <= model[last.into - 1].seeds {
+        made = pours.remove(pours.size - 1)
+        library.erase_pour(made)
+        model[made.from - 1].seeds += made.seeds
+        model[made.into - 1].seeds -= made.seeds
+        _ = model[made.into - 1].poured_in_on.pop()
+      }
+      :sow(at, days_ago) => {
+        entry = Entry { day: day_after(now - days_ago), use: :tested(towel) }
+        if model[at].seeds == 0 or model[at].poured_in_on.any(day => now - days_ago < day) {
+          expect library.log(at + 1, entry, day_after(now)) fails
+          continue
+        }
+
+        library.log(at + 1, entry, day_after(now))
+        model[at].seeds -= 1
+        model[at].waiting += 1
+      }
+      :spoil(at) => if model[at].waiting > 0 {
+        sown = library.jars[at].entries.filter(it => it.use == :tested(towel))
+        library.settle(at + 1, sown[0].day, towel, :spoiled)
+        model[at].waiting -= 1
+      }
+      :correct_year(at) => {
+        model[at].year = if model[at].year == 2024 { 2023 } else { 2024 }
+        library.relabel(at + 1, label(:bean, model[at].year, 50), day_after(now))
+      }
+    }
+
+    expect counts(library) == model.map(it => it.seeds)
+  }
+}
