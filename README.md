@@ -37,6 +37,7 @@ Records stay in the browser. The top bar has Undo, and a menu with backups and *
 
 - **Pour into another jar,** in a jar's menu, moves all of its seed into another jar of its variety, dated today. It's disabled if the jar is empty, or is its variety's only one.
 - **Both jars keep** their numbers, labels, logs and grow-outs, and each log gains a line. The seed is then the receiving jar's own, and goes by that jar's tests. A pour doesn't change what a jar began with, and its picture is full while it holds that many or more.
+- **A test can't be dated before the latest pour into its jar,** since it would count for seed that wasn't on the towel. That day itself is allowed. To log an earlier one, erase the pour first.
 - **Erasing either line** takes back both, and those seeds. That's refused if the receiving jar now has fewer, or either jar has been removed. Removing a jar leaves the other's seeds and line.
 - **Correcting a starting count** doesn't change how many were poured, and is refused if it would overdraw the jar. That goes by its count now, as erasures and backdated entries do, so a line from before a pour can show fewer than none left.
 - **No jar passes a million seeds,** whether by a pour, an erasure or a correction.
@@ -45,11 +46,12 @@ These pours are refused, since they'd break the rules that it keeps. The form sa
 
 - **Returned seed is never poured, or poured into.** It would lose its own history. In an old jar it would lift the next test, and old seed in its jar would pass for fresh.
 - **Different harvest years aren't mixed.** A test of fresh seed under an old label would make the crop's other old jars look younger.
-- **Uncounted seed can't go into a jar that has a towel counted or waiting.** It could be dead, but would pass for counted, miss its first test and free the reserve for lending.
+- **Neither jar can have a towel waiting.** Its count would go to the wrong seed.
+- **Uncounted seed can't go into a counted jar.** It could be dead, but would pass for counted, miss its first test and free the reserve for lending.
 - **Weak and strong seed aren't mixed,** in either direction and whatever the jars' sizes. That's when either jar's best estimate for next season is below the low end of the other's range, which is what its reserve counts on. Those are whole percents, and a tie is allowed.
 - **No pour takes a variety off the list to regrow.**
 
-Any other pour is taken, and changes no fit. So until its next test, a jar that took in somewhat weaker seed is rated too high. Each pour is judged by itself, and a test that's backdated to before one still counts for the whole jar.
+Any other pour is taken, and changes no fit. So until its next test, a jar that took in somewhat weaker seed is rated too high.
 
 ## Rules of thumb, and limits
 
@@ -73,7 +75,7 @@ A jar is *counted* once its log has a towel with a count, and a waiting or spoil
 
 **Seeds used in tests are subtracted exactly.** It's proved that:
 
-- Logging a test takes just the seeds that were sown, from that jar and no other. It's refused only if the jar is missing or has too few seeds, or the date is in the future or before the harvest's year.
+- Logging a test takes just the seeds that were sown, from that jar and no other. It's refused only if the jar is missing or has too few seeds, or the date is in the future, before the harvest's year, or before a pour into that jar.
 - No jar can give more seed than it began with and has had poured in, or hold over a million.
 - A count goes on the towel that was named, takes no more seed and changes nothing else. It's refused only if that towel isn't in the jar's log.
 - Erasing an entry other than a pour removes just that entry, and gives back just its seeds. It's refused only if the entry is missing, or the jar would pass a million.
@@ -118,7 +120,7 @@ Any other test is of 20 seeds if the jar began with 300 and can spare 20, and ot
 
 - A pour moves all of the jar's seed, and adds one line to each log. Taking it back removes just those lines, and returns just those seeds.
 - A pour is refused just when a jar is missing, they aren't two jars of one variety, there's no seed to pour, it would pass a million, a harvest year is still to come, or it's one of the kinds that are listed under Pours.
-- A pour never changes a seed's harvest year, or moves uncounted seed into a counted jar.
+- A pour never changes a seed's harvest year, moves uncounted seed into a counted jar, or touches a jar that has a towel waiting.
 - No pour, however small, adds seed whose best estimate for next season is below the rate that the receiving jar's reserve counts on. Nor does it put seed in a jar that's rated below what that seed's own reserve counted on.
 - Every variety that was on the list to regrow before a pour is on it afterward, that day.
 - Taking one back is refused only if either jar or line is missing, the receiving jar has fewer seeds than were poured, or the other would pass a million. A line that was edited to name its own jar is refused too.

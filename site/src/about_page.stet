@@ -50,7 +50,7 @@ pub view AboutPage() {
       "It goes in a new jar, with an empty log. No jar that was on the shelf before it ever leans on its tests, so a good harvest can save a variety but can't make an old jar look younger. It takes over the old jar's reserve only once it has been counted. If it has crossed, it can be given a new name, but it can't join another variety while its parent is on the shelf."
     </Topic>
     <Topic title="Pouring">
-      "All of a jar's seed can be poured into another of its variety and harvest year, and then goes by that jar's tests. So the two must be alike. Returned seed is never mixed, uncounted seed can't join a jar with a towel counted or waiting, and neither jar's best estimate for next season can be below the other's range. No pour can take a variety off the list to regrow. Erasing the line in either log takes the pour back."
+      "All of a jar's seed can be poured into another of its variety and harvest year, and then goes by that jar's tests. So the two must be alike. Returned seed is never mixed, neither jar can have a towel waiting, uncounted seed can't join a counted jar, and neither jar's best estimate for next season can be below the other's range. No pour can take a variety off the list to regrow, and no test can be dated before a pour into its jar. Erasing the line in either log takes the pour back."
     </Topic>
     <Topic title="Your records">
       "They're kept in this browser, and are sent nowhere. Download a backup from the Library menu now and then, and use one to move to another computer. If they ever can't be read, a warning offers their text to download, until you dismiss it."

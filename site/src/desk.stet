@@ -51,6 +51,7 @@ pub fn explain(refusal: Refusal) -> Text {
     :already_used(used) => "The log shows {words.seeds(used)} taken out, so it held at least that."
     :in_the_future => "That's still in the future."
     :before_harvest => "That's before this seed was harvested."
+    :before_pour(day) => "That's before seed was poured into this jar, on {locale.date(day)}, so it would count for seed that wasn't on the towel. Erase the pour first."
     :harvest_after_entry(day) =>
       "The log has an entry from {locale.date(day)}, before that harvest."
     :harvest_after_return(day) => "It came back on {locale.date(day)}, before that harvest."
@@ -73,6 +74,7 @@ pub fn explain(refusal: Refusal) -> Text {
     :different_varieties => "Those jars are of different varieties."
     :mixes_returned_seed(number) => "Jar {number} is returned seed, which keeps a history of its own. Mixing it would make old seed look younger."
     :mixes_harvest_years(from_year, into_year) => "Those jars are of different harvest years, {from_year} and {into_year}. Mixed, some of the seed would go by the wrong age."
+    :towel_waiting(number) => "Jar {number} has a towel waiting, and its count would go to the wrong seed. Count it first."
     :mixes_uncounted_seed(from, into) => "Jar {from} has no counted towel, so its seed could be dead, and jar {into}'s test would vouch for it. Count a towel from jar {from} first."
     :mixes_weaker_seed(weaker, likely, stronger, low) => "Jar {weaker}'s seed is too weak to mix with jar {stronger}'s. Its best estimate for next season is {likely}%, and jar {stronger}'s range starts at {low}%. Keep them apart."
     :takes_variety_off_list =>

@@ -64,6 +64,7 @@ pub type Refusal =
   | used_beyond_pours(seeds: Int)
   | in_the_future
   | before_harvest
+  | before_pour(Date)
   | harvest_after_entry(Date)
   | harvest_after_return(Date)
   | older_than_parent(harvest_year: Int)
@@ -82,6 +83,7 @@ pub type Refusal =
   | different_varieties
   | mixes_returned_seed(number: Int)
   | mixes_harvest_years(from_year: Int, into_year: Int)
+  | towel_waiting(number: Int)
   | mixes_uncounted_seed(from: Int, into: Int)
   | mixes_weaker_seed(weaker: Int, likely: Int, stronger: Int, low: Int)
   | takes_variety_off_list
@@ -102,8 +104,8 @@ pub type Jar {
     if has_no_test_before_pour(old @entries) { has_no_test_before_pour(@entries) }
   }
 
-// A test counts for the whole jar, so it was sown no earlier than any seed that the jar had taken in
-// by the time it was logged.
+// A test counts for the whole jar, so it was sown no earlier than any seed that the jar had taken
+// in by the time it was logged.
 spec fn has_no_test_before_pour(entries: [Entry]) -> Bool {
   every i, later in entries {
     every earlier in entries[..i] {
@@ -147,6 +149,10 @@ pub fn Jar.is_counted(self) -> Bool {
   @entries.any(entry => entry.use is :tested(towel) and towel.outcome is :sprouted(_))
 }
 
+fn Jar.last_poured_in(self) -> Date? {
+  @entries.filter(entry => entry.use is :poured_in(_, _)).map(entry => entry.day).max()
+}
+
 pub fn Jar.has_sent_to(self, grow_out: Int) -> Bool {
   @entries.any(entry => entry.grow_out == grow_out)
 }
@@ -164,8 +170,17 @@ pub fn Jar.mark(edit self, position: Int, grow_out: Int) {
   @entries[position] = Entry { ..@entries[position], grow_out }
 }
 
+// The entry is a test, and seed was poured into the jar on a later day.
+pub spec fn is_test_before_pour(entry: Entry, tested: Jar) -> Bool {
+  entry.use is :tested(_)
+    and any line in tested.entries { line.use is :poured_in(_, _) and entry.day < line.day }
+}
+
 pub fn Jar.log(edit self, entry: Entry, today: Date) {
-  spec is_possible_day = entry.day <= today and entry.day.year >= (old @label).harvest_year
+  spec is_possible_day = entry.day <= today
+    and entry.day.year >= (old @label).harvest_year
+    and not is_test_before_pour(entry, old self)
+
   claim succeeds == (is_possible_day and 0 <= old @seeds() - entry.taken() <= max_seeds)
   claim if fails { identical(self, old self) }
   claim if succeeds { identical(self, Jar { ..old self, entries: @entries }) }
@@ -178,6 +193,10 @@ pub fn Jar.log(edit self, entry: Entry, today: Date) {
   if entry.day > today { fail Refusal.in_the_future }
   if entry.day.year < @label.harvest_year { fail Refusal.before_harvest }
   @check_change(-entry.taken())
+  if entry.use is :tested(_) and @last_poured_in() is some(day) and entry.day < day {
+    fail Refusal.before_pour(day)
+  }
+
   @entries.push(entry)
 }
 

@@ -84,3 +84,12 @@ test "no entry, erasure or correction takes a jar past a million seeds" {
   expect json.try_decode<Jar>(text) == jar
   expect json.try_decode<Jar>(text.replace("400001", "400002")) is none
 }
+
+test "only a test is refused for being before a pour, and the refusal gives the latest one's day" {
+  first = Entry { ..poured_in(5), day: date("2027-01-01") }
+  var jar = jar_of(1, label(:bean, 2024), [poured_in(130), first])
+  expect jar.log(counted(each("2026-12-31", "2027-02-28"), 7), today) fails Refusal.before_pour(
+    today
+  )
+  expect jar.log(Entry { day: date("2026-12-31"), use: :lent(1, 25, "") }, today) succeeds
+}

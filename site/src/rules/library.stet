@@ -379,6 +379,7 @@ pub fn Library.log(edit self, number: Int, entry: Entry, today: Date) {
       and entry.seeds() <= named.seeds()
       and entry.day <= today
       and entry.day.year >= named.label.harvest_year
+      and not jar.is_test_before_pour(entry, named)
   }
 
   claim if fails { identical(self, old self) }

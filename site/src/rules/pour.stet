@@ -34,7 +34,8 @@ pub spec fn may_mix(from: Jar, into: Jar, jars: [Jar], today: Date) -> Bool {
     and from.origin == :donated
     and into.origin == :donated
     and from.label.harvest_year == into.label.harvest_year
-    and (from.is_counted() or not (into.is_counted() or retest.has_towel_waiting(into)))
+    and not (retest.has_towel_waiting(from) or retest.has_towel_waiting(into))
+    and (from.is_counted() or not into.is_counted())
     and are_alike(from, into, jars, today)
 }
 
@@ -57,8 +58,10 @@ pub fn check_mix(from: Jar, into: Jar, jars: [Jar], today: Date) {
     fail Refusal.mixes_harvest_years(from.label.harvest_year, into.label.harvest_year)
   }
 
-  // A towel that's waiting has none of the poured seed on it, but its count would cover that too.
-  if not from.is_counted() and (into.is_counted() or retest.has_towel_waiting(into)) {
+  // A towel's count goes to whatever is in its jar by then.
+  if retest.has_towel_waiting(from) { fail Refusal.towel_waiting(from.number) }
+  if retest.has_towel_waiting(into) { fail Refusal.towel_waiting(into.number) }
+  if not from.is_counted() and into.is_counted() {
     fail Refusal.mixes_uncounted_seed(from.number, into.number)
   }
 

@@ -102,8 +102,8 @@ test "returned seed is never poured or poured into, even beside its own year or 
   expect library.pour(2, 1, today) succeeds
 }
 
-test "uncounted seed can't go in with a towel that's counted or waiting, but can the other way" {
-  outcome = each(jar.Outcome.waiting, :sprouted(18), :spoiled)
+test "uncounted seed can't go in with a towel that's counted, but can the other way" {
+  outcome = each(jar.Outcome.sprouted(18), :spoiled)
   var library = Library()
   for _ in 0..2 { _ = library.add(label(:bean, 2024), today) }
   library.log(1, Entry { day: today, use: :tested(Towel { sown: 20, outcome }) }, today)
@@ -116,6 +116,27 @@ test "uncounted seed can't go in with a towel that's counted or waiting, but can
   } else {
     expect library.pour(2, 1, today) fails Refusal.mixes_uncounted_seed(2, 1)
   }
+}
+
+test "a waiting towel stops a pour either way, whether or not its jar has been counted" {
+  var library = Library()
+  for _ in 0..2 { _ = library.add(label(:bean, 2024), today) }
+  if each(false, true) { library.log(1, counted("2027-02-01", 0), today) }
+  library.log(1, Entry { day: today, use: :tested(Towel { sown: 20, outcome: :waiting }) }, today)
+  expect library.pour(1, 2, today) fails Refusal.towel_waiting(1)
+  expect library.pour(2, 1, today) fails Refusal.towel_waiting(1)
+}
+
+test "a saved pour's waiting towel and earlier test still open, and can be counted or erased" {
+  waiting = `{"day":"2027-02-20","use":{"tested":{"sown":10,"outcome":"waiting"}}}`
+  line = `{"day":"2027-03-01","use":{"poured_in":[150,2]}}`
+  earlier = `{"day":"2027-02-01","use":{"tested":{"sown":20,"outcome":{"sprouted":19}}}}`
+  var library = json.decode<Library>(backup.replace(line, "{waiting},{line},{earlier}"))
+  expect counts(library) == [320, 0] and library.misdated(today).is_empty()
+  library.settle(1, date("2027-02-20"), Towel { sown: 10, outcome: :waiting }, :sprouted(9))
+  library.erase(1, counted("2027-02-01", 19))
+  library.erase_pour(Pour { from: 2, into: 1, seeds: 150, day: today })
+  expect counts(library) == [190, 150]
 }
 
 test "jars of different years are refused for that, whatever their towels and rates" {
