@@ -1,7 +1,7 @@
 // The rates that these tests expect of the sample were worked out apart from this program, by
 // sampling the same model at random.
 import test_tabs { BrowserTab, css, open_tab }
-import ./steps { figure }
+import ./steps { add_jar, figure, log_test, open_empty_library }
 
 with test_tabs
 
@@ -50,6 +50,39 @@ test "a jar that dies suddenly puts its variety on the list, and says which test
   expect tab.texts(css("#variety .badge")) == ["At risk now"]
   expect tab.has_text(css("#evidence"), "this leaves out 2 earlier tests.")
   expect figure(tab, "next-test") == ["None", "Unless you doubt the towel"]
+}
+
+// Each test is its day, the seeds sown and the number that sprouted.
+fn open_new_peas(tests: [(Str, Str, Str)]) -> BrowserTab {
+  tab = open_empty_library()
+  add_jar(tab, "Pea", "Alderman", "2026", "1000")
+  for (day, sown, sprouted) in tests { log_test(tab, sown, sprouted, day: day) }
+  tab
+}
+
+fn warns_of_damp(tab: BrowserTab) -> Bool { tab.has_text(css("#evidence"), "damp or weevils") }
+
+test "a jar that dies in its first summer is listed, whichever test is entered first" {
+  good = ("2026-07-01", "20", "20")
+  dead = ("2026-08-28", "10", "0")
+  tab = open_new_peas(each([good, dead], [dead, good], [good, ("2026-09-01", "10", "0")]))
+  expect figure(tab, "rate") == ["4%", "Likely 1 to 14%"] and warns_of_damp(tab)
+  expect figure(tab, "count") == ["970", "970 held in reserve"]
+  expect figure(tab, "to-lend")[0] == "None"
+  tab.visit("/#season")
+  expect tab.texts(css("#regrow h3")) == ["Alderman"]
+  expect tab.texts(css("#regrow hgroup .badge")) == ["At risk now"]
+}
+
+test "a second good test in the first summer adds to the first" {
+  tab = open_new_peas([("2026-07-01", "20", "20"), ("2026-08-28", "10", "9")])
+  expect figure(tab, "rate")[0] == "94%" and figure(tab, "to-lend")[0] == "25 packets"
+  expect not warns_of_damp(tab)
+}
+
+test "two towels that were sown on one day count together" {
+  tab = open_new_peas([("2026-08-28", "20", "20"), ("2026-08-28", "10", "0")])
+  expect figure(tab, "rate")[0] == "69%" and not warns_of_damp(tab)
 }
 
 fn numbers(tab: BrowserTab, selector: Str, attribute: Str) -> List<F64> {
