@@ -1,4 +1,7 @@
 import random
+import ./fixtures { counted, date, jar_of, label }
+import ./jar
+import ./leaning
 
 fn sample(age: F64, sprouted: Int, sown: Int = 20) -> Sample { Sample { age, sown, sprouted } }
 
@@ -105,6 +108,29 @@ test "whatever came before, a jar isn't put at a rate that its latest towel rule
   last = own[own.size - 1]
   fitted = fit(crop, own.reversed(), List.filled(kin, lesson(crop, [sample(6.0, 18)])))
   expect chance_of_no_more(last, fitted.at(last.age).likely) > 0.001
+}
+
+type DaysBetween = Int where 1 <= it <= 60
+type DatedHistory = List<(DaysBetween, Sown, Percent)> where it.size <= 5
+
+// The tests begin in the harvest's year or a later one, and are as little as a day apart.
+test "whatever the month, a jar isn't put at a rate that the towel from its latest day rules out" (
+  crop: Crop,
+  earlier: DatedHistory,
+  latest: (DaysBetween, Sown, Percent),
+  is_first_year: Bool,
+  is_logged_backward: Bool,
+) {
+  var day = date("2026-03-01"), entries = List<jar.Entry>()
+  for (days, sown, rate) in earlier + [latest] {
+    day = day.plus_days(days) else panic("off the calendar")
+    entries.push(counted("{day}", sown * rate / 100, sown))
+  }
+
+  written = label(crop, if is_first_year { 2026 } else { 2024 }, 1000)
+  last = leaning.samples(jar_of(1, written, entries))[entries.size - 1]
+  tested = jar_of(1, written, if is_logged_backward { entries.reversed() } else { entries })
+  expect chance_of_no_more(last, leaning.fit_one(tested, []).at(last.age).likely) > 0.001
 }
 
 fn normal(edit rng: random.Rng) -> F64 {
