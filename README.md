@@ -148,7 +148,7 @@ That the two lines stay a pair through other changes is only tested. So is that 
 - A volunteer can log a loan that reaches the reserve, by ticking a box that says so. A test that does gets a warning. Sending seed to a grower uses the reserve freely, since that's what it's for.
 - A jar that holds more or lends less because of uncounted jars says that it's waiting for them. It names each one that has seed and is either better than its own or at 50% or more this season. One of those may be too small for the schedule, and then has to be tested from its own page.
 - A test in a seed's first year counts only for its own jar. So fresh seed can't lift an old jar even if it's entered as a donation.
-- If a jar's latest tests are far worse than its curve, it may have got damp, so it's fitted to those tests alone and its page says so. A good towel afterward brings the earlier tests back.
+- If a jar's latest tests are far worse than its curve, it may have got damp, so it's fitted to those tests alone and its page says so. A test on a later day is a later test, whatever the month. A good towel afterward brings the earlier tests back.
 - A name takes the shelf's spelling if it differs only in capitals, extra spaces, or the style of its apostrophes, quotes or dashes. A correction says when that happens. So to change just those in a variety of several jars, give each of its other jars a new name first.
 - Jars that are filed under Other lean only on their own variety.
 - Until a grow-out is chosen, the form for returned seed fills in the latest September's harvest. From May it fills in this year's, if the variety is with a grower. Choosing none takes back the grower and the year that a grow-out filled in.

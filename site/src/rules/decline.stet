@@ -8,12 +8,14 @@
 //
 // Seed can also die all at once, from damp or weevils, and its earlier tests then say nothing of
 // what's left. So if a jar's latest tests fall far below its curve, it's fitted to those alone.
+import time { Date }
 import ./crops { Crop }
 
 pub type Percent = Int where 0 <= it <= 100
 
-// A counted towel. The seed's age is in years.
-pub data Sample { age: F64, sown: Int, sprouted: Int }
+// A counted towel. The seed's age is in years, and is 0 all through its first summer, so only the
+// day says which test came later.
+pub data Sample { day: Date, age: F64, sown: Int, sprouted: Int }
 
 // These are standard deviations of the logarithm of a pace.
 const crop_spread = 0.35
@@ -123,7 +125,7 @@ pub fn fit(crop: Crop, samples: [Sample], lessons: [Lesson]) -> Fit {
 fn since_sudden_fall(fitted: Fit, samples: [Sample]) -> List<Sample>? {
   var found: List<Sample>? = none, worst = largest_surprise
   for first in samples {
-    since = samples.filter(sample => sample.age >= first.age)
+    since = samples.filter(sample => sample.day >= first.day)
     if since.size < samples.size and surprise(fitted, since) > worst {
       (worst, found) = (surprise(fitted, since), since)
     }

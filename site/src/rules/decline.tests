@@ -3,7 +3,11 @@ import ./fixtures { counted, date, jar_of, label }
 import ./jar
 import ./leaning
 
-fn sample(age: F64, sprouted: Int, sown: Int = 20) -> Sample { Sample { age, sown, sprouted } }
+fn sample(age: F64, sprouted: Int, sown: Int = 20) -> Sample {
+  days = (age * 365.25).to_int() else panic("not an age")
+  day = date("2000-09-01").plus_days(days) else panic("off the calendar")
+  Sample { day, age, sown, sprouted }
+}
 
 fn likely(fitted: Fit, age: F64) -> Percent { percent(fitted.at(age).likely) }
 

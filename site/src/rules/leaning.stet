@@ -8,7 +8,8 @@ pub fn samples(of: Jar) -> List<Sample> {
   of.entries.filter_map(entry => {
     :tested(towel) = entry.use else return none
     :sprouted(sprouted) = towel.outcome else return none
-    Sample { age: seasons.age_on(entry.day, of.label.harvest_year), sown: towel.sown, sprouted }
+    age = seasons.age_on(entry.day, of.label.harvest_year)
+    Sample { day: entry.day, age, sown: towel.sown, sprouted }
   })
 }
 

@@ -58,5 +58,5 @@ test "only counted towels are evidence" {
   })
 
   found = samples(jar_of(1, label(:bean, 2020), towels))
-  expect found == [Sample { age: 4.0, sown: 10, sprouted: 3 }]
+  expect found == [Sample { day: date("2024-09-01"), age: 4.0, sown: 10, sprouted: 3 }]
 }
