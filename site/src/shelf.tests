@@ -1,4 +1,4 @@
-import test_tabs { css, open_tab }
+import test_tabs { BrowserTab, css, open_tab }
 
 with test_tabs
 
@@ -15,6 +15,30 @@ test "a search matches every word, in any order, or says that nothing does" {
   expect tab.texts(css(".shelf strong")) == ["Hidatsa Shield", "Trail of Tears"]
   tab.type("Find a jar", "mango")
   expect tab.is_visible("No jar matches “mango”.")
+}
+
+fn search_for(tab: BrowserTab, search: Str) -> List<Text> {
+  tab.type("Find a jar", search)
+  tab.texts(css(".shelf small"))
+}
+
+test "a jar is found by the number on its lid" {
+  tab = open_tab("/#shelf")
+  expect search_for(tab, "jar 2") == ["Tomato · jar 2"]
+  expect tab.texts(css(".shelf strong")) == ["Aunt Ruby's Green"]
+  expect search_for(tab, "jar 1") == ["Bean · jar 1"]
+  expect search_for(tab, " JAR  16 ") == ["Bean · jar 16"]
+  expect search_for(tab, "jar 20").is_empty() and tab.is_visible("No jar matches “jar 20”.")
+}
+
+test "any other search with a number or the word jar matches parts of words" {
+  tab = open_tab("/#shelf")
+  expect search_for(tab, "2020") == ["Bean · jar 1"]
+  for search in ["trail", "jar trail", "jar 1 trail"] {
+    expect search_for(tab, search) == ["Bean · jar 1", "Bean · jar 16"]
+  }
+
+  for search in ["jar", "2"] { expect search_for(tab, search).size == 16 }
 }
 
 test "a jar shows its rate and its count, and whether its variety has to be regrown" {
