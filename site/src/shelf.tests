@@ -31,6 +31,20 @@ test "a jar is found by the number on its lid" {
   expect search_for(tab, "jar 20").is_empty() and tab.is_visible("No jar matches “jar 20”.")
 }
 
+// The larger numbers are parts of years, whole years, and too long for any count.
+test "every number finds its own jar and no other, or says that none matches" {
+  tab = open_tab("/#shelf")
+  for number in 0..=27 {
+    found = search_for(tab, "jar {number}").map(line => Text(line.cut_text("· ").1 else ""))
+    expect found == if 1 <= number <= 16 { ["jar {number}"][..] } else { [] }
+  }
+
+  for number in ["202", "2020", "2026", "9".repeat(30)] {
+    expect search_for(tab, "jar {number}").is_empty()
+    expect tab.is_visible("No jar matches “jar {number}”.")
+  }
+}
+
 test "any other search with a number or the word jar matches parts of words" {
   tab = open_tab("/#shelf")
   expect search_for(tab, "2020") == ["Bean · jar 1"]
