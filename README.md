@@ -12,7 +12,7 @@ A seed library's log of small sprouting tests. It follows each jar's decline, an
 It opens on a sample library. **Start your own** empties the shelf.
 
 - **This season** lists the varieties to regrow, why, which jars to test first, and how many seeds to give a grower. A chart shows how long the others can wait.
-- **Shelf** draws every jar. Open one for its curve and its log, and to test it, lend from it, pour it into another or shelve seed that was returned.
+- **Shelf** draws every jar. A search for just "jar" and then a number finds that jar alone. Open one for its curve and its log, and to test it, lend from it, pour it into another or shelve seed that was returned.
 - **Tests** has the towels that are under way, and the schedule. To count a towel, tap the seeds that sprouted.
 - **Lending** says how many packets each jar can spare, and how full to make them.
 - **Growers** follows each grow-out until its seed is home, or it fails.

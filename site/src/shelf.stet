@@ -39,9 +39,16 @@ pub view Shelf() {
 
 fn matches(it: JarPlan, search: Str) -> Bool {
   (number, label) = (it.forecast.jar.number, it.forecast.jar.label)
+  if lid_number(search) is some(wanted) { return number == wanted }
   (variety, year) = (label.variety, label.harvest_year)
   written = "{variety.name} {variety.crop.label} {year} {label.grower} jar {number}"
   search.split(' ').all(word => text_search.contains(written, word))
+}
+
+// The number in a search such as "jar 2", which mustn't match part of a year or of another number.
+fn lid_number(search: Str) -> Int? {
+  [word, digits] = search.words().list() else return none
+  if text_search.equals_no_case(word, "jar") { digits.parse_digits(10) } else { none }
 }
 
 // Jars go by crop and then by variety, with the oldest harvest first and empty jars at the end.
