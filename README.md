@@ -51,7 +51,9 @@ These pours are refused, since they'd break the rules that it keeps. The form sa
 - **Weak and strong seed aren't mixed,** in either direction and whatever the jars' sizes. That's when either jar's best estimate for next season is below the low end of the other's range, which is what its reserve counts on. Those are whole percents, and a tie is allowed.
 - **No pour takes a variety off the list to regrow.**
 
-Any other pour is taken, and changes no fit. So until its next test, a jar that took in somewhat weaker seed is rated too high.
+Any other pour is taken, and changes no fit. So until its next test, a jar that took in somewhat weaker seed is rated too high. Seed that's poured on again is judged by the jar that it was last in.
+
+**No pour is judged again,** even after a label is corrected or a test erased. A saved pour or test that would now be refused still counts, opens with no warning, and can be erased.
 
 ## Rules of thumb, and limits
 
@@ -61,6 +63,11 @@ Any other pour is taken, and changes no fit. So until its next test, a jar that 
 - **Seasons** suit the northern hemisphere. Seed counts as harvested on September 1 and sown on May 1.
 - **A first test from the reserve** can itself put a variety on the list to regrow.
 - **Frozen seed** is outside the fit. No jar is fitted as lasting much over ten times its crop's usual life, so onions of 1990 that sprout 95 of 100 are put at 26%.
+- **A damp or frozen jar sways its crop's other jars,** since they lean on its tests and a jar can't be marked as stored differently.
+- **A good retest doesn't cancel a bad towel.** Both count, until the bad one is erased.
+- **One seed makes a count.** A towel of any size makes its jar counted.
+- **An untested jar can decide the list to regrow, or "With a grower",** though its rate is a guess.
+- **A biennial's harvest year may be filled in too late.** The return form goes by its grow-out's due year, even if the seed came back before that year's harvest.
 - **A browser that crashes** can lose its last minute of saves, and one that clears its storage loses all but the backups.
 
 ## The rules that it keeps
@@ -125,7 +132,7 @@ Any other test is of 20 seeds if the jar began with 300 and can spare 20, and ot
 - Every variety that was on the list to regrow before a pour is on it afterward, that day.
 - Taking one back is refused only if either jar or line is missing, the receiving jar has fewer seeds than were poured, or the other would pass a million. A line that was edited to name its own jar is refused too.
 
-That the two lines stay a pair through other changes is only tested. So is that after one pour and all suggested lending, the mix should still fill the reserve, at its best estimate. After several pours into one jar, it may not.
+That the two lines stay a pair through other changes is only tested. So is that after one pour and all suggested lending, the mix should still fill the reserve, at its best estimate. If that jar is poured on into another, it may not.
 
 **A change to one jar leaves the others' records alone.** That's proved of adding, returning, logging, sending, counting, erasing anything but a pour, correcting and removing, and so is that a refused change does nothing. Their rates can still move, since jars of a crop lean on each other's tests. A corrected jar keeps its number, its log and where it came from.
 
