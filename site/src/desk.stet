@@ -74,7 +74,8 @@ pub fn explain(refusal: Refusal) -> Text {
     :different_varieties => "Those jars are of different varieties."
     :mixes_returned_seed(number) => "Jar {number} is returned seed, which keeps a history of its own. Mixing it would make old seed look younger."
     :mixes_harvest_years(from_year, into_year) => "Those jars are of different harvest years, {from_year} and {into_year}. Mixed, some of the seed would go by the wrong age."
-    :towel_waiting(number) => "Jar {number} has a towel waiting, and its count would go to the wrong seed. Count it first."
+    :towel_waiting(number) =>
+      "Jar {number} has a towel waiting, and its count would go to the wrong seed. Count it first."
     :mixes_uncounted_seed(from, into) => "Jar {from} has no counted towel, so its seed could be dead, and jar {into}'s test would vouch for it. Count a towel from jar {from} first."
     :mixes_weaker_seed(weaker, likely, stronger, low) => "Jar {weaker}'s seed is too weak to mix with jar {stronger}'s. Its best estimate for next season is {likely}%, and jar {stronger}'s range starts at {low}%. Keep them apart."
     :takes_variety_off_list =>

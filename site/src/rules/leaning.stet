@@ -133,8 +133,6 @@ pub proof fn pour_is_no_test(before: Jar, after: Jar, line: Entry) {
   require before.origin == after.origin and after.entries == before.entries + [line]
   require line.is_pour()
   claim are_tested_alike(before, after)
-
-  prove identical(samples(before), samples(after))
 }
 
 pub proof fn only_tests_change_a_fit(a: Jar, shelf: [Jar], b: Jar, other_shelf: [Jar]) {

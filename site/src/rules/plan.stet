@@ -241,13 +241,12 @@ pub fn is_listed(variety: Variety, jars: [Jar], today: Date) -> Bool {
   own = forecasts.filter(it => it.jar.label.variety == variety)
   season = seasons.season_of(today)
   proof jars_of_group(variety, forecasts)
-  prove identical(jars_of(variety, same_crop), jars_of(variety, jars))
   prove every it in own { forecast.is_own(it, jars, today) } by {
     leaning.other_crops_change_no_fit(it.jar, jars)
   }
 
-  proof forecasts_give_strength(own, variety, jars, season, today)
-  proof forecasts_give_strength(own, variety, jars, season + 1, today)
+  proof forecasts_give_strength(own, variety, jars, season, today)      // This season counts,
+  proof forecasts_give_strength(own, variety, jars, season + 1, today)  // and so does the next.
   safe_seasons(own, season, reserve_of(variety)) <= 1
 }
 

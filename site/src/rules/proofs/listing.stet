@@ -45,8 +45,8 @@ pub proof fn list_is_from_shelf(jars: [Jar], today: Date) {
   } by {
     own = plan.jars.map(it => it.forecast)
     prove identical(own.map(it => it.jar), plan.jars.map(it => it.forecast.jar))
-    forecasts_give_strength(own, plan.variety, jars, plan.season, today)
-    forecasts_give_strength(own, plan.variety, jars, plan.season + 1, today)
+    forecasts_give_strength(own, plan.variety, jars, plan.season, today)      // This season counts,
+    forecasts_give_strength(own, plan.variety, jars, plan.season + 1, today)  // as does the next.
   }
 }
 
