@@ -1,9 +1,10 @@
-import test_tabs { BrowserTab, css, open_tab, role, wait }
+import test_tabs { BrowserTab, css, open_tab, role }
 import ./rules/fixtures { today }
 import ./rules/older
 import ./rules/sample
 import ./steps {
-  begin_sending, choose_for_jar, column, figure, open_empty_library, problems, send, with_growers,
+  begin_sending, column, correct, figure, later, open_empty_library, problems, remove_jar, send,
+  with_growers,
 }
 
 with test_tabs
@@ -26,19 +27,6 @@ fn record_failure(tab: BrowserTab, whose: Str, day: Str = "2027-03-01", reason: 
   tab.type("Failed on", day)
   tab.type("Reason", reason)
   tab.click("Record it")
-}
-
-fn remove_jar(tab: BrowserTab, number: Int) {
-  tab.visit("/#jar-{number}")
-  choose_for_jar(tab, "Remove the jar")
-  tab.click("Remove")
-}
-
-// Closes the tab, and opens another after some days.
-fn later(tab: BrowserTab, days: Int) -> BrowserTab {
-  tab.close()
-  wait(24h * days)
-  open_tab("/")
 }
 
 const deons = "Deon | Fish pepper | 45 from jar 5 | 19 | Dec 31, 2027"
@@ -173,9 +161,7 @@ test "a return ends just its own grow-out, which can't be reopened until its jar
     == ["Pepper · jar 17 · harvested 2027 by Hannah · grown from jar 5"]
   expect column(tab, "#log", 1) == ["Returned from jar 5's seed"]
 
-  choose_for_jar(tab, "Correct the label")
-  tab.type("Harvest year", "2026")
-  tab.click("Save")
+  correct(tab, 17, [("Harvest year", "2026")])
   expect problems(tab) == ["That's before the grower's last seed was sent, on Mar 1, 2027."]
   tab.click("Cancel")
   tab.click("jar 5")

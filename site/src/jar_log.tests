@@ -1,5 +1,5 @@
 import test_tabs { css, in_row, open_tab, wait }
-import ./steps { choose_for_jar, column, figure, problems }
+import ./steps { choose_for_jar, column, figure, problems, remove_jar }
 
 with test_tabs
 
@@ -60,15 +60,13 @@ test "two tabs can't both take the last seeds" {
 test "a form whose jar is removed in another tab says so" {
   (tab, other) = (open_tab("/#jar-4"), open_tab("/#jar-4"))
   choose_for_jar(tab, "Throw seed away")
-  choose_for_jar(other, "Remove the jar")
-  other.click("Remove")
+  remove_jar(other, 4)
   expect tab.is_visible("It was removed in another tab.")
 }
 
 test "a jar with seed in an open grow-out can't be removed, and its grower is named" {
   tab = open_tab("/#jar-5")
-  choose_for_jar(tab, "Remove the jar")
-  tab.click("Remove")
+  remove_jar(tab, 5)
   expect tab.is_visible(
     "Seed from this jar is still with Deon, so it can't be removed until that's returned or has failed."
   )

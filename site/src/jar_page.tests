@@ -43,10 +43,7 @@ test "a variety that's short holds every seed, and says why" {
 test "a jar that dies suddenly puts its variety on the list, and says which tests it goes by" {
   tab = open_tab("/#jar-9")
   expect tab.texts(css("#variety .badge")) == ["Safe"]
-  tab.click("Test")
-  tab.type("Seeds sown", "10")
-  tab.type("Seeds that sprouted", "0")
-  tab.click("Log the test")
+  log_test(tab, "10", sprouted: "0")
   expect tab.texts(css("#variety .badge")) == ["At risk now"]
   expect tab.has_text(css("#evidence"), "this leaves out 2 earlier tests.")
   expect figure(tab, "next-test") == ["None", "Unless you doubt the towel"]

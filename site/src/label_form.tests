@@ -1,5 +1,7 @@
 import test_tabs { BrowserTab, css, open_tab, role }
-import ./steps { add_jar, choose_for_jar, figure, open_empty_library, problems }
+import ./steps {
+  add_jar, choose_for_jar, correct, figure, open_empty_library, problems, remove_jar,
+}
 
 with test_tabs
 
@@ -57,9 +59,7 @@ test "fresh seed rescues its variety, even if a phone curls the name's apostroph
 
 test "a label can be corrected, but not below what the log has used" {
   tab = open_tab("/#jar-4")
-  choose_for_jar(tab, "Correct the label")
-  tab.type("Starting seeds", "59")
-  tab.click("Save")
+  correct(tab, 4, [("Starting seeds", "59")])
   expect problems(tab) == ["The log shows 60 seeds taken out, so it held at least that."]
   tab.type("Starting seeds", "200")
   tab.click("Save")
@@ -70,9 +70,7 @@ test "a label can be corrected, but not below what the log has used" {
 test "a correction says so if the name keeps the shelf's spelling" {
   tab = open_empty_library()
   for year in ["2024", "2025"] { add_jar(tab, "Pea", "alderman", year, "90") }
-  choose_for_jar(tab, "Correct the label")
-  tab.type("Variety", "Alderman")
-  tab.click("Save")
+  correct(tab, 2, [("Variety", "Alderman")])
   expect tab.texts(css("h1")) == ["alderman"] and not tab.is_visible("The label is corrected.")
   expect tab.is_visible("Saved, but spelled “alderman” like the variety's other jars.")
 }
@@ -80,18 +78,10 @@ test "a correction says so if the name keeps the shelf's spelling" {
 // The sample has two jars of Trail of Tears, and one of Mayflower.
 test "a label is called corrected just when it now reads as it was typed" {
   set_time_limit(120s)
-  tab = open_tab(each("/#jar-1", "/#jar-6"))
+  tab = open_tab("/")
   name = each("Trail Of Tears", "Trail of Tears", "MAYFLOWER", "Borlotti")
-  choose_for_jar(tab, "Correct the label")
-  tab.type("Variety", name)
-  tab.click("Save")
+  correct(tab, each(1, 6), [("Variety", name)])
   expect tab.is_visible("The label is corrected.") == (tab.texts(css("h1")) == [name])
-}
-
-fn correct_year(tab: BrowserTab, year: Str) {
-  choose_for_jar(tab, "Correct the label")
-  tab.type("Harvest year", year)
-  tab.click("Save")
 }
 
 // Jar 16 was grown from jar 1's seed of 2020, and came back on the last day of 2026.
@@ -102,7 +92,7 @@ test "a correction can't date returned seed before its parent, or after it came 
   )
 
   tab = open_tab("/#jar-16")
-  correct_year(tab, year)
+  correct(tab, 16, [("Harvest year", year)])
   expect problems(tab) == [problem]
   tab.reload()
   expect tab.texts(css("#provenance"))
@@ -116,26 +106,18 @@ test "a correction can't date a jar after the seed that was grown from it" {
   tab.type("Seeds returned", "600")
   tab.type("Harvest year", "2024")
   tab.click("Shelve it")
-  tab.click("jar 1")
-  correct_year(tab, "2025")
+  correct(tab, 1, [("Harvest year", "2025")])
   expect problems(tab) == ["It can't be newer than jar 2's 2024 seed, which was grown from it."]
   tab.type("Harvest year", "2024")
   tab.click("Save")
   expect tab.texts(css("#provenance")) == ["Bean · jar 1 · harvested 2024"]
 }
 
-fn correct_variety(tab: BrowserTab, crop: Str, name: Str) {
-  choose_for_jar(tab, "Correct the label")
-  tab.type("Crop", crop)
-  tab.type("Variety", name)
-  tab.click("Save")
-}
-
 test "returned beans can't be corrected to another variety that's on the shelf" {
   set_time_limit(120s)
   (crop, name) = each(("Corn", "Glass Gem"), ("Corn", "glass gem"), ("Bean", "Mayflower"))
   tab = open_tab("/#jar-16")
-  correct_variety(tab, crop, name)
+  correct(tab, 16, [("Crop", crop), ("Variety", name)])
   expect problems(tab) == [
     "It was grown from jar 1, Trail of Tears bean, so it can't join another variety on the shelf. If it has crossed, give it a new name.",
   ]
@@ -148,7 +130,7 @@ test "returned beans can't be corrected to another variety that's on the shelf" 
 test "returned seed that has crossed can take a new name, and go back to its parent's" {
   tab = open_tab("/#jar-16")
   for name in ["Marisol's Cross", "Trail of Tears"] {
-    correct_variety(tab, "Bean", name)
+    correct(tab, 16, [("Variety", name)])
     expect tab.texts(css("h1")) == [name]
   }
 }
@@ -156,20 +138,14 @@ test "returned seed that has crossed can take a new name, and go back to its par
 test "returned seed can keep its name or follow its parent's, and is free once that's removed" {
   set_time_limit(120s)
   tab = open_tab("/#jar-1")
-  correct_variety(tab, "Bean", "Cherokee Trail of Tears")
-  tab.visit("/#jar-16")
-  choose_for_jar(tab, "Correct the label")
-  tab.type("Grown by", "Ada")
-  tab.click("Save")
+  correct(tab, 1, [("Variety", "Cherokee Trail of Tears")])
+  correct(tab, 16, [("Grown by", "Ada")])
   expect tab.texts(css("h1")) == ["Trail of Tears"] and tab.has_text(css("#provenance"), "by Ada")
-  correct_variety(tab, "Bean", "Cherokee Trail of Tears")
+  correct(tab, 16, [("Variety", "Cherokee Trail of Tears")])
   expect tab.texts(css("h1")) == ["Cherokee Trail of Tears"]
 
-  tab.click("jar 1")
-  choose_for_jar(tab, "Remove the jar")
-  tab.click("Remove")
-  tab.visit("/#jar-16")
-  correct_variety(tab, "Bean", "Mayflower")
+  remove_jar(tab, 1)
+  correct(tab, 16, [("Variety", "Mayflower")])
   expect tab.texts(css("h1")) == ["Mayflower"]
 }
 
@@ -189,9 +165,7 @@ test "a form that was left open doesn't put back a count that another tab has co
   (tab, other) = (open_tab("/#jar-4"), open_tab("/#jar-4"))
   choose_for_jar(tab, "Correct the label")
   tab.type("Grown by", "Ada")
-  choose_for_jar(other, "Correct the label")
-  other.type("Starting seeds", "100")
-  other.click("Save")
+  correct(other, 4, [("Starting seeds", "100")])
   tab.click("Save")
   expect figure(other, "count")[0] == "40"
   expect problems(tab) == ["That label has been changed in another tab. Cancel, and look again."]
@@ -221,7 +195,7 @@ test "Undo goes back 50 steps" {
   set_time_limit(120s)
   tab = open_empty_library()
   add_jar(tab, "Bean", "Borlotti", "1970", "400")
-  for year in 1971..=2021 { correct_year(tab, "{year}") }
+  for year in 1971..=2021 { correct(tab, 1, [("Harvest year", "{year}")]) }
   for _ in 0..50 { tab.click("Undo") }
   expect tab.texts(css("#provenance")) == ["Bean · jar 1 · harvested 1971"]
   expect tab.is_disabled("Undo")
@@ -230,8 +204,7 @@ test "Undo goes back 50 steps" {
 test "removing a jar can be undone and redone" {
   tab = open_tab("/#jar-4")
   expect tab.is_disabled("Undo")
-  choose_for_jar(tab, "Remove the jar")
-  tab.click("Remove")
+  remove_jar(tab, 4)
   expect tab.count(css(".shelf li")) == 15
   tab.click("Undo")
   expect tab.count(css(".shelf li")) == 16 and tab.is_visible("The last change is undone.")

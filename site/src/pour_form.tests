@@ -1,22 +1,26 @@
 import test_tabs { BrowserTab, css, in_row, open_tab, role, wait }
 import ./steps {
-  add_jar, backup_of, choose_for_jar, column, figure, log_test, offer, open_empty_library, problems,
+  add_jar, backup_of, choose_for_jar, column, correct, figure, log_test, offer, open_empty_library,
+  problems, remove_jar,
 }
 
 with test_tabs
 
 const menu_item = "Pour into another jar"
 
-// Jar 1 has 180 seeds and jar 2 has 130, after the same test.
-fn open_two_jars() -> BrowserTab {
+// Each jar is its starting count, and how many of 20 sprouted today.
+fn open_tested_beans(year: Str, jars: [(Int, Int)]) -> BrowserTab {
   tab = open_empty_library()
-  for seeds in ["200", "150"] {
-    add_jar(tab, "Bean", "Provider", "2024", seeds)
-    log_test(tab, "20", "18")
+  for (seeds, sprouted) in jars {
+    add_jar(tab, "Bean", "Provider", year, "{seeds}")
+    log_test(tab, "20", "{sprouted}")
   }
 
   tab
 }
+
+// Jar 1 has 180 seeds and jar 2 has 130, after the same test.
+fn open_two_jars() -> BrowserTab { open_tested_beans("2024", [(200, 18), (150, 18)]) }
 
 fn begin_pour(tab: BrowserTab, from: Int) {
   tab.visit("/#jar-{from}")
@@ -64,13 +68,6 @@ fn discard(tab: BrowserTab, number: Int, seeds: Str) {
   choose_for_jar(tab, "Throw seed away")
   tab.type("Seeds", seeds)
   tab.click("Take them out")
-}
-
-fn correct(tab: BrowserTab, number: Int, seeds: Str) {
-  tab.visit("/#jar-{number}")
-  choose_for_jar(tab, "Correct the label")
-  tab.type("Starting seeds", seeds)
-  tab.click("Save")
 }
 
 fn expect_poured_into_first(tab: BrowserTab) {
@@ -147,25 +144,25 @@ test "correcting a starting count leaves the pour as it was, and can't overdraw 
   pour(tab, 2)
   discard(tab, 1, "250")
   expect counts(tab) == ["60", "0"]
-  correct(tab, 1, "139")
+  correct(tab, 1, [("Starting seeds", "139")])
   expect problems(tab) == [
     "The log shows 140 seeds taken out beyond what was poured in, so it began with at least that.",
   ]
   tab.click("Cancel")
-  correct(tab, 1, "140")
+  correct(tab, 1, [("Starting seeds", "140")])
   expect column(tab, "#log", 3) == ["−250", "+130", "−20", "+140"]
 
-  correct(tab, 2, "149")
+  correct(tab, 2, [("Starting seeds", "149")])
   expect problems(tab) == ["The log shows 150 seeds taken out, so it held at least that."]
   tab.click("Cancel")
-  correct(tab, 2, "160")
+  correct(tab, 2, [("Starting seeds", "160")])
   expect column(tab, "#log", 3) == ["−130", "−20", "+160"] and counts(tab) == ["0", "10"]
 }
 
 test "a correction goes by the jar's count now, and its log shows if it was short before a pour" {
   tab = open_two_jars()
   pour(tab, 2)
-  correct(tab, 1, "15")
+  correct(tab, 1, [("Starting seeds", "15")])
   expect column(tab, "#log", 4) == ["125", "−5", "15"]
 }
 
@@ -174,9 +171,7 @@ test "removing either jar leaves the other's seeds and line, which can't then be
     each((2, 1, "Poured in from jar 2", "310"), (1, 2, "Poured into jar 1", "0"))
   tab = open_two_jars()
   pour(tab, 2)
-  tab.visit("/#jar-{removed}")
-  choose_for_jar(tab, "Remove the jar")
-  tab.click("Remove")
+  remove_jar(tab, removed)
   erase_pour(tab, kept)
   expect tab.is_visible("Jar {removed} has been removed, so the pour can't be taken back.")
   expect newest_line(tab, kept)[0] == what and counts(tab, [kept]) == [left]
@@ -293,9 +288,7 @@ test "a pour goes by a save that the tab hadn't yet heard of" {
   (tab, other) = (open_two_jars(), open_tab("/", browser: "phone"))
   offer(other, backup_of(tab))
   other.click("Restore")
-  other.visit("/#jar-1")
-  choose_for_jar(other, "Remove the jar")
-  other.click("Remove")
+  remove_jar(other, 1)
 
   begin_pour(tab, 2)
   tab.store(:local, "seed-jars", other.stored(:local, "seed-jars"), is_heard: false)
@@ -369,17 +362,6 @@ test "a backup's pour between years opens with no warning, and can be erased but
   erase_pour(tab, 1)
   expect counts(tab) == ["40", "600"]
   expect_refused(tab, 2, different_years(2026, 2018))
-}
-
-// Each jar is its starting count, and how many of 20 sprouted today.
-fn open_tested_beans(year: Str, jars: [(Int, Int)]) -> BrowserTab {
-  tab = open_empty_library()
-  for (seeds, sprouted) in jars {
-    add_jar(tab, "Bean", "Provider", year, "{seeds}")
-    log_test(tab, "20", "{sprouted}")
-  }
-
-  tab
 }
 
 fn too_weak(weaker: Int, likely: Int, stronger: Int, low: Int) -> Text {

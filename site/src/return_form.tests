@@ -1,5 +1,5 @@
-import test_tabs { BrowserTab, css, open_tab, wait }
-import ./steps { column, figure, problems, send, with_growers }
+import test_tabs { BrowserTab, css, open_tab }
+import ./steps { column, figure, later, log_test, problems, send, with_growers }
 
 with test_tabs
 
@@ -7,13 +7,6 @@ with test_tabs
 fn looks(tab: BrowserTab) -> List<Text> {
   curves = [".curve", ".band"].filter_map(part => tab.attribute(css(part), "points"))
   curves + figure(tab, "rate") + [figure(tab, "count")[0]] + tab.texts(css("#evidence, #log td"))
-}
-
-fn log_perfect_test(tab: BrowserTab) {
-  tab.click("Test")
-  tab.type("Seeds sown", "100")
-  tab.type("Seeds that sprouted", "100")
-  tab.click("Log the test")
 }
 
 test "returned seed rescues the variety, and its tests leave the old jar as it was" {
@@ -34,7 +27,7 @@ test "returned seed rescues the variety, and its tests leave the old jar as it w
     == ["Pepper · jar 17 · harvested {year} by Deon · grown from jar 5"]
   expect column(tab, "#log", 1) == ["Returned from jar 5's seed"]
 
-  log_perfect_test(tab)
+  log_test(tab, "100", sprouted: "100")
   expect figure(tab, "count")[0] == "500"
   tab.click("jar 5")
   expect looks(tab) == before
@@ -54,15 +47,9 @@ test "a return needs a count, and a harvest that isn't before its parent's" {
   expect problems(tab) == ["It can't be older than the 2022 seed that it was grown from."]
 }
 
-// Opens the sample some days after March 1, 2027. In it, Deon took the peppers two days before.
-fn open_after(days: Int) -> BrowserTab {
-  open_tab("/").close()
-  wait(24h * days)
-  open_tab("/")
-}
-
+// In the sample, Deon took the peppers two days before the page is opened.
 test "seed that a grower brings back in August is offered as that year's" {
-  tab = open_after(170)
+  tab = later(open_tab("/"), 170)
   expect tab.texts(css(".grow-out")) == ["Deon has seed for 17 plants, due Dec 31, 2027."]
   tab.click("Seed returned: Fish")
   tab.click("Deon's 45 seeds, sent Aug 16, 2027")
@@ -80,7 +67,7 @@ test "the year that's offered turns at sowing for a grower's seed, and at harves
     (310, "2027", "2027"),
   )
 
-  tab = open_after(days)
+  tab = later(open_tab("/"), days)
   for (number, year) in [(5, growers), (4, others)] {
     tab.visit("/#jar-{number}")
     tab.click("Seed returned")
@@ -126,14 +113,13 @@ test "choosing none takes back the year and the grower that were filled in" {
 
 test "a grow-out fills in the earlier of its due year and this year" {
   (days, year) = each((0, "2027"), (310, "2028"), (700, "2028"))
-  tab = open_tab("/")
+  var tab = open_tab("/")
   send(tab, "Tom", [(12, 250)])
-  tab.close()
-  wait(24h * days)
-  later = open_tab("/#jar-12")
-  later.click("Seed returned")
-  later.click("Tom's 250 seeds, sent Mar 1, 2027")
-  expect later.value("Grown by") == "Tom" and later.value("Harvest year") == year
+  tab = later(tab, days)
+  tab.visit("/#jar-12")
+  tab.click("Seed returned")
+  tab.click("Tom's 250 seeds, sent Mar 1, 2027")
+  expect tab.value("Grown by") == "Tom" and tab.value("Harvest year") == year
 }
 
 test "a grow-out's return is grown from its main jar, whichever jar's page it's shelved from" {

@@ -1,5 +1,5 @@
 // Steps and questions that the page tests share.
-import test_tabs { BrowserTab, css, open_tab, role }
+import test_tabs { BrowserTab, css, open_tab, role, wait }
 
 // The lines of one of the figures on a jar's page.
 pub fn figure(tab: BrowserTab, id: Str) -> List<Text> { tab.texts(css("#{id} dd")) }
@@ -11,6 +11,13 @@ pub fn open_empty_library() -> BrowserTab {
   tab.click("Start your own")
   tab.click("Empty the shelf")
   tab
+}
+
+// Closes the tab, and opens another after some days.
+pub fn later(tab: BrowserTab, days: Int) -> BrowserTab {
+  tab.close()
+  wait(24h * days)
+  open_tab("/")
 }
 
 pub fn add_jar(tab: BrowserTab, crop: Str, name: Str, year: Str, seeds: Str) {
@@ -26,6 +33,20 @@ pub fn add_jar(tab: BrowserTab, crop: Str, name: Str, year: Str, seeds: Str) {
 pub fn choose_for_jar(tab: BrowserTab, item: Str) {
   tab.click("More for this jar")
   tab.click(role(:menuitem, item))
+}
+
+// Corrects a jar's label. Each change is a field's name, and what to type in it.
+pub fn correct(tab: BrowserTab, number: Int, changes: [(Str, Str)]) {
+  tab.visit("/#jar-{number}")
+  choose_for_jar(tab, "Correct the label")
+  for (field, entry) in changes { tab.type(field, entry) }
+  tab.click("Save")
+}
+
+pub fn remove_jar(tab: BrowserTab, number: Int) {
+  tab.visit("/#jar-{number}")
+  choose_for_jar(tab, "Remove the jar")
+  tab.click("Remove")
 }
 
 pub fn choose_for_library(tab: BrowserTab, item: Str) {

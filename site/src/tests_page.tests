@@ -40,9 +40,7 @@ test "a count has to be given, and can't be more than was sown" {
 
 test "a count goes on the towel whose button was pressed" {
   tab = open_tab("/#jar-10")
-  tab.click("Test")
-  tab.type("Seeds sown", "20")
-  tab.click("Log the test")
+  log_test(tab, "20")
 
   // The lettuce's towel comes first, then the peas' earlier one, and then today's.
   tab.visit("/#tests")

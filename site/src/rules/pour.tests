@@ -5,15 +5,18 @@ import ./jar { HarvestYear, Label, Towel }
 import ./library { Harvest, Library, Sending }
 import ./plan
 
-// Jar 1 has 180 seeds and jar 2 has 130, after the same test.
-fn two_jars() -> Library {
+// Beans of one year. Each jar is the seeds that it has left, and how many of 20 sprouted today.
+fn shelf_of(year: HarvestYear, jars: [(Int, Sprouted)]) -> Library {
   var library = Library()
-  for seeds in [Seeds(200), 150] {
-    library.log(library.add(label(:bean, 2024, seeds), today), counted("2027-03-01", 18), today)
+  for (seeds, sprouted) in jars {
+    number = library.add(label(:bean, year, seeds + 20), today)
+    library.log(number, counted("2027-03-01", sprouted), today)
   }
 
   library
 }
+
+fn two_jars() -> Library { shelf_of(2024, [(180, 18), (130, 18)]) }
 
 fn counts(library: Library) -> List<Int> { library.jars.map(it => it.seeds()) }
 
@@ -148,29 +151,23 @@ test "jars of different years are refused for that, whatever their towels and ra
   expect library.pour(1, 3, today) fails Refusal.mixes_harvest_years(2024, 2023)
 }
 
-// Jar 1 has 60 seeds, which tested at 18 of 20. In 2024's seed that's just enough for the reserve.
-fn beside_good_jar(year: HarvestYear, seeds: Int, sprouted: Int) -> Library {
-  var library = Library()
-  library.log(library.add(label(:bean, year, 80), today), counted("2027-03-01", 18), today)
-  number = library.add(label(:bean, year, seeds + 20), today)
-  library.log(number, counted("2027-03-01", sprouted), today)
-  library
-}
+// Of 2024's seed, this is just enough for the reserve.
+const good_jar: (Int, Sprouted) = (60, 18)
 
 test "nearly dead seed isn't mixed with good seed either way, however much or little there is" {
-  var library = beside_good_jar(2024, each(1000, 1, 0), 2)
+  var library = shelf_of(2024, [good_jar, (each(1000, 1, 0), 2)])
   expect library.pour(2, 1, today) fails Refusal.mixes_weaker_seed(2, 5, 1, 64)
   expect library.pour(1, 2, today) fails Refusal.mixes_weaker_seed(2, 5, 1, 64)
 }
 
 test "seed that's a little weaker can be poured" {
   (year, sprouted) = each((2024, 16), (2023, 17))
-  var library = beside_good_jar(year, 1000, sprouted)
+  var library = shelf_of(year, [good_jar, (1000, sprouted)])
   expect library.pour(2, 1, today) succeeds
 }
 
 test "a best estimate that ties with the low end of the other jar's range is enough" {
-  var library = beside_good_jar(2026, 100, 15)
+  var library = shelf_of(2026, [good_jar, (100, 15)])
   rates = forecast.all(library.jars, today).map(it => it.in_season(2028))
   expect rates[0].low == 72 and rates[1].likely == 72
   (from, into) = each((1, 2), (2, 1))
@@ -186,7 +183,7 @@ test "after a pour and every suggested packet, the mix that's left should still 
   seeds: Handful,
   sprouted: Sprouted,
 ) {
-  var library = beside_good_jar(year, seeds, sprouted)
+  var library = shelf_of(year, [good_jar, (seeds, sprouted)])
   hundredths =
     forecast.all(library.jars, today).sum(it => it.jar.seeds() * it.in_season(2028).likely)
   (from, into) = each((1, 2), (2, 1))
@@ -196,7 +193,7 @@ test "after a pour and every suggested packet, the mix that's left should still 
   }
 
   for it in plan.all(library.jars, today)[0].jars {
-    expect it.share.packets == 0 or it.share.left() * hundredths >= 40 * 100 * (seeds + 60)
+    expect it.share.packets == 0 or it.share.left() * hundredths >= 40 * 100 * (seeds + good_jar.0)
   }
 }
 
@@ -207,17 +204,6 @@ type Fifties = Int where 1 <= it <= 6
 type Pinch = Int where 0 <= it <= 50
 type SmallJars = List<(Pinch, Middling)> where it.size <= 2
 
-// Beans of one year, whose jars each have that many seeds left after a test.
-fn shelf_of(year: HarvestYear, jars: [(Int, Middling)]) -> Library {
-  var library = Library()
-  for (seeds, sprouted) in jars {
-    number = library.add(label(:bean, year, seeds + 20), today)
-    library.log(number, counted("2027-03-01", sprouted), today)
-  }
-
-  library
-}
-
 fn is_listed(library: Library) -> Bool { plan.all(library.jars, today)[0].must_regrow() }
 
 test "a pour is taken just when each jar is within the other's range, and the list would keep it" (
@@ -226,10 +212,11 @@ test "a pour is taken just when each jar is within the other's range, and the li
   second: (Fifties, Middling),
   others: SmallJars,
 ) {
-  rest = others.map(((seeds, sprouted)) => (Int(seeds), sprouted))
+  rest = others.map(((seeds, sprouted)) => (Int(seeds), Sprouted(sprouted)))
   (poured, held) = (first.0 * 50, second.0 * 50)
-  var library = shelf_of(year, [(poured, first.1), (held, second.1)][..] + rest)
-  if_poured = shelf_of(year, [(0, first.1), (held + poured, second.1)][..] + rest)
+  (from_sprouted, into_sprouted) = (Sprouted(first.1), Sprouted(second.1))
+  var library = shelf_of(year, [(poured, from_sprouted), (held, into_sprouted)][..] + rest)
+  if_poured = shelf_of(year, [(0, from_sprouted), (held + poured, into_sprouted)][..] + rest)
   rates = forecast.all(library.jars, today).map(it => it.in_season(2028))
   are_alike = rates[0].likely >= rates[1].low and rates[1].likely >= rates[0].low
   if are_alike and (is_listed(if_poured) or not is_listed(library)) {
