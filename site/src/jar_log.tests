@@ -1,5 +1,5 @@
 import test_tabs { css, in_row, open_tab, wait }
-import ./steps { choose_for_jar, column, figure, problems, remove_jar }
+import ./steps { choose_for_jar, column, figure, problems }
 
 with test_tabs
 
@@ -55,20 +55,4 @@ test "two tabs can't both take the last seeds" {
   for tab in tabs { tab.click("Take them out") }
   expect problems(tabs[1]) == ["The jar has only 40 seeds."]
   expect figure(tabs[0], "count")[0] == "40"
-}
-
-test "a form whose jar is removed in another tab says so" {
-  (tab, other) = (open_tab("/#jar-4"), open_tab("/#jar-4"))
-  choose_for_jar(tab, "Throw seed away")
-  remove_jar(other, 4)
-  expect tab.is_visible("It was removed in another tab.")
-}
-
-test "a jar with seed in an open grow-out can't be removed, and its grower is named" {
-  tab = open_tab("/#jar-5")
-  remove_jar(tab, 5)
-  expect tab.is_visible(
-    "Seed from this jar is still with Deon, so it can't be removed until that's returned or has failed."
-  )
-  expect tab.texts(css("h1")) == ["Fish"] and tab.is_disabled("Undo")
 }

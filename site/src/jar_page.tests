@@ -1,7 +1,7 @@
 // The rates that these tests expect of the sample were worked out apart from this program, by
 // sampling the same model at random.
 import test_tabs { BrowserTab, css, open_tab }
-import ./steps { add_jar, figure, log_test, open_empty_library }
+import ./steps { add_jar, choose_for_jar, figure, log_test, open_empty_library, remove_jar }
 
 with test_tabs
 
@@ -116,4 +116,31 @@ test "the picture shows how full the jar is, how much is alive, and the reserve"
 
 test "an address with no jar says so" {
   expect open_tab("/#jar-99").is_visible("There's no jar 99")
+}
+
+test "removing a jar can be undone and redone" {
+  tab = open_tab("/#jar-4")
+  expect tab.is_disabled("Undo")
+  remove_jar(tab, 4)
+  expect tab.count(css(".shelf li")) == 15
+  tab.click("Undo")
+  expect tab.count(css(".shelf li")) == 16 and tab.is_visible("The last change is undone.")
+  tab.click("Redo")
+  expect tab.count(css(".shelf li")) == 15
+}
+
+test "a jar with seed in an open grow-out can't be removed, and its grower is named" {
+  tab = open_tab("/#jar-5")
+  remove_jar(tab, 5)
+  expect tab.is_visible(
+    "Seed from this jar is still with Deon, so it can't be removed until that's returned or has failed."
+  )
+  expect tab.texts(css("h1")) == ["Fish"] and tab.is_disabled("Undo")
+}
+
+test "a form whose jar is removed in another tab says so" {
+  (tab, other) = (open_tab("/#jar-4"), open_tab("/#jar-4"))
+  choose_for_jar(tab, "Throw seed away")
+  remove_jar(other, 4)
+  expect tab.is_visible("It was removed in another tab.")
 }

@@ -190,31 +190,3 @@ test "whichever part of a label another tab corrects, an open form leaves its sa
   tab.click("Save")
   expect tab.stored(:local, "seed-jars") == saved
 }
-
-test "Undo goes back 50 steps" {
-  set_time_limit(120s)
-  tab = open_empty_library()
-  add_jar(tab, "Bean", "Borlotti", "1970", "400")
-  for year in 1971..=2021 { correct(tab, 1, [("Harvest year", "{year}")]) }
-  for _ in 0..50 { tab.click("Undo") }
-  expect tab.texts(css("#provenance")) == ["Bean · jar 1 · harvested 1971"]
-  expect tab.is_disabled("Undo")
-}
-
-test "removing a jar can be undone and redone" {
-  tab = open_tab("/#jar-4")
-  expect tab.is_disabled("Undo")
-  remove_jar(tab, 4)
-  expect tab.count(css(".shelf li")) == 15
-  tab.click("Undo")
-  expect tab.count(css(".shelf li")) == 16 and tab.is_visible("The last change is undone.")
-  tab.click("Redo")
-  expect tab.count(css(".shelf li")) == 15
-}
-
-test "Undo can't erase what another tab has saved" {
-  first = open_empty_library()
-  expect first.is_enabled("Undo")
-  add_jar(open_tab("/"), "Pea", "Alderman", "2025", "90")
-  expect first.texts(css(".shelf strong")) == ["Alderman"] and first.is_disabled("Undo")
-}

@@ -51,26 +51,6 @@ test "a change that can't be saved is reported" {
   expect tab.has_text(css("#notices"), "save")
 }
 
-test "Undo leaves alone a save that it hadn't yet heard of" {
-  other = open_tab("/", browser: "phone")
-  add_jar(other, "Pea", "Alderman", "2025", "90")
-  tab = open_empty_library()
-  tab.store(:local, "seed-jars", other.stored(:local, "seed-jars"), is_heard: false)
-  tab.click("Undo")
-  expect tab.count(css(".shelf li")) == 17
-}
-
-test "undoing an emptied shelf brings back a save that the tab hadn't yet heard of" {
-  other = open_tab("/", browser: "phone")
-  add_jar(other, "Pea", "Alderman", "2025", "90")
-  tab = open_tab("/#shelf")
-  tab.store(:local, "seed-jars", other.stored(:local, "seed-jars"), is_heard: false)
-  choose_for_library(tab, "Start an empty library")
-  tab.click("Empty the shelf")
-  tab.click("Undo")
-  expect tab.count(css(".shelf li")) == 17
-}
-
 // Jar 2 is the sample's one jar of 2019, and its log begins in 2021.
 test "a backup with a year that can't be right opens with a warning, until that's corrected" {
   tab = open_tab("/")

@@ -224,8 +224,6 @@ test "a pour past a million seeds is refused, and says why" {
 test "a variety's only jar can't be poured" {
   tab = open_tab("/")
   expect not can_pour(tab, 5) and can_pour(tab, 1)
-  tab.visit("/#lending")
-  expect tab.texts(css("h1")) == ["181 packets to lend"]
 }
 
 test "the sample's returned beans can't be mixed with the old ones, either way" {

@@ -28,8 +28,13 @@ test "fresh seed doesn't move an old jar even if it's entered as a donation" {
   expect is_unmoved_by(jar_of(2, label(:bean, 2026), perfect))
 }
 
-test "a test is shared from the first day of its seed's second year" {
-  tested = jar_of(2, label(:bean, 2023), [counted("2024-08-31", 19), counted("2024-09-01", 18)])
+// Ages go by years of 365¼ days, so only a first year with a leap day is over by September 1.
+test "a test is shared once its seed is 366 days old" {
+  (harvest_year, too_early, first_shared) =
+    each((2023, "2024-08-31", "2024-09-01"), (2024, "2025-09-01", "2025-09-02"))
+
+  tested =
+    jar_of(2, label(:bean, harvest_year), [counted(too_early, 19), counted(first_shared, 18)])
   expect shared_samples(tested).map(sample => sample.sprouted) == [18]
 }
 

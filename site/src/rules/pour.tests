@@ -253,7 +253,8 @@ test "lines that were edited not to match can't be erased, which would make or l
   expect library == before
 }
 
-// A plain model, from the ticket's words. It stores each jar's count, and each pour once.
+// A plain model of the counts under "Pours" in README.md. It stores each jar's count, and each pour
+// once.
 data Modeled { first: Int, seeds: Int, is_shelved: Bool = true }
 data Model { jars: List<Modeled>, pours: List<(Int, Int, Int)> = [] }
 

@@ -95,8 +95,8 @@ test "seed that goes out again on the day that it came back is with a grower" {
   expect with_growers(today, library) == ["Fish"]
 }
 
-// A plain model, from the ticket's words. Its grow-outs hold their own sendings, and it reads only
-// labels and fits from the real library.
+// A plain model of the rules under "Grow-outs" in README.md. Its grow-outs hold their own sendings,
+// and it reads only labels and fits from the real library.
 data Taken { jar: Int, seeds: Int, day: Date }
 
 data Modeled {
