@@ -31,6 +31,22 @@ test "an untested jar says what it leans on, which leaves out the returned beans
   expect tab.count(css("circle.kin")) == 4 and tab.count(css("circle.own")) == 0
 }
 
+test "a jar leans on a test from September 2 of its seed's second year, but not September 1" {
+  (day, rate, leaned_on) = each(
+    ("2025-09-01", "31%", "what's usual for the crop"),
+    ("2025-09-02", "29%", "1 test from 1 other jar of the crop"),
+  )
+
+  tab = open_empty_library()
+  add_jar(tab, "Bean", "Mayflower", "2020", "400")
+  add_jar(tab, "Bean", "Provider", "2024", "400")
+  log_test(tab, "20", sprouted: "4", day: day)
+  tab.visit("/#jar-1")
+  expect figure(tab, "rate")[0] == rate
+  expect tab.texts(css("#evidence"))
+    == ["It has no counted test yet, so this leans wholly on {leaned_on}."]
+}
+
 test "a variety that's short holds every seed, and says why" {
   tab = open_tab("/#jar-13")
   expect figure(tab, "count") == ["300", "300 held in reserve"]

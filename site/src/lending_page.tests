@@ -73,6 +73,28 @@ test "nothing is filled in for a jar with none to spare, and a huge loan is refu
   expect problems(tab) == ["The jar has only 300 seeds."]
 }
 
+test "a jar that's too weak to lend says so, and its form fills nothing in" {
+  tab = open_tab("/#jar-1")
+  expect figure(tab, "to-lend") == ["None", "Too weak below 40%"]
+  tab.click("Lend")
+  expect tab.is_visible("At 34%, this seed is too weak to lend.")
+  expect tab.value("Packets") == "" and tab.value("Seeds in each") == ""
+}
+
+test "a loan needs its packets and their size" {
+  (packets, size, problem) =
+    each(("", "15", "Give the number of packets."), ("1", "", "Give the seeds in a packet."))
+
+  tab = open_tab("/#jar-4")
+  tab.click("Lend")
+  tab.type("Packets", packets)
+  tab.type("Seeds in each", size)
+  tab.click("Log the loan")
+  expect problems(tab) == [problem]
+  tab.click("Cancel")
+  expect figure(tab, "count")[0] == "120" and tab.is_disabled("Undo")
+}
+
 test "an empty library has nothing to lend" {
   tab = open_empty_library()
   tab.click("Lending")

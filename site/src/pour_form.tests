@@ -1,7 +1,7 @@
 import test_tabs { BrowserTab, css, in_row, open_tab, role, wait }
 import ./steps {
-  add_jar, backup_of, choose_for_jar, column, correct, figure, log_test, offer, open_empty_library,
-  problems, remove_jar,
+  add_jar, backup_of, choose_for_jar, column, correct, discard, figure, log_test, offer,
+  open_empty_library, problems, remove_jar,
 }
 
 with test_tabs
@@ -61,13 +61,6 @@ fn erase_pour(tab: BrowserTab, number: Int) {
   line = column(tab, "#log", 1).first_where(it => it.starts_with("Poured")) else panic("no pour")
   wait(10s)  // The toasts of the steps before this one cover the log until they fade.
   tab.click(in_row(line, "Erase"))
-}
-
-fn discard(tab: BrowserTab, number: Int, seeds: Str) {
-  tab.visit("/#jar-{number}")
-  choose_for_jar(tab, "Throw seed away")
-  tab.type("Seeds", seeds)
-  tab.click("Take them out")
 }
 
 fn expect_poured_into_first(tab: BrowserTab) {
@@ -449,14 +442,14 @@ fn open_after_pour() -> BrowserTab {
   tab
 }
 
+const before_pour = "That's before seed was poured into this jar, on Mar 1, 2027, so it would count for seed that wasn't on the towel. Erase the pour first."
+
 test "a test can be dated the day of a pour into its jar, but no earlier" {
   tab = open_after_pour()
   before = backup_of(tab)
   for sprouted in ["19", ""] {
     log_test(tab, "20", sprouted, day: "2027-02-28")
-    expect problems(tab) == [
-      "That's before seed was poured into this jar, on Mar 1, 2027, so it would count for seed that wasn't on the towel. Erase the pour first.",
-    ]
+    expect problems(tab) == [before_pour]
     tab.click("Cancel")
   }
 
@@ -470,4 +463,19 @@ test "an earlier test is taken once the pour is erased" {
   erase_pour(tab, 1)
   log_test(tab, "20", "19", day: "2027-02-28")
   expect counts(tab) == ["40", "900"]
+}
+
+test "an earlier test is still refused when the pour can no longer be erased" {
+  tab = open_empty_library()
+  for seeds in ["200", "150"] { add_jar(tab, "Bean", "Provider", "2024", seeds) }
+  pour(tab, 2)
+  remove_jar(tab, 2)
+  tab.visit("/#jar-1")
+  log_test(tab, "20", day: "2027-02-28")
+  expect problems(tab) == [before_pour]
+  tab.click("Cancel")
+
+  erase_pour(tab, 1)
+  expect tab.is_visible("Jar 2 has been removed, so the pour can't be taken back.")
+  expect counts(tab, [1]) == ["350"]
 }

@@ -1,6 +1,6 @@
 import test_tabs { BrowserTab, css, in_row, open_tab }
 import ./steps {
-  add_jar, column, figure, log_test, open_empty_library, problems, send, with_growers,
+  add_jar, column, discard, figure, log_test, open_empty_library, problems, send, with_growers,
 }
 
 with test_tabs
@@ -116,6 +116,63 @@ test "each bar ends at the last spring before its seed falls below half" {
   // In May 2028 the beans' log-odds are 2.66 * (1 - 5.67 / 5), which is 41%.
   expect tab.texts(css(".why"))[1]
     == "By spring 2028 its best jar is down to 41%, and seed under 50% grows feebly."
+}
+
+fn expect_summary(tab: BrowserTab, jars: Str, ending: Str) {
+  expect tab.texts(css("#summary"))
+    == ["Seed dies slowly in storage. The library keeps 1 variety in {jars}, {ending}"]
+}
+
+test "seed that outlasts the chart is said to keep for 8 seasons or more" {
+  tab = open_empty_library()
+  add_jar(tab, "Cucumber", "Lemon", "2026", "2000")
+  log_test(tab, "20", sprouted: "20")
+  expect figure(tab, "rate")[0] == "96%" and figure(tab, "count")[1] == "28 held in reserve"
+  expect figure(tab, "to-lend") == ["128 packets", "15 seeds in each"]
+  expect tab.texts(css("#evidence"))
+    == ["Fitted to 1 test of its own, leaning on what's usual for the crop."]
+  expect tab.texts(css("#prospects")) == ["It should keep for 8 seasons or more."]
+
+  tab.click("This season")
+  expect tab.texts(css(".bar")) == ["2034 or later"]
+  expect_summary(tab, "1 jar", "and none is at risk before next season.")
+}
+
+test "a pinch of strong seed beside plenty of weak leaves a variety at risk, and is sown first" {
+  tab = open_empty_library()
+  add_jar(tab, "Bean", "Provider", "2021", "5000")
+  add_jar(tab, "Bean", "Provider", "2026", "8")
+  tab.click("This season")
+  expect tab.texts(css("#regrow hgroup .badge")) == ["At risk now"]
+  expect tab.texts(css(".why"))
+    == ["This season too little of its seed will be sprouting at 50% or better."]
+  expect tab.texts(css(".sowing"))
+    == ["Sow 8 seeds from jar 2 and 203 seeds from jar 1 to raise 20 plants."]
+}
+
+test "there's no call for growers once each listed variety has one" {
+  tab = open_empty_library()
+  add_jar(tab, "Bean", "Provider", "2022", "400")
+  tab.click("This season")
+  expect tab.is_visible("Copy a call for growers")
+
+  send(tab, "Ada", [(1, 100)])
+  expect with_growers(tab) == ["Provider"]
+  expect tab.texts(css(".grow-out")) == ["Ada has seed for 54 plants, due Dec 31, 2027."]
+  expect_summary(tab, "1 jar", "and each one at risk has a grower.")
+  expect not tab.is_visible("Copy a call for growers")
+}
+
+test "a variety with no seed left could be lost, but has nothing to offer a grower" {
+  tab = open_empty_library()
+  add_jar(tab, "Bean", "Provider", "2024", "30")
+  discard(tab, 1, "30")
+  tab.click("This season")
+  expect tab.texts(css("#regrow hgroup .badge")) == ["No seed left"]
+  expect tab.texts(css(".sowing")) == ["Ask past borrowers or another library for seed."]
+  expect tab.count(css("#regrow button")) == 0
+  expect_summary(tab, "1 jar", "and 1 could be lost without a grower.")
+  expect not tab.is_visible("Copy a call for growers")
 }
 
 test "the bench agrees with the screens that it leads to" {

@@ -49,6 +49,13 @@ pub fn remove_jar(tab: BrowserTab, number: Int) {
   tab.click("Remove")
 }
 
+pub fn discard(tab: BrowserTab, number: Int, seeds: Str) {
+  tab.visit("/#jar-{number}")
+  choose_for_jar(tab, "Throw seed away")
+  tab.type("Seeds", seeds)
+  tab.click("Take them out")
+}
+
 pub fn choose_for_library(tab: BrowserTab, item: Str) {
   tab.click("Library")
   tab.click(role(:menuitem, item))

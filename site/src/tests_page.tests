@@ -23,6 +23,20 @@ test "a test takes its seeds when it's sown, and counting it takes no more" {
   expect figure(tab, "rate")[0] == "21%"
 }
 
+test "a test needs from 1 to 100 seeds, and a date" {
+  (sown, day, problem) = each(
+    ("0", "2027-03-01", "Sow from 1 to 100 seeds."),
+    ("101", "2027-03-01", "Sow from 1 to 100 seeds."),
+    ("10", "", "Give the date."),
+  )
+
+  tab = open_tab("/#jar-4")
+  log_test(tab, sown, day: day)
+  expect problems(tab) == [problem]
+  tab.click("Cancel")
+  expect figure(tab, "count")[0] == "120" and tab.is_disabled("Undo")
+}
+
 test "a count has to be given, and can't be more than was sown" {
   tab = open_tab("/#tests")
   tab.click("Count jar 7's towel")
