@@ -13,9 +13,8 @@ import ./rules/jar { Jar }
 import ./rules/leaning
 import ./rules/plan { JarPlan, Plan }
 import ./rules/reserve
-import ./rules/retest
 import ./store
-import ./tests_page { WaitingTowels }
+import ./waiting_towels { WaitingTowels }
 import ./words
 
 pub view JarPage(number: Int) {
@@ -51,7 +50,7 @@ view Details(of: JarPlan, variety_plan: Plan) {
       <Chart of={of.forecast} kin={kin}/>
     </section>
     <div class="stack">
-      <WaitingTowels towels={tests_page.waiting.filter(it => it.jar.number == jar.number)}/>
+      <WaitingTowels towels={store.waiting_towels.filter(it => it.jar.number == jar.number)}/>
       <VarietyCard of={variety_plan} current={jar.number}/>
     </div>
   </div>
@@ -167,7 +166,7 @@ fn lending_figure(of: JarPlan) -> (Text, Text) {
 }
 
 fn test_figure(of: JarPlan) -> (Text, Text) {
-  if retest.has_towel_waiting(of.forecast.jar) { return ("Under way", "A towel is waiting") }
+  if of.forecast.jar.has_towel_waiting() { return ("Under way", "A towel is waiting") }
   if of.forecast.retest is none {
     has_fallen = of.forecast.fit.tests_used < leaning.samples(of.forecast.jar).size
     return (

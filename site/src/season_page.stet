@@ -5,7 +5,6 @@ import ./desk
 import ./regrow_card { RegrowCard }
 import ./rules/plan { Plan }
 import ./store
-import ./tests_page
 import ./timeline { Timeline }
 import ./words
 
@@ -47,7 +46,8 @@ pub view SeasonPage() {
 }
 
 view Bench() {
-  ready = tests_page.waiting.count(it => it.days_left <= 0)
+  ready = store.waiting_towels.count(it => it.days_left <= 0)
+  due = store.jar_plans.count(it => it.retest() is some(next) and next.day <= store.today)
   packets = store.jar_plans.sum(it => it.share.packets)
   overdue = store.growing.count(it => it.is_overdue)
 
@@ -55,7 +55,7 @@ view Bench() {
     <h2>"On the bench"</h2>
     <ul class="list">
       <li><a href="#tests">"Towels ready to count"</a><strong>"{ready}"</strong></li>
-      <li><a href="#tests">"Jars due a test"</a><strong>"{tests_page.due_count}"</strong></li>
+      <li><a href="#tests">"Jars due a test"</a><strong>"{due}"</strong></li>
       <li><a href="#lending">"Packets to lend"</a><strong>{packets.with_commas()}</strong></li>
       <li><a href="#growers">"Grow-outs overdue"</a><strong>"{overdue}"</strong></li>
     </ul>

@@ -48,6 +48,10 @@ pub live jar_plans = @plans.flat_map(it => it.jars)
 pub live grow_outs = progress.all(@library, @jar_plans, @today)
 pub live growing = progress.still_open(@grow_outs)
 
+// The towels that are nearest to being ready come first.
+pub live waiting_towels =
+  @library.jars.flat_map(it => it.waiting_towels(@today)).sorted_by(it => it.days_left)
+
 pub fn grow_out(number: Int) -> Progress? {
   @grow_outs.first_where(it => it.grow_out.number == number)
 }

@@ -1,31 +1,14 @@
 // The towels that are under way, and the schedule of tests to come.
 import fields
-import locale
 import time { Date }
 import extra/data_table
 import ./desk
 import ./rules/crops { Crop }
-import ./rules/jar { Jar, Towel }
 import ./rules/plan { JarPlan }
 import ./rules/retest { Retest }
 import ./store
-import ./towel { SmallTowel }
+import ./waiting_towels { WaitingTowels }
 import ./words
-
-pub data Waiting { jar: Jar, day: Date, towel: Towel, days_left: Int }
-
-// The towels that are nearest to being ready come first.
-pub live waiting =
-  store.library.jars.flat_map(jar => waiting_in(jar, store.today)).sorted_by(it => it.days_left)
-
-fn waiting_in(jar: Jar, today: Date) -> List<Waiting> {
-  jar.entries.filter_map(entry => {
-    :tested(towel) = entry.use else return none
-    if towel.outcome is not :waiting { return none }
-    days_left = entry.day.day_number() + jar.label.variety.crop.days - today.day_number()
-    Waiting { jar, day: entry.day, towel, days_left }
-  })
-}
 
 data Planned { number: Int, name: Text, crop: Crop, day: Date, why: Text, seeds: Int }
 Planned is fields.Fields
@@ -41,8 +24,6 @@ live planned = store.jar_plans.filter_map(it => {
     seeds: it.share.test_size,
   }
 })
-
-pub live due_count = @planned.count(it => it.day <= store.today)
 
 fn why(of: JarPlan, next: Retest) -> Text {
   today = of.forecast.today
@@ -77,8 +58,8 @@ pub view TestsPage() {
   </hgroup>
   <section class="stack">
     <h2>"On the towel"</h2>
-    if @waiting.is_empty() { <p class="muted">"No towel is waiting to be counted."</p> }
-    <WaitingTowels towels={@waiting}/>
+    if store.waiting_towels.is_empty() { <p class="muted">"No towel is waiting to be counted."</p> }
+    <WaitingTowels towels={store.waiting_towels}/>
   </section>
   <section id="schedule" class="stack">
     <h2>"Schedule"</h2>
@@ -109,36 +90,4 @@ pub view TestsPage() {
     </data_table.Table>
     if @table.page_count > 1 { <data_table.Footer table={@table}/> }
   </section>
-}
-
-pub view WaitingTowels(towels: [Waiting]) {
-  if not towels.is_empty() {
-    <ul class="cards towels">
-      for i, it in towels key i {
-        <li class="card">
-          <SmallTowel crop={it.jar.label.variety.crop} sown={it.towel.sown}/>
-          <div>
-            <h3><a href="#jar-{it.jar.number}">{it.jar.label.variety.name}</a></h3>
-            <small class="muted">
-              "{it.towel.sown} sown {locale.date(it.day, :month_and_day)}"
-            </small>
-            <p>
-              if it.days_left <= 0 {
-                "Ready to count"
-              } else {
-                "Ready in {it.days_left.with_noun("day", "days")}"
-              }
-            </p>
-          </div>
-          <button
-            class.primary={it.days_left <= 0}
-            aria-label="Count jar {it.jar.number}'s towel"
-            on.click={desk.open_on(it.jar.number, :count(it.day, it.towel))}
-          >
-            "Count"
-          </button>
-        </li>
-      }
-    </ul>
-  }
 }

@@ -4,21 +4,12 @@ import json { Json }
 import time { Date }
 import ./crops { Variety }
 
+part jar/towels
+
 pub const max_seeds = 1_000_000
-pub const max_towel = 100
 
 pub type Seeds = Int where 1 <= it <= max_seeds, "must be from 1 to 1,000,000"
-pub type TowelSize = Int where 1 <= it <= max_towel, "must be from 1 to 100"
 pub type HarvestYear = Int where 1900 <= it <= 9999
-
-// A spoiled towel dried out or went moldy. It used its seeds, but says nothing about the jar.
-pub type Outcome = waiting | spoiled | sprouted(Int)
-
-pub data Towel { sown: TowelSize, outcome: Outcome } where fits(outcome, sown)
-
-pub fn fits(outcome: Outcome, sown: Int) -> Bool {
-  if outcome is :sprouted(count) { 0 <= count <= sown } else { true }
-}
 
 pub type Use =
   | tested(Towel)
@@ -144,11 +135,6 @@ pub fn Jar.is_grown_from(self, other: Jar) -> Bool {
   @origin is :returned(parent, _) and parent == other.number
 }
 
-// A towel that's waiting or spoiled isn't a count.
-pub fn Jar.is_counted(self) -> Bool {
-  @entries.any(entry => entry.use is :tested(towel) and towel.outcome is :sprouted(_))
-}
-
 fn Jar.last_poured_in(self) -> Date? {
   @entries.filter(entry => entry.use is :poured_in(_, _)).map(entry => entry.day).max()
 }
@@ -198,41 +184,6 @@ pub fn Jar.log(edit self, entry: Entry, today: Date) {
   }
 
   @entries.push(entry)
-}
-
-// The outcome is on that day's towel, and every other entry is as it was.
-pub spec fn is_settled(
-  before: [Entry],
-  after: [Entry],
-  day: Date,
-  towel: Towel,
-  outcome: Outcome,
-) -> Bool {
-  after.size == before.size and any at in 0..before.size {
-    before[at] == Entry { day, use: :tested(towel) }
-      and after[at].day == day
-      and (after[at].use is :tested(counted)
-        and counted.sown == towel.sown
-        and counted.outcome == outcome)
-      and every i in 0..before.size { i == at or after[i] == before[i] }
-  }
-}
-
-// Records how a towel turned out. An entry is found by its value and not by its position, which
-// another tab may have changed. Two that are equal are interchangeable.
-pub fn Jar.settle(edit self, day: Date, towel: Towel, outcome: Outcome) {
-  require fits(outcome, towel.sown)
-
-  claim succeeds == (old @entries).has(Entry { day, use: :tested(towel) })
-  claim if fails { identical(self, old self) }
-  claim if succeeds { is_settled(old @entries, @entries, day, towel, outcome) }
-  claim identical(self, Jar { ..old self, entries: @entries })
-
-  // The seeds left the jar when they were sown, and aren't taken again.
-  claim @seeds() == old @seeds()
-
-  position = @entries.find(Entry { day, use: :tested(towel) }) else fail Refusal.no_such_entry
-  @entries[position] = Entry { day, use: :tested(Towel { sown: towel.sown, outcome }) }
 }
 
 // The entry has gone once, and the rest are in the order that they had.

@@ -5,11 +5,9 @@ import ./jar { Entry, Jar }
 import ./seasons
 
 pub fn samples(of: Jar) -> List<Sample> {
-  of.entries.filter_map(entry => {
-    :tested(towel) = entry.use else return none
-    :sprouted(sprouted) = towel.outcome else return none
-    age = seasons.age_on(entry.day, of.label.harvest_year)
-    Sample { day: entry.day, age, sown: towel.sown, sprouted }
+  of.counted_towels().map(towel => {
+    age = seasons.age_on(towel.day, of.label.harvest_year)
+    Sample { day: towel.day, age, sown: towel.sown, sprouted: towel.sprouted }
   })
 }
 

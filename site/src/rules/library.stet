@@ -8,7 +8,6 @@ import ./leaning
 import ./older
 import ./plan
 import ./pour { Pour }
-import ./retest
 import ./seasons
 
 pub type Library {
@@ -566,7 +565,7 @@ pub fn Library.pour(edit self, from: Int, into: Int, today: Date) -> Pour {
 
   // No seed joins or leaves a jar while a count is still to come for it.
   claim every i, before in old @jars {
-    not retest.has_towel_waiting(before) or identical(@jars[i], before)
+    not before.has_towel_waiting() or identical(@jars[i], before)
   }
 
   // However few seeds move, none is rated below what its new jar's reserve counts on, and no good

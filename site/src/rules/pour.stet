@@ -4,7 +4,6 @@ import time { Date }
 import ./forecast
 import ./jar { Entry, Jar, Refusal, Seeds }
 import ./plan
-import ./retest
 import ./seasons
 
 pub data Pour { from: Int, into: Int, seeds: Seeds, day: Date }
@@ -34,7 +33,7 @@ pub spec fn may_mix(from: Jar, into: Jar, jars: [Jar], today: Date) -> Bool {
     and from.origin == :donated
     and into.origin == :donated
     and from.label.harvest_year == into.label.harvest_year
-    and not (retest.has_towel_waiting(from) or retest.has_towel_waiting(into))
+    and not (from.has_towel_waiting() or into.has_towel_waiting())
     and (from.is_counted() or not into.is_counted())
     and are_alike(from, into, jars, today)
 }
@@ -59,8 +58,8 @@ pub fn check_mix(from: Jar, into: Jar, jars: [Jar], today: Date) {
   }
 
   // A towel's count goes to whatever is in its jar by then.
-  if retest.has_towel_waiting(from) { fail Refusal.towel_waiting(from.number) }
-  if retest.has_towel_waiting(into) { fail Refusal.towel_waiting(into.number) }
+  if from.has_towel_waiting() { fail Refusal.towel_waiting(from.number) }
+  if into.has_towel_waiting() { fail Refusal.towel_waiting(into.number) }
   if not from.is_counted() and into.is_counted() {
     fail Refusal.mixes_uncounted_seed(from.number, into.number)
   }

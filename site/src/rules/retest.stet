@@ -23,32 +23,20 @@ pub fn usual_size(tested: Jar) -> reserve.Count {
   if tested.label.first_count >= 300 { 20 } else { reserve.smallest_test }
 }
 
-pub fn has_towel_waiting(tested: Jar) -> Bool {
-  tested.entries.any(entry => entry.use is :tested(towel) and towel.outcome is :waiting)
-}
-
-fn last_counted(tested: Jar) -> Date? {
-  counted = tested.entries.filter(entry => {
-    entry.use is :tested(towel) and towel.outcome is :sprouted(_)
-  })
-
-  counted.map(entry => entry.day).max()
-}
-
 // No likely result would make such a jar count toward the reserve again.
 fn is_surely_weak(range: Range) -> Bool { decline.percent(range.high) < reserve.least_strong_rate }
 
 pub fn next(tested: Jar, fit: Fit, today: Date) -> Retest? {
   // Nobody is asked to spend more seed on a jar while its last towel is still to be counted.
-  claim if has_towel_waiting(tested) { result is none }
+  claim if tested.has_towel_waiting() { result is none }
 
   // An estimate with no count behind it is never a reason to skip the test.
-  claim if not has_towel_waiting(tested) and not tested.is_counted() {
+  claim if not tested.has_towel_waiting() and not tested.is_counted() {
     result == Retest { day: today, reason: :never_tested }
   }
 
-  if has_towel_waiting(tested) { return none }
-  last = last_counted(tested) else return Retest { day: today, reason: :never_tested }
+  if tested.has_towel_waiting() { return none }
+  last = tested.last_counted() else return Retest { day: today, reason: :never_tested }
   year = tested.label.harvest_year
   if is_surely_weak(fit.at(seasons.age_on(today, year))) { return none }
 
