@@ -1,8 +1,9 @@
 // Tipping a jar into another of its variety.
 import time { Date }
 import ./desk { Form }
-import ./rules/jar { Jar, Refusal }
+import ./rules/jar { Jar }
 import ./rules/library { Library }
+import ./rules/refusals { Refusal }
 import ./store
 import ./words
 

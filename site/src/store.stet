@@ -5,11 +5,12 @@ import storage
 import time { Date }
 import extra/undo
 import ./rules/crops { Variety }
-import ./rules/jar { Entry, HarvestYear, Jar, Label, Outcome, Refusal, Seeds, Towel }
+import ./rules/jar { Entry, HarvestYear, Jar, Label, Outcome, Seeds, Towel }
 import ./rules/library { Harvest, Library, Sending }
 import ./rules/plan { JarPlan, Plan }
 import ./rules/pour { Pour }
 import ./rules/progress { Progress }
+import ./rules/refusals { Refusal }
 import ./rules/sample
 import ./rules/seasons
 

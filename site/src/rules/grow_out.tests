@@ -1,8 +1,9 @@
 import json
 import ./crops { Crop }
 import ./fixtures { date, label, today }
-import ./jar { Refusal, Seeds }
+import ./jar { Seeds }
 import ./library { Library, Sending }
+import ./refusals { Refusal }
 
 // Jars 1 and 2 are of one bean, and jar 3 is of a pea.
 fn shelf() -> Library {

@@ -3,6 +3,7 @@
 import json { Json }
 import time { Date }
 import ./crops { Variety }
+import ./refusals { Refusal }
 
 part jar/towels
 
@@ -47,39 +48,6 @@ pub fn Entry.taken(self) -> Int {
 pub data Label { variety: Variety, harvest_year: HarvestYear, first_count: Seeds, grower: Text }
 
 pub type Origin = donated | returned(parent: Int, day: Date)
-
-pub type Refusal =
-  | too_few_seeds(left: Int)
-  | too_many_seeds(number: Int, seeds: Int)
-  | already_used(seeds: Int)
-  | used_beyond_pours(seeds: Int)
-  | in_the_future
-  | before_harvest
-  | before_pour(Date)
-  | harvest_after_entry(Date)
-  | harvest_after_return(Date)
-  | older_than_parent(harvest_year: Int)
-  | newer_than_child(number: Int, harvest_year: Int)
-  | unlike_parent(number: Int, variety: Variety)
-  | no_such_jar
-  | no_such_entry
-  | label_changed
-  | no_such_grow_out
-  | already_ended
-  | already_open
-  | before_last_sending(Date)
-  | returned_jar_is_shelved(number: Int)
-  | with_growers(List<Text>)
-  | same_jar
-  | different_varieties
-  | mixes_returned_seed(number: Int)
-  | mixes_harvest_years(from_year: Int, into_year: Int)
-  | towel_waiting(number: Int)
-  | mixes_uncounted_seed(from: Int, into: Int)
-  | mixes_weaker_seed(weaker: Int, likely: Int, stronger: Int, low: Int)
-  | takes_variety_off_list
-  | poured_jar_removed(number: Int)
-  | poured_seed_used(number: Int, left: Int, poured: Int)
 
 pub type Jar {
   pub readonly number: Int,

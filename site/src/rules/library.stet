@@ -3,11 +3,12 @@ import json { Json }
 import time { Date }
 import ./crops { Variety }
 import ./grow_out { Ending, GrowOut }
-import ./jar { Entry, HarvestYear, Jar, Label, Origin, Outcome, Refusal, Seeds, Towel }
+import ./jar { Entry, HarvestYear, Jar, Label, Origin, Outcome, Seeds, Towel }
 import ./leaning
 import ./older
 import ./plan
 import ./pour { Pour }
+import ./refusals { Refusal }
 import ./seasons
 
 pub type Library {

@@ -2,8 +2,9 @@
 // line says all of it, so either jar can be removed without changing the other.
 import time { Date }
 import ./forecast
-import ./jar { Entry, Jar, Refusal, Seeds }
+import ./jar { Entry, Jar, Seeds }
 import ./plan
+import ./refusals { Refusal }
 import ./seasons
 
 pub data Pour { from: Int, into: Int, seeds: Seeds, day: Date }
