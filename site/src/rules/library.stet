@@ -11,6 +11,10 @@ import ./pour { Pour }
 import ./refusals { Refusal }
 import ./seasons
 
+part library/saved
+part library/names
+part library/years
+
 pub type Library {
   pub readonly jars: List<Jar>,
   pub readonly next_number: Int,
@@ -61,90 +65,6 @@ pub type Library {
     if has_possible_harvests(old @grow_outs, old @jars) { has_possible_harvests(@grow_outs, @jars) }
   }
 
-// A library as it's saved. One from before there were grow-outs has only the first two fields.
-pub data Written {
-  jars: List<Jar>,
-  next_number: Int,
-  grow_outs: List<GrowOut>? = none,
-  next_grow_out: Int? = none,
-}
-
-pub Library is Json
-
-pub Library is StandIn {
-  fn stand_in(self) -> Written {
-    Written {
-      jars: @jars,
-      next_number: @next_number,
-      grow_outs: @grow_outs,
-      next_grow_out: @next_grow_out,
-    }
-  }
-
-  fn from_stand_in(take written: Written) -> Library? {
-    var jars = take written.jars
-    next_number = written.next_number
-    grow_outs = take written.grow_outs else older.replay(edit jars)
-    next_grow_out = written.next_grow_out else (grow_outs.size + 1)
-    is_sound = are_numbered(jars.map(shelved => shelved.number), next_number)
-      and are_numbered(grow_outs.map(it => it.number), next_grow_out)
-      and jars.all(shelved => shelved.entries.all(entry => is_placed(entry, grow_outs)))
-      and grow_outs.all(it => it.has_seed_in(jars) and has_own_return(it, grow_outs, next_number))
-
-    if is_sound { Library { jars, next_number, grow_outs, next_grow_out } } else { none }
-  }
-}
-
-fn are_numbered(numbers: [Int], next: Int) -> Bool {
-  for i in 1..numbers.size {
-    if numbers[i - 1] >= numbers[i] { return false }
-  }
-
-  numbers.all(number => number < next)
-}
-
-fn is_placed(entry: Entry, grow_outs: [GrowOut]) -> Bool {
-  not entry.is_sending() or grow_outs.any(it => entry.grow_out == it.number)
-}
-
-fn has_own_return(ended: GrowOut, grow_outs: [GrowOut], next_number: Int) -> Bool {
-  number = ended.returned_jar() else return true
-  number < next_number
-    and grow_outs.all(it => it.returned_jar() != number or it.number == ended.number)
-}
-
-// No jar that ended a grow-out was harvested in a year before any of its seed was sent.
-spec fn has_possible_harvests(grow_outs: [GrowOut], jars: [Jar]) -> Bool {
-  every shelved in jars {
-    fits_sendings(shelved.number, shelved.label.harvest_year, grow_outs, jars)
-  }
-}
-
-// No seed was used or came back before its harvest, and none is older than the seed that it was
-// grown from, whose jar was shelved first.
-spec fn has_possible_dates(jars: [Jar]) -> Bool {
-  every shelved in jars {
-    year = shelved.label.harvest_year
-    (every entry in shelved.entries { year <= entry.day.year })
-      and if shelved.origin is :returned(parent, day) {
-        year <= day.year
-          and parent < shelved.number
-          and every source in jars { source.number != parent or source.label.harvest_year <= year }
-      } else {
-        true
-      }
-  }
-}
-
-// No variety is split in two by how its name was typed.
-spec fn has_one_spelling(jars: [Jar]) -> Bool {
-  every a in jars {
-    every b in jars {
-      a.label.variety == b.label.variety or not is_namesake(a.label.variety, b.label.variety)
-    }
-  }
-}
-
 pub fn Library.new() -> Library {
   claim result.jars.is_empty()
 
@@ -161,37 +81,6 @@ fn Library.position(self, number: Int) -> Size {
   }
 
   @jars.find_where(shelved => shelved.number == number) else fail Refusal.no_such_jar
-}
-
-// Jars share a reserve only if their varieties are equal, so a name that reads the same as one on
-// the shelf takes that one's spelling.
-fn respelled(variety: Variety, jars: [Jar]) -> Variety {
-  claim is_namesake(result, variety)
-  claim if any shelved in jars { is_namesake(shelved.label.variety, variety) } {
-    any shelved in jars { shelved.label.variety == result }
-  } else {
-    result == variety
-  }
-
-  for shelved in jars {
-    if reads_as(variety, shelved) { return shelved.label.variety }
-  }
-
-  variety
-}
-
-fn reads_as(variety: Variety, shelved: Jar) -> Bool {
-  known = shelved.label.variety
-  known.crop == variety.crop and crops.name_key(known.name) == crops.name_key(variety.name)
-}
-
-// The label is the one that was written, though its name may have the shelf's spelling.
-spec fn is_as_written(kept: Label, written: Label) -> Bool {
-  kept == Label { ..written, variety: kept.variety } and is_namesake(kept.variety, written.variety)
-}
-
-spec fn is_namesake(a: Variety, b: Variety) -> Bool {
-  a.crop == b.crop and crops.name_key(a.name) == crops.name_key(b.name)
 }
 
 fn Library.shelve(edit self, label: Label, origin: Origin, today: Date) -> Int {
@@ -732,99 +621,6 @@ pub fn Library.relabel(edit self, number: Int, label: Label, today: Date) {
   check_parent(@jars[position], label.variety, @jars)
   variety = respelled(label.variety, @jars.filter(shelved => shelved.number != number))
   @jars[position].relabel(Label { ..label, variety })
-}
-
-// Seed can't be older than the seed that it was grown from, whichever of the two is corrected.
-spec fn fits_generations(corrected: Jar, year: Int, jars: [Jar]) -> Bool {
-  every other in jars {
-    (not corrected.is_grown_from(other) or other.label.harvest_year <= year)
-      and (not other.is_grown_from(corrected) or year <= other.label.harvest_year)
-  }
-}
-
-fn check_generations(corrected: Jar, year: HarvestYear, jars: [Jar]) {
-  claim succeeds == fits_generations(corrected, year, jars)
-
-  for other in jars {
-    other_year = other.label.harvest_year
-    if corrected.is_grown_from(other) and year < other_year {
-      fail Refusal.older_than_parent(other_year)
-    }
-
-    if other.is_grown_from(corrected) and year > other_year {
-      fail Refusal.newer_than_child(other.number, other_year)
-    }
-  }
-}
-
-// A jar that ended a grow-out wasn't harvested in a year before that seed was sent.
-spec fn fits_sendings(number: Int, year: Int, grow_outs: [GrowOut], jars: [Jar]) -> Bool {
-  every it in grow_outs {
-    it.returned_jar() != number or grow_out.allows_harvest(it, year, jars)
-  }
-}
-
-fn check_sendings(number: Int, year: HarvestYear, grow_outs: [GrowOut], jars: [Jar]) {
-  claim succeeds == fits_sendings(number, year, grow_outs, jars)
-
-  for it in grow_outs {
-    if it.returned_jar() != number { continue }
-    last_sent = it.last_sent(jars)
-    if year < last_sent.year { fail Refusal.before_last_sending(last_sent) }
-  }
-}
-
-// While its parent is on the shelf, returned seed keeps its variety, takes its parent's, or takes
-// one that no other jar has, since it may have crossed.
-spec fn fits_parent(corrected: Jar, variety: Variety, jars: [Jar]) -> Bool {
-  every parent in jars {
-    not corrected.is_grown_from(parent)
-      or is_namesake(variety, corrected.label.variety)
-      or is_namesake(variety, parent.label.variety)
-      or every other in jars {
-        other.number == corrected.number or not is_namesake(variety, other.label.variety)
-      }
-  }
-}
-
-fn check_parent(corrected: Jar, variety: Variety, jars: [Jar]) {
-  claim succeeds == fits_parent(corrected, variety, jars)
-
-  is_taken = jars.any(other => other.number != corrected.number and reads_as(variety, other))
-  if reads_as(variety, corrected) or not is_taken { return }
-  for parent in jars {
-    if corrected.is_grown_from(parent) and not reads_as(variety, parent) {
-      fail Refusal.unlike_parent(parent.number, parent.label.variety)
-    }
-  }
-}
-
-// The jars whose harvest years can't all be right. They come from a backup that was edited, an
-// earlier version of the page, or a clock that was wrong.
-pub fn Library.misdated(self, today: Date) -> List<Int> {
-  claim every shelved in @jars {
-    result.has(shelved.number)
-      == not (shelved.label.harvest_year <= today.year
-        and jar.agrees_with(shelved.label, shelved)
-        and fits_generations(shelved, shelved.label.harvest_year, @jars)
-        and fits_sendings(shelved.number, shelved.label.harvest_year, @grow_outs, @jars))
-  }
-
-  @jars
-    .filter(shelved => not is_well_dated(shelved, @jars, @grow_outs, today))
-    .map(shelved => shelved.number)
-}
-
-// A year is possible if a correction would accept it.
-fn is_well_dated(shelved: Jar, jars: [Jar], grow_outs: [GrowOut], today: Date) -> Bool {
-  var trial = copy shelved
-  trial.relabel(shelved.label) catch _ { return false }
-  check_generations(shelved, shelved.label.harvest_year, jars) catch _ { return false }
-  check_sendings(shelved.number, shelved.label.harvest_year, grow_outs, jars) catch _ {
-    return false
-  }
-
-  shelved.label.harvest_year <= today.year
 }
 
 pub fn Library.remove(edit self, number: Int) {
