@@ -2,7 +2,7 @@
 part of library
 
 // No variety is split in two by how its name was typed.
-spec fn has_one_spelling(jars: [Jar]) -> Bool {
+internal spec fn has_one_spelling(jars: [Jar]) -> Bool {
   every a in jars {
     every b in jars {
       a.label.variety == b.label.variety or not is_namesake(a.label.variety, b.label.variety)

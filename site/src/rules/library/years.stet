@@ -10,7 +10,7 @@ part of library
 
 // No seed was used or came back before its harvest, and none is older than the seed that it was
 // grown from, whose jar was shelved first.
-spec fn has_possible_dates(jars: [Jar]) -> Bool {
+internal spec fn has_possible_dates(jars: [Jar]) -> Bool {
   every shelved in jars {
     year = shelved.label.harvest_year
     (every entry in shelved.entries { year <= entry.day.year })
@@ -25,7 +25,7 @@ spec fn has_possible_dates(jars: [Jar]) -> Bool {
 }
 
 // No jar that ended a grow-out was harvested in a year before any of its seed was sent.
-spec fn has_possible_harvests(grow_outs: [GrowOut], jars: [Jar]) -> Bool {
+internal spec fn has_possible_harvests(grow_outs: [GrowOut], jars: [Jar]) -> Bool {
   every shelved in jars {
     fits_sendings(shelved.number, shelved.label.harvest_year, grow_outs, jars)
   }
