@@ -126,13 +126,6 @@ pub spec fn are_tested_alike(a: Jar, b: Jar) -> Bool {
     and identical(taught_by(a), taught_by(b))
 }
 
-pub proof fn pour_is_no_test(before: Jar, after: Jar, line: Entry) {
-  require before.number == after.number and before.label == after.label
-  require before.origin == after.origin and after.entries == before.entries + [line]
-  require line.is_pour()
-  claim are_tested_alike(before, after)
-}
-
 pub proof fn only_tests_change_a_fit(a: Jar, shelf: [Jar], b: Jar, other_shelf: [Jar]) {
   require are_tested_alike(a, b) and shelf.size == other_shelf.size <= Size.max_items()
   require every i, it in shelf { are_tested_alike(it, other_shelf[i]) }

@@ -5,7 +5,6 @@ import time { Date }
 import ./crops { Variety }
 import ./grow_out { Ending, GrowOut }
 import ./jar { Entry, HarvestYear, Jar, Label, Origin, Outcome, Seeds, Towel }
-import ./leaning
 import ./older
 import ./plan
 import ./pour { Pour }

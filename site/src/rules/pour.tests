@@ -3,7 +3,6 @@ import ./crops { Variety }
 import ./fixtures { counted, date, label, today }
 import ./jar { HarvestYear, Label, Towel }
 import ./library { Harvest, Library, Sending }
-import ./plan
 
 // Beans of one year. Each jar is the seeds that it has left, and how many of 20 sprouted today.
 fn shelf_of(year: HarvestYear, jars: [(Int, Sprouted)]) -> Library {

@@ -1,18 +1,11 @@
-// Pouring one jar into another, and taking that back.
+// Pouring one jar into another, and taking that back. pour.stet decides which pours are allowed.
 part of library
 
 // Tips all of a jar's seed into another.
 pub fn Library.pour(edit self, from: Int, into: Int, today: Date) -> Pour {
   claim succeeds == any source in old @jars {
     source.number == from and any target in old @jars {
-      target.number == into
-        and pour.may_mix(source, target, old @jars, today)
-        and source.seeds() > 0
-        and source.seeds() + target.seeds() <= jar.max_seeds
-        and source.label.harvest_year <= today.year
-        and target.label.harvest_year <= today.year
-        and (plan.lacks_reserve_if_poured(source, target, old @jars, today)
-          or not plan.lacks_reserve(source.label.variety, old @jars, today))
+      target.number == into and pour.is_allowed(source, target, old @jars, today)
     }
   }
 
@@ -75,23 +68,8 @@ pub fn Library.pour(edit self, from: Int, into: Int, today: Date) -> Pour {
   }
 
   (source, target) = (@position(from), @position(into))
-  pour.check_mix(@jars[source], @jars[target], @jars, today)
+  (made, poured) = pour.make(@jars, source, target, today)
   proof pour.alike_jars_bear_out_reserves(@jars, source, target, today)
-  seeds = Seeds.of(@jars[source].seeds()) else fail Refusal.too_few_seeds(0)
-  made = Pour { from, into, seeds, day: today }
-
-  // It can still be refused, so it's tried on a copy of the shelf.
-  var poured = copy @jars
-  poured[source].log(made.line_out(), today)
-  poured[target].log(made.line_in(), today)
-  proof leaning.pour_is_no_test(@jars[source], poured[source], made.line_out())
-  proof leaning.pour_is_no_test(@jars[target], poured[target], made.line_in())
-  proof plan.move_changes_one_variety(@jars, poured, source, target, today)
-  variety = @jars[source].label.variety
-  if plan.is_listed(variety, @jars, today) and not plan.is_listed(variety, poured, today) {
-    fail Refusal.takes_variety_off_list
-  }
-
   proof plan.list_is_from_shelf(@jars, today)
   proof plan.list_is_from_shelf(poured, today)
   @jars = poured
