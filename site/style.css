@@ -23,7 +23,7 @@ h2 { font-family: var(--font-heading); font-size: 1.45rem }
 .beside { display: grid; grid-template-columns: minmax(0, 1fr); gap: 1rem; align-items: start }
 @media (min-width: 56rem) { .beside { grid-template-columns: minmax(0, 1fr) 21rem } }
 
-.urgency-overdue, .urgency-gone { --tone: var(--destructive); --tone-soft: var(--destructive-soft) }
+.urgency-at_risk, .urgency-gone { --tone: var(--destructive); --tone-soft: var(--destructive-soft) }
 .urgency-this_season { --tone: var(--warning); --tone-soft: var(--warning-soft); --tone-fill: light-dark(#f3bd5c, #8a5d12) }
 .urgency-next_season { --tone: light-dark(#5f6210, #d5d87a); --tone-soft: light-dark(#f2f1cf, #34351a); --tone-fill: light-dark(#dfdc8b, #5f6122) }
 .urgency-safe { --tone: var(--success); --tone-soft: var(--success-soft); --tone-fill: light-dark(#a9cf94, #3b6136) }

@@ -18,7 +18,7 @@ part proofs/listing
 pub const horizon = 8
 
 pub table Urgency | label: Str {
-  overdue         | "At risk now"
+  at_risk         | "At risk now"
   this_season     | "Last safe season"
   gone            | "No seed left"
   next_season     | "Regrow next season"
@@ -40,6 +40,40 @@ pub data Plan {
   jars: List<JarPlan>,
   // How many seasons in a row, from this one, the variety could safely be regrown in.
   seasons_left: Int,
+}
+
+pub fn Plan.urgency(self) -> Urgency {
+  if @seeds() == 0 { return :gone }
+  match @seasons_left {
+    0 => :at_risk
+    1 => :this_season
+    2 => :next_season
+    else => :safe
+  }
+}
+
+pub fn Plan.must_regrow(self) -> Bool { @seasons_left <= 1 }
+
+pub fn Plan.seeds(self) -> Int { @jars.sum(it => it.share.stock.seeds) }
+
+// The seedlings that can be counted on from every jar, however weak.
+pub fn Plan.seedlings_in(self, season: Int) -> Int {
+  @jars.sum(it => it.forecast.jar.seeds() * it.forecast.in_season(season).low) / 100
+}
+
+pub fn Plan.best_rate_in(self, season: Int) -> Percent {
+  filled = @jars.filter(it => it.share.stock.seeds > 0)
+  filled.map(it => it.forecast.in_season(season).likely).max() else 0
+}
+
+// The jars that are due their first test, which may show that the variety can wait after all.
+pub fn Plan.first_tests(self) -> List<JarPlan> {
+  @jars.filter(it => it.retest()?.reason == :never_tested)
+}
+
+// A test is only scheduled if the jar's share has seed for it.
+pub fn JarPlan.retest(self) -> Retest? {
+  if @share.test_size == 0 { none } else { @forecast.retest }
 }
 
 // The reserve allows for two sowings, so that one bad summer doesn't end a variety.
@@ -105,24 +139,6 @@ pub fn all(jars: [Jar], today: Date) -> List<Plan> {
   plans
 }
 
-// A jar leans only on its own crop, so this needn't fit the rest of the shelf.
-pub fn is_listed(variety: Variety, jars: [Jar], today: Date) -> Bool {
-  claim result == lacks_reserve(variety, jars, today)
-
-  same_crop = jars.filter(it => it.label.variety.crop == variety.crop)
-  forecasts = forecast.all(same_crop, today)
-  own = forecasts.filter(it => it.jar.label.variety == variety)
-  season = seasons.season_of(today)
-  proof jars_of_group(variety, forecasts)
-  prove every it in own { forecast.is_own(it, jars, today) } by {
-    leaning.other_crops_change_no_fit(it.jar, jars)
-  }
-
-  proof forecasts_give_strength(own, variety, jars, season, today)      // This season counts,
-  proof forecasts_give_strength(own, variety, jars, season + 1, today)  // and so does the next.
-  safe_seasons(own, season, reserve_of(variety)) <= 1
-}
-
 // The page reads each jar's rates from its plan, and returned seed can't move an old jar's there.
 pub proof fn fresh_seed_changes_no_forecast(shelf: [Jar], other_shelf: [Jar], today: Date) {
   claim every plan in all(shelf, today) {
@@ -141,6 +157,8 @@ pub proof fn fresh_seed_changes_no_forecast(shelf: [Jar], other_shelf: [Jar], to
   }
 }
 
+// Works out how long the variety can wait, and then divides each jar's seed into its part of the
+// reserve, its next test and its packets.
 fn make(variety: Variety, forecasts: [Forecast], season: Int) -> Plan {
   claim result.variety == variety and result.season == season
   claim is_permutation(result.jars.map(it => it.forecast), forecasts)
@@ -161,25 +179,15 @@ fn make(variety: Variety, forecasts: [Forecast], season: Int) -> Plan {
     every it in result.jars { it.share.packets == 0 }
   }
 
-  // The reserve has to last until next season, in case nobody regrows the variety in this one.
-  next_season = season + 1
-  ranked = forecasts.sorted_by(it => rank(it, next_season))
-  (crop, needed) = (variety.crop, reserve_of(variety))
+  ranked = forecasts.sorted_by(it => rank(it, season + 1))
+  needed = reserve_of(variety)
   seasons_left = safe_seasons(ranked, season, needed)
   stocks = wary_stocks(ranked, season, needed)
-  shares = reserve.divide(stocks, needed, crop.packet)
-  trusted = stocks.map(it => Stock { ..it, is_counted: true, may_lend: seasons_left > 1 })
-  waits = waits_of(ranked, shares, reserve.divide(trusted, needed, crop.packet), season)
-
-  // A grower's seed is chosen as a reserve is, but from every jar, for one sowing in this season.
-  sowings = reserve.divide(ranked.map(it => stock(it, season)), crop.plants, crop.packet)
+  shares = reserve.divide(stocks, needed, variety.crop.packet)
+  waits = waits_of(ranked, shares, shares_if_counted(stocks, variety, seasons_left), season)
+  sowings = sowings_of(ranked, variety, season)
   jars = List.filled_by(ranked.size, i => {
-    JarPlan {
-      forecast: ranked[i],
-      share: shares[i],
-      sowing: sowings[i].held,
-      waiting_for: waits[i],
-    }
+    JarPlan { forecast: ranked[i], share: shares[i], sowing: sowings[i], waiting_for: waits[i] }
   })
 
   prove every i in 0..jars.size { shares[i].stock == stocks[i] }
@@ -192,6 +200,12 @@ fn make(variety: Variety, forecasts: [Forecast], season: Int) -> Plan {
   made
 }
 
+// The reserve goes in the surest of the strong jars, so that it's the older seed that gets lent.
+fn rank(ranked: Forecast, season: Int) -> (Bool, Int) {
+  rates = ranked.in_season(season)
+  (rates.likely < least_strong_rate, -rates.low)
+}
+
 fn safe_seasons(forecasts: [Forecast], from: Int, needed: Seedlings) -> Int {
   claim (result > 1) == can_wait(forecasts, from, needed)
 
@@ -201,28 +215,32 @@ fn safe_seasons(forecasts: [Forecast], from: Int, needed: Seedlings) -> Int {
       strong_hundredths(forecasts, from + earlier) >= needed * 100
     }
 
-    if seedlings(forecasts, from + count, least_strong_rate) < needed { return count }
+    if strong_seedlings(forecasts, from + count) < needed { return count }
   }
 
   horizon
 }
 
-// The reserve goes in the surest of the strong jars, so that it's the older seed that gets lent.
-fn rank(ranked: Forecast, season: Int) -> (Bool, Int) {
-  rates = ranked.in_season(season)
-  (rates.likely < least_strong_rate, -rates.low)
+fn strong_seedlings(forecasts: [Forecast], season: Int) -> Int {
+  claim result == strong_hundredths(forecasts, season) / 100
+
+  forecasts.sum(it => strength_of(it, season)) / 100
 }
 
-fn stock(of: Forecast, season: Int) -> Stock {
-  Stock {
-    seeds: of.jar.seeds(),
-    likely: of.now().likely,
-    cautious: of.in_season(season).low,
-    test_wanted: if of.retest is none { 0 } else { retest.usual_size(of.jar) },
-  }
+// What can be counted on from a jar, in hundredths of a seedling. A weak jar counts for nothing.
+fn strength_of(of: Forecast, season: Int) -> Int {
+  rates = of.in_season(season)
+  if rates.likely >= least_strong_rate { of.jar.seeds() * rates.low } else { 0 }
 }
 
-// A jar isn't lent if its variety would have to be regrown without the other uncounted jars.
+fn counted_strength(forecasts: [Forecast], season: Int) -> Int {
+  claim result == strong_hundredths(forecasts.filter(it => it.jar.is_counted()), season)
+
+  forecasts.sum(it => if it.jar.is_counted() { strength_of(it, season) } else { 0 })
+}
+
+// The reserve has to last until next season, in case nobody regrows the variety in this one. A jar
+// isn't lent if its variety would have to be regrown without the other uncounted jars.
 fn wary_stocks(forecasts: [Forecast], season: Int, needed: Seedlings) -> List<Stock> {
   claim result.size == forecasts.size
   claim every i, it in forecasts {
@@ -238,88 +256,84 @@ fn wary_stocks(forecasts: [Forecast], season: Int, needed: Seedlings) -> List<St
   next = counted_strength(forecasts, season + 1)
   forecasts.map(it => {
     is_counted = it.jar.is_counted()
-    own_now = if is_counted { 0 } else { hundredths(it, season, least_strong_rate) }
-    own_next = if is_counted { 0 } else { hundredths(it, season + 1, least_strong_rate) }
+    own_now = if is_counted { 0 } else { strength_of(it, season) }
+    own_next = if is_counted { 0 } else { strength_of(it, season + 1) }
     may_lend = min(now + own_now, next + own_next) >= needed * 100
     Stock { ..stock(it, season + 1), is_counted, may_lend }
   })
 }
 
-fn counted_strength(forecasts: [Forecast], season: Int) -> Int {
-  claim result == strong_hundredths(forecasts.filter(it => it.jar.is_counted()), season)
-
-  forecasts.sum(it => if it.jar.is_counted() {
-    hundredths(it, season, least_strong_rate)
-  } else {
-    0
-  })
+fn stock(of: Forecast, season: Int) -> Stock {
+  Stock {
+    seeds: of.jar.seeds(),
+    likely: of.now().likely,
+    cautious: of.in_season(season).low,
+    test_wanted: if of.retest is none { 0 } else { retest.usual_size(of.jar) },
+  }
 }
 
-// A jar is waiting if it would hold less or lend more with all seed trusted. It waits for the other
-// uncounted jars whose seed is better than its own, or strong enough to keep a variety off the
-// list.
+// The shares that there would be if every uncounted jar had been counted, and had borne out its
+// estimate. They're never suggested, and only show which jars are waiting for a count.
+fn shares_if_counted(stocks: [Stock], variety: Variety, seasons_left: Int) -> List<Share> {
+  counted = stocks.map(it => Stock { ..it, is_counted: true, may_lend: seasons_left > 1 })
+  reserve.divide(counted, reserve_of(variety), variety.crop.packet)
+}
+
+// For each jar, the numbers of the jars that it's waiting for, in order. A jar is waiting if it
+// would hold less or lend more with all seed counted.
 fn waits_of(
   ranked: [Forecast],
   shares: [Share],
-  if_trusted: [Share],
+  if_counted: [Share],
   season: Int,
 ) -> List<List<Int>> {
-  var uncounted = List<(Int, Int, Bool)>()
-  for position, it in ranked {
-    if it.jar.is_counted() or it.jar.seeds() == 0 { continue }
-    uncounted.push((it.jar.number, position, it.in_season(season).likely >= least_strong_rate))
-  }
-
-  uncounted.sort()
-  List.filled_by(ranked.size, i => {
-    is_waiting = shares[i].held > if_trusted[i].held or shares[i].packets < if_trusted[i].packets
-    uncounted.filter_map(((number, position, is_strong)) => {
-      if is_waiting and (position < i or (position > i and is_strong)) { number } else { none }
+  // Any jar may wait for strong seed, which can keep its variety off the list.
+  var awaited = ranked
+    .filter_map(it => {
+      if has_uncounted_seed(it) and is_strong(it, season) { it.jar.number } else { none }
     })
-  })
-}
+    .sorted()
 
-// The seedlings that can be counted on in a season, from the jars that reach a rate.
-fn seedlings(forecasts: [Forecast], season: Int, least_rate: Percent) -> Int {
-  claim if least_rate == 50 { result == strong_hundredths(forecasts, season) / 100 }
+  var waits = List<List<Int>>()
+  for i, it in ranked {
+    own = it.jar.number
+    is_waiting = shares[i].held > if_counted[i].held or shares[i].packets < if_counted[i].packets
+    waits.push(if is_waiting { awaited.filter(number => number != own) } else { [] })
 
-  forecasts.sum(it => hundredths(it, season, least_rate)) / 100
-}
-
-fn hundredths(of: Forecast, season: Int, least_rate: Percent) -> Int {
-  rates = of.in_season(season)
-  if rates.likely >= least_rate { of.jar.seeds() * rates.low } else { 0 }
-}
-
-pub fn Plan.seeds(self) -> Int { @jars.sum(it => it.share.stock.seeds) }
-
-pub fn Plan.seedlings_in(self, season: Int) -> Int {
-  seedlings(@jars.map(it => it.forecast), season, 0)
-}
-
-pub fn Plan.best_rate_in(self, season: Int) -> Percent {
-  filled = @jars.filter(it => it.share.stock.seeds > 0)
-  filled.map(it => it.forecast.in_season(season).likely).max() else 0
-}
-
-pub fn Plan.urgency(self) -> Urgency {
-  if @seeds() == 0 { return :gone }
-  match @seasons_left {
-    0 => :overdue
-    1 => :this_season
-    2 => :next_season
-    else => :safe
+    // Weak seed only matters to the jars that are still to come, whose own is no better.
+    if has_uncounted_seed(it) and not is_strong(it, season) {
+      awaited.insert(awaited.partition_point(number => number < own), own)
+    }
   }
+
+  waits
 }
 
-pub fn Plan.must_regrow(self) -> Bool { @seasons_left <= 1 }
+fn has_uncounted_seed(of: Forecast) -> Bool { not of.jar.is_counted() and of.jar.seeds() > 0 }
 
-// The jars that are due their first test, which may show that the variety can wait after all.
-pub fn Plan.first_tests(self) -> List<JarPlan> {
-  @jars.filter(it => it.retest()?.reason == :never_tested)
+fn is_strong(of: Forecast, season: Int) -> Bool { of.in_season(season).likely >= least_strong_rate }
+
+// A grower's seed is chosen as a reserve is, but from every jar, for one sowing in this season.
+fn sowings_of(ranked: [Forecast], variety: Variety, season: Int) -> List<Count> {
+  stocks = ranked.map(it => stock(it, season))
+  reserve.divide(stocks, variety.crop.plants, variety.crop.packet).map(it => it.held)
 }
 
-// A test is only scheduled if the jar's share has seed for it.
-pub fn JarPlan.retest(self) -> Retest? {
-  if @share.test_size == 0 { none } else { @forecast.retest }
+// Whether one variety is on the list to regrow. A jar leans only on its own crop, so this needn't
+// fit the rest of the shelf.
+pub fn is_listed(variety: Variety, jars: [Jar], today: Date) -> Bool {
+  claim result == lacks_reserve(variety, jars, today)
+
+  same_crop = jars.filter(it => it.label.variety.crop == variety.crop)
+  forecasts = forecast.all(same_crop, today)
+  own = forecasts.filter(it => it.jar.label.variety == variety)
+  season = seasons.season_of(today)
+  proof jars_of_group(variety, forecasts)
+  prove every it in own { forecast.is_own(it, jars, today) } by {
+    leaning.other_crops_change_no_fit(it.jar, jars)
+  }
+
+  proof forecasts_give_strength(own, variety, jars, season, today)      // This season counts,
+  proof forecasts_give_strength(own, variety, jars, season + 1, today)  // and so does the next.
+  safe_seasons(own, season, reserve_of(variety)) <= 1
 }

@@ -13,17 +13,17 @@ fn sent(day: Str) -> Entry { Entry { day: date(day), use: :sent_to_regrow(30, "A
 test "plenty of seed is safe until the last spring before it falls below half" {
   plans = [2021, 2022, 2023, 2024].map(year => only_plan([jar_of(1, label(:bean, year, 5000))]))
   expect plans.map(it => it.seasons_left) == [0, 1, 2, 3]
-  expect plans.map(it => it.urgency()) == [:overdue, :this_season, :next_season, :safe]
+  expect plans.map(it => it.urgency()) == [:at_risk, :this_season, :next_season, :safe]
   expect plans.map(it => it.must_regrow()) == [true, true, false, false]
 }
 
 test "fresh seed has to be regrown if there's too little, and gives up only its first test" {
   scarce = only_plan([jar_of(1, label(:corn, 2026, 150))])
-  expect scarce.urgency() == :overdue
+  expect scarce.urgency() == :at_risk
   expect scarce.jars[0].share.left() == 140 and scarce.jars[0].retest()?.day == today
 
   tested = only_plan([jar_of(1, label(:corn, 2026, 170), [counted("2027-02-01", 19)])])
-  expect tested.urgency() == :overdue
+  expect tested.urgency() == :at_risk
   expect tested.jars[0].share.left() == 150 and tested.jars[0].retest() is none
 }
 
@@ -81,6 +81,22 @@ test "a jar waits for each uncounted jar that could take over, and not for an em
   expect part_of(5, found).waiting_for.is_empty()
 }
 
+// Jar 2 is at 57%, 38% and 24% in the three cases, and is ranked above jar 1 only in the second.
+test "a jar waits for uncounted seed that's strong, or is ranked above its own" {
+  (sprouted, year, is_above, is_awaited) =
+    each((8, 2022, false, true), (1, 2022, true, true), (1, 2021, false, false))
+
+  found = only_plan([
+    jar_of(1, label(:bean, 2020, 3020), [counted("2027-03-01", sprouted)]),
+    jar_of(2, label(:bean, year, 9000)),
+    jar_of(3, label(:bean, 2026, 20)),
+  ])
+
+  expect found.jars.map(it => it.forecast.jar.number)
+    == if is_above { [3, 2, 1] } else { [3, 1, 2] }
+  expect part_of(1, found).waiting_for == if is_awaited { [2, 3][..] } else { [3] }
+}
+
 test "a jar that has just sprouted nothing isn't lent, and doesn't hold the reserve" {
   tests = [counted("2025-02-01", 19), counted("2026-02-01", 19), counted("2027-02-01", 0, sown: 10)]
   living = jar_of(2, label(:tomato, 2021), [counted("2027-02-01", 17)])
@@ -108,7 +124,7 @@ test "jars share a plan only if both their crop and their name agree" {
   plans = all(jars, today)
   expect plans.map(plan => plan.jars.map(it => it.forecast.jar.number)) == [[1, 4], [3], [2]]
   expect plans.map(plan => (plan.seeds(), plan.urgency()))
-    == [(35, :overdue), (900, :this_season), (700, :safe)]
+    == [(35, :at_risk), (900, :this_season), (700, :safe)]
   expect all([], today).is_empty()
 }
 
