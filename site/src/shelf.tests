@@ -59,6 +59,6 @@ test "a jar shows its rate and its count, and whether its variety has to be regr
   tab = open_tab("/#shelf")
   expect tab.texts(css("a[href='#jar-13'] span")) == ["83% of 300 seeds", "Regrow"]
 
-  // The old beans are weak, but their variety has a fresh jar.
+  // The old beans are weak, but their variety has a returned jar.
   expect tab.texts(css("a[href='#jar-1'] span")) == ["34% of 190 seeds"]
 }

@@ -64,26 +64,3 @@ pub spec fn rates_among(rated: Jar, jars: [Jar], season: Int, today: Date) -> Ra
 pub fn Forecast.when_sown(self, season: Int, sent: Date) -> Rates {
   rates_of(@fit.at(seasons.age_at_sowing(season, @jar.label.harvest_year, sent)))
 }
-
-// If two shelves differ only in returned seed, an old jar has the same rates on both, for any day
-// or season. So that seed can be shelved, tested, corrected or removed, and the rates won't move.
-pub proof fn fresh_seed_changes_no_rate(
-  shelf: [Jar],
-  other_shelf: [Jar],
-  today: Date,
-  day: Date,
-  season: Int,
-) {
-  claim every a in all(shelf, today) {
-    every b in all(other_shelf, today) {
-      if a.jar == b.jar and leaning.differ_in_fresh_seed(a.jar, shelf, other_shelf) {
-        identical(a, b)
-          and a.now() == b.now()
-          and a.on(day) == b.on(day)
-          and a.in_season(season) == b.in_season(season)
-      }
-    }
-  } by {
-    leaning.fresh_seed_changes_no_fit(a.jar, shelf, other_shelf)
-  }
-}

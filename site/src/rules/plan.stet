@@ -13,6 +13,7 @@ import ./seasons
 part plan/specs
 part proofs/plan
 part proofs/listing
+part proofs/returned_seed
 
 // A plan looks this many seasons ahead.
 pub const horizon = 8
@@ -137,24 +138,6 @@ pub fn all(jars: [Jar], today: Date) -> List<Plan> {
 
   plans.sort_by(plan => (Int(plan.urgency()), plan.seasons_left, plan.variety.name[..]))
   plans
-}
-
-// The page reads each jar's rates from its plan, and returned seed can't move an old jar's there.
-pub proof fn fresh_seed_changes_no_forecast(shelf: [Jar], other_shelf: [Jar], today: Date) {
-  claim every plan in all(shelf, today) {
-    every other_plan in all(other_shelf, today) {
-      every a in plan.jars {
-        every b in other_plan.jars {
-          if a.forecast.jar == b.forecast.jar
-              and leaning.differ_in_fresh_seed(a.forecast.jar, shelf, other_shelf) {
-            identical(a.forecast, b.forecast)
-          }
-        }
-      }
-    }
-  } by {
-    leaning.fresh_seed_changes_no_fit(a.forecast.jar, shelf, other_shelf)
-  }
 }
 
 // Works out how long the variety can wait, and then divides each jar's seed into its part of the

@@ -53,16 +53,16 @@ test "a pinch of fresh seed doesn't hide a jar that's fading" {
 }
 
 test "a good harvest takes over the reserve, and frees the old jar" {
-  fresh = jar_of(2, label(:bean, 2026), [counted("2027-03-01", 19)], origin: :returned(1, today))
-  rescued = only_plan([jar_of(1, label(:bean, 2022)), fresh])
+  returned = jar_of(2, label(:bean, 2026), [counted("2027-03-01", 19)], origin: :returned(1, today))
+  rescued = only_plan([jar_of(1, label(:bean, 2022)), returned])
   expect rescued.urgency() == :safe
   expect rescued.jars.map(it => (it.forecast.jar.number, it.share.held > 0, it.sowing > 0))
     == [(2, true, true), (1, false, false)]
 }
 
 test "an uncounted harvest makes a variety safe and goes to its grower, but frees nothing" {
-  fresh = jar_of(2, label(:bean, 2026), origin: :returned(1, today))
-  rescued = only_plan([jar_of(1, label(:bean, 2022)), fresh])
+  returned = jar_of(2, label(:bean, 2026), origin: :returned(1, today))
+  rescued = only_plan([jar_of(1, label(:bean, 2022)), returned])
   expect rescued.urgency() == :safe
   expect rescued.jars.map(it => (it.forecast.jar.number, it.share.held > 0, it.sowing > 0))
     == [(2, true, true), (1, true, false)]

@@ -89,9 +89,9 @@ test "a variety is with a grower even if that emptied its jar" {
 
 test "seed that goes out again on the day that it came back is with a grower" {
   var library = sample.as_of(today)
-  fresh = library.bring_home(2, 2027, 300, "Deon", today)
+  returned = library.bring_home(2, 2027, 300, "Deon", today)
   expect with_growers(today, library).is_empty()
-  send(edit library, fresh, 40, "Deon")
+  send(edit library, returned, 40, "Deon")
   expect with_growers(today, library) == ["Fish"]
 }
 

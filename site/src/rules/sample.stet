@@ -115,10 +115,11 @@ fn build(today: Date) -> Library {
     }
   }
 
-  // Marisol's beans were the first grow-out. They came back, so the first jar has a fresh one
+  // Marisol's beans were the first grow-out. They came back, so the first jar has a returned one
   // beside it.
-  fresh = built.bring_home(1, harvest_year(1, today), 800, "Marisol", day_of(:days_ago(60), today))
-  built.log(fresh, Entry { day: day_of(:days_ago(25), today), use: towel(20) }, today)
+  returned =
+    built.bring_home(1, harvest_year(1, today), 800, "Marisol", day_of(:days_ago(60), today))
+  built.log(returned, Entry { day: day_of(:days_ago(25), today), use: towel(20) }, today)
   built
 }
 

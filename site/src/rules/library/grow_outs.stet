@@ -99,11 +99,11 @@ pub fn Library.bring_home(
   claim if succeeds { identical(@jars[..@jars.size - 1], old @jars[..]) }
   claim every named in old @grow_outs {
     if succeeds and named.number == number {
-      fresh = @jars[@jars.size - 1]
-      fresh.number == result and fresh.entries.is_empty() and any main in old @jars {
+      returned = @jars[@jars.size - 1]
+      returned.number == result and returned.entries.is_empty() and any main in old @jars {
         grow_out.is_main(main, named, old @jars)
-          and fresh.origin == :returned(main.number, today)
-          and fresh.label
+          and returned.origin == :returned(main.number, today)
+          and returned.label
             == Label { variety: main.label.variety, harvest_year: year, first_count: seeds, grower }
       }
     }
@@ -114,9 +114,9 @@ pub fn Library.bring_home(
   last_sent = @grow_outs[position].last_sent(@jars)
   if year < last_sent.year { fail Refusal.before_last_sending(last_sent) }
   parent = @grow_outs[position].main_jar(@jars).number
-  fresh = @take_back(Harvest { parent, year, seeds, grower }, today)
-  @grow_outs[position].ending = :returned(fresh, today)
-  fresh
+  returned = @take_back(Harvest { parent, year, seeds, grower }, today)
+  @grow_outs[position].ending = :returned(returned, today)
+  returned
 }
 
 pub fn Library.record_failure(edit self, number: Int, day: Date, reason: Str, today: Date) {

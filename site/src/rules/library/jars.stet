@@ -7,11 +7,11 @@ pub fn Library.add(edit self, label: Label, today: Date) -> Int {
   claim if fails { identical(self, old self) }
   claim if succeeds { identical(@jars[..@jars.size - 1], old @jars[..]) }
   claim if succeeds {
-    fresh = @jars[@jars.size - 1]
-    fresh.number == result
-      and fresh.entries.is_empty()
-      and fresh.origin == :donated
-      and is_as_written(fresh.label, label)
+    added = @jars[@jars.size - 1]
+    added.number == result
+      and added.entries.is_empty()
+      and added.origin == :donated
+      and is_as_written(added.label, label)
   }
 
   @shelve(Label { ..label, variety: respelled(label.variety, @jars) }, :donated, today)
@@ -33,13 +33,13 @@ pub fn Library.take_back(edit self, harvest: Harvest, today: Date) -> Int {
 
   // The seed starts a history of its own, in a jar that's numbered after all the others.
   claim if succeeds {
-    fresh = @jars[@jars.size - 1]
-    fresh.number == result
-      and fresh.entries.is_empty()
-      and fresh.seeds() == harvest.seeds
-      and fresh.label.harvest_year == harvest.year
-      and fresh.label.grower == harvest.grower
-      and fresh.origin == :returned(harvest.parent, today)
+    returned = @jars[@jars.size - 1]
+    returned.number == result
+      and returned.entries.is_empty()
+      and returned.seeds() == harvest.seeds
+      and returned.label.harvest_year == harvest.year
+      and returned.label.grower == harvest.grower
+      and returned.origin == :returned(harvest.parent, today)
   }
 
   // It's of its parent's variety, and so can fill no other's reserve.
