@@ -1,7 +1,24 @@
 import test_tabs { css, open_tab, role }
-import ./steps { add_jar, column, send }
+import ./steps { add_jar, column, figure, later, log_test, send }
 
 with test_tabs
+
+// It's followed on March 1, 2027, and on August 31, which is the last day that it speaks for.
+test "the example in README.md runs as shown" {
+  tab = later(open_tab("/"), each(0, 183))
+  tab.click("Start your own")
+  tab.click("Empty the shelf")
+  add_jar(tab, "Bean", "Provider", "2024", "400")
+  log_test(tab, "20", sprouted: "18", day: "2026-12-01")
+  expect figure(tab, "count") == ["380", "63 held in reserve"]
+  expect figure(tab, "to-lend") == ["11 packets", "25 seeds in each"]
+
+  add_jar(tab, "Pea", "Alderman", "2021", "200")
+  tab.click("This season")
+  expect tab.texts(css("h1")) == ["Regrow 1 variety in 2027"]
+  expect tab.texts(css("#regrow h3")) == ["Alderman"]
+  expect tab.texts(css("#regrow hgroup .badge")) == ["At risk now"]
+}
 
 test "each screen opens at its top, and Back closes a form that was left open" {
   tab = open_tab("/")
