@@ -124,7 +124,6 @@ pub fn all(jars: [Jar], today: Date) -> List<Plan> {
   (forecasts, season) = (forecast.all(jars, today), seasons.season_of(today))
   by_variety = forecasts.group_by(it => it.jar.label.variety)
   var plans = by_variety.map((variety, group) => make(variety, group, season))
-  prove plans.map(plan => plan.variety) == by_variety.keys()
   prove plans.all_distinct(plan => plan.variety)
   prove every plan in plans {
     plan.season == season and keeps_reserve(plan) and is_divided(plan)

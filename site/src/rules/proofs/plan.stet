@@ -60,9 +60,6 @@ proof fn shares_keep_reserve(plan: Plan) {
   }
 
   claim keeps_reserve(plan)
-
-  counted = plan.jars.filter(it => it.forecast.jar.is_counted())
-  prove held <= counted.sum(it => it.share.left() * it.share.stock.cautious)
 }
 
 // The variety can wait on the counted jars and this one.

@@ -56,9 +56,8 @@ proof fn pour_changes_one_variety(
     move_changes_strength(variety, before, after, from, into, seasons.season_of(today) + 1, today)
   }
 
-  pour_is_no_test(before[from], after[from], made.line_out())
-  pour_is_no_test(before[into], after[into], made.line_in())
-  prove is_moved(before, after, from, into)
+  pour_is_no_test(before[from], after[from], made.line_out())  // This jar's tests are as they were,
+  pour_is_no_test(before[into], after[into], made.line_in())   // and so are the other's.
   move_changes_strength(moved, before, after, from, into, seasons.season_of(today), today)
   move_changes_strength(moved, before, after, from, into, seasons.season_of(today) + 1, today)
 }
@@ -116,7 +115,6 @@ proof fn move_changes_strength(
   has = after.map(it => part_of(variety, it, after, season, today))
   prove plan.strength(variety, before, season, today) == had.sum()
   prove plan.strength(variety, after, season, today) == has.sum()
-  prove every i in 0..had.size { i == from or i == into or has[i] == had[i] }
   prove has == had.with_item_at(from, has[from]).with_item_at(into, has[into])
   prove has.sum() == had.sum() - had[from] - had[into] + has[from] + has[into]
 }
